@@ -1,0 +1,17 @@
+# Notes
+
+## Open questions
+- **What are the "selected remainders"?** They could be the count's remainders by some divisors, or
+  what remains of the series after some of its terms. The command prints both. The divisors are
+  Ramanujan's 5, 7 and 11, unless the user selects others. The terms are the 1st, the 10th, the
+  100th and so on, and the last.
+- **Which inputs are "small"?** Those up to 1,000 are recounted by recurrence on every run.
+
+## Rules that must always hold
+1. The count that I'm shown is the exact number of partitions.
+2. I'm shown a count only when the rounding and tail bounds together leave one possible integer.
+   Otherwise the precision is raised, and I still get my answer.
+3. An error bound never understates: the true value is always inside it.
+4. For a small number, the count is the one that the recurrence gives.
+5. Later terms are computed with fewer bits, and the precision that I'm told was spent.
+6. The remainders are those of the count that I'm shown.
