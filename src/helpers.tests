@@ -1,4 +1,5 @@
 // Exact comparisons of fixed-point numbers, for the tests of every module.
+import big { Integer, Nat }
 import ./fixed { Fixed }
 
 // The two ends of a number's bounds, each with no error.
@@ -19,3 +20,11 @@ pub fn encloses(outer: Fixed, inner: Fixed) -> Bool {
 
 // How many of a number's leading bits are sure.
 pub fn sure_bits(x: Fixed) -> Int { x.mid.magnitude.bit_length() - x.error.bit_length() }
+
+// Whether x holds a number that's given as its first decimals, rounded toward zero.
+pub fn holds_decimal(x: Fixed, decimal: Str) -> Bool {
+  (whole, some(fraction)) = decimal.cut('.') else panic("there's no decimal point")
+  digits = Integer.parse_decimal("{whole}{fraction}") else panic("not a number")
+  scale = Fixed.exact(Integer.from_int(10).pow(fraction.size))
+  encloses(x.mul(scale), Fixed { mid: digits, error: Nat.from_u64(1), places: 0 })
+}
