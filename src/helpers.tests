@@ -18,6 +18,9 @@ pub fn encloses(outer: Fixed, inner: Fixed) -> Bool {
   is_at_most(outer_low, inner_low) and is_at_most(inner_high, outer_high)
 }
 
+// Whether two numbers could be equal.
+pub fn overlap(a: Fixed, b: Fixed) -> Bool { encloses(a.sub(b), Fixed.of(0)) }
+
 // How many of a number's leading bits are sure.
 pub fn sure_bits(x: Fixed) -> Int { x.mid.magnitude.bit_length() - x.error.bit_length() }
 
