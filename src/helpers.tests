@@ -24,6 +24,9 @@ pub fn overlap(a: Fixed, b: Fixed) -> Bool { encloses(a.sub(b), Fixed.of(0)) }
 // How many of a number's leading bits are sure.
 pub fn sure_bits(x: Fixed) -> Int { x.mid.magnitude.bit_length() - x.error.bit_length() }
 
+// How many of a number's binary places are sure.
+pub fn sure_places(x: Fixed) -> Int { x.places - x.error.bit_length() }
+
 // Whether x holds a number that's given as its first decimals, rounded toward zero.
 pub fn holds_decimal(x: Fixed, decimal: Str) -> Bool {
   (whole, some(fraction)) = decimal.cut('.') else panic("there's no decimal point")

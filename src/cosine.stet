@@ -1,0 +1,77 @@
+// Cosines of rational multiples of pi.
+import big { Integer, Nat }
+import ./fixed { Fixed }
+import ./roots
+
+// The angle π · numerator / denominator.
+pub data Angle { numerator: Int, denominator: Int } where denominator > 0
+
+// Returns π/2 minus the angle, whose cosine is this angle's sine.
+pub fn Angle.complement(self) -> Angle {
+  Angle { numerator: @denominator - 2 * @numerator, denominator: 2 * @denominator }
+}
+
+// Returns the cosine to within 2^-places, if `pi` has `places_of_pi(places)` places.
+pub fn cos(angle: Angle, pi: Fixed, places: Size) -> Fixed {
+  (acute, is_negated) = fold(angle)
+  value = match (acute.numerator, acute.denominator) {
+    (0, 1) => Fixed.of(1)
+    (1, 2) => Fixed.of(0)
+    (1, 4) => roots.square_root(Fixed.of(2), places).scaled(-1)
+    (1, 6) => roots.square_root(Fixed.of(3), places).scaled(-1)
+    else => taylor_cos(acute, pi, places)
+  }
+
+  if is_negated { value.neg() } else { value }
+}
+
+pub fn places_of_pi(places: Size) -> Int { working_places(places) }
+
+// Returns an angle from 0 to π/2, in lowest terms, that has the same cosine up to its sign, and
+// whether the sign differs.
+fn fold(angle: Angle) -> (Angle, Bool) {
+  half_turn = angle.denominator
+  in_turn = angle.numerator.floor_mod(2 * half_turn)
+  upper = min(in_turn, 2 * half_turn - in_turn)
+  acute = min(upper, half_turn - upper)
+  common = acute.gcd(half_turn)
+  (Angle { numerator: acute / common, denominator: half_turn / common }, acute != upper)
+}
+
+// Halving the angle saves terms, but each halving is undone by a squaring, which costs two bits.
+fn halvings(places: Size) -> Int { places.isqrt() / 3 + 1 }
+fn working_places(places: Size) -> Int { places + 2 * halvings(places) + 8 }
+
+// Works out 1 - x²/(1·2) · (1 - x²/(3·4) · (1 - ...)) from the inside.
+fn taylor_cos(acute: Angle, pi: Fixed, places: Size) -> Fixed {
+  working = working_places(places)
+  x = pi.at(working)
+    .mul(Fixed.of(acute.numerator))
+    .div_int(acute.denominator)
+    .scaled(-halvings(places))
+  square = x.mul(x).at(working)
+
+  // Each level multiplies all that's inside it by a small factor, so the inner ones can be short.
+  square_zero_bits = max(-square.magnitude(), 0)
+  var levels = 0, level_places = working
+  while level_places > 0 {
+    levels += 1
+    level_places -= square_zero_bits + divisor(levels).bit_width() - 1
+  }
+
+  // As x² < 2, the part that's left out is between 0 and 1.
+  var inner = Fixed { mid: Integer.from_int(1), error: Nat.from_u64(1), places: 1 }
+  for level in reverse 1..levels + 1 {
+    level_places += square_zero_bits + divisor(level).bit_width() - 1
+    product = square.at(level_places).mul(inner).at(level_places)
+    inner = Fixed.of(1).sub(product.div_int(divisor(level)))
+  }
+
+  for _ in 0..halvings(places) {
+    inner = inner.mul(inner).scaled(1).at(working).sub(Fixed.of(1))
+  }
+
+  inner
+}
+
+fn divisor(level: Int) -> Int { (2 * level - 1) * 2 * level }
