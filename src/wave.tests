@@ -1,0 +1,59 @@
+import math
+import ./helpers { sure_places }
+import ./pi
+
+type Natural = Int where it >= 0
+type Period = u16 where it > 0
+
+const short_pi = pi.compute(200)
+
+fn float_value(n: Int, k: Int) -> F64 {
+  wave = Wave.of(n, k) else return 0.0
+  value = wave.value(short_pi, 40)
+  expect sure_places(value) >= 40
+  F64(value.at(40).mid.to_int() else panic("too large")).ldexp(-40)
+}
+
+// Rademacher's definition: the sum of e^(πi (s(h, k) - 2nh/k)), where s is Dedekind's sum.
+fn by_definition(n: Int, k: Int) -> F64 {
+  var total = 0.0
+  for h in 0..k {
+    if h.gcd(k) != 1 { continue }
+    var dedekind = 0.0
+    for i in 1..k {
+      dedekind += F64(i) / F64(k) * (F64(h * i % k) / F64(k) - 0.5)
+    }
+
+    total += (math.pi * (dedekind - F64(2 * (n % k) * h) / F64(k))).cos()
+  }
+
+  total * (3.0 / F64(k)).sqrt()
+}
+
+// Selberg's sum, with no factoring.
+fn by_search(n: Int, k: Int) -> F64 {
+  var total = 0.0
+  for l in 0..2 * k {
+    if (l * (3 * l + 1) / 2 + n % k) % k != 0 { continue }
+    term = (math.pi * F64(6 * l + 1) / F64(6 * k)).cos()
+    total += if l % 2 == 0 { term } else { -term }
+  }
+
+  total
+}
+
+test "each wave of a short period agrees with Rademacher's definition" {
+  for k in 1..=50 {
+    for n in 0..k { expect float_value(n, k).is_near(by_definition(n, k), 1e-9) }
+  }
+}
+
+test "waves agree with Selberg's sum" (n: Natural, k: Period) {
+  expect float_value(n, k).is_near(by_search(n, k), 1e-9)
+}
+
+test "high prime powers, which may divide 24n - 1" {
+  k = each(125, 343, 512, 729, 2 * 625, 25 * 49, 4 * 9 * 5 * 7 * 11)
+  for n in 0..130 { expect float_value(n, k).is_near(by_search(n, k), 1e-9) }
+  expect float_value(Int.max_value(), k).is_near(by_search(Int.max_value(), k), 1e-9)
+}
