@@ -1,5 +1,5 @@
 import math
-import ./helpers { encloses, holds_decimal, overlap, sure_places }
+import ./helpers { encloses, holds_decimal, overlap, sure_places, to_float }
 import ./pi
 
 // Each row has an angle's numerator and denominator, and its cosine from mpmath.
@@ -31,9 +31,8 @@ test "the cosine holds the reference digits, at each precision" {
 test "every angle is folded to the right cosine" {
   for denominator in 1..=12 {
     for numerator in -30..=30 {
-      units = cos_of(numerator, denominator, 50).at(50).mid.to_int() else panic("too large")
       expected = (math.pi * F64(numerator) / F64(denominator)).cos()
-      expect F64(units).ldexp(-50).is_near(expected, 1e-12)
+      expect to_float(cos_of(numerator, denominator, 50)).is_near(expected, 1e-12)
     }
   }
 }

@@ -34,3 +34,8 @@ pub fn holds_decimal(x: Fixed, decimal: Str) -> Bool {
   scale = Fixed.exact(Integer.from_int(10).pow(fraction.size))
   encloses(x.mul(scale), Fixed { mid: digits, error: Nat.from_u64(1), places: 0 })
 }
+
+pub fn to_float(x: Fixed) -> F64 {
+  short = x.shortened(60)
+  F64(short.mid.to_int() else panic("60 bits fit in an Int")).ldexp(-short.places)
+}

@@ -61,6 +61,11 @@ fn power(base: Fixed, exponent: Degree, bits: Int) -> Fixed {
 
 pub fn reciprocal(x: Fixed, bits: Int) -> Fixed { inverse_root(x, 1, bits) }
 
+// Returns 1/x with the same places as x, which takes few bits if x is large.
+pub fn aligned_reciprocal(x: Fixed) -> Fixed {
+  reciprocal(x, x.places - x.magnitude() + 1).at(x.places)
+}
+
 pub fn square_root(x: Fixed, bits: Int) -> Fixed {
   x.mul(inverse_root(x, 2, bits)).shortened(bits + 8)
 }

@@ -48,3 +48,10 @@ test "a square root holds the true one" (n: Positive, bits: Bits) {
   expect is_at_most(low.mul(low), Fixed.of(n)) and is_at_most(Fixed.of(n), high.mul(high))
   expect sure_bits(root) >= bits
 }
+
+test "an aligned reciprocal holds the true one, even if it's too small to show" {
+  x = Fixed.of(3).scaled(each(0, 20, 500)).shortened(100).at(each(0, 100))
+  inverse = aligned_reciprocal(x)
+  expect inverse.places == x.places and inverse.error.bit_length() <= 2
+  expect encloses(inverse.mul(x), Fixed.of(1))
+}

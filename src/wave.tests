@@ -1,5 +1,5 @@
 import math
-import ./helpers { sure_places }
+import ./helpers { sure_places, to_float }
 import ./pi
 
 type Natural = Int where it >= 0
@@ -11,7 +11,7 @@ fn float_value(n: Int, k: Int) -> F64 {
   wave = Wave.of(n, k) else return 0.0
   value = wave.value(short_pi, 40)
   expect sure_places(value) >= 40
-  F64(value.at(40).mid.to_int() else panic("too large")).ldexp(-40)
+  to_float(value)
 }
 
 // Rademacher's definition: the sum of e^(πi (s(h, k) - 2nh/k)), where s is Dedekind's sum.
