@@ -148,3 +148,33 @@ pub fn Fixed.widened(take self, extra: Fixed) -> Fixed {
   error = @error.add(extra.at(@places).reach())
   Fixed { mid: take @mid, error, places: @places }
 }
+
+// Which integers a number could be.
+pub type Candidates = no_integer | only(Integer) | several
+
+pub spec fn Fixed.holds_only(self, n: Integer) -> Bool {
+  @holds(n.value(), 0) and every other: Integer {
+    if @holds(other.value(), 0) { other.value() == n.value() }
+  }
+}
+
+pub fn Fixed.candidates(self) -> Candidates {
+  require @places >= 0
+  claim if result is :only(n) { @holds_only(n) }
+  claim if result is :no_integer {
+    every n: Integer { not @holds(n.value(), 0) }
+  }
+
+  claim if result is :several {
+    every n: Integer { not @holds_only(n) }
+  }
+
+  error = @error.to_integer()
+  least = error.sub(@mid).shr(@places).neg()  // The low end, rounded up.
+  greatest = error.add(@mid).shr(@places)
+  match least.compare(greatest) {
+    0 => :only(least)
+    1 => :no_integer
+    else => :several
+  }
+}

@@ -27,3 +27,18 @@ test "the magnitude counts the error" {
   expect number(-15, 0, 2).magnitude() == 2
   expect number(-15, 1, 2).magnitude() == 3
 }
+
+test "the candidates are the integers inside the bounds, including their ends" {
+  for mid in -20..=20 {
+    for error in 0..=9 {
+      inside = List.filled_by(21, i => i - 10).filter(n => (4 * n - mid).abs() <= error)
+      expected: Candidates = match inside {
+        [] => :no_integer
+        [n] => :only(Integer.from_int(n))
+        else => :several
+      }
+
+      expect number(mid, u64(error), 2).candidates() == expected
+    }
+  }
+}

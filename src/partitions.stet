@@ -1,0 +1,81 @@
+// Decides when the series has settled on a count, and raises the precision until it has.
+import big { Integer }
+import ./fixed { Fixed }
+import ./recurrence
+import ./series { Stretch }
+import ./tail
+
+// The tail bound doesn't apply below this.
+const first_series_input = 2
+
+// Counts up to here are checked by the recurrence.
+pub const largest_small_input = 1000
+
+// One pass over the terms. The sum's error covers all of its rounding, but not the tail.
+pub data Attempt { guard_bits: Size, stretches: List<Stretch>, sum: Fixed }
+
+// How a count was reached. The rejected attempts left more than one possible integer.
+pub data Evaluation { terms: Int, tail_bound: Fixed, rejected: List<Attempt>, accepted: Attempt }
+
+// `evaluation` is none if the series wasn't needed.
+pub data Count { value: Integer, evaluation: Evaluation?, is_recounted: Bool }
+
+// Returns p(n). Without `first_guard_bits`, it starts with a precision that should be enough.
+pub fn count(n: Int, first_guard_bits: Size? = none) -> Count {
+  require n >= 0
+  claim if n >= 2 {
+    result.evaluation is some(evaluation) and settles(evaluation, n, result.value)
+  }
+
+  claim result.is_recounted == (n <= 1000)
+  claim if n <= 1000 { result.value == recurrence.counts_up_to(n)[n] }
+
+  var value = Integer.from_int(1), evaluation: Evaluation? = none
+  if n >= first_series_input {
+    (settled, reached_by) = evaluate(n, first_guard_bits)
+    (value, evaluation) = (settled, reached_by)
+  }
+
+  is_recounted = n <= largest_small_input
+  if is_recounted and value != recurrence.counts_up_to(n)[n] {
+    panic("the series and the recurrence disagree")
+  }
+
+  Count { value, evaluation, is_recounted }
+}
+
+// The series' sum, with its rounding error and the tail bound for as many terms, holds the value
+// and no other integer.
+spec fn settles(evaluation: Evaluation, n: Int, value: Integer) -> Bool {
+  evaluation.accepted == attempt(n, evaluation.terms, evaluation.accepted.guard_bits)
+    and evaluation.tail_bound == tail.bound(n, evaluation.terms)
+    and evaluation.accepted.sum.widened(evaluation.tail_bound).holds_only(value)
+}
+
+fn evaluate(n: Int, first_guard_bits: Size?) -> (Integer, Evaluation) {
+  require n >= first_series_input
+  claim settles(result.1, n, result.0)
+
+  terms = tail.terms_needed(n)
+  tail_bound = tail.bound(n, terms)
+
+  // Each term is off by a few units in its last place.
+  var guard_bits: Size = first_guard_bits else terms.bit_width() + 8, rejected = List<Attempt>()
+  loop {
+    latest = attempt(n, terms, guard_bits)
+    match latest.sum.widened(tail_bound).candidates() {
+      :only(value) => return (value, Evaluation { terms, tail_bound, rejected, accepted: latest })
+      :no_integer => panic("the error bounds leave no integer")
+      :several => rejected.push(latest)
+    }
+
+    guard_bits = 2 * guard_bits + 4
+  }
+}
+
+fn attempt(n: Int, terms: Int, guard_bits: Size) -> Attempt {
+  stretches = series.sum_stretches(n, terms, guard_bits)
+  var sum = Fixed.of(0)
+  for stretch in stretches { sum = sum.add(stretch.subtotal.sum) }
+  Attempt { guard_bits, stretches, sum }
+}

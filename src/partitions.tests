@@ -1,0 +1,60 @@
+import codec
+import sha256
+import ./helpers { encloses }
+
+type Medium = Int where 2 <= it <= 3000
+type FewBits = Size where it <= 12
+type Multiple = Int where 0 <= it <= 5000
+
+const direct_counts = recurrence.counts_up_to(3000)
+
+test "the series gives the recurrence's count, at the first attempt" {
+  set_time_limit(120s)
+  for n in 2..=1500 {
+    (value, evaluation) = evaluate(n, none)
+    expect value == direct_counts[n] and evaluation.rejected.is_empty()
+  }
+}
+
+test "0 and 1 have one partition each" {
+  expect count(each(0, 1))
+    == Count { value: Integer.from_int(1), evaluation: none, is_recounted: true }
+}
+
+test "too few bits are raised until one integer is left" (n: Medium, guard_bits: FewBits) {
+  (value, evaluation) = evaluate(n, guard_bits)
+  expect value == direct_counts[n]
+  if guard_bits <= 2 { expect not evaluation.rejected.is_empty() }
+
+  attempts = evaluation.rejected + [evaluation.accepted]
+  expect attempts[0].guard_bits == guard_bits
+  for index, tried in attempts {
+    bounds = tried.sum.widened(evaluation.tail_bound)
+    expect encloses(bounds, Fixed.exact(value))
+    expect (bounds.candidates() is :several) == (index < evaluation.rejected.size)
+    if index > 0 { expect tried.guard_bits > attempts[index - 1].guard_bits }
+  }
+}
+
+test "however early the series stops, the true count is within the tail bound" (n: Medium) {
+  for terms in [1, 2, 3, 5, 10, 25] {
+    bounds = attempt(n, terms, 30).sum.widened(tail.bound(n, terms))
+    expect encloses(bounds, Fixed.exact(direct_counts[n]))
+  }
+}
+
+test "Ramanujan's congruences hold" (multiple: Multiple) {
+  // 24n - 1 is a multiple of 5 · 7 · 11, and so is p(n).
+  value = count(385 * multiple + 369).value
+  expect value.div_rem_floor(Integer.from_int(385)) is some(division)
+    and division.remainder.is_zero()
+}
+
+fn digest_of_count(n: Int) -> Text { codec.hex(sha256.sha256(count(n).value.decimal())) }
+
+// These are from SymPy.
+test digest_of_count {
+  10_000      => "dd36734ae35486361c5cf72cfb3eb560458caee569166d08aad063efb7d4974c"
+  1_000_000   => "0221606b29163a15371e08e5df2ded103e5fad0379234ef8394b7ca8dcd7bc83"
+  100_000_000 => "e146316bc91c3ed5737d8dee10d7b5d887ff4cafca5e79c15d41ef3df23798b1"
+}
