@@ -23,7 +23,7 @@ pub data Stretch { first: Int, last: Int, first_bits: Int, last_bits: Int, subto
 
 // How precise the terms have to be. They're added up before the factor 2 / (24n - 1) is applied,
 // with `places` places. e^C has at most `growth_bits` bits before the point.
-type Plan { growth_bits: Size, places: Int }
+type Plan { growth_bits: Size, places: Int } where -128 <= places <= 1 << 57
 
 // What all terms share, to the first term's precision.
 type Constants { pi: Fixed, inverse_c: Fixed, exp_minus_c: Fixed }
@@ -69,6 +69,12 @@ fn Plan.term_bits(self, k: Int) -> Int {
   require k >= 1
 
   max(@growth_bits.ceil_div(k) + @places + 4, min_term_bits)
+}
+
+// A later term never takes more bits than an earlier one.
+pub proof fn precision_falls(plan: Plan, earlier: Int, later: Int) {
+  require 1 <= earlier <= later <= Int.max_value()
+  claim plan.term_bits(later) <= plan.term_bits(earlier)
 }
 
 fn Constants.new(divisor: Integer, bits: Size) -> Constants {
@@ -123,10 +129,4 @@ fn Constants.term(self, wave: Wave, k: Int, bits: Size) -> Fixed {
   inverse_x = @inverse_c.shortened(bits + 8).mul(Fixed.of(k))
   size = growing.add(shrinking).sub(growing.sub(shrinking).mul(inverse_x).at(growing.places))
   size.mul(wave.value(@pi, bits))
-}
-
-// A later term never takes more bits than an earlier one.
-proof fn precision_falls(plan: Plan, earlier: Int, later: Int) {
-  require 1 <= earlier <= later <= Int.max_value()
-  claim plan.term_bits(later) <= plan.term_bits(earlier)
 }

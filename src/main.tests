@@ -1,0 +1,78 @@
+// These tests run the real main on a simulated machine.
+import server/scenarios { CommandResult, run_command }
+
+fn with_tool(scene: fn()) { scenarios.run(main, autostart: false, scene) }
+
+test "it prints the count, its remainders and the precision spent" with scenarios {
+  with_tool(() => {
+    expect run_command("200") == CommandResult {
+      stdout: """
+        p(200) = 3972999029388
+        It has 13 digits.
+        Direct counting by recurrence agrees.
+
+        p(200) mod 5 = 3
+        p(200) mod 7 = 4
+        p(200) mod 11 = 4
+
+        terms     evaluated  bits each  bits spent  remainder
+        1                 1         62          62  under 2^16
+        2 to 10           8   34 to 16         161  under 2^-6
+        11 to 28          9         16         144  under 2^-7
+
+        The tail after 28 terms is under 2^-2.
+        With 13 guard bits, rounding is under 2^-8, which leaves one integer.
+        Precision spent: 367 bits, in 1 attempt.
+
+        """,
+    }
+  })
+}
+
+test "it reports each attempt that left several integers" with scenarios {
+  with_tool(() => {
+    expect run_command("200 --guard-bits 0").stdout.ends_with("""
+      With 0 guard bits, rounding is under 2^5, which leaves several integers.
+      With 4 guard bits, rounding is under 2^1, which leaves several integers.
+      With 12 guard bits, rounding is under 2^-7, which leaves one integer.
+      Precision spent: 1,022 bits, in 3 attempts.
+
+      """)
+  })
+}
+
+test "the user can select the remainders, or leave only the count" with scenarios {
+  with_tool(() => {
+    expect run_command("1000 -m 1 --mod 100000000000000000000").stdout.contains(
+      "\n\np(1000) mod 1 = 0\np(1000) mod 100000000000000000000 = 32622473692149727991\n\n"
+    )
+    expect run_command("-q 100") == CommandResult { stdout: "190569292\n" }
+  })
+}
+
+test "it says when the series or the recurrence wasn't used" with scenarios {
+  with_tool(() => {
+    expect run_command("0").stdout.starts_with("p(0) = 1\nIt has 1 digit.\n")
+    expect run_command("1").stdout
+      .ends_with("The series wasn't needed, so no precision was spent.\n")
+    expect run_command("1000").stdout.contains("recurrence agrees")
+    expect not run_command("1001").stdout.contains("recurrence")
+  })
+}
+
+table Refusal  | arguments: Str        | message: Str {
+  missing      | ""                    | "too few arguments for N: expected 1"
+  negative     | "-3"                  | "N: can't be negative"
+  fraction     | "1.5"                 | "N has to be an integer"
+  too_large    | "9223372036854775808" | "N is out of range"
+  zero_divisor | "5 --mod 0"           | "--mod: can't be 0"
+}
+
+test "a bad command line is refused" with scenarios {
+  with_tool(() => {
+    for refusal in Refusal.all {
+      expect run_command(refusal.arguments)
+        == CommandResult { exit_code: 2, stderr: "partitions: {refusal.message} (see --help)\n" }
+    }
+  })
+}
