@@ -23,7 +23,7 @@ pub fn exp(x: Fixed, bits: Size) -> Fixed {
   }
 
   // Near 0, the exponential's slope is below 2.
-  total = total.at(places).widened(Fixed.exact(small.error.to_integer(), places - 1))
+  total = total.at(places).widened(small.error_bound().scaled(1))
   for _ in 0..halvings { total = total.mul(total).shortened(places) }
   total
 }

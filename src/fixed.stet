@@ -29,6 +29,9 @@ pub fn Fixed.power_of_two(exponent: Int) -> Fixed { Fixed.exact(Integer.from_int
 // Forgets the error, as for a guess that will be checked.
 pub fn Fixed.midpoint(take self) -> Fixed { Fixed.exact(take @mid, @places) }
 
+// The error, as a number of its own.
+pub fn Fixed.error_bound(self) -> Fixed { Fixed.exact(@error.to_integer(), @places) }
+
 // The largest absolute value that's inside the bounds, in units.
 fn Fixed.reach(self) -> Nat {
   claim -result.value() <= @low() and @high() <= result.value()
@@ -80,7 +83,7 @@ pub fn Fixed.scaled(take self, exponent: Int) -> Fixed {
 pub fn Fixed.neg(self) -> Fixed {
   claim result.places == @places and result.low() == -@high() and result.high() == -@low()
 
-  Fixed { mid: @mid.neg(), error: @error, places: @places }
+  Fixed { mid: @mid.neg(), error: copy @error, places: @places }
 }
 
 pub fn Fixed.add(self, other: Fixed) -> Fixed {

@@ -67,7 +67,7 @@ fn stretch_table(attempt: Attempt, value: Integer) -> Text {
 }
 
 fn rounding_text(attempt: Attempt) -> Text {
-  rounding = Fixed.exact(attempt.sum.error.to_integer(), attempt.sum.places)
+  rounding = attempt.sum.error_bound()
   "With {attempt.guard_bits.with_noun("guard bit")}, rounding is {below(rounding)}"
 }
 
