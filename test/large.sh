@@ -1,0 +1,32 @@
+#!/bin/sh
+# Runs the built program, $PROGRAM, on inputs that are too large for the other tests.
+set -eu
+
+expect_equal() {
+  [ "$2" = "$3" ] || { echo "$1: expected $3, but got $2"; exit 1; }
+}
+
+# Checks a count's length and its first and last ten digits.
+expect_count() {
+  "$PROGRAM" --quiet "$1" > count
+  expect_equal "p($1)" "$(tr -d '\n' < count | wc -c | tr -d ' ') $(head -c 10 count) $(tail -c 11 count)" "$2"
+}
+
+# The first two are from SymPy, and the last is from Johansson's paper (see src/tail.stet).
+expect_count 100000000 '11132 1760517045 9836637702'
+expect_count 1000000000 '35219 1604535084 3685688339'
+expect_count 1000000000000 '1113996 6129000962 6867626906'
+
+# If 5^a · 7 · 11^b divides 24n - 1, it divides p(n) too. This is 5^6 · 7 · 11^4.
+divisor=1601359375
+n=$(((1 + (24 - divisor % 24) * divisor) / 24 + 20 * divisor))
+"$PROGRAM" "$n" --mod "$divisor" > report
+expect_equal "Ramanujan's congruence" "$(grep ' mod ' report)" "p($n) mod $divisor = 0"
+
+# Neither the number of cores nor raising the precision changes anything.
+"$PROGRAM" 10000000019 > all_cores
+STET_CORES=1 "$PROGRAM" 10000000019 > one_core
+cmp all_cores one_core
+"$PROGRAM" 10000000019 --guard-bits 0 > raised
+grep -q 'leaves several integers' raised
+expect_equal 'the raised count' "$(head -n 1 raised | cksum)" "$(head -n 1 all_cores | cksum)"
