@@ -15,3 +15,12 @@
 4. For a small number, the count is the one that the recurrence gives.
 5. Later terms are computed with fewer bits, and the precision that I'm told was spent.
 6. The remainders are those of the count that I'm shown.
+
+## Other rules
+- 0 and 1 each have one partition. The tail bound doesn't apply to them, so they skip the series,
+  and the report says that no precision was spent.
+- The series takes the fewest terms that bring the tail bound below 1/4.
+- After an attempt with g guard bits leaves several integers, the next has 2g + 4.
+- `--guard-bits` can be from 0 to 65,535. A divisor can have up to 5,000 digits.
+- No term that's evaluated gets fewer than 16 bits.
+- The output is the same on any number of cores.
