@@ -138,7 +138,13 @@ pub fn Fixed.div(self, divisor: Integer) -> Fixed {
   Fixed { mid: take mid.quotient, error: error.quotient.add(Nat.from_u64(2)), places: @places }
 }
 
-pub fn Fixed.div_int(self, divisor: Int) -> Fixed { @div(Integer.from_int(divisor)) }
+pub fn Fixed.div_int(self, divisor: Int) -> Fixed {
+  require divisor > 0
+  claim result.places == @places
+  claim result.low() * divisor <= @low() and @high() <= result.high() * divisor
+
+  @div(Integer.from_int(divisor))
+}
 
 // Allows for a further error of either sign, whose size is at most that of `extra`.
 pub fn Fixed.widened(take self, extra: Fixed) -> Fixed {
