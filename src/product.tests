@@ -1,0 +1,78 @@
+import random
+import sim
+
+// Random limbs, or a pattern that makes long carries or large digits.
+fn sample(size: Size, kind: Int, seed: Int) -> List<u64> {
+  var rng = random.new(seed)
+  List.filled_by(size, i => match kind {
+    0 => u64.max_value()
+    1 => if i == size - 1 { 1 } else { 0 }
+    2 => 0x5555_5555_5555_5555
+    3 => if rng.below(4) == 0 { u64.max_value() } else { 0 }
+    else => u64(rng.below(1 << 32)) << 32 | u64(rng.below(1 << 32))
+  })
+}
+
+fn residue(window: Window, shape: Shape) -> Nat {
+  modulus = Nat.from_u64(1).shl(64 * shape.limbs()).add(Nat.from_u64(1)).to_integer()
+  value = Nat.from_limbs(window.limbs).to_integer().sub_int(window.carry)
+  (value.div_rem_floor(modulus) else panic("the modulus isn't 0")).remainder.magnitude
+}
+
+fn check_products(shape: Shape, a: [u64], b: [u64]) {
+  size = shape.limbs()
+  expect residue(Factor.of(a, shape).times(a, b, 0, size), shape)
+    == residue(plain_window(a, b, shape, 0, size), shape)
+  expect residue(square(a, shape, 0, size), shape)
+    == residue(plain_window(a, a, shape, 0, size), shape)
+}
+
+test "each shape's products are the library's" {
+  shape = Shape { run: each(4..8), levels: each(3..8), digit_bits: each(3, 14, 15) }
+  size = shape.limbs() - 1
+  for kind in 0..5 {
+    check_products(shape, sample(size, kind, 1), sample(size / 2, 4 - kind, 2))
+  }
+}
+
+test "so are those of a shape that's cut into pieces" {
+  shape = Shape { run: each(4, 7), levels: grid_levels, digit_bits: 15 }
+  kind = each(0, 3, 4)
+  check_products(shape, sample(shape.limbs() - 1, kind, 1), sample(9000, kind, 2))
+}
+
+fn check_window(a: [u64], b: [u64], from: Size, to: Size) {
+  shape = Shape.fitting(a.size + b.size + 1, a.size, b.size)
+  expect shape.limbs() > a.size + b.size
+  found = Nat.from_limbs(Factor.of(a, shape).times(a, b, from, to).limbs)
+  exact = Nat.from_limbs(a).mul(Nat.from_limbs(b)).shr(64 * from)
+  gap = found.add(Nat.from_u64(1).shl(64 * (a.size + b.size + 2))).checked_sub(exact)
+    else panic("it was raised")
+  expect gap.add(Nat.from_u64(1)).low_bits(64 * (to - from)).compare(Nat.from_u64(2)) <= 0
+}
+
+test "a window is within 1 of the product's limbs" (left: u8, right: u8, seed: u32) {
+  size = 3 * Int(left) + Int(right) + 1
+  from = Sim.below(size)
+  check_window(
+    sample(3 * Int(left), Sim.below(8), seed),
+    sample(right, Sim.below(8), 7),
+    from,
+    from + 1 + Sim.below(size - from),
+  )
+}
+
+test "a window of a long product may start at either side of a piece's end" {
+  check_window(sample(8000, 4, 1), sample(7000, each(0, 4), 2), each(119, 120, 121, 7680), 15_001)
+}
+
+test "digits that are too large for the floats get the library's product" {
+  // Each digit is ±2^14, in a pattern whose squares add up to three times the usual.
+  shape = Shape.fitting(120_001, 60_000, 60_000)
+  var pattern = Nat.from_u64(1 << 14), bits = 15
+  while bits < 64 * 60_000 { (pattern, bits) = (pattern.shl(bits).add(pattern), 2 * bits) }
+  limbs = pattern.low_limbs(60_000)
+  (_, norm) = digit_rows(limbs, shape)
+  expect shape.digit_bits == 15 and not shape.is_exact(norm, norm)
+  expect Nat.from_limbs(square(limbs, shape, 0, 120_000).limbs) == Nat.from_limbs(limbs).pow(2)
+}
