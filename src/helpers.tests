@@ -1,5 +1,6 @@
 // Exact comparisons of fixed-point numbers, for the tests of every module.
 import big { Integer, Nat }
+import random
 import ./fixed { Fixed }
 
 // The two ends of a number's bounds, each with no error.
@@ -38,4 +39,16 @@ pub fn holds_decimal(x: Fixed, decimal: Str) -> Bool {
 pub fn to_float(x: Fixed) -> F64 {
   short = x.shortened(60)
   F64(short.mid.to_int() else panic("60 bits fit in an Int")).ldexp(-short.places)
+}
+
+// Random limbs, or a pattern that makes long carries or large digits.
+pub fn sample_limbs(size: Size, kind: Int, seed: Int) -> List<u64> {
+  var rng = random.new(seed)
+  List.filled_by(size, i => match kind {
+    0 => u64.max_value()
+    1 => if i == size - 1 { 1 } else { 0 }
+    2 => 0x5555_5555_5555_5555
+    3 => if rng.below(4) == 0 { u64.max_value() } else { 0 }
+    else => u64(rng.below(1 << 32)) << 32 | u64(rng.below(1 << 32))
+  })
 }

@@ -7,6 +7,7 @@
 import big { Nat }
 import parallel
 import ./fourier { Points, Row, Run, quarter_turn, row, zeros }
+import ./limbs { add_word, funnel }
 
 // Four digits and one more bit have to fit in a word.
 type DigitBits = Int where 1 <= it <= 15
@@ -245,10 +246,6 @@ inline fn Digits.row(self, found: Words?, j: Int, edit norms: Row) -> Row {
   digits
 }
 
-pub inline fn funnel(low: u64, high: u64, shift: Int) -> u64 {
-  (low >> shift) | (high <<% 1 <<% (63 - shift))
-}
-
 // Rounds the digits of a product, and carries between them. They're taken in groups of 64, which
 // fill a whole number of limbs.
 fn window(rows: [Pieces], shape: Shape, from: Size, to: Size) -> Window {
@@ -275,16 +272,10 @@ fn window(rows: [Pieces], shape: Shape, from: Size, to: Size) -> Window {
   whole
 }
 
-fn Window.append(edit self, limbs: [u64], carry: Int) {
-  var at = @limbs.size
-  @limbs.extend(limbs)
-  while @carry != 0 and at < @limbs.size {
-    sum = i128(@limbs[at]) + @carry
-    (@limbs[at], @carry) = (u64.wrap(sum), Int(sum >> 64))
-    at += 1
-  }
-
-  @carry += carry
+fn Window.append(edit self, more: [u64], carry: Int) {
+  at = @limbs.size
+  @limbs.extend(more)
+  @carry = add_word(edit @limbs[at..], @carry) + carry
 }
 
 simd fn carry_groups(points: [Points], shape: Shape, first: Int, end: Int) -> Window {

@@ -1,17 +1,5 @@
-import random
 import sim
-
-// Random limbs, or a pattern that makes long carries or large digits.
-fn sample(size: Size, kind: Int, seed: Int) -> List<u64> {
-  var rng = random.new(seed)
-  List.filled_by(size, i => match kind {
-    0 => u64.max_value()
-    1 => if i == size - 1 { 1 } else { 0 }
-    2 => 0x5555_5555_5555_5555
-    3 => if rng.below(4) == 0 { u64.max_value() } else { 0 }
-    else => u64(rng.below(1 << 32)) << 32 | u64(rng.below(1 << 32))
-  })
-}
+import ./helpers { sample_limbs }
 
 fn residue(window: Window, shape: Shape) -> Nat {
   modulus = Nat.from_u64(1).shl(64 * shape.limbs()).add(Nat.from_u64(1)).to_integer()
@@ -31,14 +19,14 @@ test "each shape's products are the library's" {
   shape = Shape { run: each(4..8), levels: each(3..8), digit_bits: each(3, 14, 15) }
   size = shape.limbs() - 1
   for kind in 0..5 {
-    check_products(shape, sample(size, kind, 1), sample(size / 2, 4 - kind, 2))
+    check_products(shape, sample_limbs(size, kind, 1), sample_limbs(size / 2, 4 - kind, 2))
   }
 }
 
 test "so are those of a shape that's cut into pieces" {
   shape = Shape { run: each(4, 7), levels: grid_levels, digit_bits: 15 }
   kind = each(0, 3, 4)
-  check_products(shape, sample(shape.limbs() - 1, kind, 1), sample(9000, kind, 2))
+  check_products(shape, sample_limbs(shape.limbs() - 1, kind, 1), sample_limbs(9000, kind, 2))
 }
 
 fn check_window(a: [u64], b: [u64], from: Size, to: Size) {
@@ -55,15 +43,20 @@ test "a window is within 1 of the product's limbs" (left: u8, right: u8, seed: u
   size = 3 * Int(left) + Int(right) + 1
   from = Sim.below(size)
   check_window(
-    sample(3 * Int(left), Sim.below(8), seed),
-    sample(right, Sim.below(8), 7),
+    sample_limbs(3 * Int(left), Sim.below(8), seed),
+    sample_limbs(right, Sim.below(8), 7),
     from,
     from + 1 + Sim.below(size - from),
   )
 }
 
 test "a window of a long product may start at either side of a piece's end" {
-  check_window(sample(8000, 4, 1), sample(7000, each(0, 4), 2), each(119, 120, 121, 7680), 15_001)
+  check_window(
+    sample_limbs(8000, 4, 1),
+    sample_limbs(7000, each(0, 4), 2),
+    each(119, 120, 121, 7680),
+    15_001,
+  )
 }
 
 test "digits that are too large for the floats get the library's product" {

@@ -1,0 +1,345 @@
+// Long numbers with an error bound, laid out for speed. Unlike a Fixed, a Long rounds as it goes,
+// only ever by whole limbs, and keeps its error as a float.
+import big { Integer, Nat }
+import ./bound { Bound }
+import ./fixed { Fixed }
+import ./limbs
+import ./product { Factor, Shape, Window }
+
+// Stands for a real number that's within `error` of ±limbs · 2^(64 · exponent). The last limb isn't
+// 0. Every operation's result holds the true answer, wherever in their bounds the operands' true
+// values are.
+pub type Long { negative: Bool, limbs: List<u64>, exponent: Int, pub readonly error: Bound }
+
+fn Long.trimmed(negative: Bool, take digits: List<u64>, exponent: Int, error: Bound) -> Long {
+  while digits.last() == 0 { digits.pop() }
+  Long { negative, limbs: digits, exponent, error }
+}
+
+pub fn Long.of(n: Int) -> Long { Long.trimmed(n < 0, [u64(i128(n).abs())], 0, bound.zero) }
+
+pub fn Long.from_fixed(x: Fixed) -> Long {
+  error_bits = max(x.error.bit_length() - 60, 0)
+  error_top = x.error.shr(error_bits).to_u64() else panic("60 bits fit in a word")
+  error = Bound.of(F64(error_top + u64(error_bits > 0)), error_bits)
+  Long.trimmed(x.mid.negative, copy x.mid.magnitude.limbs, 0, error).scaled(-x.places)
+}
+
+pub fn Long.to_fixed(take self) -> Fixed {
+  shift = @error.exponent - 53 - 64 * @exponent
+  units = Nat.from_u64(u64(@error.units()))
+  error = if @error.is_zero() {
+    units
+  } else if shift >= 0 {
+    units.shl(shift)
+  } else {
+    units.shr(-shift).add(Nat.from_u64(1))
+  }
+
+  Fixed {
+    mid: Integer.from_sign_and_magnitude(@negative, Nat { limbs: take @limbs }),
+    error,
+    places: -64 * @exponent,
+  }
+}
+
+// The midpoint's size is about the first result times 2 to the second, to within a few roundings.
+pub fn Long.leading(self) -> (F64, Int) {
+  top = @limbs.last() else return (0.0, 0)
+  next = @limbs.get(@limbs.size - 2) else 0
+  (F64(next).mul_add(limb_fraction, F64(top)), 64 * (@exponent + @limbs.size - 1))
+}
+
+const limb_fraction = F64(1).ldexp(-64)
+
+// A bound on the midpoint's size.
+pub fn Long.mid_size(self) -> Bound {
+  (value, exponent) = @leading()
+  Bound.of(value, exponent)
+}
+
+// A bound on the true value's size.
+pub fn Long.size(self) -> Bound { @mid_size().add(@error) }
+
+// A bound on the error, as a fraction of any size that the true value could have. The number has
+// to be known to within a third.
+pub fn Long.relative_error(self) -> Bound {
+  (value, exponent) = @leading()
+  if value == 0.0 { panic("a number that may be 0 has no relative error") }
+  relative = @error.times(1.5 / value).scaled(-exponent)
+  if relative.exponent > -1 { panic("a number that may be 0 has no relative error") }
+  relative
+}
+
+pub fn Long.is_positive(self) -> Bool { not @negative and not @limbs.is_empty() }
+
+// Forgets the error, as for a guess that will be checked.
+pub fn Long.midpoint(take self) -> Long { Long { ..self, error: bound.zero } }
+
+pub fn Long.widened(take self, extra: Bound) -> Long {
+  @error = @error.add(extra)
+  self
+}
+
+pub fn Long.neg(take self) -> Long {
+  @negative = not @negative
+  self
+}
+
+// Multiplies by 2^exponent.
+pub fn Long.scaled(take self, exponent: Int) -> Long {
+  var digits = take @limbs, place = @exponent + exponent.ceil_div(64)
+  var error = @error.scaled(exponent)
+  shift = (-exponent).floor_mod(64)
+  if shift > 0 and not digits.is_empty() {
+    // The bits that are shifted out need a new limb, unless they're far below the error.
+    if place > floor_for(error) {
+      digits.insert(0, 0)
+      place -= 1
+    } else {
+      error = error.add(unit(place))
+    }
+
+    limbs.shift_down(edit digits, shift)
+  }
+
+  Long.trimmed(@negative, digits, place, error)
+}
+
+// Bits that are this far below a number's error aren't worth keeping.
+const slack_bits = 8
+
+fn unit(exponent: Int) -> Bound { bound.power_of_two(64 * exponent) }
+
+// The leading limbs of a Long, borrowed.
+type View { limbs: [u64], exponent: Int, error: Bound }
+
+// Leaves out the limbs below 2^(64 · exponent).
+fn Long.view_from(self, exponent: Int) -> View {
+  if exponent <= @exponent {
+    return View { limbs: @limbs, exponent: @exponent, error: @error }
+  }
+
+  View {
+    limbs: @limbs[min(exponent - @exponent, @limbs.size)..],
+    exponent,
+    error: @error.add(unit(exponent)),
+  }
+}
+
+// Keeps at least this many leading bits.
+fn Long.view(self, bits: Int) -> View {
+  @view_from(@exponent + ((bit_length(@limbs) - max(bits, 0) - 3) >> 6))
+}
+
+fn bit_length(digits: [u64]) -> Int {
+  64 * digits.size - (digits.last() else return 0).leading_zeros()
+}
+
+pub fn Long.shortened(self, bits: Int) -> Long {
+  view = @view(bits)
+  Long { negative: @negative, limbs: view.limbs.list(), exponent: view.exponent, error: view.error }
+}
+
+// The lowest limb that a sum with this error needs.
+fn floor_for(error: Bound) -> Int { (error.exponent - slack_bits) >> 6 }
+
+// A sum is exact, apart from limbs that are far below its error.
+pub fn Long.add(take self, other: Long) -> Long { @plus(other, other.negative) }
+pub fn Long.sub(take self, other: Long) -> Long { @plus(other, not other.negative) }
+
+fn Long.plus(take self, other: Long, is_negative: Bool) -> Long {
+  floor = floor_for(@error.add(other.error))
+  (own, added) = (@view_from(floor), other.view_from(floor))
+  error = own.error.add(added.error)
+  if added.limbs.is_empty() { return Long { ..self, error: @error.add(added.error) } }
+
+  // Make room for the other's limbs, in this one's own list if that needs no move.
+  exponent = min(own.exponent, added.exponent)
+  size = max(own.exponent + own.limbs.size, added.exponent + added.limbs.size) - exponent
+  var digits = List<u64>()
+  if exponent == @exponent {
+    digits = take @limbs
+  } else {
+    digits.reserve_exact(size + 1)
+    digits.grow_to(own.exponent - exponent, 0)
+    digits.extend(own.limbs)
+  }
+
+  digits.grow_to(size, 0)
+  var negative = @negative
+  if negative == is_negative {
+    if limbs.add(edit digits[added.exponent - exponent..], added.limbs) > 0 { digits.push(1) }
+  } else if limbs.sub(edit digits[added.exponent - exponent..], added.limbs) > 0 {
+    limbs.negate(edit digits)
+    negative = not negative
+  }
+
+  Long.trimmed(negative, digits, exponent, error)
+}
+
+// This is exact.
+pub fn Long.mul_int(take self, n: Int) -> Long {
+  word = u64(i128(n).abs())
+  var digits = take @limbs
+  carry = limbs.mul_word(edit digits, word)
+  if carry > 0 { digits.push(carry) }
+  Long.trimmed(@negative != (n < 0), digits, @exponent, @error.times(F64(word)))
+}
+
+// Divides by a positive number. A number whose error is small enough keeps at least `bits` bits.
+pub fn Long.div_int(take self, n: Int, bits: Int = 0) -> Long {
+  require n > 0
+
+  error = @error.times(1.0 / F64(n))
+  wanted = @exponent + ((bit_length(@limbs) - n.bit_width() - bits - 3) >> 6)
+  exponent = min(@exponent, if error.is_zero() { wanted } else { floor_for(error) })
+  var digits = take @limbs
+  if exponent < @exponent {
+    digits.replace_range(0, 0, List.filled(@exponent - exponent, 0))
+  }
+
+  limbs.div_word(edit digits, u64(n))
+  Long.trimmed(@negative, digits, exponent, error.add(unit(exponent)))
+}
+
+// Returns the product to at least `bits` bits, or as many as the factors' own errors allow.
+pub fn Long.mul(self, other: Long, bits: Int) -> Long {
+  @times(@view(bits), :untransformed, other, bits)
+}
+
+pub fn Long.squared(self, bits: Int) -> Long { @times(@view(bits), :same_as_other, self, bits) }
+
+// What's known about a product's first factor that saves a transform.
+type Shortcut = untransformed | same_as_other | transformed(read Factor)
+
+fn Long.times(self, a: View, shortcut: Shortcut, other: Long, bits: Int) -> Long {
+  b = other.view(bits)
+  size = a.limbs.size + b.limbs.size
+  var error = a.error.mul(other.mid_size().add(b.error)).add(b.error.mul(@mid_size()))
+  if a.limbs.is_empty() or b.limbs.is_empty() { return Long.of(0).widened(error) }
+
+  from = max((bit_length(a.limbs) + bit_length(b.limbs) - max(bits, 0) - 5) >> 6, 0)
+  exponent = a.exponent + b.exponent
+  if from > 0 { error = error.add(unit(exponent + from).scaled(1)) }
+
+  var digits = List<u64>()
+  if is_short(a.limbs.size, b.limbs.size, from) {
+    // Starting two limbs lower loses less than a unit.
+    skipped = max(from - 2, 0)
+    digits = limbs.mul_from(a.limbs, b.limbs, skipped)
+    digits.remove_range(0, from - skipped)
+  } else {
+    // The extra limb shows whether a product of nearly 0 has wrapped around.
+    digits = window(a.limbs, shortcut, b.limbs, size + 1, _ => (from, size + 1)).limbs
+    if digits.last() != 0 { digits.clear() }
+  }
+
+  Long.trimmed(@negative != other.negative, digits, exponent + from, error)
+}
+
+// Whether long multiplication is quicker than transforms.
+fn is_short(a: Size, b: Size, from: Size) -> Bool {
+  min(a, b) <= 12 or (a < 100 and b < 100 and a * b - from * from / 2 < 1200)
+}
+
+// Multiplies in a shape of at least `size` limbs. `range` is given that shape's limbs.
+fn window(
+  a: [u64],
+  shortcut: Shortcut,
+  b: [u64],
+  size: Size,
+  range: fn(Size) -> (Size, Size),
+) -> Window {
+  if shortcut is :transformed(factor) and factor.shape.limbs() >= size {
+    (from, to) = range(factor.shape.limbs())
+    return factor.times(a, b, from, to)
+  }
+
+  shape = Shape.fitting(size, a.size, b.size)
+  (from, to) = range(shape.limbs())
+  if shortcut is :same_as_other {
+    product.square(a, shape, from, to)
+  } else {
+    Factor.of(a, shape).times(a, b, from, to)
+  }
+}
+
+// Returns this number minus the product of two midpoints, if that's known to be at most `within`.
+// The leading limbs cancel, so a product that wraps around is enough, at about half the cost.
+pub fn Long.less_product(self, a: Long, b: Long, within: Bound) -> Long {
+  @less(a, :untransformed, b, within)
+}
+
+pub fn Long.less_square(self, a: Long, within: Bound) -> Long {
+  @less(a, :same_as_other, a, within)
+}
+
+fn Long.less(self, a: Long, shortcut: Shortcut, b: Long, within: Bound) -> Long {
+  exponent = a.exponent + b.exponent
+  is_negative = a.negative != b.negative
+  if is_short(a.limbs.size, b.limbs.size, 0) {
+    return Long.trimmed(not is_negative, limbs.mul_from(a.limbs, b.limbs, 0), exponent, bound.zero)
+      .add(self)
+  }
+
+  // The difference fits in `kept` limbs, and a limb above those holds its sign.
+  target = @view_from(exponent)
+  kept = max(within.add(target.error).exponent.ceil_div(64) - exponent, 1)
+  wrapped = window(
+    a.limbs,
+    shortcut,
+    b.limbs,
+    max(kept, max(a.limbs.size, b.limbs.size)) + 1,
+    size => (0, size),
+  )
+
+  // Modulo B + 1, each run of the target's limbs counts with the opposite sign to the one below.
+  var digits = take wrapped.limbs, carry = wrapped.carry
+  var at = target.exponent - exponent, rest = target.limbs
+  while not rest.is_empty() {
+    start = at % digits.size
+    run = rest.first_items(digits.size - start)
+    if (at / digits.size % 2 == 0) == (@negative == is_negative) {
+      carry -= Int(limbs.sub(edit digits[start..], run))
+    } else {
+      carry += Int(limbs.add(edit digits[start..], run))
+    }
+
+    (at, rest) = (at + run.size, rest[run.size..])
+  }
+
+  // The number digits - carry is now congruent to the product's size minus the target. If the
+  // digits are just below B, they stand for digits - B - 1.
+  is_high = digits[digits.size - 1] >= 1 << 63
+  is_below = limbs.add_word(edit digits, -carry - Int(is_high)) < Int(is_high)
+  if is_below { limbs.negate(edit digits) }
+  if digits.last() != 0 { panic("a difference was larger than its bound") }
+  Long.trimmed(is_negative == is_below, digits, exponent, target.error)
+}
+
+// A number that's a factor of several products, and so is transformed only once.
+pub type Multiplier { pub readonly value: Long, factor: Factor? }
+
+// Prepares for factors of about `other_bits` bits, in products or differences of `result_bits` bits
+// before they're rounded. Larger ones are still right, but take longer.
+pub fn Multiplier.of(take value: Long, other_bits: Int, result_bits: Int) -> Multiplier {
+  (own, other) = (value.limbs.size, other_bits / 64 + 3)
+  if is_short(own, other, min(own, other)) { return Multiplier { value, factor: none } }
+
+  shape = Shape.fitting(max(result_bits / 64 + 7, own + 1), own, other)
+  factor = Factor.of(value.limbs, shape)
+  Multiplier { value, factor }
+}
+
+fn Multiplier.shortcut(self) -> Shortcut {
+  if @factor is some(factor) { :transformed(factor) } else { :untransformed }
+}
+
+pub fn Multiplier.mul(self, other: Long, bits: Int) -> Long {
+  @value.times(@value.view_from(@value.exponent), @shortcut(), other, bits)
+}
+
+pub fn Long.less_multiple(self, a: Multiplier, b: Long, within: Bound) -> Long {
+  @less(a.value, a.shortcut(), b, within)
+}

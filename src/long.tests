@@ -1,0 +1,82 @@
+import sim
+import ./helpers { encloses, ends, sample_limbs, sure_bits }
+
+// Any number of up to `most` limbs, which may be exact, or have an error of any size.
+fn any_long(most: Int) -> Long {
+  digits = sample_limbs(Sim.below(most + 1), Sim.below(8), Sim.below(1000))
+  exponent = Sim.below(9) - 4 - sim.one_of([0, digits.size])
+  spread = sim.one_of([3, 130, 64 * digits.size + 70])
+  error = Bound.of(F64(Sim.below(3)), 64 * exponent + Sim.below(2 * spread) - spread)
+  Long.trimmed(Sim.below(2) == 0, digits, exponent, error).scaled(Sim.below(64))
+}
+
+// The same bounds exactly, which `to_fixed` would round outward.
+fn Long.exactly(self) -> Fixed {
+  mid = @midpoint().to_fixed()
+  if @error.is_zero() { return mid }
+  mid.add(Fixed {
+    mid: Integer.from_int(0),
+    error: Nat.from_u64(u64(@error.units())),
+    places: 53 - @error.exponent,
+  })
+}
+
+fn holds_products(found: Long, a: Long, b: Long) -> Bool {
+  (a_low, a_high) = ends(a.exactly())
+  (b_low, b_high) = ends(b.exactly())
+  [a_low.mul(b_low), a_low.mul(b_high), a_high.mul(b_low), a_high.mul(b_high)].all(
+    x => encloses(found.exactly(), x)
+  )
+}
+
+test "converting, shortening and scaling keep the true value" (bits: u8, exponent: i16) {
+  x = any_long(6)
+  expect encloses(x.to_fixed(), x.exactly())
+  expect encloses(Long.from_fixed(x.exactly()).exactly(), x.exactly())
+  expect encloses(x.shortened(bits).exactly(), x.exactly())
+  expect encloses(x.scaled(exponent).exactly(), x.exactly().scaled(exponent))
+  expect encloses(Long.of(0).widened(x.size()).exactly(), x.exactly())
+}
+
+test "sums and differences hold the exact ones" (most: u8) {
+  (a, b) = (any_long(most % 8), any_long(most / 8))
+  expect encloses(a.add(b).exactly(), a.exactly().add(b.exactly()))
+  expect encloses(a.sub(b).exactly(), a.exactly().sub(b.exactly()))
+  expect a.midpoint().sub(b.midpoint()).error.is_zero()
+}
+
+test "multiplying and dividing by a word hold the exact results" (n: Int, bits: u8) {
+  x = any_long(5)
+  expect encloses(x.mul_int(n).exactly(), x.exactly().mul(Fixed.of(n)))
+  if n > 0 {
+    expect encloses(x.div_int(n, bits).exactly().mul(Fixed.of(n)), x.exactly())
+    expect sure_bits(Long.of(7).div_int(n, bits).exactly()) >= bits
+  }
+}
+
+test "products hold the exact ones, to the bits that were asked for" (most: u8) {
+  (a, b) = (any_long(most), any_long(most))
+  bits = Sim.below(140 * Int(most) + 1)
+  expect holds_products(a.mul(b, bits), a, b)
+  expect holds_products(a.squared(bits), a, a)
+  expect holds_products(Multiplier.of(a, bits, Sim.below(3 * bits + 1)).mul(b, bits), a, b)
+
+  rounded = a.midpoint().mul(b.midpoint(), bits)
+  expect rounded.error.is_zero() or sure_bits(rounded.exactly()) >= bits - 2
+}
+
+test "a difference from a product is right, though the product wraps around" (most: u8) {
+  (a, b) = (any_long(most).midpoint(), any_long(most).midpoint())
+  gap = any_long(sim.one_of([0, 1, Int(most)])).scaled(64 * (a.exponent + b.exponent))
+  target = a.mul(b, 1 << 20).add(gap)
+  expected = target.exactly().sub(a.exactly().mul(b.exactly()))
+  within = gap.size().scaled(1)
+  expect encloses(target.less_product(a, b, within).exactly(), expected)
+  expect encloses(target.less_multiple(Multiplier.of(a, 9000, 9000), b, within).exactly(), expected)
+
+  square = a.squared(1 << 20).add(gap)
+  expect encloses(
+    square.less_square(a, within).exactly(),
+    square.exactly().sub(a.exactly().mul(a.exactly())),
+  )
+}
