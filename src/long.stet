@@ -26,21 +26,27 @@ pub fn Long.from_fixed(x: Fixed) -> Long {
 }
 
 pub fn Long.to_fixed(take self) -> Fixed {
-  shift = @error.exponent - 53 - 64 * @exponent
-  units = Nat.from_u64(u64(@error.units()))
-  error = if @error.is_zero() {
-    units
-  } else if shift >= 0 {
-    units.shl(shift)
-  } else {
-    units.shr(-shift).add(Nat.from_u64(1))
+  var error = Nat.zero()
+  if not @error.is_zero() {
+    @pad_to(floor_for(@error))
+    error = Nat.from_u64(u64(@error.units()))
+      .shl(@error.exponent - 64 * @exponent)
+      .shr(53)
+      .add(Nat.from_u64(1))
   }
 
-  Fixed {
-    mid: Integer.from_sign_and_magnitude(@negative, Nat { limbs: take @limbs }),
-    error,
-    places: -64 * @exponent,
+  mid = Integer.from_sign_and_magnitude(@negative, Nat { limbs: take @limbs })
+  Fixed { mid, error, places: -64 * @exponent }
+}
+
+// Adds zero limbs at the low end, if the exponent is above this one.
+fn Long.pad_to(edit self, exponent: Int) {
+  if exponent >= @exponent { return }
+  if not @limbs.is_empty() {
+    @limbs.replace_range(0, 0, List.filled(@exponent - exponent, 0))
   }
+
+  @exponent = exponent
 }
 
 // The midpoint's size is about the first result times 2 to the second, to within a few roundings.
@@ -70,6 +76,9 @@ pub fn Long.relative_error(self) -> Bound {
   if relative.exponent > -1 { panic("a number that may be 0 has no relative error") }
   relative
 }
+
+// About how many leading bits are above the error.
+pub fn Long.sure_bits(self) -> Int { @size().exponent - @error.exponent }
 
 pub fn Long.is_positive(self) -> Bool { not @negative and not @limbs.is_empty() }
 
@@ -114,12 +123,13 @@ fn unit(exponent: Int) -> Bound { bound.power_of_two(64 * exponent) }
 // The leading limbs of a Long, borrowed.
 type View { limbs: [u64], exponent: Int, error: Bound }
 
-// Leaves out the limbs below 2^(64 · exponent).
-fn Long.view_from(self, exponent: Int) -> View {
-  if exponent <= @exponent {
-    return View { limbs: @limbs, exponent: @exponent, error: @error }
-  }
+fn Long.whole(self) -> View { View { limbs: @limbs, exponent: @exponent, error: @error } }
 
+fn Long.view_from(self, exponent: Int) -> View { @whole().from(exponent) }
+
+// Leaves out the limbs below 2^(64 · exponent).
+fn View.from(self, exponent: Int) -> View {
+  if exponent <= @exponent { return self }
   View {
     limbs: @limbs[min(exponent - @exponent, @limbs.size)..],
     exponent,
@@ -145,12 +155,12 @@ pub fn Long.shortened(self, bits: Int) -> Long {
 fn floor_for(error: Bound) -> Int { (error.exponent - slack_bits) >> 6 }
 
 // A sum is exact, apart from limbs that are far below its error.
-pub fn Long.add(take self, other: Long) -> Long { @plus(other, other.negative) }
-pub fn Long.sub(take self, other: Long) -> Long { @plus(other, not other.negative) }
+pub fn Long.add(take self, other: Long) -> Long { @plus(other.whole(), other.negative) }
+pub fn Long.sub(take self, other: Long) -> Long { @plus(other.whole(), not other.negative) }
 
-fn Long.plus(take self, other: Long, is_negative: Bool) -> Long {
+fn Long.plus(take self, other: View, is_negative: Bool) -> Long {
   floor = floor_for(@error.add(other.error))
-  (own, added) = (@view_from(floor), other.view_from(floor))
+  (own, added) = (@view_from(floor), other.from(floor))
   error = own.error.add(added.error)
   if added.limbs.is_empty() { return Long { ..self, error: @error.add(added.error) } }
 
@@ -187,20 +197,18 @@ pub fn Long.mul_int(take self, n: Int) -> Long {
   Long.trimmed(@negative != (n < 0), digits, @exponent, @error.times(F64(word)))
 }
 
-// Divides by a positive number. A number whose error is small enough keeps at least `bits` bits.
+// Divides by a positive number. The result keeps all the bits that the error allows, or at least
+// `bits` of them if there's no error.
 pub fn Long.div_int(take self, n: Int, bits: Int = 0) -> Long {
   require n > 0
 
   error = @error.times(1.0 / F64(n))
-  wanted = @exponent + ((bit_length(@limbs) - n.bit_width() - bits - 3) >> 6)
-  exponent = min(@exponent, if error.is_zero() { wanted } else { floor_for(error) })
-  var digits = take @limbs
-  if exponent < @exponent {
-    digits.replace_range(0, 0, List.filled(@exponent - exponent, 0))
-  }
+  if @limbs.is_empty() { return Long { ..self, error } }
 
-  limbs.div_word(edit digits, u64(n))
-  Long.trimmed(@negative, digits, exponent, error.add(unit(exponent)))
+  wanted = @exponent + ((bit_length(@limbs) - n.bit_width() - bits - 3) >> 6)
+  @pad_to(if error.is_zero() { wanted } else { floor_for(error) })
+  limbs.div_word(edit @limbs, u64(n))
+  Long.trimmed(@negative, take @limbs, @exponent, error.add(unit(@exponent)))
 }
 
 // Returns the product to at least `bits` bits, or as many as the factors' own errors allow.
@@ -265,26 +273,28 @@ fn window(
   }
 }
 
-// Returns this number minus the product of two midpoints, if that's known to be at most `within`.
-// The leading limbs cancel, so a product that wraps around is enough, at about half the cost.
-pub fn Long.less_product(self, a: Long, b: Long, within: Bound) -> Long {
-  @less(a, :untransformed, b, within)
+// Returns this number's leading `bits` bits minus the product of two midpoints, if the difference
+// is known to be at most `within`. The leading limbs cancel, so a product that wraps around is
+// enough, at about half the cost.
+pub fn Long.less_product(self, a: Long, b: Long, within: Bound, bits: Int) -> Long {
+  @less(a, :untransformed, b, within, bits)
 }
 
-pub fn Long.less_square(self, a: Long, within: Bound) -> Long {
-  @less(a, :same_as_other, a, within)
+pub fn Long.less_square(self, a: Long, within: Bound, bits: Int) -> Long {
+  @less(a, :same_as_other, a, within, bits)
 }
 
-fn Long.less(self, a: Long, shortcut: Shortcut, b: Long, within: Bound) -> Long {
+fn Long.less(self, a: Long, shortcut: Shortcut, b: Long, within: Bound, bits: Int) -> Long {
   exponent = a.exponent + b.exponent
   is_negative = a.negative != b.negative
   if is_short(a.limbs.size, b.limbs.size, 0) {
-    return Long.trimmed(not is_negative, limbs.mul_from(a.limbs, b.limbs, 0), exponent, bound.zero)
-      .add(self)
+    whole = Long.trimmed(not is_negative, limbs.mul_from(a.limbs, b.limbs, 0), exponent, bound.zero)
+    return whole.plus(@view(bits), @negative)
   }
 
   // The difference fits in `kept` limbs, and a limb above those holds its sign.
-  target = @view_from(exponent)
+  wanted = @view(bits)
+  target = @view_from(max(exponent, wanted.exponent))
   kept = max(within.add(target.error).exponent.ceil_div(64) - exponent, 1)
   wrapped = window(
     a.limbs,
@@ -315,7 +325,11 @@ fn Long.less(self, a: Long, shortcut: Shortcut, b: Long, within: Bound) -> Long 
   is_below = limbs.add_word(edit digits, -carry - Int(is_high)) < Int(is_high)
   if is_below { limbs.negate(edit digits) }
   if digits.last() != 0 { panic("a difference was larger than its bound") }
-  Long.trimmed(is_negative == is_below, digits, exponent, target.error)
+  difference = Long.trimmed(is_negative == is_below, digits, exponent, bound.zero)
+
+  // The target only goes on below the product if the factors are short and exact.
+  lowest = wanted.limbs[..wanted.limbs.size - target.limbs.size]
+  difference.plus(View { ..wanted, limbs: lowest }, @negative)
 }
 
 // A number that's a factor of several products, and so is transformed only once.
@@ -337,9 +351,9 @@ fn Multiplier.shortcut(self) -> Shortcut {
 }
 
 pub fn Multiplier.mul(self, other: Long, bits: Int) -> Long {
-  @value.times(@value.view_from(@value.exponent), @shortcut(), other, bits)
+  @value.times(@value.whole(), @shortcut(), other, bits)
 }
 
-pub fn Long.less_multiple(self, a: Multiplier, b: Long, within: Bound) -> Long {
-  @less(a.value, a.shortcut(), b, within)
+pub fn Long.less_multiple(self, a: Multiplier, b: Long, within: Bound, bits: Int) -> Long {
+  @less(a.value, a.shortcut(), b, within, bits)
 }

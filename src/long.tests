@@ -71,12 +71,16 @@ test "a difference from a product is right, though the product wraps around" (mo
   target = a.mul(b, 1 << 20).add(gap)
   expected = target.exactly().sub(a.exactly().mul(b.exactly()))
   within = gap.size().scaled(1)
-  expect encloses(target.less_product(a, b, within).exactly(), expected)
-  expect encloses(target.less_multiple(Multiplier.of(a, 9000, 9000), b, within).exactly(), expected)
+  bits = Sim.below(150 * Int(most) + 1)
+  expect encloses(target.less_product(a, b, within, bits).exactly(), expected)
+  expect encloses(
+    target.less_multiple(Multiplier.of(a, 9000, 9000), b, within, bits).exactly(),
+    expected,
+  )
 
   square = a.squared(1 << 20).add(gap)
   expect encloses(
-    square.less_square(a, within).exactly(),
+    square.less_square(a, within, bits).exactly(),
     square.exactly().sub(a.exactly().mul(a.exactly())),
   )
 }
