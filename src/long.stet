@@ -67,15 +67,16 @@ pub fn Long.mid_size(self) -> Bound {
 // A bound on the true value's size.
 pub fn Long.size(self) -> Bound { @mid_size().add(@error) }
 
-// A bound on the error, as a fraction of any size that the true value could have. The number has
-// to be known to within a third.
-pub fn Long.relative_error(self) -> Bound {
+// A bound on the size of the true value's reciprocal. The number has to be known to within a third.
+pub fn Long.inverse_size(self) -> Bound {
   (value, exponent) = @leading()
-  if value == 0.0 { panic("a number that may be 0 has no relative error") }
-  relative = @error.times(1.5 / value).scaled(-exponent)
-  if relative.exponent > -1 { panic("a number that may be 0 has no relative error") }
-  relative
+  inverse = Bound.of(1.5 / max(value, 1.0), -exponent)
+  if value == 0.0 or @error.mul(inverse).exponent > -1 { panic("a divisor may be 0") }
+  inverse
 }
+
+// A bound on the error, as a fraction of the true value.
+pub fn Long.relative_error(self) -> Bound { @error.mul(@inverse_size()) }
 
 // About how many leading bits are above the error.
 pub fn Long.sure_bits(self) -> Int { @size().exponent - @error.exponent }

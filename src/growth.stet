@@ -1,0 +1,166 @@
+// The series' two long constants, e^(C/2) and 1/C, where C = π √(24n - 1) / 6.
+//
+// One arithmetic-geometric mean gives both, with no need for π itself. Let q = e^(-πτ), and let the
+// θs be Jacobi's series in q. Start from a = θ₃², b = θ₂² and c = θ₄², for which a² = b² + c², and
+// replace them over and over by (a + b) / 2, √(ab) and (a - b) / 2. Then
+//
+//   a and b tend to 1/τ                                           (Gauss)
+//   2 / (πτ) = a₀² - θ₄''/θ₄ - c₀²/2 - c₁² - 2 c₂² - 4 c₃² - ...  (Legendre)
+//
+// The τ that's wanted is √(24n - 1) / 6, over a power of two. So a short guess at its q shows
+// exactly how far off it is, and a few terms of Taylor's series make up the difference.
+import big { Integer }
+import parallel
+import ./bound { Bound }
+import ./exponential
+import ./fixed { Fixed }
+import ./long { Long }
+import ./newton
+import ./pi
+import ./roots
+
+// Up to this many bits, π and the exponential are quicker to compute directly.
+const direct_bits = 3000
+
+// Taylor's series takes this many terms, in blocks of 4, so a guess needs that fraction of the
+// bits.
+const taylor_terms = 16
+
+pub data Growth { exp_half_c: Long, inverse_c: Long }
+
+// Returns both to at least `bits` bits. The divisor is 24n - 1.
+pub fn compute(divisor: Integer, bits: Size) -> Growth {
+  if bits <= direct_bits { return directly(divisor, bits) }
+  improved(compute(divisor, guess_bits(bits)), divisor, bits)
+}
+
+fn guess_bits(bits: Size) -> Size { bits / taylor_terms + 64 }
+
+fn directly(divisor: Integer, bits: Size) -> Growth {
+  // C has up to 33 bits before the point, which don't count toward the precision of e^(C/2).
+  working = bits + 64
+  c = pi.compute(working)
+    .mul(roots.square_root(Fixed.exact(divisor), working))
+    .shortened(working)
+    .div_int(6)
+  Growth {
+    exp_half_c: Long.from_fixed(exponential.exp(c.scaled(-1), bits + 8)),
+    inverse_c: Long.from_fixed(roots.reciprocal(c, bits + 8)),
+  }
+}
+
+fn improved(rough: Growth, divisor: Integer, bits: Size) -> Growth {
+  // A smaller q takes more steps of the mean, and a larger one more terms of the θs.
+  halvings = (rough.exp_half_c.size().exponent / (bits / 48)).bit_width()
+  q = newton.inverse_root(rough.exp_half_c, 1 << halvings, guess_bits(bits))
+    .shortened(guess_bits(bits))
+    .midpoint()
+
+  // The mean loses as many bits as q has zeros, and a few at each step.
+  working = bits + 64
+  mean = Mean.of(q, working - q.size().exponent + 256)
+
+  // This is the guess's τ over the one that's wanted.
+  excess_square = mean.limit_squared.mul(Long.from_fixed(Fixed.exact(divisor)), working)
+    .div_int(9)
+    .scaled(-4 - 2 * halvings)
+  ratio = newton.inverse_root(excess_square, 2, working)
+  inverse_c = mean.legendre_sum.mul(ratio, working).scaled(-2 - halvings)
+
+  // The guess's power is e^(shortfall - C/2).
+  gap = Long.of(1).sub(ratio)
+  shortfall = newton.quotient(gap, inverse_c, gap.sure_bits()).scaled(-1)
+  (correction, power) = parallel.both_complete(
+    () => scaled_exp(shortfall, working),
+    () => {
+      var total = q
+      for _ in 0..halvings { total = total.squared(working) }
+      total.mul_int(last_factorial)
+    },
+  )
+
+  Growth { exp_half_c: newton.quotient(correction, power, working), inverse_c }
+}
+
+// 1/τ² and 2 / (πτ).
+type Mean { limit_squared: Long, legendre_sum: Long }
+
+// As Schönhage noticed, keeping (a² + b²) / 2 means that each step takes only a square and a root.
+fn Mean.of(q: Long, places: Int) -> Mean {
+  thetas = Thetas.of(q, places)
+  var a = thetas.third.squared(places)
+  half_c_squared = thetas.fourth.squared(places).squared(places).scaled(-1)
+  var average = a.squared(places).sub(half_c_squared)
+  var b_squared = average.sub(half_c_squared)
+  var sum =
+    average.sub(newton.quotient(thetas.curvature, thetas.fourth, thetas.curvature.sure_bits()))
+
+  var step = 0
+  loop {
+    step += 1
+    c = newton.square_root(b_squared, b_squared.sure_bits()).sub(a).scaled(-1)  // It's negated.
+    a = a.add(c)
+    c_squared = c.squared(c.sure_bits())
+    b_squared = average.sub(c_squared.scaled(1))
+    average = b_squared.add(c_squared.scaled(-1))
+    sum = sum.sub(c_squared.scaled(step - 1))
+
+    // The next c² is under c⁴ / 16b². The average is within twice that of the limit's square, and
+    // each later c² is under a quarter of the one before.
+    rest = c_squared.size().mul(c_squared.size()).mul(b_squared.inverse_size()).scaled(step)
+    if rest.exponent < sum.error.exponent {
+      return Mean { limit_squared: average.widened(rest), legendre_sum: sum.widened(rest) }
+    }
+  }
+}
+
+// θ₃ = 1 + 2q + 2q⁴ + 2q⁹ + ..., θ₄ is the same in -q, and θ₄'' = 8 (q - 4q⁴ + 9q⁹ - ...).
+type Thetas { third: Long, fourth: Long, curvature: Long }
+
+fn Thetas.of(q: Long, places: Int) -> Thetas {
+  zeros = -q.size().exponent
+  if zeros < 1 { panic("q has to be below 1/2") }
+
+  q_squared = q.squared(places)
+  var even = Long.of(0), odd = q, curvature = q, term = q, ratio = q, j = 2
+  while j * j * zeros < places {
+    bits = places - j * j * zeros + 8
+    ratio = ratio.mul(q_squared, bits)
+    term = term.mul(ratio, bits)
+    if j % 2 == 0 { even = even.add(term) } else { odd = odd.add(term) }
+    curvature = curvature.add(term.mul_int(if j % 2 == 0 { -j * j } else { j * j }))
+    j += 1
+  }
+
+  // Each term that's left out is under half of the one before, even with its factor of j².
+  rest = bound.power_of_two(2 - places)
+  even = even.scaled(1).widened(rest).add(Long.of(1))
+  odd = odd.scaled(1)
+  Thetas {
+    third: even.add(odd),
+    fourth: even.sub(odd),
+    curvature: curvature.widened(rest.times(F64(j * j))).scaled(3),
+  }
+}
+
+const last_factorial = 1_307_674_368_000  // 15!
+
+// Returns 15! e^x for a tiny x. With x⁴ as their variable, the terms take few long products.
+fn scaled_exp(x: Long, places: Int) -> Long {
+  zeros = min(-x.size().exponent, places)
+  if zeros < 1 { panic("the guess at q was too far off") }
+
+  square = x.squared(places - 2 * zeros)
+  powers = [Long.of(1), x, square, square.mul(x, places - 3 * zeros)]
+  fourth = square.squared(places - 4 * zeros)
+
+  // The terms that are left out add up to less than x^16 / 15!.
+  var total = Long.of(0).widened(bound.power_of_two(0)), coefficient = 1
+  for j in reverse 0..taylor_terms {
+    if j % 4 == 3 { total = total.mul(fourth, places - (j + 1) * zeros) }
+    total = total.add(powers[j % 4].shortened(places - j * zeros).mul_int(coefficient))
+    coefficient *= max(j, 1)
+  }
+
+  total
+}
