@@ -41,7 +41,7 @@ fn is_long(acute: Angle, places: Size) -> Bool {
 
 // Returns an angle from 0 to π/2, in lowest terms, that has the same cosine up to its sign, and
 // whether the sign differs.
-fn fold(angle: Angle) -> (Angle, Bool) {
+pub fn fold(angle: Angle) -> (Angle, Bool) {
   half_turn = angle.denominator
   in_turn = angle.numerator.floor_mod(2 * half_turn)
   upper = min(in_turn, 2 * half_turn - in_turn)

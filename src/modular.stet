@@ -40,10 +40,18 @@ fn pow(base: Int, exponent: Int, modulus: Int) -> Int {
   total
 }
 
-// Returns 1/a by Euler's theorem. The prime mustn't divide a.
-pub fn inverse(a: Int, modulus: PrimePower) -> Int {
-  totient = modulus.power - modulus.power / modulus.prime
-  pow(a.floor_mod(modulus.power), totient - 1, modulus.power)
+// Returns 1/a by Euclid's algorithm. The modulus has to be coprime to a.
+pub fn inverse(a: Int, modulus: Int) -> Int {
+  require a > 0, modulus > 0
+
+  // Throughout, small ≡ a · factor and large ≡ a · earlier.
+  var large = modulus, small = a % modulus, earlier = 0, factor = 1
+  while small > 1 {
+    (large, small, earlier, factor) =
+      (small, large % small, factor, earlier - large / small * factor)
+  }
+
+  if factor < 0 { factor + modulus } else { factor }
 }
 
 // Returns a square root of a modulo an odd prime that doesn't divide it, or none if there isn't

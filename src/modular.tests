@@ -31,10 +31,10 @@ test "roots and inverses modulo a prime whose square overflows" (x: u32) {
   a = Int(x) + 1
   root = square_root(mul(a, a, prime), prime)
   expect root == a or root == prime - a
-  expect mul(a, inverse(a, PrimePower { prime, power: prime }), prime) == 1
+  expect mul(a, inverse(a, prime), prime) == 1
 }
 
 test "inverses modulo a prime power" {
-  expect inverse(3, PrimePower { prime: 2, power: 16 }) == 11
-  expect inverse(131, PrimePower { prime: 5, power: 125 }) == 21
+  expect inverse(3, 16) == 11
+  expect inverse(131, 125) == 21
 }

@@ -27,7 +27,7 @@ pub fn Wave.of(n: Int, k: Int) -> Wave? {
     }
 
     root = try root_of_discriminant(n, modulus)
-    turns = modular.mul(root, modular.inverse(12 * k / modulus.power, modulus), modulus.power)
+    turns = modular.mul(root, modular.inverse(12 * k / modulus.power, modulus.power), modulus.power)
     angle = Angle { numerator: 2 * turns, denominator: modulus.power }
     if modulus.prime <= 3 {
       wave.angles.push(angle.complement())
