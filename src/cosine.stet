@@ -42,12 +42,21 @@ fn is_long(acute: Angle, places: Size) -> Bool {
 // Returns an angle from 0 to π/2, in lowest terms, that has the same cosine up to its sign, and
 // whether the sign differs.
 pub fn fold(angle: Angle) -> (Angle, Bool) {
+  (acute, is_negated) = reflect(angle)
+  common = acute.numerator.gcd(acute.denominator)
+  (
+    Angle { numerator: acute.numerator / common, denominator: acute.denominator / common },
+    is_negated,
+  )
+}
+
+// The same, but it keeps the denominator.
+pub inline fn reflect(angle: Angle) -> (Angle, Bool) {
   half_turn = angle.denominator
-  in_turn = angle.numerator.floor_mod(2 * half_turn)
+  in_turn = angle.numerator.abs() % (2 * half_turn)
   upper = min(in_turn, 2 * half_turn - in_turn)
   acute = min(upper, half_turn - upper)
-  common = acute.gcd(half_turn)
-  (Angle { numerator: acute / common, denominator: half_turn / common }, acute != upper)
+  (Angle { numerator: acute, denominator: half_turn }, acute != upper)
 }
 
 // Halving the angle saves terms, but each halving is undone by a squaring, which costs two bits.

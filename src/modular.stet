@@ -59,14 +59,15 @@ pub fn inverse(a: Int, modulus: Int) -> Int {
 pub fn square_root(a: Int, prime: Int) -> Int? {
   require 0 < a < prime
 
-  if not is_square(a, prime) { return none }
-
   var twos = (prime - 1).trailing_zeros(), non_square = 2
   odd = (prime - 1) >> twos
 
   // Throughout, root² = a · excess. Each round lowers the order of excess, which is a power of two.
-  var root = pow(a, (odd + 1) / 2, prime), excess = pow(a, odd, prime)
+  shared = pow(a, odd / 2, prime)
+  var root = mul(a, shared, prime)
+  var excess = mul(root, shared, prime)
   if excess == 1 { return root }
+  if squarings_to_one(excess, prime) == twos { return none }
 
   while is_square(non_square, prime) { non_square += 1 }
   var generator = pow(non_square, odd, prime)  // Its order is 2^twos.

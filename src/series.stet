@@ -10,7 +10,7 @@ import ./exponential
 import ./fixed { Fixed }
 import ./pi
 import ./roots
-import ./wave { Wave }
+import ./wave { Wave, Waves }
 
 // Fewer bits than this would be no faster.
 const min_term_bits = 16
@@ -39,9 +39,10 @@ pub fn sum_stretches(n: Int, terms: Int, guard_bits: Size) -> List<Stretch> {
     places: guard_bits + 2 - divisor.magnitude.bit_length(),
   }
 
+  waves = Waves.up_to(n, terms)
   constants = Constants.new(divisor, plan.term_bits(1))
   parallel.map(split(1, terms, first => max(10 * (first - 1), 1)), ((first, last)) => {
-    raw = sum_terms(n, first, last, plan, constants)
+    raw = sum_terms(waves, first, last, plan, constants)
     Stretch {
       first,
       last,
@@ -95,11 +96,11 @@ fn Constants.new(divisor: Integer, bits: Size) -> Constants {
 }
 
 // Later terms are cheaper, so their batches are longer.
-fn sum_terms(n: Int, first: Int, last: Int, plan: Plan, constants: Constants) -> Subtotal {
+fn sum_terms(waves: Waves, first: Int, last: Int, plan: Plan, constants: Constants) -> Subtotal {
   batches = parallel.map(split(first, last, start => start + start / 32), ((start, end)) => {
     var batch = Subtotal { sum: Fixed.of(0) }
     for k in start..=end {
-      wave = Wave.of(n, k) else continue
+      wave = waves.get(k) else continue
       bits = plan.term_bits(k)
       batch.add(Subtotal {
         sum: constants.term(wave, k, bits).at(plan.places),

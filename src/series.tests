@@ -29,11 +29,12 @@ test "every term is in one stretch, and the bits fall as the terms go on" (
   n: Number,
   terms: Terms,
 ) {
+  waves = Waves.up_to(n, terms)
   var next = 1, most_bits = Int.max_value()
   for stretch in sum_stretches(n, terms, 20) {
     evaluated = List
       .filled_by(terms, i => i + 1)
-      .count(k => stretch.first <= k <= stretch.last and Wave.of(n, k) is not none)
+      .count(k => stretch.first <= k <= stretch.last and waves.get(k) is not none)
     expect stretch.first == next and stretch.subtotal.evaluated == evaluated
     expect most_bits >= stretch.first_bits >= stretch.last_bits
     expect evaluated * stretch.last_bits

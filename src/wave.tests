@@ -3,12 +3,12 @@ import ./helpers { sure_places, to_float }
 import ./pi
 
 type Natural = Int where it >= 0
-type Period = u16 where it > 0
+type ShortPeriod = u16 where it > 0
 
 const short_pi = pi.compute(200)
 
 fn float_value(n: Int, k: Int) -> F64 {
-  wave = Wave.of(n, k) else return 0.0
+  wave = Waves.up_to(n, k).get(k) else return 0.0
   value = wave.value(short_pi, 40)
   expect sure_places(value) >= 40
   to_float(value)
@@ -48,7 +48,7 @@ test "each wave of a short period agrees with Rademacher's definition" {
   }
 }
 
-test "waves agree with Selberg's sum" (n: Natural, k: Period) {
+test "waves agree with Selberg's sum" (n: Natural, k: ShortPeriod) {
   expect float_value(n, k).is_near(by_search(n, k), 1e-9)
 }
 
@@ -56,4 +56,15 @@ test "high prime powers, which may divide 24n - 1" {
   k = each(125, 343, 512, 729, 2 * 625, 25 * 49, 4 * 9 * 5 * 7 * 11)
   for n in 0..130 { expect float_value(n, k).is_near(by_search(n, k), 1e-9) }
   expect float_value(Int.max_value(), k).is_near(by_search(Int.max_value(), k), 1e-9)
+}
+
+test "one table serves every term up to its last, across the sieve's chunks" {
+  n = each(1, 24, 1_000_000_000_000)
+  waves = Waves.up_to(n, 60_000)
+  for k in 1..=60_000 {
+    if k > 300 and k % 499 > 1 and (k - 3 * 8192).abs() > 20 { continue }
+    wave = waves.get(k) else Wave { weight: 0, angles: [] }
+    expect to_float(wave.value(short_pi, 40)).is_near(by_search(n, k), 1e-9)
+    expect wave.angles.all(angle => cosine.fold(angle) == (angle, false) and angle.denominator > 2)
+  }
 }
