@@ -140,10 +140,10 @@ pub fn polynomial(coefficients: [Constant], x: [Row], zeros: Int) -> Lanes {
 }
 
 // Gives each lane the constant that it chooses.
-pub fn chosen(constants: [Constant], choice: fn(Int) -> Int) -> Lanes {
-  var out = List.filled(constants[0].size, [0.0; count])
+pub fn chosen(constants: [Constant], size: Size, choice: fn(Int) -> Int) -> Lanes {
+  var out = List.filled(size, [0.0; count])
   for k in 0..count {
-    for i, digit in constants[choice(k)] { out[i][k] = digit }
+    for i, digit in constants[choice(k)][..size] { out[i][k] = digit }
   }
 
   out
@@ -163,7 +163,9 @@ pub fn powers_of_half(size: Size, halvings: fn(Int) -> Size) -> Lanes {
 
 // A sum of whole numbers, as digits that haven't been carried yet, with the lowest first. It has
 // room for 2^17 of them.
-pub type Total { digits: List<Int> = [] }
+pub type Total { digits: List<Int> }
+
+pub fn Total.new() -> Total { Total { digits: [] } }
 
 // Adds a lane's number times ±2^exponent, rounded down.
 pub fn Total.add(edit self, x: [Row], lane: Int, is_negative: Bool, exponent: Int) {

@@ -99,7 +99,7 @@ test "a polynomial has one rounding for each coefficient" (
 
 test "a total adds up numbers that are each rounded down" (size: SmallSize, seed: u32, shift: i8) {
   x = any_lanes(size, seed)
-  var total = Total {}, expected = Integer.from_int(0)
+  var total = Total(), expected = Integer.from_int(0)
   for k in 0..count {
     total.add(x, k, k % 3 == 0, shift + 5 * k)
     expected = expected.add(

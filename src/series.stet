@@ -9,21 +9,13 @@ import ./cosine
 import ./exponential
 import ./fixed { Fixed }
 import ./pi
+import ./plan { Plan, Subtotal, split }
 import ./roots
+import ./short_terms
 import ./wave { Wave, Waves }
-
-// Fewer bits than this would be no faster.
-const min_term_bits = 16
-
-// What some terms add up to, and the precision that they took. A term that vanishes takes none.
-pub data Subtotal { sum: Fixed, evaluated: Int = 0, bits_spent: Int = 0 }
 
 // The terms from `first` to `last`, whose precision falls from `first_bits` to `last_bits`.
 pub data Stretch { first: Int, last: Int, first_bits: Int, last_bits: Int, subtotal: Subtotal }
-
-// How precise the terms have to be. They're added up before the factor 2 / (24n - 1) is applied,
-// with `places` places. e^C has at most `growth_bits` bits before the point.
-type Plan { growth_bits: Size, places: Int } where -128 <= places <= 1 << 57
 
 // What all terms share, to the first term's precision.
 type Constants { pi: Fixed, inverse_c: Fixed, exp_minus_c: Fixed }
@@ -34,15 +26,15 @@ pub fn sum_stretches(n: Int, terms: Int, guard_bits: Size) -> List<Stretch> {
   require n >= 1, terms >= 1
 
   divisor = Integer.from_int(n).mul_int(24).sub_int(1)
-  plan = Plan {
-    growth_bits: ((n.isqrt() + 1) * 3_700_657).ceil_div(1_000_000),  // π √(2/3) / ln 2, rounded up
-    places: guard_bits + 2 - divisor.magnitude.bit_length(),
-  }
-
+  plan = Plan.new(n, divisor, guard_bits)
   waves = Waves.up_to(n, terms)
+  long_terms = terms.partition_point(before => plan.term_bits(before + 1) > short_terms.max_bits)
+
   constants = Constants.new(divisor, plan.term_bits(1))
+  short_constants = short_terms.Constants.new(divisor, min(plan.term_bits(1), short_terms.max_bits))
   parallel.map(split(1, terms, first => max(10 * (first - 1), 1)), ((first, last)) => {
-    raw = sum_terms(waves, first, last, plan, constants)
+    var raw = sum_terms(waves, first, min(last, long_terms), plan, constants)
+    raw.add(short_terms.sum(max(first, long_terms + 1), last, waves, plan, short_constants))
     Stretch {
       first,
       last,
@@ -51,31 +43,6 @@ pub fn sum_stretches(n: Int, terms: Int, guard_bits: Size) -> List<Stretch> {
       subtotal: Subtotal { ..raw, sum: raw.sum.scaled(1).at(guard_bits + 2).div(divisor) },
     }
   })
-}
-
-// Cuts a range of terms into pieces. `last_of` says where a piece that starts at some term ends.
-fn split(first: Int, last: Int, last_of: fn(Int) -> Int) -> List<(Int, Int)> {
-  var pieces = List<(Int, Int)>(), start = first
-  while start <= last {
-    end = min(last_of(start), last)
-    pieces.push((start, end))
-    start = end + 1
-  }
-
-  pieces
-}
-
-// The k-th term is about the k-th root of the first, so it has a k-th of the bits before the point.
-fn Plan.term_bits(self, k: Int) -> Int {
-  require k >= 1
-
-  max(@growth_bits.ceil_div(k) + @places + 4, min_term_bits)
-}
-
-// A later term never takes more bits than an earlier one.
-pub proof fn precision_falls(plan: Plan, earlier: Int, later: Int) {
-  require 1 <= earlier <= later <= Int.max_value()
-  claim plan.term_bits(later) <= plan.term_bits(earlier)
 }
 
 fn Constants.new(divisor: Integer, bits: Size) -> Constants {
@@ -115,12 +82,6 @@ fn sum_terms(waves: Waves, first: Int, last: Int, plan: Plan, constants: Constan
   var total = Subtotal { sum: Fixed.of(0) }
   for batch in reverse batches { total.add(batch) }
   total
-}
-
-fn Subtotal.add(edit self, other: Subtotal) {
-  @sum = @sum.add(other.sum)
-  @evaluated += other.evaluated
-  @bits_spent += other.bits_spent
 }
 
 // Returns wave · (2 cosh x - 2 sinh x / x).

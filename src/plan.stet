@@ -1,0 +1,59 @@
+// How precise each of the series' terms has to be, and what the terms add up to.
+import big { Integer }
+import ./fixed { Fixed }
+
+// Fewer bits than this would be no faster.
+const min_term_bits = 16
+
+// The terms are added up before the factor 2 / (24n - 1) is applied, and each is rounded down to
+// `places` places. e^C has at most `growth_bits` bits before the point.
+pub data Plan { growth_bits: Size, places: Int } where -128 <= places <= 1 << 57
+
+// Plans for terms that have about `guard_bits` places once they're divided by 24n - 1.
+pub fn Plan.new(n: Int, divisor: Integer, guard_bits: Size) -> Plan {
+  require n >= 1
+
+  Plan {
+    growth_bits: ((n.isqrt() + 1) * 3_700_657).ceil_div(1_000_000),  // π √(2/3) / ln 2, rounded up
+    places: guard_bits + 2 - divisor.magnitude.bit_length(),
+  }
+}
+
+// The k-th term is about the k-th root of the first, so it has a k-th of the bits before the point.
+pub fn Plan.term_bits(self, k: Int) -> Int {
+  require k >= 1
+
+  max(@growth_bits.ceil_div(k) + @places + 4, min_term_bits)
+}
+
+// A later term never takes more bits than an earlier one.
+pub proof fn precision_falls(plan: Plan, earlier: Int, later: Int) {
+  require 1 <= earlier <= later <= Int.max_value()
+  claim plan.term_bits(later) <= plan.term_bits(earlier)
+}
+
+// What some terms add up to, and the precision that they took. A term that vanishes takes none.
+pub data Subtotal { sum: Fixed, evaluated: Int = 0, bits_spent: Int = 0 }
+
+pub fn Plan.nothing(self) -> Subtotal {
+  Subtotal { sum: Fixed.exact(Integer.from_int(0), @places) }
+}
+
+pub fn Subtotal.add(edit self, other: Subtotal) {
+  if other.evaluated == 0 { return }
+  @sum = @sum.add(other.sum)
+  @evaluated += other.evaluated
+  @bits_spent += other.bits_spent
+}
+
+// Cuts a range of terms into pieces. `last_of` says where a piece that starts at some term ends.
+pub fn split(first: Int, last: Int, last_of: fn(Int) -> Int) -> List<(Int, Int)> {
+  var pieces = List<(Int, Int)>(), start = first
+  while start <= last {
+    end = min(last_of(start), last)
+    pieces.push((start, end))
+    start = end + 1
+  }
+
+  pieces
+}

@@ -1,0 +1,288 @@
+// The later terms, which are short and many. They're evaluated 32 at a time, each in its own lane,
+// by Taylor's series of a halved argument.
+//
+// With x = C/k = j ln 2 + y, a term is
+//
+//   2^j · wave · (e^y (1 - k/C) + 4^-j e^-y (1 + k/C))
+import big { Integer, Nat }
+import parallel
+import ./fixed { Fixed }
+import ./lanes { Constant, Lanes, Total, digit_bits, row }
+import ./pi
+import ./plan { Plan, Subtotal, split }
+import ./roots
+import ./wave { Wave, Waves }
+
+// Longer terms are quicker one at a time. This was found by timing.
+pub const max_bits = 1500
+
+// No series needs more terms than this, which keeps `lanes.ratio` exact.
+const max_term = (1 << 29) - 1
+
+// What the short terms share. C is `doublings` times ln 2, plus `leftover`.
+pub type Constants {
+  doublings: Int,
+  leftover: Fixed,
+  ln_two: Fixed,
+  pi: Fixed,
+  inverse_c: Constant,
+  inverse_factorials: List<Constant>,
+  cosine_coefficients: List<Constant>,
+  common_cosines: List<Constant>,  // The products of none, either or both of cos π/4 and cos π/6.
+}
+
+// Prepares for terms of up to `bits` bits. The divisor is 24n - 1.
+pub fn Constants.new(divisor: Integer, bits: Size) -> Constants {
+  require bits <= max_bits
+
+  // This allows for the largest weight and k/C. Multiples of these constants have up to 35 bits
+  // more.
+  longest = Method.new(bits + 10, 16)
+  size = longest.size + 2
+  working = digit_bits * size + 64
+
+  long_pi = pi.compute(working)
+  c = long_pi.mul(roots.square_root(Fixed.exact(divisor), working)).at(working).div_int(6)
+  ln_two = ln_two(working)
+  quotient = c.at(80).mid.div_rem_floor(ln_two.at(80).mid) else panic("ln 2 isn't 0")
+  doublings = quotient.quotient.to_int() else panic("C is below 2^34")
+
+  // No method has more digits, or an argument above 1/2.
+  terms = longest.series_terms(1) + 1
+  var inverse_factorials = List<Fixed>(), latest = Fixed.of(1).at(working)
+  while inverse_factorials.size < terms {
+    inverse_factorials.push(latest)
+    latest = latest.div_int(inverse_factorials.size)
+  }
+
+  Constants {
+    doublings,
+    leftover: c.sub(ln_two.mul(Fixed.of(doublings))),
+    ln_two,
+    pi: long_pi,
+    inverse_c: lanes.constant(roots.reciprocal(c, working), size),
+    inverse_factorials: inverse_factorials.map(x => lanes.constant(x, size)),
+    cosine_coefficients: List.filled_by(inverse_factorials.size / 2, j => {
+      lanes.constant(
+        if j % 2 == 0 { inverse_factorials[2 * j] } else { inverse_factorials[2 * j].neg() },
+        size,
+      )
+    }),
+    common_cosines: [16, 8, 12, 6].map(
+      n => lanes.constant(roots.square_root(Fixed.of(n), working).scaled(-2), size)
+    ),
+  }
+}
+
+// ln 2 = 2 (1/3 + 1/(3 · 3³) + 1/(5 · 3⁵) + ...)
+fn ln_two(places: Size) -> Fixed {
+  terms = places / 3 + 1
+  (sum, denominator) = ln_two_terms(0, terms)
+  Fixed.exact(sum.mul_int(6), 0)
+    .at(places)
+    .div(denominator.mul(Integer.from_int(9).pow(terms)))
+    .widened(Fixed.power_of_two(-places))
+}
+
+// Returns Σ 9^(to - 1 - j) / (2j + 1), as a fraction.
+fn ln_two_terms(from: Int, to: Int) -> (Integer, Integer) {
+  if to - from == 1 { return (Integer.from_int(1), Integer.from_int(2 * from + 1)) }
+
+  middle = (from + to) / 2
+  (left, left_denominator) = ln_two_terms(from, middle)
+  (right, right_denominator) = ln_two_terms(middle, to)
+  scaled = left.mul(Integer.from_int(9).pow(to - middle))
+  (
+    scaled.mul(right_denominator).add(right.mul(left_denominator)),
+    left_denominator.mul(right_denominator),
+  )
+}
+
+// How many digits a window's numbers have, and how often their arguments are halved.
+type Method { size: Size, exp_halvings: Int, cos_halvings: Int }
+
+// Chooses a method that gets a term, without its weight or 2^j, to within 2^-(bits + 1), if
+// 1 + k/C is at most F = 2^factor_bits.
+//
+// Count errors in units of the last digit, and let ρ be one operation's. A series of N terms is off
+// by at most (N + 3) ρ, with its argument's error and the terms that are left out. Each squaring
+// then doubles the error of an exponential, and each doubling of an angle multiplies a cosine's by
+// 4. So each is within E = 2 · 4^cos_halvings (N + 4) ρ, and (N + 4) ρ is below 8 (size + 4)². A
+// term has at most ten cosines, and its other factor is at most 3F, so it's within 64 F E.
+fn Method.new(bits: Size, factor_bits: Int) -> Method {
+  cos_halvings = max((bits / 4).isqrt() - 2, 2)
+  spare = 12 + factor_bits + 2 * cos_halvings + 2 * (bits / 16 + 8).bit_width()
+  Method {
+    size: (bits + spare).ceil_div(digit_bits) + 1,
+    exp_halvings: 3 * cos_halvings / 2,
+    cos_halvings,
+  }
+}
+
+// How many terms of e^x leave out less than half a unit, if x is at most 2^-zeros.
+fn Method.series_terms(self, zeros: Int) -> Int {
+  var terms = 0, skipped_bits = 0
+  while skipped_bits < digit_bits * (@size - 1) + 2 {
+    terms += 1
+    skipped_bits += zeros + terms.bit_width() - 1
+  }
+
+  terms
+}
+
+// Adds up the terms from `first` to `last`, in windows whose terms need about the same bits.
+pub fn sum(first: Int, last: Int, waves: Waves, plan: Plan, constants: Constants) -> Subtotal {
+  require last <= max_term
+
+  windows = split(first, last, start => start + (start / 8).clamp(96, 4096))
+  var total = plan.nothing()
+  for part in reverse parallel.map(
+    windows,
+    ((start, end)) => constants.sum_window(start, end, waves, plan),
+  ) {
+    total.add(part)
+  }
+
+  total
+}
+
+// A wave's cosines of π/4 and π/6 have been taken out, and `common` says which it had.
+type Term { k: Int, wave: Wave, common: Int }
+
+fn Term.new(k: Int, take wave: Wave) -> Term {
+  var common = 0
+  wave.angles.retain(angle => {
+    found = Int(angle.denominator == 4) + 2 * Int(angle.denominator == 6)
+    common += found
+    found == 0
+  })
+
+  Term { k, wave, common }
+}
+
+fn Constants.sum_window(self, first: Int, last: Int, waves: Waves, plan: Plan) -> Subtotal {
+  // Terms with as many cosines go side by side, so that few lanes are idle.
+  var by_cosines = List.filled(11, List<Term>()), weight_bits = 0, bits_spent = 0
+  for k in first..=last {
+    term = Term.new(k, waves.get(k) else continue)
+    weight_bits = max(weight_bits, term.wave.weight.trailing_zeros())
+    bits_spent += plan.term_bits(k)
+    by_cosines[term.wave.angles.size].push(term)
+  }
+
+  var terms = List<Term>()
+  for group in take by_cosines { terms.append(group) }
+
+  // This makes each term right to a quarter of a unit, before it's rounded down.
+  bits = max(plan.term_bits(first), @doublings / first + plan.places + weight_bits + 2)
+  factor_bits = (2 * last).ceil_div(@doublings).bit_width()
+  if factor_bits > 16 { panic("the series went on for far too long") }
+
+  window =
+    Window.new(self, Method.new(bits, factor_bits), 2 * (@doublings / last) > bits + factor_bits)
+  var total = Total()
+  for batch in terms.chunks(lanes.count) {
+    values = window.values(batch)
+    for lane, term in batch {
+      exponent = @doublings / term.k + plan.places + term.wave.weight.trailing_zeros()
+      total.add(values, lane, term.wave.weight < 0, exponent)
+    }
+  }
+
+  error = Nat.from_u64(u64(2 * terms.size))
+  Subtotal {
+    sum: Fixed { mid: total.value(), error, places: plan.places },
+    evaluated: terms.size,
+    bits_spent,
+  }
+}
+
+// The constants, halved for one method. `only_grows` says that the terms' second parts are too
+// small to matter.
+type Window {
+  constants: read Constants,
+  method: Method,
+  only_grows: Bool,
+  leftover: Constant,
+  ln_two: Constant,
+  pi: Constant,
+  exp_terms: Int,
+  cos_terms: Int,
+}
+
+fn Window.new(constants: Constants, method: Method, only_grows: Bool) -> Window {
+  Window {
+    constants,
+    method,
+    only_grows,
+    leftover: lanes.constant(constants.leftover.scaled(-method.exp_halvings), method.size),
+    ln_two: lanes.constant(constants.ln_two.scaled(-method.exp_halvings), method.size),
+    pi: lanes.constant(constants.pi.scaled(-method.cos_halvings), method.size),
+    exp_terms: method.series_terms(method.exp_halvings),
+    cos_terms: method.series_terms(method.cos_halvings - 1).ceil_div(2),
+  }
+}
+
+// Returns each term without its weight or 2^j. Any spare lanes repeat the last term.
+fn Window.values(self, batch: [Term]) -> Lanes {
+  var ks = [1; lanes.count]
+  for lane in 0..lanes.count { ks[lane] = batch[min(lane, batch.size - 1)].k }
+
+  doublings = @constants.doublings
+  y = lanes.ratio(
+    row(lane => F64(doublings % ks[lane])),
+    @ln_two,
+    @leftover,
+    row(lane => F64(ks[lane])),
+  )
+  var value = lanes.mul(@exp(y), @one_plus_over_c(row(lane => F64(-ks[lane]))))
+  if not @only_grows {
+    shrinking = lanes.mul(
+      @exp(y.map(digits => row(lane => -digits[lane]))),
+      @one_plus_over_c(row(lane => F64(ks[lane]))),
+    )
+    scale = lanes.powers_of_half(@method.size, lane => 2 * (doublings / ks[lane]))
+    value = lanes.add(value, lanes.mul(shrinking, scale))
+  }
+
+  common = lanes.chosen(
+    @constants.common_cosines,
+    @method.size,
+    lane => batch[min(lane, batch.size - 1)].common,
+  )
+  value = lanes.mul(value, common)
+  for slot in 0..batch[batch.size - 1].wave.angles.size {
+    var numerators = [0.0; lanes.count], denominators = [1.0; lanes.count]
+    for lane, term in batch {
+      angle = term.wave.angles.get(slot) else continue
+      (numerators[lane], denominators[lane]) = (F64(angle.numerator), F64(angle.denominator))
+    }
+
+    value = lanes.mul(value, @cos(lanes.ratio(numerators, @pi, [], denominators)))
+  }
+
+  value
+}
+
+// Two more digits make up for multiplying the constant's error.
+fn Window.one_plus_over_c(self, ks: lanes.Row) -> Lanes {
+  var sum = lanes.ratio(ks, @constants.inverse_c[..@method.size + 2], [1.0], [1.0; lanes.count])
+  sum.truncate(@method.size)
+  sum
+}
+
+fn Window.exp(self, halved: Lanes) -> Lanes {
+  var value =
+    lanes.polynomial(@constants.inverse_factorials[..@exp_terms], halved, @method.exp_halvings)
+  for _ in 0..@method.exp_halvings { value = lanes.square(value) }
+  value
+}
+
+// An angle is at most π/2 before it's halved.
+fn Window.cos(self, halved: Lanes) -> Lanes {
+  zeros = 2 * (@method.cos_halvings - 1)
+  var value =
+    lanes.polynomial(@constants.cosine_coefficients[..@cos_terms], lanes.square(halved), zeros)
+  for _ in 0..@method.cos_halvings { value = lanes.square(value, 2.0, -1.0) }
+  value
+}
