@@ -12,10 +12,10 @@ const short_pi = pi.compute(cosine.places_of_pi(400))
 // An angle between 0 and π/2 in lowest terms, and how many places of its cosine are needed.
 pub data Need { angle: Angle, places: Size }
 
-// Returns the cosines of angles that have one denominator. Needs with more places have to come
-// first, or their cosines may be too rough. Only the first is worked out afresh, and the others are
-// multiples of it.
-pub fn cosines(needs: [Need]) -> Map<Angle, Long> {
+// Returns the cosines of angles that have one denominator. Only the longest is worked out afresh,
+// and the others are multiples of it.
+pub fn cosines(unsorted: [Need]) -> Map<Angle, Long> {
+  needs = unsorted.sorted_by(need => -need.places)
   first = needs.first() else return Map()
   (base, order) = (first.angle.numerator, first.angle.denominator)
 
@@ -111,7 +111,7 @@ fn improved(rough: Long, angle: Angle, places: Size) -> Long {
 
 // Returns T_j(c) and T_(j + 1)(c).
 fn neighbors(c: Long, j: Int, places: Int) -> (Long, Long) {
-  if j == 1 { return (c, doubled(c, places)) }
+  if j == 1 { return (copy c, doubled(c, places)) }
 
   (low, high) = neighbors(c, j / 2, places)
   middle = between(low, high, c, places)

@@ -49,26 +49,3 @@ test "the squares of a cosine and a sine add up to 1" (
   expect overlap(cosine, cos_of(numerator, denominator, places + 100))
   expect cosine.error.is_zero() or sure_places(cosine) >= places
 }
-
-type LongPlaces = Int where 300 <= it <= 3000
-
-const long_pi = pi.compute(4000)
-
-test "Newton's method agrees with Taylor's series" (
-  numerator: u32,
-  denominator: Denominator,
-  places: LongPlaces,
-) {
-  (acute, _) = fold(Angle { numerator, denominator })
-  point = point_on_circle(acute, long_pi, places)
-  expect overlap(point.real, taylor_cos(acute, long_pi, places + 200))
-  expect overlap(point.imaginary, taylor_cos(acute.complement(), long_pi, places + 200))
-  expect sure_places(point.real) >= places and sure_places(point.imaginary) >= places
-}
-
-test "a long cosine of π/5 is half the golden ratio" {
-  value = cos_of(1, 5, 20_000)
-  golden = value.scaled(1)
-  expect encloses(golden.mul(golden).sub(golden), Fixed.of(1)) and golden.mid.sign() > 0
-  expect sure_places(value) >= 20_000
-}

@@ -34,7 +34,7 @@ pub fn compute(divisor: Integer, bits: Size) -> Growth {
   improved(compute(divisor, guess_bits(bits)), divisor, bits)
 }
 
-fn guess_bits(bits: Size) -> Size { bits / taylor_terms + 64 }
+pub fn guess_bits(bits: Size) -> Size { bits / taylor_terms + 64 }
 
 fn directly(divisor: Integer, bits: Size) -> Growth {
   // C has up to 33 bits before the point, which don't count toward the precision of e^(C/2).
@@ -49,7 +49,8 @@ fn directly(divisor: Integer, bits: Size) -> Growth {
   }
 }
 
-fn improved(rough: Growth, divisor: Integer, bits: Size) -> Growth {
+// Returns both to at least `bits` bits, from a guess that has `guess_bits` of them.
+pub fn improved(rough: Growth, divisor: Integer, bits: Size) -> Growth {
   // A smaller q takes more steps of the mean, and a larger one more terms of the θs.
   halvings = (rough.exp_half_c.size().exponent / (bits / 48)).bit_width()
   q = newton.inverse_root(rough.exp_half_c, 1 << halvings, guess_bits(bits))
@@ -128,7 +129,7 @@ fn Thetas.of(q: Long, places: Int) -> Thetas {
     ratio = ratio.mul(q_squared, bits)
     term = term.mul(ratio, bits)
     if j % 2 == 0 { even = even.add(term) } else { odd = odd.add(term) }
-    curvature = curvature.add(term.mul_int(if j % 2 == 0 { -j * j } else { j * j }))
+    curvature = curvature.add((copy term).mul_int(if j % 2 == 0 { -j * j } else { j * j }))
     j += 1
   }
 

@@ -126,7 +126,7 @@ fn try_guess(x: Long, degree: Degree, bits: Int) -> (Long, Long, Long) {
 }
 
 fn power(base: Long, exponent: Degree, bits: Int) -> Long {
-  if exponent == 1 { return base }
+  if exponent == 1 { return copy base }
 
   square = power(base, exponent / 2, bits).squared(bits)
   if exponent % 2 == 0 { square } else { square.mul(base, bits) }

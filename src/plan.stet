@@ -57,3 +57,13 @@ pub fn split(first: Int, last: Int, last_of: fn(Int) -> Int) -> List<(Int, Int)>
 
   pieces
 }
+
+// The report adds up term 1, terms 2 to 10, terms 11 to 100 and so on.
+pub fn stretches(terms: Int) -> List<(Int, Int)> {
+  split(1, terms, first => max(10 * (first - 1), 1))
+}
+
+// Which of those a term is in.
+pub fn stretch_of(k: Int) -> Int {
+  if k <= 1 { 0 } else { (k - 1).ilog10() + 1 }
+}

@@ -1,24 +1,16 @@
 // Rademacher's series, with each term computed to only the bits that it needs:
 //
 //   p(n) = 4 / (24n - 1) · Σ wave(n, k) · (cosh x - sinh x / x),  x = C / k,  C = π √(24n - 1) / 6
-//
-// Only e^-C is computed as an exponential. Each term shortens it, and takes a root to get e^x.
 import big { Integer }
 import parallel
-import ./cosine
-import ./exponential
-import ./fixed { Fixed }
-import ./pi
-import ./plan { Plan, Subtotal, split }
-import ./roots
+import ./growth
+import ./long_terms
+import ./plan { Plan, Subtotal, stretches }
 import ./short_terms
-import ./wave { Wave, Waves }
+import ./wave { Waves }
 
 // The terms from `first` to `last`, whose precision falls from `first_bits` to `last_bits`.
 pub data Stretch { first: Int, last: Int, first_bits: Int, last_bits: Int, subtotal: Subtotal }
-
-// What all terms share, to the first term's precision.
-type Constants { pi: Fixed, inverse_c: Fixed, exp_minus_c: Fixed }
 
 // Adds up term 1, terms 2 to 10, terms 11 to 100 and so on. Each term is rounded to about
 // `guard_bits` places.
@@ -27,14 +19,12 @@ pub fn sum_stretches(n: Int, terms: Int, guard_bits: Size) -> List<Stretch> {
 
   divisor = Integer.from_int(n).mul_int(24).sub_int(1)
   plan = Plan.new(n, divisor, guard_bits)
-  waves = Waves.up_to(n, terms)
-  long_terms = terms.partition_point(before => plan.term_bits(before + 1) > short_terms.max_bits)
-
-  constants = Constants.new(divisor, plan.term_bits(1))
-  short_constants = short_terms.Constants.new(divisor, min(plan.term_bits(1), short_terms.max_bits))
-  parallel.map(split(1, terms, first => max(10 * (first - 1), 1)), ((first, last)) => {
-    var raw = sum_terms(waves, first, min(last, long_terms), plan, constants)
-    raw.add(short_terms.sum(max(first, long_terms + 1), last, waves, plan, short_constants))
+  parts = sum_parts(n, terms, divisor, plan)
+  ranges = stretches(terms)
+  List.filled_by(ranges.size, index => {
+    var raw = plan.nothing()
+    for part in parts { raw.add(part.get(index) else continue) }
+    (first, last) = ranges[index]
     Stretch {
       first,
       last,
@@ -45,50 +35,35 @@ pub fn sum_stretches(n: Int, terms: Int, guard_bits: Size) -> List<Stretch> {
   })
 }
 
-fn Constants.new(divisor: Integer, bits: Size) -> Constants {
-  // C has up to 33 bits before the point, which don't count toward the precision of e^-C.
-  working = bits + 64
-  (long_pi, root) = parallel.both_complete(
-    () => pi.compute(cosine.places_of_pi(working)),
-    () => roots.square_root(Fixed.exact(divisor), working),
+// Returns what each of several parts of the series adds to each stretch.
+fn sum_parts(n: Int, terms: Int, divisor: Integer, plan: Plan) -> List<List<Subtotal>> {
+  last_long = terms.partition_point(before => plan.term_bits(before + 1) > short_terms.max_bits)
+  if last_long == 0 { return [sum_short(n, 1, terms, divisor, plan)] }
+
+  families = long_terms.families(last_long, Waves.up_to(n, last_long), plan)
+  bits = families[0].bits()
+  guess = growth.compute(divisor, growth.guess_bits(bits))
+
+  // The constants take one long chain of steps, so the other cores have all that needs only a
+  // guess.
+  heavy = families.partition_point(family => family.bits() > growth.guess_bits(bits))
+  (constants, (cosines, light, short)) = parallel.both_complete(
+    () => growth.improved(guess, divisor, bits),
+    () => {
+      cosines = long_terms.shared_cosines(families)
+      light = long_terms.sum(families[heavy..], guess, cosines, plan)
+      (cosines, light, sum_short(n, last_long + 1, terms, divisor, plan))
+    },
   )
 
-  c = long_pi.mul(root).shortened(working).div_int(6)
-  (exp_minus_c, inverse_c) = parallel.both_complete(
-    () => exponential.exp(c.neg(), bits + 8),
-    () => roots.reciprocal(c, bits),
-  )
-
-  Constants { pi: long_pi, inverse_c, exp_minus_c }
+  [short, light, long_terms.sum(families[..heavy], constants, cosines, plan)]
 }
 
-// Later terms are cheaper, so their batches are longer.
-fn sum_terms(waves: Waves, first: Int, last: Int, plan: Plan, constants: Constants) -> Subtotal {
-  batches = parallel.map(split(first, last, start => start + start / 32), ((start, end)) => {
-    var batch = Subtotal { sum: Fixed.of(0) }
-    for k in start..=end {
-      wave = waves.get(k) else continue
-      bits = plan.term_bits(k)
-      batch.add(Subtotal {
-        sum: constants.term(wave, k, bits).at(plan.places),
-        evaluated: 1,
-        bits_spent: bits,
-      })
-    }
+fn sum_short(n: Int, first: Int, last: Int, divisor: Integer, plan: Plan) -> List<Subtotal> {
+  if first > last { return [] }
 
-    batch
-  })
-
-  var total = Subtotal { sum: Fixed.of(0) }
-  for batch in reverse batches { total.add(batch) }
-  total
-}
-
-// Returns wave · (2 cosh x - 2 sinh x / x).
-fn Constants.term(self, wave: Wave, k: Int, bits: Size) -> Fixed {
-  growing = roots.inverse_root(@exp_minus_c, k, bits)
-  shrinking = roots.aligned_reciprocal(growing)
-  inverse_x = @inverse_c.shortened(bits + 8).mul(Fixed.of(k))
-  size = growing.add(shrinking).sub(growing.sub(shrinking).mul(inverse_x).at(growing.places))
-  size.mul(wave.value(@pi, bits))
+  waves = Waves.up_to(n, last)
+  constants = short_terms.Constants.new(divisor, plan.term_bits(first))
+  stretches(last)
+    .map(((start, end)) => short_terms.sum(max(start, first), end, waves, plan, constants))
 }

@@ -5,7 +5,6 @@
 // theorem splits that sum into a factor for each prime power of 12k. Each has at most one pair of
 // roots ±x that don't cancel, so a few cosines do the work of a sum of k terms.
 import ./cosine { Angle }
-import ./fixed { Fixed }
 import ./modular { PrimePower }
 
 // The weight, which is a power of two or its negative, times the product of the angles' cosines.
@@ -164,15 +163,4 @@ fn lifted(n: Int, first_digit: Int, modulus: PrimePower) -> Int {
   }
 
   root
-}
-
-// Returns the value to within 2^-places.
-pub fn Wave.value(self, pi: Fixed, places: Size) -> Fixed {
-  working = places + @weight.abs().bit_width() + (4 * @angles.size).bit_width()
-  var product = Fixed.of(1)
-  for angle in @angles {
-    product = product.mul(cosine.cos(angle, pi, working)).at(working)
-  }
-
-  product.mul(Fixed.of(@weight))
 }

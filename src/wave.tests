@@ -1,6 +1,7 @@
 import math
 import ./helpers { sure_places, to_float }
 import ./pi
+import ./plain { wave_value }
 
 type Natural = Int where it >= 0
 type ShortPeriod = u16 where it > 0
@@ -9,7 +10,7 @@ const short_pi = pi.compute(200)
 
 fn float_value(n: Int, k: Int) -> F64 {
   wave = Waves.up_to(n, k).get(k) else return 0.0
-  value = wave.value(short_pi, 40)
+  value = wave_value(wave, short_pi, 40)
   expect sure_places(value) >= 40
   to_float(value)
 }
@@ -64,7 +65,7 @@ test "one table serves every term up to its last, across the sieve's chunks" {
   for k in 1..=60_000 {
     if k > 300 and k % 499 > 1 and (k - 3 * 8192).abs() > 20 { continue }
     wave = waves.get(k) else Wave { weight: 0, angles: [] }
-    expect to_float(wave.value(short_pi, 40)).is_near(by_search(n, k), 1e-9)
+    expect to_float(wave_value(wave, short_pi, 40)).is_near(by_search(n, k), 1e-9)
     expect wave.angles.all(angle => cosine.fold(angle) == (angle, false) and angle.denominator > 2)
   }
 }

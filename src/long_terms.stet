@@ -1,0 +1,160 @@
+// The earlier terms, which are long and few. They're evaluated in families, by the largest prime p
+// of k. A family takes the p-th root of e^C once, and gets each later e^(C/k) as a low root of an
+// earlier one. Cosines are shared too, among the terms whose angles have one denominator.
+import parallel
+import ./chebyshev { Need }
+import ./cosine { Angle }
+import ./growth { Growth }
+import ./long { Long }
+import ./modular
+import ./newton
+import ./plan { Plan, Subtotal, split, stretch_of }
+import ./wave { Wave, Waves }
+
+// A term's work is done with this many bits more than it's allotted, and those of its weight.
+const spare_bits = 10
+
+// The terms whose largest prime is the same, in order. Term 1 is a family of its own.
+pub data Family { prime: Int, terms: List<Term>, has_own_cosines: Bool }
+
+// `parent` is k without its smallest prime. A wave vanishes if its parent's does.
+pub data Term { k: Int, parent: Int, wave: Wave, working_bits: Size }
+
+// Returns the families of the terms up to `last`, by increasing prime.
+pub fn families(last: Int, waves: Waves, plan: Plan) -> List<Family> {
+  var by_prime = Map<Int, List<Term>>()
+  for k in 1..=last {
+    wave = waves.get(k) else continue
+    factors = modular.factor(k)
+    working_bits = plan.term_bits(k) + spare_bits + wave.weight.trailing_zeros()
+    parent = k / (factors.first()?.prime else 1)
+    by_prime.get_or_insert(factors.last()?.prime else 1, [])
+      .push(Term { k, parent, wave, working_bits })
+  }
+
+  // Only its own family can be divisible by a large prime.
+  by_prime.map((prime, terms) => Family {
+    prime,
+    terms,
+    has_own_cosines: prime > max(last / prime, 3),
+  })
+}
+
+// How precise the constants have to be for this family.
+pub fn Family.bits(self) -> Size { @terms[0].working_bits + 8 }
+
+fn Family.owns(self, angle: Angle) -> Bool { @has_own_cosines and angle.denominator == @prime }
+
+pub type Cosines = Map<Angle, Long>
+
+// Returns the cosines that several families may need.
+pub fn shared_cosines(families: [Family]) -> Cosines {
+  var by_denominator = Map<Int, List<Need>>()
+  for family in families {
+    for term in family.terms {
+      for angle in term.wave.angles {
+        if family.owns(angle) { continue }
+        by_denominator.get_or_insert(angle.denominator, [])
+          .push(Need { angle, places: term.working_bits })
+      }
+    }
+  }
+
+  var all = Cosines()
+  for found in take parallel.map(by_denominator.values(), needs => chebyshev.cosines(needs)) {
+    for angle, value in take found { all[angle] = value }
+  }
+
+  all
+}
+
+// Returns what the families add to each stretch.
+pub fn sum(families: [Family], growth: Growth, cosines: Cosines, plan: Plan) -> List<Subtotal> {
+  first = families.first() else return []
+  exp_c = growth.exp_half_c.squared(first.bits())
+
+  // Later families are cheaper, so their batches are longer.
+  batches = split(0, families.size - 1, start => start + start / 16)
+  parts = parallel.map(batches, ((start, end)) => {
+    var subtotals = List<Subtotal>()
+    for family in families[start..=end] {
+      family.add_to(edit subtotals, exp_c, growth, cosines, plan)
+    }
+
+    subtotals
+  })
+
+  var total = List<Subtotal>()
+  for part in reverse parts {
+    for stretch, subtotal in part { add_to_stretch(edit total, stretch, subtotal, plan) }
+  }
+
+  total
+}
+
+fn add_to_stretch(edit subtotals: List<Subtotal>, stretch: Int, more: Subtotal, plan: Plan) {
+  subtotals.grow_to(stretch + 1, plan.nothing())
+  subtotals[stretch].add(more)
+}
+
+fn Family.add_to(
+  self,
+  edit subtotals: List<Subtotal>,
+  exp_c: Long,
+  growth: Growth,
+  shared: Cosines,
+  plan: Plan,
+) {
+  own = chebyshev.cosines(@terms.filter_map(term => {
+    Need {
+      angle: try term.wave.angles.first_where(angle => @owns(angle)),
+      places: term.working_bits,
+    }
+  }))
+
+  var parents = Map<Int, Long>()
+  for term in @terms {
+    // A child's weight may be larger than its parent's.
+    root = match term.k {
+      1 => none
+      2 => some(growth.exp_half_c.shortened(term.working_bits))
+      else => some(
+        newton.root(
+          parents.get(term.parent) else exp_c,
+          term.k / term.parent,
+          term.working_bits + 8,
+        )
+      )
+    }
+
+    var value = term.size(root else exp_c, growth.inverse_c)
+    for angle in term.wave.angles {
+      cosine = own.get(angle) else shared.get(angle) else panic("every cosine was computed")
+      value = value.mul(cosine, term.working_bits)
+    }
+
+    sum = value.mul_int(term.wave.weight).to_fixed().at(plan.places)
+    add_to_stretch(
+      edit subtotals,
+      stretch_of(term.k),
+      Subtotal { sum, evaluated: 1, bits_spent: plan.term_bits(term.k) },
+      plan,
+    )
+    if root is some(growing) and 2 * term.k <= @terms[@terms.size - 1].k {
+      parents[term.k] = growing
+    }
+  }
+}
+
+// Returns 2 cosh x - 2 sinh x / x, which is e^x (1 - 1/x) + e^-x (1 + 1/x), where x = C/k.
+fn Term.size(self, growing: Long, inverse_c: Long) -> Long {
+  minus_inverse_x = inverse_c.shortened(@working_bits).mul_int(-@k)
+  shrinking_bits = @working_bits - 2 * growing.size().exponent + 4
+  if shrinking_bits <= 0 {
+    rest = growing.inverse_size().mul(minus_inverse_x.size().add(Long.of(1).size()))
+    return growing.mul(minus_inverse_x.add(Long.of(1)), @working_bits).widened(rest)
+  }
+
+  shrinking = newton.quotient(Long.of(1).sub(minus_inverse_x), growing, shrinking_bits)
+  growing.mul(minus_inverse_x.add(Long.of(1)), @working_bits).add(shrinking)
+}
