@@ -1,5 +1,6 @@
 import big { Nat }
 import cli
+import ./decimal
 import ./partitions
 import ./report { Divisor }
 
@@ -26,7 +27,7 @@ fn main() -> u8 {
   options = cli.read<Options>("partitions") catch e { return cli.report(e) }
   count = partitions.count(options.number, options.guard_bits.map(bits => Size(bits)))
   if options.quiet {
-    Console.print(count.value.decimal())
+    Console.print(decimal.text(count.value.magnitude))
   } else {
     divisors = if options.divisors.is_empty() { ramanujan_divisors } else { options.divisors }
     Console.print(report.text(options.number, count, divisors).trim_end())

@@ -1,13 +1,14 @@
 // What the command prints.
 import big { Integer, Nat }
 import unicode
+import ./decimal
 import ./fixed { Fixed }
 import ./partitions { Attempt, Count, Evaluation }
 
 pub type Divisor = Nat where not it.is_zero(), "can't be 0"
 
 pub fn text(n: Int, count: Count, divisors: [Divisor]) -> Text {
-  digits = count.value.decimal()
+  digits = decimal.text(count.value.magnitude)
   var out = "p({n}) = {digits}\nIt has {digits.size.with_noun("digit")}.\n"
   if count.is_recounted { out.add("Direct counting by recurrence agrees.\n") }
 
