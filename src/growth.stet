@@ -96,21 +96,35 @@ fn Mean.of(q: Long, places: Int) -> Mean {
   var sum =
     average.sub(newton.quotient(thetas.curvature, thetas.fourth, thetas.curvature.sure_bits()))
 
-  var step = 0
+  var b = newton.square_root(b_squared, b_squared.sure_bits()), step = 0
   loop {
     step += 1
-    c = newton.square_root(b_squared, b_squared.sure_bits()).sub(a).scaled(-1)  // It's negated.
-    a = a.add(c)
-    c_squared = c.squared(c.sure_bits())
-    b_squared = average.sub(c_squared.scaled(1))
-    average = b_squared.add(c_squared.scaled(-1))
-    sum = sum.sub(c_squared.scaled(step - 1))
+    var gap = b.sub(a)
+    var twice_c_squared = gap.squared(gap.sure_bits()).scaled(-1)
+    b_squared = average.sub(twice_c_squared)
 
     // The next c² is under c⁴ / 16b². The average is within twice that of the limit's square, and
     // each later c² is under a quarter of the one before.
-    rest = c_squared.size().mul(c_squared.size()).mul(b_squared.inverse_size()).scaled(step)
-    if rest.exponent < sum.error.exponent {
-      return Mean { limit_squared: average.widened(rest), legendre_sum: sum.widened(rest) }
+    rest = twice_c_squared.size().mul(twice_c_squared.size()).mul(b_squared.inverse_size())
+    is_last = rest.exponent < b_squared.error.exponent
+
+    // Only the root is needed at once, so another core does the sums. Their total is kept over
+    // 2^step, which saves a copy.
+    (b, average) = parallel.both_complete(
+      () => if is_last { Long.of(0) } else { newton.square_root(b_squared, b_squared.sure_bits()) },
+      () => {
+        a = a.add(replace(edit gap, Long.of(0)).scaled(-1))
+        half = replace(edit twice_c_squared, Long.of(0)).scaled(-2)
+        sum = sum.scaled(-1).sub(half)
+        half.add(b_squared)
+      },
+    )
+
+    if is_last {
+      return Mean {
+        limit_squared: average.widened(rest),
+        legendre_sum: sum.widened(rest).scaled(step),
+      }
     }
   }
 }

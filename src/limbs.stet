@@ -1,29 +1,66 @@
 // Loops over the 64-bit limbs of whole numbers, which have the lowest first.
 
 // Adds `other` to the lowest limbs, and returns what's carried out of the highest.
-pub fn add(edit limbs: [u64], other: [u64]) -> u64 {
+pub fn add(edit limbs: [u64], other: [u64]) -> Int {
   require other.size <= limbs.size
 
-  var carry: u64 = 0
-  for i in 0..other.size {
-    sum = i128(limbs[i]) + other[i] + carry
-    (limbs[i], carry) = (u64.wrap(sum), u64(sum >> 64))
-  }
-
-  u64(add_word(edit limbs[other.size..], Int(carry)))
+  carry = add_flipped(edit limbs[..other.size], 0, other, 0, 0)
+  add_word(edit limbs[other.size..], carry)
 }
 
-// Subtracts `other` from the lowest limbs, and returns what's borrowed by the highest.
-pub fn sub(edit limbs: [u64], other: [u64]) -> u64 {
+// Subtracts `other` from the lowest limbs, and returns -1 if the highest borrows, or else 0.
+pub fn sub(edit limbs: [u64], other: [u64]) -> Int {
   require other.size <= limbs.size
 
-  var borrow: u64 = 0
-  for i in 0..other.size {
-    gap = i128(limbs[i]) - other[i] - borrow
-    (limbs[i], borrow) = (u64.wrap(gap), u64(gap < 0))
+  carry = add_flipped(edit limbs[..other.size], 0, other, all_bits, 1) - 1
+  add_word(edit limbs[other.size..], carry)
+}
+
+pub const all_bits = u64.max_value()
+
+// Adds `other` and a carry of 0 or 1, after flipping some bits of each side's limbs, and returns
+// the carry out.
+pub simd fn add_flipped(
+  edit limbs: [u64],
+  own_flips: u64,
+  other: [u64],
+  flips: u64,
+  carry_in: Int,
+) -> Int {
+  require other.size == limbs.size, 0 <= carry_in <= 1
+
+  var carry = u64(carry_in), at: Size = 0
+  while at < limbs.size {
+    // Unless a sum of two limbs is all ones, what it carries out doesn't depend on what comes in.
+    var below = [carry; 8]
+    while at + 8 <= limbs.size {
+      var sums = [u64(0); 8], carries = [u64(0); 8], is_full = false
+      for k in 0..8 {
+        sums[k] = (limbs[at + k] ^ own_flips) +% (other[at + k] ^ flips)
+      }
+
+      for k in 0..8 { is_full |= sums[k] == all_bits }
+      if is_full { break }
+
+      for k in 0..8 { carries[k] = u64(sums[k] < (other[at + k] ^ flips)) }
+      for k in 0..8 {
+        sums[k] = sums[k] +% (if k == 0 { below[7] } else { carries[k - 1] })
+      }
+
+      for k in 0..8 { limbs[at + k] = sums[k] }
+      (below, at) = (carries, at + 8)
+    }
+
+    carry = below[7]
+    for i in at..min(at + 8, limbs.size) {
+      sum = i128(limbs[i] ^ own_flips) + (other[i] ^ flips) + carry
+      (limbs[i], carry) = (u64.wrap(sum), u64(sum >> 64))
+    }
+
+    at += 8
   }
 
-  u64(-add_word(edit limbs[other.size..], -Int(borrow)))
+  Int(carry)
 }
 
 // Adds a word of either sign, and returns what's carried out.
@@ -38,10 +75,10 @@ pub fn add_word(edit limbs: [u64], word: Int) -> Int {
   carry
 }
 
-// Takes the two's complement.
-pub simd fn negate(edit limbs: [u64]) {
+// Takes the two's complement, and returns -1 if that borrows, or 0 if the limbs are all 0.
+pub simd fn negate(edit limbs: [u64]) -> Int {
   for edit limb in limbs { limb = ~limb }
-  _ = add_word(edit limbs, 1)
+  add_word(edit limbs, 1) - 1
 }
 
 // Returns the 64 bits from bit `shift` of a pair of limbs.

@@ -126,6 +126,8 @@ type View { limbs: [u64], exponent: Int, error: Bound }
 
 fn Long.whole(self) -> View { View { limbs: @limbs, exponent: @exponent, error: @error } }
 
+fn Long.whole_midpoint(self) -> View { View { ..@whole(), error: bound.zero } }
+
 fn Long.view_from(self, exponent: Int) -> View { @whole().from(exponent) }
 
 // Leaves out the limbs below 2^(64 · exponent).
@@ -159,34 +161,71 @@ fn floor_for(error: Bound) -> Int { (error.exponent - slack_bits) >> 6 }
 pub fn Long.add(take self, other: Long) -> Long { @plus(other.whole(), other.negative) }
 pub fn Long.sub(take self, other: Long) -> Long { @plus(other.whole(), not other.negative) }
 
+// Adds the other's midpoint, as to a correction that was worked out for it.
+pub fn Long.add_midpoint(take self, other: Long) -> Long {
+  @plus(other.whole_midpoint(), other.negative)
+}
+
 fn Long.plus(take self, other: View, is_negative: Bool) -> Long {
   floor = floor_for(@error.add(other.error))
-  (own, added) = (@view_from(floor), other.from(floor))
-  error = own.error.add(added.error)
-  if added.limbs.is_empty() { return Long { ..self, error: @error.add(added.error) } }
+  added = other.from(floor)
+  if added.limbs.is_empty() { return @widened(added.error) }
 
-  // Make room for the other's limbs, in this one's own list if that needs no move.
-  exponent = min(own.exponent, added.exponent)
-  size = max(own.exponent + own.limbs.size, added.exponent + added.limbs.size) - exponent
-  var digits = List<u64>()
-  if exponent == @exponent {
-    digits = take @limbs
+  // The sum is made in this number's own list. One spare limb isn't worth moving the others for.
+  if @exponent < floor - 1 {
+    @limbs.remove_range(0, min(floor - @exponent, @limbs.size))
+    (@exponent, @error) = (floor, @error.add(unit(floor)))
+  }
+
+  @pad_to(added.exponent)
+  start = added.exponent - @exponent
+  is_opposite = @negative != is_negative
+  is_smaller = @is_below(added)
+  var digits = take @limbs
+  digits.reserve_exact(start + added.limbs.size + 1 - digits.size)
+  digits.grow_to(start, 0)
+
+  var carry = 0
+  if not is_smaller {
+    carry = if is_opposite {
+      limbs.sub(edit digits[start..], added.limbs)
+    } else {
+      limbs.add(edit digits[start..], added.limbs)
+    }
   } else {
-    digits.reserve_exact(size + 1)
-    digits.grow_to(own.exponent - exponent, 0)
-    digits.extend(own.limbs)
+    // The limbs above this number's are copied, and then take the carry.
+    (shared, end) = (added.limbs[..digits.size - start], digits.size)
+    carry = if is_opposite {
+      borrow = limbs.negate(edit digits[..start])
+      limbs.add_flipped(edit digits[start..], limbs.all_bits, shared, 0, 1 + borrow) - 1
+    } else {
+      limbs.add(edit digits[start..], shared)
+    }
+
+    digits.extend(added.limbs[shared.size..])
+    carry = limbs.add_word(edit digits[end..], carry)
   }
 
-  digits.grow_to(size, 0)
-  var negative = @negative
-  if negative == is_negative {
-    if limbs.add(edit digits[added.exponent - exponent..], added.limbs) > 0 { digits.push(1) }
-  } else if limbs.sub(edit digits[added.exponent - exponent..], added.limbs) > 0 {
-    limbs.negate(edit digits)
-    negative = not negative
+  if carry > 0 { digits.push(1) }
+  Long.trimmed(
+    if is_smaller { is_negative } else { @negative },
+    digits,
+    @exponent,
+    @error.add(added.error),
+  )
+}
+
+// Whether the midpoint's size is below the other's, whose exponent mustn't be lower.
+fn Long.is_below(self, other: View) -> Bool {
+  if @limbs.is_empty() { return true }
+  start = other.exponent - @exponent
+  if @limbs.size != start + other.limbs.size { return @limbs.size < start + other.limbs.size }
+
+  for i, limb in reverse other.limbs {
+    if @limbs[start + i] != limb { return @limbs[start + i] < limb }
   }
 
-  Long.trimmed(negative, digits, exponent, error)
+  false
 }
 
 // This is exact.
@@ -274,29 +313,39 @@ fn window(
   }
 }
 
-// Returns this number's leading `bits` bits minus the product of two midpoints, if the difference
-// is known to be at most `within`. The leading limbs cancel, so a product that wraps around is
-// enough, at about half the cost.
+// Returns this number minus a's midpoint times b, using about `bits` bits of this number and of b.
+// For the midpoints of all three, that has to be at most `within`. The leading limbs cancel, so a
+// product that wraps around is enough, at about half the cost.
 pub fn Long.less_product(self, a: Long, b: Long, within: Bound, bits: Int) -> Long {
-  @less(a, :untransformed, b, within, bits)
+  @less(a, :untransformed, b.view(bits), b.negative, within, bits)
 }
 
+// The same, for the square of a's midpoint.
 pub fn Long.less_square(self, a: Long, within: Bound, bits: Int) -> Long {
-  @less(a, :same_as_other, a, within, bits)
+  @less(a, :same_as_other, a.whole_midpoint(), a.negative, within, bits)
 }
 
-fn Long.less(self, a: Long, shortcut: Shortcut, b: Long, within: Bound, bits: Int) -> Long {
+fn Long.less(
+  self,
+  a: Long,
+  shortcut: Shortcut,
+  b: View,
+  is_b_negative: Bool,
+  within: Bound,
+  bits: Int,
+) -> Long {
   exponent = a.exponent + b.exponent
-  is_negative = a.negative != b.negative
+  is_negative = a.negative != is_b_negative
+  error = a.mid_size().mul(b.error)
   if is_short(a.limbs.size, b.limbs.size, 0) {
-    whole = Long.trimmed(not is_negative, limbs.mul_from(a.limbs, b.limbs, 0), exponent, bound.zero)
+    whole = Long.trimmed(not is_negative, limbs.mul_from(a.limbs, b.limbs, 0), exponent, error)
     return whole.plus(@view(bits), @negative)
   }
 
   // The difference fits in `kept` limbs, and a limb above those holds its sign.
   wanted = @view(bits)
   target = @view_from(max(exponent, wanted.exponent))
-  kept = max(within.add(target.error).exponent.ceil_div(64) - exponent, 1)
+  kept = max(within.add(target.error).add(error).exponent.ceil_div(64) - exponent, 1)
   wrapped = window(
     a.limbs,
     shortcut,
@@ -312,9 +361,9 @@ fn Long.less(self, a: Long, shortcut: Shortcut, b: Long, within: Bound, bits: In
     start = at % digits.size
     run = rest.first_items(digits.size - start)
     if (at / digits.size % 2 == 0) == (@negative == is_negative) {
-      carry -= Int(limbs.sub(edit digits[start..], run))
+      carry += limbs.sub(edit digits[start..], run)
     } else {
-      carry += Int(limbs.add(edit digits[start..], run))
+      carry += limbs.add(edit digits[start..], run)
     }
 
     (at, rest) = (at + run.size, rest[run.size..])
@@ -324,9 +373,9 @@ fn Long.less(self, a: Long, shortcut: Shortcut, b: Long, within: Bound, bits: In
   // digits are just below B, they stand for digits - B - 1.
   is_high = digits[digits.size - 1] >= 1 << 63
   is_below = limbs.add_word(edit digits, -carry - Int(is_high)) < Int(is_high)
-  if is_below { limbs.negate(edit digits) }
+  if is_below { _ = limbs.negate(edit digits) }
   if digits.last() != 0 { panic("a difference was larger than its bound") }
-  difference = Long.trimmed(is_negative == is_below, digits, exponent, bound.zero)
+  difference = Long.trimmed(is_negative == is_below, digits, exponent, error)
 
   // The target only goes on below the product if the factors are short and exact.
   lowest = wanted.limbs[..wanted.limbs.size - target.limbs.size]
@@ -356,5 +405,5 @@ pub fn Multiplier.mul(self, other: Long, bits: Int) -> Long {
 }
 
 pub fn Long.less_multiple(self, a: Multiplier, b: Long, within: Bound, bits: Int) -> Long {
-  @less(a.value, a.shortcut(), b, within, bits)
+  @less(a.value, a.shortcut(), b.view(bits), b.negative, within, bits)
 }

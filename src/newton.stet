@@ -24,13 +24,8 @@ pub fn quotient(a: Long, x: Long, bits: Int) -> Long {
 fn divide(a: Long, x: Long, inverse: Multiplier, bits: Int) -> Long {
   half = bits / 2 + 2
   rough = inverse.mul(a, half)
-  rest = miss(a, rough, x.shortened(bits + 2), bits + 2)
-  inverse.mul(rest, half).add(rough.midpoint())
-}
-
-// Returns a - q x, where q is the midpoint of `rough`, which has to hold a / x.
-fn miss(a: Long, rough: Long, x: Long, bits: Int) -> Long {
-  a.less_product(rough, x, slack(a, rough, x), bits).widened(rough.mid_size().mul(x.error))
+  rest = a.less_product(rough, x, slack(a, rough, x), bits + 2)
+  inverse.mul(rest, half).add_midpoint(rough)
 }
 
 // If the true values have a = b c, this bounds how far the midpoints are from that.
@@ -42,19 +37,14 @@ fn reciprocal(x: Long, bits: Int) -> Long {
   if bits <= float_bits { return float_inverse_root(x, 1) }
 
   half = bits / 2 + spare_bits
-  improved_reciprocal(
-    Multiplier.of(reciprocal(x, half), half, 2 * half),
-    x.shortened(bits + 2),
-    bits,
-  )
+  improved_reciprocal(Multiplier.of(reciprocal(x, half), half, 2 * half), x, bits)
 }
 
 // For any r, 1/x = r + (1 - r x) / x.
 fn improved_reciprocal(rough: Multiplier, x: Long, bits: Int) -> Long {
   one = Long.of(1)
-  rest = one.less_multiple(rough, x, slack(one, rough.value, x), bits)
-  rough.mul(rest.widened(rough.value.mid_size().mul(x.error)), bits / 2 + 2)
-    .add(rough.value.midpoint())
+  rest = one.less_multiple(rough, x, slack(one, rough.value, x), bits + 2)
+  rough.mul(rest, bits / 2 + 2).add_midpoint(rough.value)
 }
 
 // Returns √x to about `bits` bits. x has to be positive, and known to within an eighth. The last
@@ -85,7 +75,7 @@ fn root_and_inverse(x: Long, bits: Int) -> (Long, Long) {
 fn improved_root(x: Long, rough: Long, bits: Int, over_root: fn(Long) -> Long) -> Long {
   step = over_root(x.less_square(rough, slack(x, rough, rough), bits + 2)).scaled(-1)
   leftover = step.size().mul(rough.relative_error())
-  step.widened(leftover).add(rough.midpoint())
+  step.widened(leftover).add_midpoint(rough)
 }
 
 // Returns x^(1/degree) to about `bits` bits. x has to be positive, and known to within an eighth.
@@ -121,7 +111,7 @@ fn try_guess(x: Long, degree: Degree, bits: Int) -> (Long, Long, Long) {
   if drift.exponent > 0 { panic("Newton's method began too far from the root") }
 
   rounding = rough.error.mul(guess.mid_size())
-  gap = Long.of(1).less_product(rough, guess, drift.add(rounding), working).widened(rounding)
+  gap = Long.of(1).less_product(guess, rough, drift.add(rounding), working)
   (guess, rough, gap)
 }
 
