@@ -15,7 +15,7 @@ import ./bound { Bound }
 import ./exponential
 import ./fixed { Fixed }
 import ./long { Long }
-import ./newton
+import ./newton { Roots }
 import ./pi
 import ./roots
 
@@ -25,6 +25,9 @@ const direct_bits = 3000
 // Taylor's series takes this many terms, in blocks of 4, so a guess needs that fraction of the
 // bits.
 const taylor_terms = 16
+
+// The mean loses as many bits as q has zeros, and a few at each step, which these allow for.
+const spare_places = 256
 
 pub data Growth { exp_half_c: Long, inverse_c: Long }
 
@@ -57,9 +60,8 @@ pub fn improved(rough: Growth, divisor: Integer, bits: Size) -> Growth {
     .shortened(guess_bits(bits))
     .midpoint()
 
-  // The mean loses as many bits as q has zeros, and a few at each step.
   working = bits + 64
-  mean = Mean.of(q, working - q.size().exponent + 256)
+  mean = Mean.of(q, working - q.size().exponent + spare_places)
 
   // This is the guess's τ over the one that's wanted.
   excess_square = mean.limit_squared.mul(Long.from_fixed(Fixed.exact(divisor)), working)
@@ -86,47 +88,87 @@ pub fn improved(rough: Growth, divisor: Integer, bits: Size) -> Growth {
 // 1/τ² and 2 / (πτ).
 type Mean { limit_squared: Long, legendre_sum: Long }
 
-// As Schönhage noticed, keeping (a² + b²) / 2 means that each step takes only a square and a root.
+// The lowest steps of each square root are too short to share among cores. So a scout, which has a
+// quarter of the places, works them out one step ahead.
 fn Mean.of(q: Long, places: Int) -> Mean {
-  thetas = Thetas.of(q, places)
-  var a = thetas.third.squared(places)
-  half_c_squared = thetas.fourth.squared(places).squared(places).scaled(-1)
-  var average = a.squared(places).sub(half_c_squared)
-  var b_squared = average.sub(half_c_squared)
-  var sum =
-    average.sub(newton.quotient(thetas.curvature, thetas.fourth, thetas.curvature.sure_bits()))
-
-  var b = newton.square_root(b_squared, b_squared.sure_bits()), step = 0
+  var (chain, sum) = Chain.start(q, places)
+  var scout = chain.shortened(
+    newton.rough_bits(places + q.size().exponent) - q.size().exponent + spare_places
+  )
+  var roots = scout.advance(), step = 0
+  var b = roots.finish(chain.b_squared, chain.b_squared.sure_bits())
+  roots = scout.advance()
   loop {
     step += 1
-    var gap = b.sub(a)
-    var twice_c_squared = gap.squared(gap.sure_bits()).scaled(-1)
-    b_squared = average.sub(twice_c_squared)
-
-    // The next c² is under c⁴ / 16b². The average is within twice that of the limit's square, and
-    // each later c² is under a quarter of the one before.
-    rest = twice_c_squared.size().mul(twice_c_squared.size()).mul(b_squared.inverse_size())
-    is_last = rest.exponent < b_squared.error.exponent
-
-    // Only the root is needed at once, so another core does the sums. Their total is kept over
-    // 2^step, which saves a copy.
-    (b, average) = parallel.both_complete(
-      () => if is_last { Long.of(0) } else { newton.square_root(b_squared, b_squared.sure_bits()) },
+    var is_last = false, rest = bound.zero
+    (_, roots) = parallel.both_complete(
       () => {
-        a = a.add(replace(edit gap, Long.of(0)).scaled(-1))
-        half = replace(edit twice_c_squared, Long.of(0)).scaled(-2)
-        sum = sum.scaled(-1).sub(half)
-        half.add(b_squared)
+        var gap = replace(edit b, Long.of(0)).sub(chain.a)
+        var twice_c_squared = gap.squared(gap.sure_bits()).scaled(-1)
+        b_squared = replace(edit chain.average, Long.of(0)).sub(twice_c_squared)
+
+        // The next c² is under c⁴ / 16b². The average is within twice that of the limit's square,
+        // and each later c² is under a quarter of the one before.
+        rest = twice_c_squared.size().mul(twice_c_squared.size()).mul(b_squared.inverse_size())
+        is_last = rest.exponent < b_squared.error.exponent
+
+        // Only the root is needed at once, so another core does the sums. Their total is kept over
+        // 2^step, which saves a copy.
+        (b, chain.average) = parallel.both_complete(
+          () => if is_last { Long.of(0) } else { roots.finish(b_squared, b_squared.sure_bits()) },
+          () => {
+            chain.a = chain.a.add(replace(edit gap, Long.of(0)).scaled(-1))
+            half = replace(edit twice_c_squared, Long.of(0)).scaled(-2)
+            sum = sum.scaled(-1).sub(half)
+            half.add(b_squared)
+          },
+        )
       },
+      () => scout.advance(),
     )
 
     if is_last {
       return Mean {
-        limit_squared: average.widened(rest),
+        limit_squared: chain.average.widened(rest),
         legendre_sum: sum.widened(rest).scaled(step),
       }
     }
   }
+}
+
+// As Schönhage noticed, keeping the average of a² and b² means that each step of the mean takes
+// only a square and a root.
+type Chain { a: Long, average: Long, b_squared: Long }
+
+// Also returns Legendre's sum, as far as c₀².
+fn Chain.start(q: Long, places: Int) -> (Chain, Long) {
+  thetas = Thetas.of(q, places)
+  a = thetas.third.squared(places)
+  half_c_squared = thetas.fourth.squared(places).squared(places).scaled(-1)
+  average = a.squared(places).sub(half_c_squared)
+  sum = newton.quotient(thetas.curvature, thetas.fourth, thetas.curvature.sure_bits())
+    .neg()
+    .add(average)
+  (Chain { a, b_squared: half_c_squared.neg().add(average), average }, sum)
+}
+
+fn Chain.shortened(self, bits: Int) -> Chain {
+  Chain {
+    a: @a.shortened(bits),
+    average: @average.shortened(bits),
+    b_squared: @b_squared.shortened(bits),
+  }
+}
+
+// Takes a step, and returns the roots that it took.
+fn Chain.advance(edit self) -> Roots {
+  roots = Roots.of(@b_squared, @b_squared.sure_bits())
+  gap = (copy roots.direct).sub(@a)
+  twice_c_squared = gap.squared(gap.sure_bits()).scaled(-1)
+  @a = @a.add(gap.scaled(-1))
+  @b_squared = @average.sub(twice_c_squared)
+  @average = twice_c_squared.scaled(-2).add(@b_squared)
+  roots
 }
 
 // θ₃ = 1 + 2q + 2q⁴ + 2q⁹ + ..., θ₄ is the same in -q, and θ₄'' = 8 (q - 4q⁴ + 9q⁹ - ...).

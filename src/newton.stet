@@ -47,28 +47,34 @@ fn improved_reciprocal(rough: Multiplier, x: Long, bits: Int) -> Long {
   rough.mul(rest, bits / 2 + 2).add_midpoint(rough.value)
 }
 
-// Returns √x to about `bits` bits. x has to be positive, and known to within an eighth. The last
-// two steps share one inverse root, which has only a quarter of the bits.
-pub fn square_root(x: Long, bits: Int) -> Long {
-  half = bits / 2 + spare_bits
-  quarter = half / 2 + spare_bits
-  (rough, inverse) = root_and_inverse(x, quarter)
-  multiplier = Multiplier.of(inverse, quarter, 2 * quarter)
-  root = improved_root(x, rough, half, gap => multiplier.mul(gap, quarter))
-  improved_root(x, root, bits, gap => divide(gap, root, multiplier, half))
-}
+// Returns √x to about `bits` bits. x has to be positive, and known to within an eighth.
+pub fn square_root(x: Long, bits: Int) -> Long { Roots.of(x, rough_bits(bits)).finish(x, bits) }
 
-fn root_and_inverse(x: Long, bits: Int) -> (Long, Long) {
+// √x and 1/√x.
+pub data Roots { direct: Long, inverse: Long }
+
+// How many bits `Roots.finish` has to start from, which is about a quarter.
+pub fn rough_bits(bits: Int) -> Int { (bits / 2 + spare_bits) / 2 + spare_bits }
+
+pub fn Roots.of(x: Long, bits: Int) -> Roots {
   if bits <= float_bits {
     inverse = float_inverse_root(x, 2)
-    return (x.mul(inverse, bits + 2), inverse)
+    return Roots { direct: x.mul(inverse, bits + 2), inverse }
   }
 
   half = bits / 2 + spare_bits
-  (rough, inverse) = root_and_inverse(x, half)
+  Roots { direct, inverse } = Roots.of(x, half)
   multiplier = Multiplier.of(inverse, half, 2 * half)
-  root = improved_root(x, rough, bits, gap => multiplier.mul(gap, half))
-  (root, improved_reciprocal(multiplier, root, bits))
+  root = improved_root(x, direct, bits, gap => multiplier.mul(gap, half))
+  Roots { inverse: improved_reciprocal(multiplier, root, bits), direct: root }
+}
+
+// Returns √x. The last two steps share one inverse root, which isn't improved any further.
+pub fn Roots.finish(self, x: Long, bits: Int) -> Long {
+  (half, quarter) = (bits / 2 + spare_bits, rough_bits(bits))
+  multiplier = Multiplier.of(@inverse.shortened(quarter), quarter, 2 * quarter)
+  root = improved_root(x, @direct.shortened(quarter), half, gap => multiplier.mul(gap, quarter))
+  improved_root(x, root, bits, gap => divide(gap, root, multiplier, half))
 }
 
 // For any s = √x (1 + ε), √x = s + (x - s²) / (2√x) / (1 + ε/2). That last factor is within ε of 1.

@@ -5,6 +5,7 @@
 // multiplies the numbers modulo B + 1, where B is 2 to the power of all the digits' bits. The
 // floats' rounding is bounded before each product, so its digits are exact.
 import big { Nat }
+import hint
 import parallel
 import ./fourier { Points, Row, Run, quarter_turn, row, zeros }
 import ./limbs { add_word, funnel }
@@ -220,6 +221,8 @@ inline fn Digits.words(self, quad: Int) -> Words? {
 
 // There are zeros beyond both ends of the limbs.
 fn edge_words(limbs: [u64], start: Int, step: Int) -> Words {
+  hint.no_inline()
+
   var words = [u64(0); 8]
   for k in 0..8 {
     at = start + step * k

@@ -42,17 +42,21 @@ fn sum_parts(n: Int, terms: Int, divisor: Integer, plan: Plan) -> List<List<Subt
 
   families = long_terms.families(last_long, Waves.up_to(n, last_long), plan)
   bits = families[0].bits()
-  guess = growth.compute(divisor, growth.guess_bits(bits))
 
-  // The constants take one long chain of steps, so the other cores have all that needs only a
-  // guess.
+  // The constants take one long chain of steps, so the other cores have all that can be done
+  // without.
+  (guess, short) = parallel.both_complete(
+    () => growth.compute(divisor, growth.guess_bits(bits)),
+    () => sum_short(n, last_long + 1, terms, divisor, plan),
+  )
+
   heavy = families.partition_point(family => family.bits() > growth.guess_bits(bits))
-  (constants, (cosines, light, short)) = parallel.both_complete(
+  (constants, (cosines, light)) = parallel.both_complete(
     () => growth.improved(guess, divisor, bits),
     () => {
       cosines = long_terms.shared_cosines(families)
       light = long_terms.sum(families[heavy..], guess, cosines, plan)
-      (cosines, light, sum_short(n, last_long + 1, terms, divisor, plan))
+      (cosines, light)
     },
   )
 
