@@ -73,15 +73,10 @@ pub fn improved(rough: Growth, divisor: Integer, bits: Size) -> Growth {
   // The guess's power is e^(shortfall - C/2).
   gap = Long.of(1).sub(ratio)
   shortfall = newton.quotient(gap, inverse_c, gap.sure_bits()).scaled(-1)
-  (correction, power) = parallel.both_complete(
-    () => scaled_exp(shortfall, working),
-    () => {
-      var total = q
-      for _ in 0..halvings { total = total.squared(working) }
-      total.mul_int(last_factorial)
-    },
-  )
-
+  correction = scaled_exp(shortfall, working)
+  var power = q
+  for _ in 0..halvings { power = power.squared(working) }
+  power = power.mul_int(last_factorial)
   Growth { exp_half_c: newton.quotient(correction, power, working), inverse_c }
 }
 

@@ -50,7 +50,7 @@ fn sum_parts(n: Int, terms: Int, divisor: Integer, plan: Plan) -> List<List<Subt
     () => sum_short(n, last_long + 1, terms, divisor, plan),
   )
 
-  heavy = families.partition_point(family => family.bits() > growth.guess_bits(bits))
+  heavy = 1 + families[1..].partition_point(family => family.bits() > growth.guess_bits(bits))
   (constants, (cosines, light)) = parallel.both_complete(
     () => growth.improved(guess, divisor, bits),
     () => {
@@ -60,7 +60,9 @@ fn sum_parts(n: Int, terms: Int, divisor: Integer, plan: Plan) -> List<List<Subt
     },
   )
 
-  [short, light, long_terms.sum(families[..heavy], constants, cosines, plan)]
+  // The first term's products take the most memory, and keep all the cores busy by themselves.
+  first = long_terms.sum(families[..1], constants, cosines, plan)
+  [short, light, long_terms.sum(families[1..heavy], constants, cosines, plan), first]
 }
 
 fn sum_short(n: Int, first: Int, last: Int, divisor: Integer, plan: Plan) -> List<Subtotal> {
