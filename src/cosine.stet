@@ -27,7 +27,8 @@ pub fn places_of_pi(places: Size) -> Int { working_places(places) }
 // Returns an angle from 0 to π/2, in lowest terms, that has the same cosine up to its sign, and
 // whether the sign differs.
 pub fn fold(angle: Angle) -> (Angle, Bool) {
-  (acute, is_negated) = reflect(angle)
+  in_turn = angle.numerator.floor_mod(2 * angle.denominator)
+  (acute, is_negated) = reflect(Angle { ..angle, numerator: in_turn })
   common = acute.numerator.gcd(acute.denominator)
   (
     Angle { numerator: acute.numerator / common, denominator: acute.denominator / common },
@@ -35,10 +36,11 @@ pub fn fold(angle: Angle) -> (Angle, Bool) {
   )
 }
 
-// The same, but it keeps the denominator.
+// The same for an angle of less than a turn either way, but it keeps the denominator.
 pub inline fn reflect(angle: Angle) -> (Angle, Bool) {
-  half_turn = angle.denominator
-  in_turn = angle.numerator.abs() % (2 * half_turn)
+  require angle.numerator.abs() < 2 * angle.denominator
+
+  (in_turn, half_turn) = (angle.numerator.abs(), angle.denominator)
   upper = min(in_turn, 2 * half_turn - in_turn)
   acute = min(upper, half_turn - upper)
   (Angle { numerator: acute, denominator: half_turn }, acute != upper)

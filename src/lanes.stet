@@ -50,6 +50,9 @@ pub inline fn row(lane: fn(Int) -> F64) -> Row {
   lanes
 }
 
+// This is quicker than `List.filled` for a short list of wide items.
+inline fn zeros(size: Size) -> Lanes { List.filled_by(size, _ => [0.0; count]) }
+
 // Adds a column's sum to the carry from below, and returns its digit.
 inline fn carried(sum: Row, edit carry: Row) -> Row {
   total = row(k => sum[k] + carry[k])
@@ -61,7 +64,7 @@ inline fn carried(sum: Row, edit carry: Row) -> Row {
 pub simd fn mul_add(a: [Row], b: [Row], plus: [F64], size: Size) -> Lanes {
   require size <= max_size
 
-  var out = List.filled(size + 1, [0.0; count]), carry = [0.0; count]
+  var out = zeros(size + 1), carry = [0.0; count]
   for column in reverse 0..size + 1 {
     var sum = [plus.get(column) else 0.0; count]
     for i in max(column + 1 - b.size, 0)..min(column + 1, a.size) {
@@ -81,7 +84,7 @@ pub fn mul(a: [Row], b: [Row]) -> Lanes { mul_add(a, b, [], a.size) }
 pub simd fn square(a: [Row], scale: F64 = 1.0, plus: F64 = 0.0) -> Lanes {
   require a.size <= max_size
 
-  var out = List.filled(a.size + 1, [0.0; count]), carry = [0.0; count]
+  var out = zeros(a.size + 1), carry = [0.0; count]
   for column in reverse 0..a.size + 1 {
     var sum = [0.0; count]
     for i in max(column + 1 - a.size, 0)..(column + 1) / 2 {
@@ -104,7 +107,7 @@ pub simd fn square(a: [Row], scale: F64 = 1.0, plus: F64 = 0.0) -> Lanes {
 // Returns (factor · a + plus) / divisor. The factor's size has to be at most 3 · 2^29, and below
 // 2^29 times the divisor, which has to be below 2^32. Then each remainder is exact.
 pub simd fn ratio(factor: Row, a: [F64], plus: [F64], divisor: Row) -> Lanes {
-  var out = List.filled(a.size, [0.0; count]), rest = [0.0; count]
+  var out = zeros(a.size), rest = [0.0; count]
   inverse = row(k => 1.0 / divisor[k])
   for i, digit in a {
     added = plus.get(i) else 0.0
@@ -123,7 +126,7 @@ pub simd fn ratio(factor: Row, a: [F64], plus: [F64], divisor: Row) -> Lanes {
 pub simd fn add(a: [Row], b: [Row]) -> Lanes {
   require a.size == b.size
 
-  var out = List.filled(a.size, [0.0; count]), carry = [0.0; count]
+  var out = zeros(a.size), carry = [0.0; count]
   for i in reverse 0..a.size { out[i] = carried(row(k => a[i][k] + b[i][k]), edit carry) }
   out
 }
@@ -141,7 +144,7 @@ pub fn polynomial(coefficients: [Constant], x: [Row], zeros: Int) -> Lanes {
 
 // Gives each lane the constant that it chooses.
 pub fn chosen(constants: [Constant], size: Size, choice: fn(Int) -> Int) -> Lanes {
-  var out = List.filled(size, [0.0; count])
+  var out = zeros(size)
   for k in 0..count {
     for i, digit in constants[choice(k)][..size] { out[i][k] = digit }
   }
@@ -151,7 +154,7 @@ pub fn chosen(constants: [Constant], size: Size, choice: fn(Int) -> Int) -> Lane
 
 // Gives each lane 2^-halvings, or 0 if that's below its last digit.
 pub fn powers_of_half(size: Size, halvings: fn(Int) -> Size) -> Lanes {
-  var out = List.filled(size, [0.0; count])
+  var out = zeros(size)
   for k in 0..count {
     bits = halvings(k)
     at = bits.ceil_div(digit_bits)

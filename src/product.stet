@@ -14,7 +14,7 @@ import ./limbs { add_word, funnel }
 type DigitBits = Int where 1 <= it <= 15
 
 // From this many levels up, a transform is cut into 64 pieces, which the cores share.
-const grid_levels = 10
+const grid_levels = 11
 
 // The size of a transform, which has `run << levels` Points.
 pub data Shape { run: Run, levels: Int where 3 <= it <= 48, digit_bits: DigitBits }
@@ -361,19 +361,16 @@ inline fn carry_digits(
   carry: Int,
   edit out: [u64],
 ) -> Int {
-  require points.size == 8, out.size == bits
+  require points.size == 8, out.size == bits, -(1 << 60) < carry < 1 << 60
 
+  // Each lane makes a word of four digits, and what that carries into the next.
   mask = (1 << (2 * bits)) - 1
-
-  // Each lane makes a word of four digits. `is_exact` keeps the digits below 2^46.
   var words = [[0; 8]; 2], carries = [[0; 8]; 2]
   for half in 0..2 {
-    var rounded = [[0; 8]; 4], digits = [[0; 8]; 4]
+    var rounded = [[u64(0); 8]; 4], digits = [[u64(0); 8]; 4]
     for j in 0..4 {
       x = if is_imaginary { points[4 * half + j].imaginary } else { points[4 * half + j].real }
-      for k in 0..8 {
-        rounded[j][k] = Int.wrap(x[k].mul_add(scale, rounder).bits() -% rounder.bits())
-      }
+      for k in 0..8 { rounded[j][k] = x[k].mul_add(scale, rounder).bits() }
     }
 
     for t in 0..4 {
@@ -381,26 +378,75 @@ inline fn carry_digits(
     }
 
     for k in 0..8 {
-      low = digits[0][k] +% (digits[1][k] <<% bits)
-      high = digits[2][k] +% (digits[3][k] <<% bits) +% (low >> (2 * bits))
-      words[half][k] = (low & mask) | ((high & mask) <<% (2 * bits))
+      low = whole_number(digits[0][k]) + (whole_number(digits[1][k]) << bits)
+      high = whole_number(digits[2][k]) + (whole_number(digits[3][k]) << bits) + (low >> (2 * bits))
+      words[half][k] = (low & mask) | ((high & mask) << (2 * bits))
       carries[half][k] = high >> (2 * bits)
     }
   }
 
-  var rest = carry, pending: u64 = 0, filled = 0, at = 0
-  for k in 0..16 {
-    sum = words[k / 8][k % 8] +% rest
-    rest = carries[k / 8][k % 8] +% (sum >> (4 * bits))
-    word = u64.wrap(sum & ((1 << (4 * bits)) - 1))
-    pending |= word <<% filled
-    filled += 4 * bits
-    if filled >= 64 {
-      out[at] = pending
-      (at, filled) = (at + 1, filled - 64)
-      pending = word >> (4 * bits - filled)
+  // It's rare for one of those carries to overflow the word above.
+  width = 4 * bits
+  var sums = [[u64(0); 8]; 2], spilled: u64 = 0
+  for half in 0..2 {
+    var below = [0; 8]
+    for k in 0..8 {
+      below[k] = if k > 0 { carries[half][k - 1] } else if half > 0 { carries[0][7] } else { carry }
+    }
+
+    for k in 0..8 {
+      sums[half][k] = u64.wrap(words[half][k]) +% u64.wrap(below[k])
     }
   }
 
-  rest
+  for k in 0..8 { spilled |= sums[0][k] | sums[1][k] }
+  if bits < 14 or spilled >> width != 0 { return carry_slowly(sums, carries[1][7], edit out) }
+
+  // The two stores overlap.
+  for half in 0..2 {
+    first = half * (bits - 8)
+    var lower = [u64(0); 8], upper = [u64(0); 8]
+    for k in 0..8 {
+      lower[k] = sums[64 * (first + k) / width / 8][64 * (first + k) / width % 8]
+    }
+
+    for k in 0..8 {
+      upper[k] = sums[(64 * (first + k) / width + 1) / 8][(64 * (first + k) / width + 1) % 8]
+    }
+
+    for k in 0..8 {
+      lower[k] =
+        (lower[k] >> (64 * (first + k) % width)) | (upper[k] <<% (width - 64 * (first + k) % width))
+    }
+
+    for k in 0..8 { out[first + k] = lower[k] }
+  }
+
+  carries[1][7]
+}
+
+// Returns the whole number in the low bits of a float that's had `rounder` added. `is_exact` keeps
+// every digit of a product below 2^46, so its sign is in bit 46.
+inline fn whole_number(float_bits: u64) -> Int { Int.wrap(float_bits <<% 17) >> 17 }
+
+// Packs 16 words, which are in two's complement and may be too wide, into limbs.
+fn carry_slowly(sums: [[u64; 8]; 2], last_carry: Int, edit out: [u64]) -> Int {
+  hint.no_inline()
+
+  width = 4 * out.size
+  var rest = 0, pending: u64 = 0, filled = 0, at = 0
+  for k in 0..16 {
+    sum = Int.wrap(sums[k / 8][k % 8]) + rest
+    rest = sum >> width
+    word = u64(sum - (rest << width))
+    pending |= word <<% filled
+    filled += width
+    if filled >= 64 {
+      out[at] = pending
+      (at, filled) = (at + 1, filled - 64)
+      pending = word >> (width - filled)
+    }
+  }
+
+  rest + last_carry
 }

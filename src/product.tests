@@ -52,10 +52,10 @@ test "a window is within 1 of the product's limbs" (left: u8, right: u8, seed: u
 
 test "a window of a long product may start at either side of a piece's end" {
   check_window(
-    sample_limbs(8000, 4, 1),
-    sample_limbs(7000, each(0, 4), 2),
-    each(119, 120, 121, 7680),
-    15_001,
+    sample_limbs(16_000, 4, 1),
+    sample_limbs(14_000, each(0, 4), 2),
+    each(239, 240, 241, 15_360),
+    30_001,
   )
 }
 

@@ -1,5 +1,6 @@
 // What the command prints.
 import big { Integer, Nat }
+import parallel
 import unicode
 import ./decimal
 import ./fixed { Fixed }
@@ -8,11 +9,19 @@ import ./partitions { Attempt, Count, Evaluation }
 pub type Divisor = Nat where not it.is_zero(), "can't be 0"
 
 pub fn text(n: Int, count: Count, divisors: [Divisor]) -> Text {
-  digits = decimal.text(count.value.magnitude)
-  var out = "p({n}) = {digits}\nIt has {digits.size.with_noun("digit")}.\n"
-  if count.is_recounted { out.add("Direct counting by recurrence agrees.\n") }
+  (digits, details) = parallel.both_complete(
+    () => decimal.text(count.value.magnitude),
+    () => details_text(n, count, divisors),
+  )
+  var out = digits
+  size = out.size
+  out.insert(0, "p({n}) = ")
+  out.add("\nIt has {size.with_noun("digit")}.\n{details}")
+  out
+}
 
-  out.add("\n")
+fn details_text(n: Int, count: Count, divisors: [Divisor]) -> Text {
+  var out = if count.is_recounted { "Direct counting by recurrence agrees.\n\n" } else { "\n" }
   for divisor in divisors {
     out.add("p({n}) mod {divisor} = {remainder(count.value, divisor)}\n")
   }

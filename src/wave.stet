@@ -127,7 +127,11 @@ pub fn Waves.get(self, k: Period) -> Wave? {
 
   for (modulus, root) in factors[..count] {
     wave.include(Angle {
-      numerator: 2 * turns(k, lifted(@n, root, modulus), modulus.power),
+      numerator: 2 * turns(
+        k,
+        if modulus.power == modulus.prime { root } else { lifted(@n, root, modulus) },
+        modulus.power,
+      ),
       denominator: modulus.power,
     })
   }
@@ -137,10 +141,26 @@ pub fn Waves.get(self, k: Period) -> Wave? {
 
 // Returns which of a prime power's roots of unity its factor has.
 inline fn turns(k: Period, root: Int, power: Int) -> Int {
-  modular.mul(root % power, modular.inverse(12 * k / power, power), power)
+  cofactor = 12 * k / power
+  if power >= small_powers {
+    return modular.mul(root % power, modular.inverse(cofactor, power), power)
+  }
+
+  root * small_inverses[power][cofactor % power] % power
 }
 
-fn Wave.include(edit self, angle: Angle) {
+// Most of the terms' factors are this small, so their inverses are looked up.
+const small_powers = 128
+
+const small_inverses: List<List<u8>> = List.filled_by(small_powers, power => {
+  List.filled_by(power, a => if a > 0 and a.gcd(power) == 1 {
+    u8(modular.inverse(a, power))
+  } else {
+    0
+  })
+})
+
+inline fn Wave.include(edit self, angle: Angle) {
   (acute, is_negated) = cosine.reflect(angle)
   if is_negated { @weight = -@weight }
   if acute.numerator > 0 { @angles.push(acute) }
