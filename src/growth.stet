@@ -61,109 +61,127 @@ pub fn improved(rough: Growth, divisor: Integer, bits: Size) -> Growth {
     .midpoint()
 
   working = bits + 64
-  mean = Mean.of(q, working - q.size().exponent + spare_places)
+  (inverse_c, gap) =
+    Mean.of(q, working - q.size().exponent + spare_places).compared(divisor, halvings, working)
 
-  // This is the guess's τ over the one that's wanted.
-  excess_square = mean.limit_squared.mul(Long.from_fixed(Fixed.exact(divisor)), working)
-    .div_int(9)
-    .scaled(-4 - 2 * halvings)
-  ratio = newton.inverse_root(excess_square, 2, working)
-  inverse_c = mean.legendre_sum.mul(ratio, working).scaled(-2 - halvings)
-
-  // The guess's power is e^(shortfall - C/2).
-  gap = Long.of(1).sub(ratio)
-  shortfall = newton.quotient(gap, inverse_c, gap.sure_bits()).scaled(-1)
-  correction = scaled_exp(shortfall, working)
+  // The guess's power is e^(shortfall - C/2), where the shortfall is gap · C/2.
+  correction = scaled_exp(shortfall(gap, inverse_c), working)
   var power = q
   for _ in 0..halvings { power = power.squared(working) }
   power = power.mul_int(last_factorial)
   Growth { exp_half_c: newton.quotient(correction, power, working), inverse_c }
 }
 
+fn shortfall(take gap: Long, inverse_c: Long) -> Long {
+  newton.quotient(gap, inverse_c, gap.sure_bits()).scaled(-1)
+}
+
 // 1/τ² and 2 / (πτ).
 type Mean { limit_squared: Long, legendre_sum: Long }
 
+// Returns 1/C, and the fraction by which the guess's τ is short of √divisor / 6 / 2^(halvings + 1).
+fn Mean.compared(take self, divisor: Integer, halvings: Int, bits: Int) -> (Long, Long) {
+  var ratio = take @limit_squared
+  ratio =
+    ratio.mul(Long.from_fixed(Fixed.exact(divisor)), bits).div_int(9).scaled(-4 - 2 * halvings)
+  ratio = newton.inverse_root(ratio, 2, bits)
+  inverse_c = @legendre_sum.mul(ratio, bits).scaled(-2 - halvings)
+  (inverse_c, ratio.neg().add(Long.of(1)))
+}
+
 // The lowest steps of each square root are too short to share among cores. So a scout, which has a
-// quarter of the places, works them out one step ahead.
+// quarter of the places, takes each step of the mean just before the full chain does.
 fn Mean.of(q: Long, places: Int) -> Mean {
-  var (chain, sum) = Chain.start(q, places)
-  var scout = chain.shortened(
-    newton.rough_bits(places + q.size().exponent) - q.size().exponent + spare_places
-  )
-  var roots = scout.advance(), step = 0
-  var b = roots.finish(chain.b_squared, chain.b_squared.sure_bits())
-  roots = scout.advance()
+  var chain = Chain.start(q, places)
+  zeros = -q.size().exponent
+  var scout = chain.shortened(newton.rough_bits(places - zeros) + zeros + spare_places)
+  var hint = scout.lead(), rest = bound.zero, steps = 0
   loop {
-    step += 1
-    var is_last = false, rest = bound.zero
-    (_, roots) = parallel.both_complete(
-      () => {
-        var gap = replace(edit b, Long.of(0)).sub(chain.a)
-        var twice_c_squared = gap.squared(gap.sure_bits()).scaled(-1)
-        b_squared = replace(edit chain.average, Long.of(0)).sub(twice_c_squared)
+    (rest, hint) = parallel.both_complete(() => chain.follow(hint), () => scout.lead())
+    steps += 1
+    if rest.exponent < chain.b_squared.error.exponent { break }
+  }
 
-        // The next c² is under c⁴ / 16b². The average is within twice that of the limit's square,
-        // and each later c² is under a quarter of the one before.
-        rest = twice_c_squared.size().mul(twice_c_squared.size()).mul(b_squared.inverse_size())
-        is_last = rest.exponent < b_squared.error.exponent
-
-        // Only the root is needed at once, so another core does the sums. Their total is kept over
-        // 2^step, which saves a copy.
-        (b, chain.average) = parallel.both_complete(
-          () => if is_last { Long.of(0) } else { roots.finish(b_squared, b_squared.sure_bits()) },
-          () => {
-            chain.a = chain.a.add(replace(edit gap, Long.of(0)).scaled(-1))
-            half = replace(edit twice_c_squared, Long.of(0)).scaled(-2)
-            sum = sum.scaled(-1).sub(half)
-            half.add(b_squared)
-          },
-        )
-      },
-      () => scout.advance(),
-    )
-
-    if is_last {
-      return Mean {
-        limit_squared: chain.average.widened(rest),
-        legendre_sum: sum.widened(rest).scaled(step),
-      }
-    }
+  chain.sums.catch_up(chain.b_squared)
+  Mean {
+    limit_squared: chain.sums.average.widened(rest),
+    legendre_sum: chain.sums.legendre.widened(rest).scaled(steps),
   }
 }
 
 // As Schönhage noticed, keeping the average of a² and b² means that each step of the mean takes
-// only a square and a root.
-type Chain { a: Long, average: Long, b_squared: Long }
+// only a square root and a square.
+type Chain { b_squared: Long, sums: Sums }
 
-// Also returns Legendre's sum, as far as c₀².
-fn Chain.start(q: Long, places: Int) -> (Chain, Long) {
-  thetas = Thetas.of(q, places)
-  a = thetas.third.squared(places)
-  half_c_squared = thetas.fourth.squared(places).squared(places).scaled(-1)
-  average = a.squared(places).sub(half_c_squared)
-  sum = newton.quotient(thetas.curvature, thetas.fourth, thetas.curvature.sure_bits())
-    .neg()
-    .add(average)
-  (Chain { a, b_squared: half_c_squared.neg().add(average), average }, sum)
+// The rest of the mean's state, which the next square root doesn't wait for. Legendre's sum is kept
+// over 2^steps. `pending` has the last step's b - a and 2c², until they've been added in.
+type Sums { a: Long, average: Long, legendre: Long, pending: (Long, Long)? = none }
+
+fn Sums.catch_up(edit self, b_squared: Long) {
+  (gap, twice_c_squared) = take @pending.take() else return
+  half_c_squared = twice_c_squared.scaled(-2)
+  @a = @a.add(gap.scaled(-1))
+  @legendre = @legendre.scaled(-1).sub(half_c_squared)
+  @average = half_c_squared.add(b_squared)
 }
 
-fn Chain.shortened(self, bits: Int) -> Chain {
+fn Chain.start(q: Long, places: Int) -> Chain {
+  var Thetas { third: a, fourth: c, curvature } = Thetas.of(q, places)
+  curvature = newton.quotient(curvature, c, curvature.sure_bits())
+  a = a.squared(places)
+  for _ in 0..2 { c = c.squared(places) }
+
+  half_c_squared = c.scaled(-1)
+  average = a.squared(places).sub(half_c_squared)
   Chain {
-    a: @a.shortened(bits),
-    average: @average.shortened(bits),
-    b_squared: @b_squared.shortened(bits),
+    b_squared: half_c_squared.neg().add(average),
+    sums: Sums { a, legendre: curvature.neg().add(average), average },
   }
 }
 
-// Takes a step, and returns the roots that it took.
-fn Chain.advance(edit self) -> Roots {
+// A scout has no use for Legendre's sum, so it keeps only a limb of that.
+fn Chain.shortened(self, bits: Int) -> Chain {
+  Chain {
+    b_squared: @b_squared.shortened(bits),
+    sums: Sums {
+      a: @sums.a.shortened(bits),
+      average: @sums.average.shortened(bits),
+      legendre: @sums.legendre.shortened(0),
+    },
+  }
+}
+
+// What the scout found at a step: the roots of b², and the square of b - a.
+type Hint { roots: Roots, gap_squared: Long }
+
+fn Chain.lead(edit self) -> Hint {
+  @sums.catch_up(@b_squared)
   roots = Roots.of(@b_squared, @b_squared.sure_bits())
-  gap = (copy roots.direct).sub(@a)
-  twice_c_squared = gap.squared(gap.sure_bits()).scaled(-1)
-  @a = @a.add(gap.scaled(-1))
-  @b_squared = @average.sub(twice_c_squared)
-  @average = twice_c_squared.scaled(-2).add(@b_squared)
-  roots
+  gap = (copy roots.direct).sub(@sums.a)
+  gap_squared = gap.squared(gap.sure_bits())
+  @end_step(gap, copy gap_squared)
+  Hint { roots, gap_squared }
+}
+
+// Returns a bound on what later steps could change. The next c² is under c⁴ / 16b². The average is
+// within twice that of the limit's square, and each later c² is under a quarter of the one before.
+fn Chain.follow(edit self, hint: Hint) -> Bound {
+  var (b, _) = parallel.both_complete(
+    () => hint.roots.finish(@b_squared, @b_squared.sure_bits()),
+    () => @sums.catch_up(@b_squared),
+  )
+
+  gap = b.sub(@sums.a)
+  gap_squared = gap.squared_near(hint.gap_squared, gap.sure_bits())
+  size = gap_squared.size()
+  @end_step(gap, gap_squared)
+  size.mul(size).mul(@b_squared.inverse_size())
+}
+
+fn Chain.end_step(edit self, take gap: Long, take gap_squared: Long) {
+  twice_c_squared = gap_squared.scaled(-1)
+  @b_squared = replace(edit @sums.average, Long.of(0)).sub(twice_c_squared)
+  @sums.pending = (gap, twice_c_squared)
 }
 
 // θ₃ = 1 + 2q + 2q⁴ + 2q⁹ + ..., θ₄ is the same in -q, and θ₄'' = 8 (q - 4q⁴ + 9q⁹ - ...).
@@ -198,19 +216,20 @@ fn Thetas.of(q: Long, places: Int) -> Thetas {
 const last_factorial = 1_307_674_368_000  // 15!
 
 // Returns 15! e^x for a tiny x. With x⁴ as their variable, the terms take few long products.
-fn scaled_exp(x: Long, places: Int) -> Long {
+fn scaled_exp(take x: Long, places: Int) -> Long {
   zeros = min(-x.size().exponent, places)
   if zeros < 1 { panic("the guess at q was too far off") }
 
   square = x.squared(places - 2 * zeros)
-  powers = [Long.of(1), x, square, square.mul(x, places - 3 * zeros)]
+  cube = square.mul(x, places - 3 * zeros)
   fourth = square.squared(places - 4 * zeros)
+  powers = [Long.of(1), x, square, cube]
 
   // The terms that are left out add up to less than x^16 / 15!.
   var total = Long.of(0).widened(bound.power_of_two(0)), coefficient = 1
   for j in reverse 0..taylor_terms {
     if j % 4 == 3 { total = total.mul(fourth, places - (j + 1) * zeros) }
-    total = total.add(powers[j % 4].shortened(places - j * zeros).mul_int(coefficient))
+    total = powers[j % 4].shortened(places - j * zeros).mul_int(coefficient).add(total)
     coefficient *= max(j, 1)
   }
 

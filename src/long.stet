@@ -258,6 +258,34 @@ pub fn Long.mul(self, other: Long, bits: Int) -> Long {
 
 pub fn Long.squared(self, bits: Int) -> Long { @times(@view(bits), :same_as_other, self, bits) }
 
+// The same, given a rough square that also holds the true one. That has the leading limbs, so the
+// product's own can wrap around onto the lowest ones, which aren't kept.
+pub fn Long.squared_near(self, rough: Long, bits: Int) -> Long {
+  a = @view(bits)
+  (size, exponent) = (2 * a.limbs.size, 2 * a.exponent)
+  from = (2 * bit_length(a.limbs) - max(bits, 0) - 6) >> 6
+  error = a.error.mul(@mid_size().scaled(1).add(a.error))
+  if from < 2 or is_short(a.limbs.size, a.limbs.size, from) or not rough.is_positive() {
+    return @squared(bits)
+  }
+
+  // The two squares differ by less than a unit of the limb that's two below this one.
+  agreed = max(error.add(rough.error).exponent.ceil_div(64), rough.exponent) - exponent + 2
+  least = max(max(agreed, size - from + 1), max(a.limbs.size, from + 2) + 1)
+  shape = Shape.fitting(least, a.limbs.size, a.limbs.size)
+  end = shape.limbs()
+  if end > size - 3 { return @squared(bits) }
+
+  // One square may have carried out of the window's last limb, where the other hasn't.
+  var digits = product.square(a.limbs, shape, from, end).limbs
+  leading = rough.limbs[exponent + end - 1 - rough.exponent..]
+  carry = Int((i128(leading[0]) - digits[end - from - 1] + (1 << 63)) >> 64)
+  digits.reserve_exact(leading.size)
+  digits.extend(leading[1..])
+  if limbs.add_word(edit digits[end - from..], carry) > 0 { digits.push(1) }
+  Long.trimmed(false, digits, exponent + from, error.add(unit(exponent + from).scaled(2)))
+}
+
 // What's known about a product's first factor that saves a transform.
 type Shortcut = untransformed | same_as_other | transformed(read Factor)
 

@@ -84,3 +84,19 @@ test "a difference from a product is right, though the product wraps around" (mo
     square.exactly().sub(a.exactly().mul(a.exactly())),
   )
 }
+
+test "a square holds the exact one, if its leading limbs come from a rough square" (extra: u8) {
+  x = Long.trimmed(
+    Sim.below(2) == 0,
+    sample_limbs(200 + Int(extra), Sim.below(6), 1),
+    -100,
+    bound.zero,
+  )
+  a = x.widened(sim.one_of([bound.zero, unit(Sim.below(50) - 100)]))
+  rough = a.squared(Sim.below(12_000))
+  nudge = Long.of(Sim.below(3) - 1).scaled(rough.error.exponent)
+  bits = 8000 + Sim.below(24_000)
+  found = a.squared_near(rough.add(nudge).widened(nudge.size()), bits)
+  expect holds_products(found, a, a)
+  expect found.error.is_zero() or found.sure_bits() >= min(bits, a.sure_bits()) - 4
+}
