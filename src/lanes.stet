@@ -104,8 +104,8 @@ pub simd fn square(a: [Row], scale: F64 = 1.0, plus: F64 = 0.0) -> Lanes {
   out
 }
 
-// Returns (factor · a + plus) / divisor. The factor's size has to be at most 3 · 2^29, and below
-// 2^29 times the divisor, which has to be below 2^32. Then each remainder is exact.
+// Returns (factor · a + plus) / divisor. The factor's size has to be at most 7 · 2^28, and below
+// 2^28 times the divisor, which has to be below 2^32. Then each remainder is exact.
 pub simd fn ratio(factor: Row, a: [F64], plus: [F64], divisor: Row) -> Lanes {
   var out = zeros(a.size), rest = [0.0; count]
   inverse = row(k => 1.0 / divisor[k])

@@ -62,7 +62,7 @@ test "a ratio is within its rounding" (size: SmallSize, seed: u32) {
   (a, b) = (value(x, Sim.below(4)), value(x, Sim.below(4)))
   divisors = List.filled_by(count, k => ((1 << 32) - 1) >> k)
   factors = divisors.map(
-    divisor => min(sim.one_of([divisor, divisor / 3, 1000 * divisor]), 3 << 29)
+    divisor => min(sim.one_of([divisor, divisor / 3, 1000 * divisor]), 7 << 28)
       * sim.one_of([1, -1])
   )
   found = ratio(

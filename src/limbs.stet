@@ -100,7 +100,7 @@ pub fn mul_word(edit limbs: [u64], word: u64) -> u64 {
   for edit limb in limbs {
     (high, low) = (limb.mul_high(word), limb *% word)
     limb = low +% carry
-    carry = high +% u64(limb < low)
+    carry = high + u64(limb < low)
   }
 
   carry
@@ -141,7 +141,7 @@ inline fn add_multiple(edit limbs: [u64], other: [u64], word: u64) -> u64 {
     (high, low) = (other[i].mul_high(word), other[i] *% word)
     partial = low +% limbs[i]
     limbs[i] = partial +% carry
-    carry = high +% u64(partial < low) +% u64(limbs[i] < partial)
+    carry = high + u64(partial < low) + u64(limbs[i] < partial)
   }
 
   carry

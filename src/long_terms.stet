@@ -17,7 +17,8 @@ const spare_bits = 10
 // The terms whose largest prime is the same, in order. Term 1 is a family of its own.
 pub data Family { prime: Int, terms: List<Term>, has_own_cosines: Bool }
 
-// `parent` is k without its smallest prime. A wave vanishes if its parent's does.
+// `parent` is k without its smallest prime. A wave vanishes if its parent's does, so the parent of
+// a term that's here is here too.
 pub data Term { k: Int, parent: Int, wave: Wave, working_bits: Size }
 
 // Returns the families of the terms up to `last`, by increasing prime.
@@ -114,17 +115,11 @@ fn Family.add_to(
 
   var parents = Map<Int, Long>()
   for term in @terms {
-    // A child's weight may be larger than its parent's.
     root = match term.k {
       1 => none
       2 => some(growth.exp_half_c.shortened(term.working_bits))
-      else => some(
-        newton.root(
-          parents.get(term.parent) else exp_c,
-          term.k / term.parent,
-          term.working_bits + 8,
-        )
-      )
+      _ if term.parent == 1 => some(term.root_of(exp_c))
+      else => some(term.root_of(parents.get(term.parent) else panic("a parent comes first")))
     }
 
     var value = term.size(root else exp_c, growth.inverse_c)
@@ -145,6 +140,9 @@ fn Family.add_to(
     }
   }
 }
+
+// Returns e^(C/k) from its parent's. It has spare bits, as a child's weight may be larger.
+fn Term.root_of(self, parent: Long) -> Long { newton.root(parent, @k / @parent, @working_bits + 8) }
 
 // Returns 2 cosh x - 2 sinh x / x, which is e^x (1 - 1/x) + e^-x (1 + 1/x), where x = C/k.
 fn Term.size(self, growing: Long, inverse_c: Long) -> Long {

@@ -5,7 +5,6 @@
 // multiplies the numbers modulo B + 1, where B is 2 to the power of all the digits' bits. The
 // floats' rounding is bounded before each product, so its digits are exact.
 import big { Nat }
-import hint
 import parallel
 import ./fourier { Points, Row, Run, quarter_turn, row, zeros }
 import ./limbs { add_word, funnel }
@@ -221,8 +220,6 @@ inline fn Digits.words(self, quad: Int) -> Words? {
 
 // There are zeros beyond both ends of the limbs.
 fn edge_words(limbs: [u64], start: Int, step: Int) -> Words {
-  hint.no_inline()
-
   var words = [u64(0); 8]
   for k in 0..8 {
     at = start + step * k
@@ -394,9 +391,7 @@ inline fn carry_digits(
       below[k] = if k > 0 { carries[half][k - 1] } else if half > 0 { carries[0][7] } else { carry }
     }
 
-    for k in 0..8 {
-      sums[half][k] = u64.wrap(words[half][k]) +% u64.wrap(below[k])
-    }
+    for k in 0..8 { sums[half][k] = u64.wrap(words[half][k] + below[k]) }
   }
 
   for k in 0..8 { spilled |= sums[0][k] | sums[1][k] }
@@ -431,8 +426,6 @@ inline fn whole_number(float_bits: u64) -> Int { Int.wrap(float_bits <<% 17) >> 
 
 // Packs 16 words, which are in two's complement and may be too wide, into limbs.
 fn carry_slowly(sums: [[u64; 8]; 2], last_carry: Int, edit out: [u64]) -> Int {
-  hint.no_inline()
-
   width = 4 * out.size
   var rest = 0, pending: u64 = 0, filled = 0, at = 0
   for k in 0..16 {

@@ -17,7 +17,7 @@ import ./wave { Wave, Waves }
 pub const max_bits = 1500
 
 // No series needs more terms than this, which keeps `lanes.ratio` exact.
-const max_term = (1 << 29) - 1
+const max_term = 600_000_000
 
 // What the short terms share. C is `doublings` times ln 2, plus `leftover`.
 pub type Constants {
@@ -25,7 +25,7 @@ pub type Constants {
   leftover: Fixed,
   ln_two: Fixed,
   pi: Fixed,
-  inverse_c: Constant,
+  four_over_c: Constant,
   inverse_factorials: List<Constant>,
   cosine_coefficients: List<Constant>,
   common_cosines: List<Constant>,  // The products of none, either or both of cos π/4 and cos π/6.
@@ -60,7 +60,7 @@ pub fn Constants.new(divisor: Integer, bits: Size) -> Constants {
     leftover: c.sub(ln_two.mul(Fixed.of(doublings))),
     ln_two,
     pi: long_pi,
-    inverse_c: lanes.constant(roots.reciprocal(c, working), size),
+    four_over_c: lanes.constant(roots.reciprocal(c, working).scaled(2), size),
     inverse_factorials: inverse_factorials.map(x => lanes.constant(x, size)),
     cosine_coefficients: List.filled_by(inverse_factorials.size / 2, j => {
       lanes.constant(
@@ -264,9 +264,10 @@ fn Window.values(self, batch: [Term]) -> Lanes {
   value
 }
 
-// Two more digits make up for multiplying the constant's error.
+// Two more digits make up for multiplying the constant's error. Dividing by 4 keeps the largest k
+// within what `ratio` allows.
 fn Window.one_plus_over_c(self, ks: lanes.Row) -> Lanes {
-  var sum = lanes.ratio(ks, @constants.inverse_c[..@method.size + 2], [1.0], [1.0; lanes.count])
+  var sum = lanes.ratio(ks, @constants.four_over_c[..@method.size + 2], [4.0], [4.0; lanes.count])
   sum.truncate(@method.size)
   sum
 }

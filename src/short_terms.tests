@@ -1,6 +1,9 @@
+import math
 import sim
+import ./cosine { Angle }
 import ./helpers { holds_decimal, sure_places }
 import ./plain { check_sum, divisor_of }
+import ./tail
 
 fn check_terms(n: Int, first: Int, last: Int, guard_bits: Size) {
   plan = Plan.new(n, divisor_of(n), guard_bits)
@@ -32,4 +35,21 @@ test "and the longest, and those of a huge number" {
   check_terms(3, 1, 12, max_bits - 10)
   check_terms(10_000_000_000, 251, 270, 25)
   check_terms(1_000_000_000_000_000, 600_000, 600_050, 30)
+}
+
+// Sieving that far would take too long, so the wave is made up, with the largest angle that fits.
+test "the last term of the largest number keeps its precision" {
+  n = Int.max_value()
+  expect tail.terms_needed(n) <= max_term
+
+  angle = Angle { numerator: 3 * max_term - 1000, denominator: 6 * max_term - 1 }
+  constants = Constants.new(divisor_of(n), 60)
+  window = Window.new(constants, Method.new(60, 1), false)
+  var total = Total()
+  total.add(window.values([Term.new(max_term, Wave { weight: 1, angles: [angle] })]), 0, false, 60)
+
+  x = math.pi * (24.0 * F64(n)).sqrt() / 6.0 / F64(max_term)
+  cosine = (math.pi * 999.5 / F64(angle.denominator)).sin()
+  expected = (2.0 * (x.cosh() - x.sinh() / x) * cosine).ldexp(60 - constants.doublings / max_term)
+  expect ((total.value().to_float() else 0.0) / expected).is_near(1.0, 1e-10)
 }
