@@ -1,5 +1,5 @@
 #!/bin/sh
-# Checks p(10^15) against Johansson's paper (see src/tail.stet). It takes about 90 s on four cores.
+# Checks p(10^15) against Johansson's paper (see src/tail.stet). It takes about 20 s on four cores.
 # Set PROGRAM to the built program's path.
 set -eu
 

@@ -17,6 +17,16 @@ expect_count 100000000 '11132 1760517045 9836637702'
 expect_count 1000000000 '35219 1604535084 3685688339'
 expect_count 1000000000000 '1113996 6129000962 6867626906'
 
+# These whole reports are the ones that the program printed before it was tuned. It had the big
+# library's products, and other methods for the constants, the cosines and the digits.
+expect_report() {
+  expect_equal "the report for $1" "$("$PROGRAM" "$1" | cksum)" "$2"
+}
+
+expect_report 1000000000000 '401860931 1114911'
+expect_report 3141592653589 '661242196 1975430'
+expect_report 10000000000000 '896254791 3523729'
+
 # If 5^a · 7 · 11^b divides 24n - 1, it divides p(n) too. This is 5^6 · 7 · 11^4.
 divisor=1601359375
 n=$(((1 + (24 - divisor % 24) * divisor) / 24 + 20 * divisor))
