@@ -23,4 +23,7 @@
 - After an attempt with g guard bits leaves several integers, the next has 2g + 4.
 - `--guard-bits` can be from 0 to 65,535. A divisor can have up to 5,000 digits.
 - No term that's evaluated gets fewer than 16 bits.
+- The bits in the report are those that each term is allotted, and the work has spare bits beyond
+  them. Terms of up to 1,500 bits are worked on in runs of neighbors, at the precision of the run's
+  first.
 - The output is the same on any number of cores.
