@@ -53,8 +53,9 @@ The number can be from 0 to 2^63 - 1, as far as time and memory allow. A bad com
   sum's rounding bound plus the tail bound for that many terms. That those two bounds are right
   also depends on the parts below that are only tested.
 - The `Fixed` numbers' sums, differences, products, quotients by a whole number and roundings never
-  lose the true value from their error bounds. Those numbers add up the terms, and hold the tail
-  bound and the short constants. The terms themselves use faster arithmetic, which is only tested.
+  lose the true value from their error bounds. Those numbers add up the series' subtotals, and hold
+  the tail bound and the short constants. The terms themselves use faster arithmetic, which is only
+  tested.
 - A later term is never allotted more bits than an earlier one.
 - The remainder of a count by a divisor is worked out correctly.
 
