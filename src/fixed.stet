@@ -1,5 +1,6 @@
 // Long fixed-point numbers that carry a bound on their own error.
 import big { Integer, Nat, power }
+import ./ball { Ball, Fraction }
 
 // Stands for a real number that's within `error` units of `mid`. A unit is 2^-places, so a huge
 // number can be held roughly by making `places` negative.
@@ -10,6 +11,7 @@ pub data Fixed { mid: Integer, error: Nat, places: Int }
 
 pub spec fn Fixed.low(self) -> Int { @mid.value() - @error.value() }
 pub spec fn Fixed.high(self) -> Int { @mid.value() + @error.value() }
+pub spec fn Fixed.in_units(self) -> Ball { Ball { mid: @mid.value(), radius: @error.value() } }
 
 // Whether units / 2^places is inside the bounds. A negative exponent makes `power` 1, so only the
 // coarser side is scaled.
@@ -113,12 +115,20 @@ pub fn Fixed.sub(self, other: Fixed) -> Fixed {
 }
 
 pub fn Fixed.mul(self, other: Fixed) -> Fixed {
-  // A product is at its least and greatest when both factors are at an end of their bounds.
   claim result.places == @places + other.places
   claim result.low() <= @low() * other.low() <= result.high()
   claim result.low() <= @low() * other.high() <= result.high()
   claim result.low() <= @high() * other.low() <= result.high()
   claim result.low() <= @high() * other.high() <= result.high()
+
+  // It holds the products of all the values between those corners too.
+  claim every x: Fraction {
+    every y: Fraction {
+      if @in_units().holds(x) and other.in_units().holds(y) { result.in_units().holds(x.times(y)) }
+    }
+  } by {
+    ball.holds_product(result.in_units(), @in_units(), other.in_units(), x, y)
+  }
 
   Fixed {
     mid: @mid.mul(other.mid),
