@@ -1,53 +1,131 @@
 // Upper bounds on the sizes of numbers, which may be far outside a float's range.
+import ./grain { one, two_to }
 
-// The number fraction · 2^exponent. The fraction is from 1/2 up to 1, or 0. Every operation rounds
-// its result up.
-pub type Bound { fraction: F64, pub readonly exponent: Int }
+pub const unit_bits = 31
+
+// The number units · 2^(exponent - unit_bits). Unless it's 0, that's from half of 2^exponent up to
+// all of it. Every operation rounds its result up.
+pub type Bound { pub readonly units: Units, pub readonly exponent: Int }
+
+type Units = Int where 0 <= it <= 1 << unit_bits
+
+// In grains.
+pub spec fn Bound.value(self) -> Int {
+  claim 0 <= result <= two_to(@exponent) by {
+    grain.shifted(@exponent - unit_bits, unit_bits)
+    mul_monotonic(@units, 1 << unit_bits, two_to(@exponent - unit_bits))
+  }
+
+  @units * two_to(@exponent - unit_bits)
+}
 
 // The exponent of 0, which is below that of any number that fits in memory.
 const no_exponent = -(1 << 60)
 
-pub const zero = Bound { fraction: 0.0, exponent: no_exponent }
+pub const zero = Bound { units: 0, exponent: no_exponent }
 
-pub fn power_of_two(exponent: Int) -> Bound { Bound { fraction: 0.5, exponent: exponent + 1 } }
+pub fn power_of_two(exponent: Int) -> Bound {
+  claim result.value() == two_to(exponent)
 
-// Bounds a number that's within a few roundings of value · 2^exponent.
-pub fn Bound.of(value: F64, exponent: Int = 0) -> Bound {
-  if value == 0.0 { return zero }
-
-  bits = (value * (1.0 + 4.0 * F64.epsilon())).bits()
-  Bound {
-    fraction: F64.from_bits((bits & ((1 << 52) - 1)) | (1022 << 52)),
-    exponent: exponent + Int(bits >> 52) - 1022,
-  }
+  proof grain.shifted(exponent + 1 - unit_bits, unit_bits - 1)
+  Bound { units: 1 << (unit_bits - 1), exponent: exponent + 1 }
 }
 
-pub fn Bound.is_zero(self) -> Bool { @fraction == 0.0 }
+// Bounds count · 2^exponent.
+pub fn Bound.of(count: Int, exponent: Int = 0) -> Bound {
+  require count >= 0
+  claim result.value() >= count * two_to(exponent)
+  claim result.is_zero() == (count == 0)
+
+  if count == 0 { return zero }
+
+  width = count.bit_width()
+  if width <= unit_bits {
+    proof grain.shifted(exponent + width - unit_bits, unit_bits - width)
+    return Bound { units: count << (unit_bits - width), exponent: exponent + width }
+  }
+
+  units = halved(count, width - unit_bits)
+  proof grain.shifted(exponent, width - unit_bits)
+  proof mul_monotonic(count, units * (1 << (width - unit_bits)), two_to(exponent))
+  Bound { units, exponent: exponent + width }
+}
+
+// Divides by 2^times, rounding up.
+inline fn halved(count: Int, times: Int) -> Int {
+  require count >= 0, 0 <= times < 63
+  claim result >= 0 and result * (1 << times) >= count
+
+  ((count - 1) >> times) + 1
+}
+
+pub fn Bound.is_zero(self) -> Bool { @units == 0 }
 
 pub fn Bound.add(self, other: Bound) -> Bound {
+  claim result.value() >= @value() + other.value()
+
   (large, small) = if @exponent >= other.exponent { (self, other) } else { (other, self) }
 
   // Treating a tiny one as larger only raises the bound.
-  scale = F64.from_bits(u64(1023 - min(large.exponent - small.exponent, 100)) << 52)
-  Bound.of(large.fraction + small.fraction * scale, large.exponent)
+  gap = min(large.exponent - small.exponent, 60)
+  added = halved(small.units, gap)
+  proof {
+    unit = two_to(small.exponent - unit_bits)
+    grain.shifted(small.exponent - unit_bits, gap)
+    grain.ordered(small.exponent - unit_bits + gap, large.exponent - unit_bits)
+    mul_monotonic(small.units, added * (1 << gap), unit)
+    mul_monotonic(unit * (1 << gap), two_to(large.exponent - unit_bits), added)
+    prove small.value() <= added * two_to(large.exponent - unit_bits)
+  }
+
+  Bound.of(large.units + added, large.exponent - unit_bits)
 }
 
 pub fn Bound.mul(self, other: Bound) -> Bound {
-  Bound.of(@fraction * other.fraction, @exponent + other.exponent)
+  claim result.value() * one() >= @value() * other.value()
+
+  exponent = @exponent + other.exponent - 2 * unit_bits
+  product = Bound.of(@units * other.units, exponent)
+  proof grain.multiplied(@exponent - unit_bits, other.exponent - unit_bits)
+  proof mul_monotonic(@units * other.units * two_to(exponent), product.value(), one())
+  product
 }
 
-// Multiplies by a float that isn't negative, and may have been rounded.
-pub fn Bound.times(self, factor: F64) -> Bound { Bound.of(@fraction * factor, @exponent) }
+// Multiplies by the size of n.
+pub fn Bound.mul_int(self, n: Int) -> Bound {
+  claim result.value() >= @value() * n.abs()
 
-pub fn Bound.scaled(self, exponent: Int) -> Bound {
-  if @is_zero() {
-    zero
-  } else {
-    Bound { fraction: @fraction, exponent: @exponent + exponent }
+  factor = if n == Int.min_value() { power_of_two(63) } else { Bound.of(n.abs()) }
+  product = @mul(factor)
+  proof grain.shifted(0, 63)
+  proof mul_monotonic(n.abs() * one(), factor.value(), @value())
+  proof scaling_keeps_order(product.value(), @value() * n.abs(), one())
+  product
+}
+
+pub fn Bound.div_int(self, n: Int) -> Bound {
+  require n > 0
+  claim result.value() * n >= @value()
+
+  // Dropping the divisor's low bits only raises the bound.
+  dropped = max(n.bit_width() - unit_bits, 0)
+  count = (@units << unit_bits).ceil_div(n >> dropped)
+  exponent = @exponent - 2 * unit_bits - dropped
+  quotient = Bound.of(count, exponent)
+  proof {
+    grain.shifted(exponent, dropped)
+    grain.shifted(exponent + dropped, unit_bits)
+    mul_monotonic(@units << unit_bits, count * (n >> dropped), two_to(exponent + dropped))
+    product_grows(count * two_to(exponent), (n >> dropped) * (1 << dropped), quotient.value(), n)
   }
+
+  quotient
 }
 
-// The bound, in units of 2^(exponent - 53).
-pub fn Bound.units(self) -> Int {
-  @fraction.ldexp(53).to_int() else panic("53 bits fit in an Int")
+// Multiplies by 2^exponent.
+pub fn Bound.scaled(self, exponent: Int) -> Bound {
+  claim result.value() * one() == @value() * two_to(exponent)
+
+  proof grain.multiplied(@exponent - unit_bits, exponent)
+  if @is_zero() { zero } else { Bound { units: @units, exponent: @exponent + exponent } }
 }

@@ -90,7 +90,7 @@ fn improved(rough: Long, angle: Angle, places: Size) -> Long {
   v = angle.denominator
 
   // As sin θ >= 2/v, this keeps the guess inside the circle, and |η| below v times its error.
-  if rough.error.times(F64(v) * F64(v)).exponent > -2 {
+  if rough.error.mul_int(v).mul_int(v).exponent > -2 {
     panic("Newton's method began too far from the root")
   }
 

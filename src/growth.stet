@@ -209,7 +209,7 @@ fn Thetas.of(q: Long, places: Int) -> Thetas {
   Thetas {
     third: even.add(odd),
     fourth: even.sub(odd),
-    curvature: curvature.widened(rest.times(F64(j * j))).scaled(3),
+    curvature: curvature.widened(rest.mul_int(j * j)).scaled(3),
   }
 }
 

@@ -1,5 +1,5 @@
 // Long numbers with an error bound, laid out for speed. Unlike a Fixed, a Long rounds as it goes,
-// only ever by whole limbs, and keeps its error as a float.
+// only ever by whole limbs, and keeps its error short.
 import big { Integer, Nat }
 import ./bound { Bound }
 import ./fixed { Fixed }
@@ -21,7 +21,7 @@ pub fn Long.of(n: Int) -> Long { Long.trimmed(n < 0, [u64(i128(n).abs())], 0, bo
 pub fn Long.from_fixed(x: Fixed) -> Long {
   error_bits = max(x.error.bit_length() - 60, 0)
   error_top = x.error.shr(error_bits).to_u64() else panic("60 bits fit in a word")
-  error = Bound.of(F64(error_top + u64(error_bits > 0)), error_bits)
+  error = Bound.of(Int(error_top) + Int(error_bits > 0), error_bits)
   Long.trimmed(x.mid.negative, copy x.mid.magnitude.limbs, 0, error).scaled(-x.places)
 }
 
@@ -29,9 +29,9 @@ pub fn Long.to_fixed(take self) -> Fixed {
   var error = Nat.zero()
   if not @error.is_zero() {
     @pad_to(floor_for(@error))
-    error = Nat.from_u64(u64(@error.units()))
+    error = Nat.from_u64(u64(@error.units))
       .shl(@error.exponent - 64 * @exponent)
-      .shr(53)
+      .shr(bound.unit_bits)
       .add(Nat.from_u64(1))
   }
 
@@ -49,19 +49,24 @@ fn Long.pad_to(edit self, exponent: Int) {
   @exponent = exponent
 }
 
-// The midpoint's size is about the first result times 2 to the second, to within a few roundings.
-pub fn Long.leading(self) -> (F64, Int) {
-  top = @limbs.last() else return (0.0, 0)
+// The midpoint's size is about the first result, which is its 62 leading bits, times 2 to the
+// second.
+pub fn Long.leading(self) -> (Int, Int) {
+  top = @limbs.last() else return (0, 0)
   next = @limbs.get(@limbs.size - 2) else 0
-  (F64(next).mul_add(limb_fraction, F64(top)), 64 * (@exponent + @limbs.size - 1))
+  width = 64 - top.leading_zeros()
+  (
+    Int((i128(top) * (1 << 62) + (next >> 2)) >> width),
+    64 * (@exponent + @limbs.size - 2) + 2 + width,
+  )
 }
-
-const limb_fraction = F64(1).ldexp(-64)
 
 // A bound on the midpoint's size.
 pub fn Long.mid_size(self) -> Bound {
-  (value, exponent) = @leading()
-  Bound.of(value, exponent)
+  if @limbs.is_empty() { return bound.zero }
+
+  (count, exponent) = @leading()
+  Bound.of(count + 1, exponent)
 }
 
 // A bound on the true value's size.
@@ -69,9 +74,9 @@ pub fn Long.size(self) -> Bound { @mid_size().add(@error) }
 
 // A bound on the size of the true value's reciprocal. The number has to be known to within a third.
 pub fn Long.inverse_size(self) -> Bound {
-  (value, exponent) = @leading()
-  inverse = Bound.of(1.5 / max(value, 1.0), -exponent)
-  if value == 0.0 or @error.mul(inverse).exponent > -1 { panic("a divisor may be 0") }
+  (count, exponent) = @leading()
+  inverse = Bound.of(3, -1 - exponent).div_int(max(count, 1))
+  if count == 0 or @error.mul(inverse).exponent > -1 { panic("a divisor may be 0") }
   inverse
 }
 
@@ -234,7 +239,7 @@ pub fn Long.mul_int(take self, n: Int) -> Long {
   var digits = take @limbs
   carry = limbs.mul_word(edit digits, word)
   if carry > 0 { digits.push(carry) }
-  Long.trimmed(@negative != (n < 0), digits, @exponent, @error.times(F64(word)))
+  Long.trimmed(@negative != (n < 0), digits, @exponent, @error.mul_int(n))
 }
 
 // Divides by a positive number. The result keeps all the bits that the error allows, or at least
@@ -242,7 +247,7 @@ pub fn Long.mul_int(take self, n: Int) -> Long {
 pub fn Long.div_int(take self, n: Int, bits: Int = 0) -> Long {
   require n > 0
 
-  error = @error.times(1.0 / F64(n))
+  error = @error.div_int(n)
   if @limbs.is_empty() { return Long { ..self, error } }
 
   wanted = @exponent + ((bit_length(@limbs) - n.bit_width() - bits - 3) >> 6)

@@ -6,7 +6,7 @@ fn any_long(most: Int) -> Long {
   digits = sample_limbs(Sim.below(most + 1), Sim.below(8), Sim.below(1000))
   exponent = Sim.below(9) - 4 - sim.one_of([0, digits.size])
   spread = sim.one_of([3, 130, 64 * digits.size + 70])
-  error = Bound.of(F64(Sim.below(3)), 64 * exponent + Sim.below(2 * spread) - spread)
+  error = Bound.of(Sim.below(3), 64 * exponent + Sim.below(2 * spread) - spread)
   Long.trimmed(Sim.below(2) == 0, digits, exponent, error).scaled(Sim.below(64))
 }
 
@@ -16,8 +16,8 @@ fn Long.exactly(self) -> Fixed {
   if @error.is_zero() { return mid }
   mid.add(Fixed {
     mid: Integer.from_int(0),
-    error: Nat.from_u64(u64(@error.units())),
-    places: 53 - @error.exponent,
+    error: Nat.from_u64(u64(@error.units)),
+    places: bound.unit_bits - @error.exponent,
   })
 }
 

@@ -113,7 +113,7 @@ fn try_guess(x: Long, degree: Degree, bits: Int) -> (Long, Long, Long) {
   rough = x.mul(power(guess, degree - 1, working), working)
 
   // For small ε, (1 + ε)^degree is within 2 · degree · ε of 1.
-  drift = inverse.relative_error().times(2.0 * F64(degree))
+  drift = inverse.relative_error().mul_int(2 * degree)
   if drift.exponent > 0 { panic("Newton's method began too far from the root") }
 
   rounding = rough.error.mul(guess.mid_size())
@@ -154,7 +154,7 @@ fn float_inverse_root(x: Long, degree: Degree) -> Long {
 
   // x is fraction · 2^exponent. The exponent may be huge, so it's divided as a whole number.
   (leading, scale) = x.leading()
-  (fraction, shift) = leading.frexp()
+  (fraction, shift) = F64(leading).frexp()
   exponent = -scale - shift
   rest = exponent.floor_mod(degree)
   value = match degree {
@@ -165,7 +165,7 @@ fn float_inverse_root(x: Long, degree: Degree) -> Long {
 
   units = value.ldexp(60).to_int() else panic("the root is between 1 and 4")
   found = Long.of(units).scaled(exponent.floor_div(degree) - 60)
-  relative = x.relative_error().times(2.0 / F64(degree)).add(bound.power_of_two(-float_bits - 2))
+  relative = x.relative_error().scaled(1).div_int(degree).add(bound.power_of_two(-float_bits - 2))
   error = found.mid_size().mul(relative)
   found.widened(error)
 }
