@@ -22,6 +22,23 @@ pub spec fn Ball.encloses(self, inner: Ball) -> Bool {
   abs(@mid - inner.mid) + inner.radius <= @radius
 }
 
+// How far the ball reaches from 0.
+pub spec fn Ball.reach(self) -> Int { abs(@mid) + @radius }
+
+pub spec fn Ball.midpoint(self) -> Ball { Ball { mid: @mid, radius: 0 } }
+pub spec fn Ball.widened(self, extra: Int) -> Ball { Ball { mid: @mid, radius: @radius + extra } }
+pub spec fn Ball.neg(self) -> Ball { Ball { mid: -@mid, radius: @radius } }
+
+pub spec fn Ball.plus(self, other: Ball) -> Ball {
+  Ball { mid: @mid + other.mid, radius: @radius + other.radius }
+}
+
+pub spec fn Ball.minus(self, other: Ball) -> Ball { @plus(other.neg()) }
+
+pub spec fn Ball.by(self, factor: Int) -> Ball {
+  Ball { mid: @mid * factor, radius: @radius * abs(factor) }
+}
+
 pub spec fn Ball.times(self, other: Ball) -> Ball {
   Ball {
     mid: @mid * other.mid,
@@ -47,6 +64,21 @@ pub proof fn holds_what_it_encloses(outer: Ball, inner: Ball, x: Fraction) {
   claim outer.holds(x)
 
   product_is_within(outer.mid - inner.mid, x.parts, outer.radius - inner.radius, x.parts)
+}
+
+pub proof fn encloses_at_any_scale(outer: Ball, inner: Ball, factor: Int) {
+  require outer.encloses(inner)
+  claim outer.by(factor).encloses(inner.by(factor))
+
+  product_is_within(outer.mid - inner.mid, factor, outer.radius - inner.radius, abs(factor))
+}
+
+pub proof fn scale_cancels(outer: Ball, inner: Ball, factor: Int) {
+  require factor > 0, outer.by(factor).encloses(inner.by(factor))
+  claim outer.encloses(inner)
+
+  scaling_keeps_order(outer.mid - inner.mid, outer.radius - inner.radius, factor)
+  scaling_keeps_order(inner.mid - outer.mid, outer.radius - inner.radius, factor)
 }
 
 pub proof fn product_is_within(a: Int, b: Int, most_a: Int, most_b: Int) {

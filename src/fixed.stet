@@ -1,6 +1,7 @@
 // Long fixed-point numbers that carry a bound on their own error.
 import big { Integer, Nat, power }
 import ./ball { Ball, Fraction }
+import ./grain { two_to }
 
 // Stands for a real number that's within `error` units of `mid`. A unit is 2^-places, so a huge
 // number can be held roughly by making `places` negative.
@@ -12,6 +13,7 @@ pub data Fixed { mid: Integer, error: Nat, places: Int }
 pub spec fn Fixed.low(self) -> Int { @mid.value() - @error.value() }
 pub spec fn Fixed.high(self) -> Int { @mid.value() + @error.value() }
 pub spec fn Fixed.in_units(self) -> Ball { Ball { mid: @mid.value(), radius: @error.value() } }
+pub spec fn Fixed.ball(self) -> Ball { @in_units().by(two_to(-@places)) }
 
 // Whether units / 2^places is inside the bounds. A negative exponent makes `power` 1, so only the
 // coarser side is scaled.

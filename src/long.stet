@@ -1,31 +1,73 @@
 // Long numbers with an error bound, laid out for speed. Unlike a Fixed, a Long rounds as it goes,
 // only ever by whole limbs, and keeps its error short.
-import big { Integer, Nat }
+part proofs/long
+
+import big { Integer, Nat, limbs_value, power }
+import ./ball { Ball, abs }
 import ./bound { Bound }
 import ./fixed { Fixed }
-import ./limbs
+import ./grain { one, two_to }
+import ./limbs { place }
 import ./product { Factor, Shape, Window }
 
-// Stands for a real number that's within `error` of ±limbs · 2^(64 · exponent). The last limb isn't
-// 0. Every operation's result holds the true answer, wherever in their bounds the operands' true
-// values are.
+// Stands for a real number that's within `error` of ±limbs · 2^(64 · exponent). Every operation's
+// result holds the true answer, wherever in their bounds the operands' true values are.
 pub type Long { negative: Bool, limbs: List<u64>, exponent: Int, pub readonly error: Bound }
+  claim is_trimmed(@limbs)
+
+spec fn is_trimmed(digits: [u64]) -> Bool { digits.size == 0 or digits[digits.size - 1] != 0 }
+
+// The numbers that it may stand for, in grains.
+pub spec fn Long.ball(self) -> Ball { ball_of(@negative, limbs_value(@limbs), @exponent, @error) }
+
+spec fn ball_of(negative: Bool, count: Int, exponent: Int, error: Bound) -> Ball {
+  Ball { mid: signed(negative, count * two_to(64 * exponent)), radius: error.value() }
+}
+
+spec fn signed(negative: Bool, size: Int) -> Int {
+  if negative { -size } else { size }
+}
 
 fn Long.trimmed(negative: Bool, take digits: List<u64>, exponent: Int, error: Bound) -> Long {
-  while digits.last() == 0 { digits.pop() }
+  claim result.ball() == ball_of(negative, limbs_value(old digits), exponent, error)
+
+  while digits.last() == 0 {
+    invariant limbs_value(digits) == limbs_value(old digits)
+
+    proof big.prefix_value_step(digits, digits.size - 1)
+    digits.pop()
+  }
+
   Long { negative, limbs: digits, exponent, error }
 }
 
-pub fn Long.of(n: Int) -> Long { Long.trimmed(n < 0, [u64(i128(n).abs())], 0, bound.zero) }
+pub fn Long.of(n: Int) -> Long {
+  claim result.ball() == Ball { mid: n * one(), radius: 0 }
+
+  Long.trimmed(n < 0, [u64(i128(n).abs())], 0, bound.zero)
+}
 
 pub fn Long.from_fixed(x: Fixed) -> Long {
+  claim result.ball().encloses(x.ball())
+
   error_bits = max(x.error.bit_length() - 60, 0)
   error_top = x.error.shr(error_bits).to_u64() else panic("60 bits fit in a word")
   error = Bound.of(Int(error_top) + Int(error_bits > 0), error_bits)
-  Long.trimmed(x.mid.negative, copy x.mid.magnitude.limbs, 0, error).scaled(-x.places)
+  units = Long.trimmed(x.mid.negative, copy x.mid.magnitude.limbs, 0, error)
+  proof {
+    grain.raised(0, error_bits)
+    mul_monotonic(x.error.value(), (error_top + Int(error_bits > 0)) * power(2, error_bits), one())
+    ball.encloses_at_any_scale(units.ball(), x.in_units().by(one()), two_to(-x.places))
+  }
+
+  found = units.scaled(-x.places)
+  proof ball.scale_cancels(found.ball(), x.ball(), one())
+  found
 }
 
 pub fn Long.to_fixed(take self) -> Fixed {
+  claim result.ball().encloses((old self).ball())
+
   var error = Nat.zero()
   if not @error.is_zero() {
     @pad_to(floor_for(@error))
@@ -33,6 +75,7 @@ pub fn Long.to_fixed(take self) -> Fixed {
       .shl(@error.exponent - 64 * @exponent)
       .shr(bound.unit_bits)
       .add(Nat.from_u64(1))
+    proof error_in_units(@error, 64 * @exponent, error.value())
   }
 
   mid = Integer.from_sign_and_magnitude(@negative, Nat { limbs: take @limbs })
@@ -41,28 +84,57 @@ pub fn Long.to_fixed(take self) -> Fixed {
 
 // Adds zero limbs at the low end, if the exponent is above this one.
 fn Long.pad_to(edit self, exponent: Int) {
+  claim @ball() == (old self).ball() and @exponent == min(exponent, old @exponent)
+  claim @error == old @error and @negative == old @negative
+
   if exponent >= @exponent { return }
   if not @limbs.is_empty() {
-    @limbs.replace_range(0, 0, List.filled(@exponent - exponent, 0))
+    zeros = List<u64>.filled(@exponent - exponent, 0)
+    proof zeros_below(zeros, @limbs, exponent)
+    @limbs.replace_range(0, 0, zeros)
   }
 
   @exponent = exponent
 }
 
+// Leaves out the limbs below 2^(64 · exponent).
+fn Long.cut_to(edit self, exponent: Int) {
+  require exponent >= @exponent
+  claim @ball().encloses((old self).ball())
+
+  proof limbs_left_out(@limbs, @exponent, exponent)
+  @limbs.remove_range(0, min(exponent - @exponent, @limbs.size))
+  (@exponent, @error) = (exponent, @error.add(unit(exponent)))
+}
+
 // The midpoint's size is about the first result, which is its 62 leading bits, times 2 to the
 // second.
 pub fn Long.leading(self) -> (Int, Int) {
+  claim result.0 >= 0
+  claim result.0 * two_to(result.1) <= abs(@ball().mid) <= (result.0 + 1) * two_to(result.1)
+
   top = @limbs.last() else return (0, 0)
   next = @limbs.get(@limbs.size - 2) else 0
   width = 64 - top.leading_zeros()
-  (
-    Int((i128(top) * (1 << 62) + (next >> 2)) >> width),
-    64 * (@exponent + @limbs.size - 2) + 2 + width,
-  )
+  count = Int((i128(top) * (1 << 62) + (next >> 2)) >> width)
+  exponent = 64 * (@exponent + @limbs.size - 2)
+  proof {
+    unit = two_to(exponent)
+    two_leading_limbs(@limbs, @exponent)
+    grain.shifted(exponent, 2)
+    grain.shifted(exponent + 2, width)
+    prove count * (1 << width) <= top * (1 << 62) + (next >> 2) < (count + 1) * (1 << width)
+    mul_monotonic(4 * count * (1 << width), top * limbs.base + next, unit)
+    mul_monotonic(top * limbs.base + next + 1, 4 * (count + 1) * (1 << width), unit)
+  }
+
+  (count, exponent + 2 + width)
 }
 
 // A bound on the midpoint's size.
 pub fn Long.mid_size(self) -> Bound {
+  claim result.value() >= abs(@ball().mid)
+
   if @limbs.is_empty() { return bound.zero }
 
   (count, exponent) = @leading()
@@ -70,55 +142,119 @@ pub fn Long.mid_size(self) -> Bound {
 }
 
 // A bound on the true value's size.
-pub fn Long.size(self) -> Bound { @mid_size().add(@error) }
+pub fn Long.size(self) -> Bound {
+  claim result.value() >= @ball().reach()
+
+  @mid_size().add(@error)
+}
 
 // A bound on the size of the true value's reciprocal. The number has to be known to within a third.
 pub fn Long.inverse_size(self) -> Bound {
+  claim result.value() * (abs(@ball().mid) - @error.value()) >= one() * one()
+
   (count, exponent) = @leading()
-  inverse = Bound.of(3, -1 - exponent).div_int(max(count, 1))
-  if count == 0 or @error.mul(inverse).exponent > -1 { panic("a divisor may be 0") }
+  three_halves = Bound.of(3, -1 - exponent)
+  inverse = three_halves.div_int(max(count, 1))
+  drift = @error.mul(inverse)
+  if count == 0 or drift.exponent > -1 { panic("a divisor may be 0") }
+
+  proof {
+    grain.multiplied(-1 - exponent, exponent)
+    grain.shifted(-1, 1)
+    grain.ordered(drift.exponent, -1)
+    mul_monotonic(drift.value(), two_to(-1), one())
+    mul_monotonic(3 * two_to(-1 - exponent), inverse.value() * count, two_to(exponent))
+    mul_monotonic(count * two_to(exponent), abs(@ball().mid), inverse.value())
+    multiply_both_sides(one(), 2 * two_to(-1), one())
+  }
+
   inverse
 }
 
 // A bound on the error, as a fraction of the true value.
-pub fn Long.relative_error(self) -> Bound { @error.mul(@inverse_size()) }
+pub fn Long.relative_error(self) -> Bound {
+  spec least = abs(@ball().mid) - @error.value()
+  claim least > 0 and result.value() * least >= @error.value() * one()
+
+  inverse = @inverse_size()
+  relative = @error.mul(inverse)
+  proof {
+    scaling_keeps_order(0, one(), one())
+    scaling_keeps_order(least, 0, inverse.value())
+    mul_monotonic(one() * one(), inverse.value() * least, @error.value())
+    mul_monotonic(@error.value() * inverse.value(), relative.value() * one(), least)
+    scaling_keeps_order(relative.value() * least, @error.value() * one(), one())
+  }
+
+  relative
+}
 
 // About how many leading bits are above the error.
 pub fn Long.sure_bits(self) -> Int { @size().exponent - @error.exponent }
 
-pub fn Long.is_positive(self) -> Bool { not @negative and not @limbs.is_empty() }
+pub fn Long.is_positive(self) -> Bool {
+  claim result == (@ball().mid > 0)
+
+  proof top_limb_counts(@limbs, @exponent)
+  not @negative and not @limbs.is_empty()
+}
 
 // Forgets the error, as for a guess that will be checked.
-pub fn Long.midpoint(take self) -> Long { Long { ..self, error: bound.zero } }
+pub fn Long.midpoint(take self) -> Long {
+  claim result.ball() == (old self).ball().midpoint()
+
+  Long { ..self, error: bound.zero }
+}
 
 pub fn Long.widened(take self, extra: Bound) -> Long {
+  claim result.ball().mid == (old self).ball().mid
+  claim result.ball().encloses((old self).ball().widened(extra.value()))
+
   @error = @error.add(extra)
   self
 }
 
 pub fn Long.neg(take self) -> Long {
+  claim result.ball() == (old self).ball().neg()
+
   @negative = not @negative
   self
 }
 
 // Multiplies by 2^exponent.
 pub fn Long.scaled(take self, exponent: Int) -> Long {
-  var digits = take @limbs, place = @exponent + exponent.ceil_div(64)
+  claim result.ball().by(one()).encloses((old self).ball().by(two_to(exponent)))
+
+  spec exact = ball_of_scaled(self, exponent)
+  var digits = take @limbs, lowest = @exponent + exponent.ceil_div(64)
   var error = @error.scaled(exponent)
   shift = (-exponent).floor_mod(64)
+  proof grain.shifted(64 * lowest - shift, shift)
+  prove 64 * lowest - shift == 64 * old @exponent + exponent
   if shift > 0 and not digits.is_empty() {
     // The bits that are shifted out need a new limb, unless they're far below the error.
-    if place > floor_for(error) {
+    if lowest > floor_for(error) {
+      proof zero_below(digits, 64 * lowest - shift)
       digits.insert(0, 0)
-      place -= 1
+      lowest -= 1
     } else {
-      error = error.add(unit(place))
+      error = error.add(unit(lowest))
     }
 
+    spec unshifted = digits
     limbs.shift_down(edit digits, shift)
+    proof bits_shifted_out(
+      limbs_value(unshifted),
+      limbs_value(digits),
+      unshifted[0] % (1 << shift),
+      shift,
+      64 * lowest,
+    )
   }
 
-  Long.trimmed(@negative, digits, place, error)
+  found = Long.trimmed(@negative, digits, lowest, error)
+  proof ball.encloses_at_any_scale(found.ball(), exact, one())
+  found
 }
 
 // Bits that are this far below a number's error aren't worth keeping.
@@ -126,19 +262,29 @@ const slack_bits = 8
 
 fn unit(exponent: Int) -> Bound { bound.power_of_two(64 * exponent) }
 
-// The leading limbs of a Long, borrowed.
-type View { limbs: [u64], exponent: Int, error: Bound }
+// Some limbs of a Long, borrowed.
+type View { negative: Bool, limbs: [u64], exponent: Int, error: Bound }
+  claim is_trimmed(@limbs)
 
-fn Long.whole(self) -> View { View { limbs: @limbs, exponent: @exponent, error: @error } }
+spec fn View.ball(self) -> Ball { ball_of(@negative, limbs_value(@limbs), @exponent, @error) }
+
+fn Long.whole(self) -> View {
+  View { negative: @negative, limbs: @limbs, exponent: @exponent, error: @error }
+}
 
 fn Long.whole_midpoint(self) -> View { View { ..@whole(), error: bound.zero } }
 
-fn Long.view_from(self, exponent: Int) -> View { @whole().from(exponent) }
-
 // Leaves out the limbs below 2^(64 · exponent).
 fn View.from(self, exponent: Int) -> View {
+  claim result.ball().encloses(@ball()) and abs(result.ball().mid) <= abs(@ball().mid)
+  claim result.negative == @negative and result.exponent == max(exponent, @exponent)
+  claim result.limbs == @limbs[min(result.exponent - @exponent, @limbs.size)..]
+
   if exponent <= @exponent { return self }
+
+  proof limbs_left_out(@limbs, @exponent, exponent)
   View {
+    negative: @negative,
     limbs: @limbs[min(exponent - @exponent, @limbs.size)..],
     exponent,
     error: @error.add(unit(exponent)),
@@ -147,7 +293,9 @@ fn View.from(self, exponent: Int) -> View {
 
 // Keeps at least this many leading bits.
 fn Long.view(self, bits: Int) -> View {
-  @view_from(@exponent + ((bit_length(@limbs) - max(bits, 0) - 3) >> 6))
+  claim result.ball().encloses(@ball()) and abs(result.ball().mid) <= abs(@ball().mid)
+
+  @whole().from(@exponent + ((bit_length(@limbs) - max(bits, 0) - 3) >> 6))
 }
 
 fn bit_length(digits: [u64]) -> Int {
@@ -155,90 +303,205 @@ fn bit_length(digits: [u64]) -> Int {
 }
 
 pub fn Long.shortened(self, bits: Int) -> Long {
+  claim result.ball().encloses(@ball())
+
   view = @view(bits)
-  Long { negative: @negative, limbs: view.limbs.list(), exponent: view.exponent, error: view.error }
+  Long {
+    negative: view.negative,
+    limbs: view.limbs.list(),
+    exponent: view.exponent,
+    error: view.error,
+  }
 }
 
 // The lowest limb that a sum with this error needs.
 fn floor_for(error: Bound) -> Int { (error.exponent - slack_bits) >> 6 }
 
 // A sum is exact, apart from limbs that are far below its error.
-pub fn Long.add(take self, other: Long) -> Long { @plus(other.whole(), other.negative) }
-pub fn Long.sub(take self, other: Long) -> Long { @plus(other.whole(), not other.negative) }
+pub fn Long.add(take self, other: Long) -> Long {
+  claim result.ball().encloses((old self).ball().plus(other.ball()))
+
+  @plus(other.whole())
+}
+
+pub fn Long.sub(take self, other: Long) -> Long {
+  claim result.ball().encloses((old self).ball().minus(other.ball()))
+
+  @plus(View { ..other.whole(), negative: not other.negative })
+}
 
 // Adds the other's midpoint, as to a correction that was worked out for it.
 pub fn Long.add_midpoint(take self, other: Long) -> Long {
-  @plus(other.whole_midpoint(), other.negative)
+  claim result.ball().encloses((old self).ball().plus(other.ball().midpoint()))
+
+  @plus(other.whole_midpoint())
 }
 
-fn Long.plus(take self, other: View, is_negative: Bool) -> Long {
+fn Long.plus(take self, other: View) -> Long {
+  claim result.ball().encloses((old self).ball().plus(other.ball()))
+
   floor = floor_for(@error.add(other.error))
   added = other.from(floor)
   if added.limbs.is_empty() { return @widened(added.error) }
 
   // The sum is made in this number's own list. One spare limb isn't worth moving the others for.
-  if @exponent < floor - 1 {
-    @limbs.remove_range(0, min(floor - @exponent, @limbs.size))
-    (@exponent, @error) = (floor, @error.add(unit(floor)))
-  }
-
+  if @exponent < floor - 1 { @cut_to(floor) }
   @pad_to(added.exponent)
-  start = added.exponent - @exponent
-  is_opposite = @negative != is_negative
-  is_smaller = @is_below(added)
-  var digits = take @limbs
-  digits.reserve_exact(start + added.limbs.size + 1 - digits.size)
-  digits.grow_to(start, 0)
-
-  var carry = 0
-  if not is_smaller {
-    carry = if is_opposite {
-      limbs.sub(edit digits[start..], added.limbs)
-    } else {
-      limbs.add(edit digits[start..], added.limbs)
-    }
-  } else {
-    // The limbs above this number's are copied, and then take the carry.
-    (shared, end) = (added.limbs[..digits.size - start], digits.size)
-    carry = if is_opposite {
-      borrow = limbs.negate(edit digits[..start])
-      limbs.add_flipped(edit digits[start..], limbs.all_bits, shared, 0, 1 + borrow) - 1
-    } else {
-      limbs.add(edit digits[start..], shared)
-    }
-
-    digits.extend(added.limbs[shared.size..])
-    carry = limbs.add_word(edit digits[end..], carry)
-  }
-
-  if carry > 0 { digits.push(1) }
-  Long.trimmed(
-    if is_smaller { is_negative } else { @negative },
-    digits,
-    @exponent,
-    @error.add(added.error),
-  )
+  @aligned_plus(added)
 }
 
-// Whether the midpoint's size is below the other's, whose exponent mustn't be lower.
-fn Long.is_below(self, other: View) -> Bool {
-  if @limbs.is_empty() { return true }
-  start = other.exponent - @exponent
-  if @limbs.size != start + other.limbs.size { return @limbs.size < start + other.limbs.size }
+fn Long.aligned_plus(take self, added: View) -> Long {
+  proved require added.exponent >= @exponent, added.limbs.size > 0
+  claim result.ball().encloses((old self).ball().plus(added.ball()))
 
-  for i, limb in reverse other.limbs {
-    if @limbs[start + i] != limb { return @limbs[start + i] < limb }
+  start = added.exponent - @exponent
+  is_opposite = @negative != added.negative
+  is_smaller = is_below(@limbs, added.limbs, start)
+  spec (own, more) = (limbs_value(@limbs), limbs_value(added.limbs) * place(start))
+  var digits = take @limbs
+  digits.reserve_exact(start + added.limbs.size + 1 - digits.size)
+  if is_smaller {
+    add_to_smaller(edit digits, added.limbs, start, is_opposite)
+  } else {
+    add_to_larger(edit digits, added.limbs, start, is_opposite)
+  }
+
+  is_negative = if is_smaller { added.negative } else { @negative }
+  proof {
+    limbs_up(old @exponent, start)
+    multiply_both_sides(
+      signed(is_negative, limbs_value(digits)),
+      signed(old @negative, own) + signed(added.negative, more),
+      two_to(64 * old @exponent),
+    )
+  }
+
+  Long.trimmed(is_negative, digits, @exponent, @error.add(added.error))
+}
+
+// Whether `digits` is below `other`, once that's moved up by `start` limbs.
+fn is_below(digits: [u64], other: [u64], start: Size) -> Bool {
+  proved require is_trimmed(digits), is_trimmed(other), other.size > 0
+  claim result == (limbs_value(digits) < limbs_value(other) * place(start))
+  claim if result { digits.size <= start + other.size } else { digits.size >= start + other.size }
+
+  if digits.size != start + other.size {
+    proof longer_is_larger(digits, other, start)
+    return digits.size < start + other.size
+  }
+
+  proof only_top_limbs_count(digits, other, start)
+  for i, limb in reverse other {
+    invariant limbs_value(digits[start..][i..]) == limbs_value(other[i..])
+
+    proof big.value_split_at_limb(digits[start..], i)
+    proof big.value_split_at_limb(other, i)
+    if digits[start + i] != limb {
+      proof scaling_keeps_order(
+        limbs_value(digits[start..][i..]),
+        limbs_value(other[i..]),
+        place(i),
+      )
+      return digits[start + i] < limb
+    }
   }
 
   false
 }
 
+// Adds `other` from limb `start` up, or subtracts it.
+fn add_to_larger(edit digits: List<u64>, other: [u64], start: Size, is_opposite: Bool) {
+  spec more = limbs_value(other) * place(start)
+  proved require digits.size >= start + other.size, limbs_value(digits) >= more
+  claim limbs_value(digits) == limbs_value(old digits) + signed(is_opposite, more)
+
+  carry = if is_opposite {
+    limbs.sub(edit digits[start..], other)
+  } else {
+    limbs.add(edit digits[start..], other)
+  }
+
+  proof upper_limbs_changed(
+    old digits,
+    digits,
+    start,
+    signed(is_opposite, limbs_value(other)),
+    carry,
+  )
+  push_carry(edit digits, carry)
+}
+
+// The same, but it subtracts from `other`.
+fn add_to_smaller(edit digits: List<u64>, other: [u64], start: Size, is_opposite: Bool) {
+  spec more = limbs_value(other) * place(start)
+  proved require digits.size <= start + other.size, limbs_value(digits) < more
+  claim limbs_value(digits) == more + signed(is_opposite, limbs_value(old digits))
+
+  digits.grow_to(start, 0)
+  proof zeros_above(old digits, digits)
+
+  // The limbs above this number's are copied, and then take the carry.
+  (shared, end) = (other[..digits.size - start], digits.size)
+  var carry = add_overlap(edit digits, shared, start, is_opposite)
+  proof big.value_of_concat(digits, other[shared.size..])
+  digits.extend(other[shared.size..])
+  spec (uncarried, carried) = (digits, carry)
+  carry = limbs.add_word(edit digits[end..], carry)
+  proof {
+    upper_limbs_changed(uncarried, digits, end, carried, carry)
+    limbs.value_splits(other, shared.size)
+    limbs.places_add(start, shared.size)
+  }
+
+  push_carry(edit digits, carry)
+}
+
+// Adds `digits` to `shared`, which lines up with their highest limbs, or subtracts them from it.
+inline fn add_overlap(edit digits: [u64], shared: [u64], start: Size, is_opposite: Bool) -> Int {
+  proved require digits.size == start + shared.size
+  claim limbs_value(digits) + result * place(digits.size)
+    == limbs_value(shared) * place(start) + signed(is_opposite, limbs_value(old digits))
+  claim result <= 1
+
+  proof limbs.value_splits(digits, start)
+  carry = if is_opposite {
+    borrow = limbs.negate(edit digits[..start])
+    limbs.add_flipped(edit digits[start..], limbs.all_bits, shared, 0, 1 + borrow) - 1
+  } else {
+    limbs.add(edit digits[start..], shared)
+  }
+
+  proof limbs.value_splits(digits, start)
+  carry
+}
+
+inline fn push_carry(edit digits: List<u64>, carry: Int) {
+  proved require carry <= 1, limbs_value(digits) + carry * place(digits.size) >= 0
+  claim limbs_value(digits) == limbs_value(old digits) + carry * place((old digits).size)
+
+  proof {
+    big.value_upper_bound(digits)
+    big.value_after_push(digits, 1)
+    scaling_keeps_order(carry, 0, place(digits.size))
+  }
+
+  if carry > 0 { digits.push(1) }
+}
+
 // This is exact.
 pub fn Long.mul_int(take self, n: Int) -> Long {
+  claim result.ball().encloses((old self).ball().by(n))
+
   word = u64(i128(n).abs())
   var digits = take @limbs
   carry = limbs.mul_word(edit digits, word)
+  proof big.value_after_push(digits, carry)
   if carry > 0 { digits.push(carry) }
+  proof multiply_both_sides(
+    limbs_value(digits),
+    limbs_value(old @limbs) * abs(n),
+    two_to(64 * old @exponent),
+  )
   Long.trimmed(@negative != (n < 0), digits, @exponent, @error.mul_int(n))
 }
 
@@ -246,14 +509,23 @@ pub fn Long.mul_int(take self, n: Int) -> Long {
 // `bits` of them if there's no error.
 pub fn Long.div_int(take self, n: Int, bits: Int = 0) -> Long {
   require n > 0
+  claim result.ball().by(n).encloses((old self).ball())
 
   error = @error.div_int(n)
   if @limbs.is_empty() { return Long { ..self, error } }
 
   wanted = @exponent + ((bit_length(@limbs) - n.bit_width() - bits - 3) >> 6)
   @pad_to(if error.is_zero() { wanted } else { floor_for(error) })
-  limbs.div_word(edit @limbs, u64(n))
-  Long.trimmed(@negative, take @limbs, @exponent, error.add(unit(@exponent)))
+  spec (dividend, last_place) = (limbs_value(@limbs), two_to(64 * @exponent))
+  var digits = take @limbs
+  limbs.div_word(edit digits, u64(n))
+  rounded = error.add(unit(@exponent))
+  proof {
+    product_grows(dividend - limbs_value(digits) * n, last_place, n, last_place)
+    mul_monotonic(error.value() + last_place, rounded.value(), n)
+  }
+
+  Long.trimmed(@negative, digits, @exponent, rounded)
 }
 
 // Returns the product to at least `bits` bits, or as many as the factors' own errors allow.
@@ -372,12 +644,12 @@ fn Long.less(
   error = a.mid_size().mul(b.error)
   if is_short(a.limbs.size, b.limbs.size, 0) {
     whole = Long.trimmed(not is_negative, limbs.mul_from(a.limbs, b.limbs, 0), exponent, error)
-    return whole.plus(@view(bits), @negative)
+    return whole.plus(@view(bits))
   }
 
   // The difference fits in `kept` limbs, and a limb above those holds its sign.
   wanted = @view(bits)
-  target = @view_from(max(exponent, wanted.exponent))
+  target = @whole().from(max(exponent, wanted.exponent))
   kept = max(within.add(target.error).add(error).exponent.ceil_div(64) - exponent, 1)
   wrapped = window(
     a.limbs,
@@ -412,7 +684,7 @@ fn Long.less(
 
   // The target only goes on below the product if the factors are short and exact.
   lowest = wanted.limbs[..wanted.limbs.size - target.limbs.size]
-  difference.plus(View { ..wanted, limbs: lowest }, @negative)
+  difference.add(Long.trimmed(wanted.negative, lowest.list(), wanted.exponent, wanted.error))
 }
 
 // A number that's a factor of several products, and so is transformed only once.

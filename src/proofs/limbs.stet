@@ -1,12 +1,20 @@
 part of limbs
 
-const base = i128(1) << 64
+pub const base = i128(1) << 64
 
 pub proof fn places_add(a: Int, b: Int) {
   require a >= 0, b >= 0
   claim place(a + b) == place(a) * place(b)
 
   big.place_value_of_sum(2 * a, 2 * b)
+}
+
+pub proof fn places_grow(low: Int, high: Int) {
+  require 0 <= low <= high
+  claim place(low) <= place(high)
+
+  places_add(low, high - low)
+  mul_monotonic(1, place(high - low), place(low))
 }
 
 pub proof fn next_place(index: Int) {
