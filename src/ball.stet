@@ -59,6 +59,23 @@ pub proof fn holds_product(product: Ball, a: Ball, b: Ball, x: Fraction, y: Frac
   holds_what_it_encloses(product, a.times(b), x.times(y))
 }
 
+pub proof fn encloses_in_turn(outer: Ball, middle: Ball, inner: Ball) {
+  claim if outer.encloses(middle) and middle.encloses(inner) { outer.encloses(inner) }
+}
+
+pub proof fn encloses_products(a: Ball, b: Ball, inner_a: Ball, inner_b: Ball) {
+  require a.encloses(inner_a), b.encloses(inner_b), inner_a.radius >= 0, inner_b.radius >= 0
+  claim a.times(b).encloses(inner_a.times(inner_b))
+
+  (a_off, b_off) = (inner_a.mid - a.mid, inner_b.mid - b.mid)
+  (a_room, b_room) = (a.radius - inner_a.radius, b.radius - inner_b.radius)
+  product_is_within(a.mid, b_off, abs(a.mid), b_room)
+  product_is_within(b.mid, a_off, abs(b.mid), a_room)
+  product_is_within(a_off, b_off, a_room, b_room)
+  mul_monotonic(abs(inner_a.mid), abs(a.mid) + a_room, inner_b.radius)
+  mul_monotonic(abs(inner_b.mid), abs(b.mid) + b_room, inner_a.radius)
+}
+
 pub proof fn holds_what_it_encloses(outer: Ball, inner: Ball, x: Fraction) {
   require outer.encloses(inner), inner.holds(x)
   claim outer.holds(x)

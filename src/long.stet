@@ -268,6 +268,10 @@ type View { negative: Bool, limbs: [u64], exponent: Int, error: Bound }
 
 spec fn View.ball(self) -> Ball { ball_of(@negative, limbs_value(@limbs), @exponent, @error) }
 
+spec fn View.leads(self, whole: Long) -> Bool {
+  @ball().encloses(whole.ball()) and abs(@ball().mid) <= abs(whole.ball().mid)
+}
+
 fn Long.whole(self) -> View {
   View { negative: @negative, limbs: @limbs, exponent: @exponent, error: @error }
 }
@@ -293,7 +297,7 @@ fn View.from(self, exponent: Int) -> View {
 
 // Keeps at least this many leading bits.
 fn Long.view(self, bits: Int) -> View {
-  claim result.ball().encloses(@ball()) and abs(result.ball().mid) <= abs(@ball().mid)
+  claim result.leads(self)
 
   @whole().from(@exponent + ((bit_length(@limbs) - max(bits, 0) - 3) >> 6))
 }
@@ -528,12 +532,22 @@ pub fn Long.div_int(take self, n: Int, bits: Int = 0) -> Long {
   Long.trimmed(@negative, digits, @exponent, rounded)
 }
 
+// Whether the bounds hold a product of two numbers of grains.
+pub spec fn Long.holds_product(self, product: Ball) -> Bool { @ball().by(one()).encloses(product) }
+
 // Returns the product to at least `bits` bits, or as many as the factors' own errors allow.
 pub fn Long.mul(self, other: Long, bits: Int) -> Long {
-  @times(@view(bits), :untransformed, other, bits)
+  claim if product.were_right() { result.holds_product(@ball().times(other.ball())) }
+
+  @times(@view(bits), :untransformed, other, other.view(bits), bits)
 }
 
-pub fn Long.squared(self, bits: Int) -> Long { @times(@view(bits), :same_as_other, self, bits) }
+pub fn Long.squared(self, bits: Int) -> Long {
+  claim if product.were_right() { result.holds_product(@ball().times(@ball())) }
+
+  a = @view(bits)
+  @times(a, :same_as_other, self, a, bits)
+}
 
 // The same, given a rough square that also holds the true one. That has the leading limbs, so the
 // product's own can wrap around onto the lowest ones, which aren't kept.
@@ -566,29 +580,69 @@ pub fn Long.squared_near(self, rough: Long, bits: Int) -> Long {
 // What's known about a product's first factor that saves a transform.
 type Shortcut = untransformed | same_as_other | transformed(read Factor)
 
-fn Long.times(self, a: View, shortcut: Shortcut, other: Long, bits: Int) -> Long {
-  b = other.view(bits)
-  size = a.limbs.size + b.limbs.size
-  var error = a.error.mul(other.mid_size().add(b.error)).add(b.error.mul(@mid_size()))
-  if a.limbs.is_empty() or b.limbs.is_empty() { return Long.of(0).widened(error) }
+// Multiplies by way of `a` and `b`, which are the leading limbs of the two factors.
+fn Long.times(self, a: View, shortcut: Shortcut, other: Long, b: View, bits: Int) -> Long {
+  proved require a.leads(self), b.leads(other), shortcut.suits(a.limbs, b.limbs)
+  claim if product.were_right() { result.holds_product(@ball().times(other.ball())) }
+
+  var error = product_error(@mid_size(), a.error, other.mid_size(), b.error)
+  proof ball.encloses_products(a.ball(), b.ball(), @ball(), other.ball())
+  proof radius_grows(a.ball(), b.ball(), @mid_size().value(), other.mid_size().value())
+  if a.limbs.is_empty() or b.limbs.is_empty() {
+    proof product_of_midpoints(a, b)
+    return Long.trimmed(false, [], 0, error)
+  }
 
   from = max((bit_length(a.limbs) + bit_length(b.limbs) - max(bits, 0) - 5) >> 6, 0)
   exponent = a.exponent + b.exponent
-  if from > 0 { error = error.add(unit(exponent + from).scaled(1)) }
-
-  var digits = List<u64>()
-  if is_short(a.limbs.size, b.limbs.size, from) {
-    // Starting two limbs lower loses less than a unit.
-    skipped = max(from - 2, 0)
-    digits = limbs.mul_from(a.limbs, b.limbs, skipped)
-    digits.remove_range(0, from - skipped)
-  } else {
-    // The extra limb shows whether a product of nearly 0 has wrapped around.
-    digits = window(a.limbs, shortcut, b.limbs, size + 1, _ => (from, size + 1)).limbs
-    if digits.last() != 0 { digits.clear() }
+  spec carried = error.value()
+  if from > 0 {
+    error = error.add(bound.power_of_two(64 * (exponent + from) + 1))
   }
 
-  Long.trimmed(@negative != other.negative, digits, exponent + from, error)
+  digits = leading_product(a.limbs, shortcut, b.limbs, from)
+  proof product_is_held(a, b, limbs_value(digits), from, carried, error)
+  found = Long.trimmed(a.negative != b.negative, digits, exponent + from, error)
+  proof ball.encloses_in_turn(
+    found.ball().by(one()),
+    a.ball().times(b.ball()),
+    @ball().times(other.ball()),
+  )
+  found
+}
+
+fn product_error(a_size: Bound, a_error: Bound, b_size: Bound, b_error: Bound) -> Bound {
+  claim result.value() * one()
+    >= a_error.value() * (b_size.value() + b_error.value()) + b_error.value() * a_size.value()
+
+  b_reach = b_size.add(b_error)
+  (first, second) = (a_error.mul(b_reach), b_error.mul(a_size))
+  total = first.add(second)
+  proof mul_monotonic(b_size.value() + b_error.value(), b_reach.value(), a_error.value())
+  proof mul_monotonic(first.value() + second.value(), total.value(), one())
+  total
+}
+
+// Returns the product's limbs from `from` up, to within 2.
+fn leading_product(a: [u64], shortcut: Shortcut, b: [u64], from: Size) -> List<u64> {
+  proved require from < a.size + b.size, shortcut.suits(a, b)
+  claim if product.were_right() { is_near_product(limbs_value(result), a, b, from) }
+
+  if is_short(a.size, b.size, from) {
+    // Starting two limbs lower loses less than a unit.
+    skipped = max(from - 2, 0)
+    var digits = limbs.mul_from(a, b, skipped)
+    proof two_spare_limbs(digits, a, b, from)
+    digits.remove_range(0, from - skipped)
+    return digits
+  }
+
+  // The extra limb shows whether a product of nearly 0 has wrapped around.
+  end = a.size + b.size + 1
+  shape = shortcut.shape(end, a.size, b.size)
+  found = window(a, shortcut, b, shape, from, end)
+  proof extra_limb_shows_wrap(found, a, b, shape.limbs(), from)
+  if found.limbs.last() == limbs.all_bits { [] } else { take found.limbs }
 }
 
 // Whether long multiplication is quicker than transforms.
@@ -596,25 +650,24 @@ fn is_short(a: Size, b: Size, from: Size) -> Bool {
   min(a, b) <= 12 or (a < 100 and b < 100 and a * b - from * from / 2 < 1200)
 }
 
-// Multiplies in a shape of at least `size` limbs. `range` is given that shape's limbs.
-fn window(
-  a: [u64],
-  shortcut: Shortcut,
-  b: [u64],
-  size: Size,
-  range: fn(Size) -> (Size, Size),
-) -> Window {
-  if shortcut is :transformed(factor) and factor.shape.limbs() >= size {
-    (from, to) = range(factor.shape.limbs())
-    return factor.times(a, b, from, to)
-  }
+spec fn Shortcut.suits(self, a: [u64], b: [u64]) -> Bool { self is not :same_as_other or a == b }
 
-  shape = Shape.fitting(size, a.size, b.size)
-  (from, to) = range(shape.limbs())
-  if shortcut is :same_as_other {
-    product.square(a, shape, from, to)
-  } else {
-    Factor.of(a, shape).times(a, b, from, to)
+// Returns a shape of at least `size` limbs.
+fn Shortcut.shape(self, size: Size, a_size: Size, b_size: Size) -> Shape {
+  claim result.limbs() >= size
+
+  if self is :transformed(factor) and factor.shape.limbs() >= size { return factor.shape }
+  Shape.fitting(size, a_size, b_size)
+}
+
+fn window(a: [u64], shortcut: Shortcut, b: [u64], shape: Shape, from: Size, to: Size) -> Window {
+  proved require shortcut.suits(a, b)
+  claim if product.were_right() { result.is_right(a, b, shape.limbs(), from, to) }
+
+  match shortcut {
+    :transformed(factor) if factor.shape == shape => factor.times(a, b, from, to)
+    :same_as_other => product.square(a, shape, from, to)
+    else => Factor.of(a, shape).times(a, b, from, to)
   }
 }
 
@@ -639,6 +692,8 @@ fn Long.less(
   within: Bound,
   bits: Int,
 ) -> Long {
+  proved require shortcut.suits(a.limbs, b.limbs)
+
   exponent = a.exponent + b.exponent
   is_negative = a.negative != is_b_negative
   error = a.mid_size().mul(b.error)
@@ -651,13 +706,9 @@ fn Long.less(
   wanted = @view(bits)
   target = @whole().from(max(exponent, wanted.exponent))
   kept = max(within.add(target.error).add(error).exponent.ceil_div(64) - exponent, 1)
-  wrapped = window(
-    a.limbs,
-    shortcut,
-    b.limbs,
-    max(kept, max(a.limbs.size, b.limbs.size)) + 1,
-    size => (0, size),
-  )
+  least = max(kept, max(a.limbs.size, b.limbs.size)) + 1
+  shape = shortcut.shape(least, a.limbs.size, b.limbs.size)
+  wrapped = window(a.limbs, shortcut, b.limbs, shape, 0, shape.limbs())
 
   // Modulo B + 1, each run of the target's limbs counts with the opposite sign to the one below.
   var digits = take wrapped.limbs, carry = wrapped.carry
@@ -693,6 +744,8 @@ pub type Multiplier { pub readonly value: Long, factor: Factor? }
 // Prepares for factors of about `other_bits` bits, in products or differences of `result_bits` bits
 // before they're rounded. Larger ones are still right, but take longer.
 pub fn Multiplier.of(take value: Long, other_bits: Int, result_bits: Int) -> Multiplier {
+  claim result.value == old value
+
   (own, other) = (value.limbs.size, other_bits / 64 + 3)
   if is_short(own, other, min(own, other)) { return Multiplier { value, factor: none } }
 
@@ -706,7 +759,9 @@ fn Multiplier.shortcut(self) -> Shortcut {
 }
 
 pub fn Multiplier.mul(self, other: Long, bits: Int) -> Long {
-  @value.times(@value.whole(), @shortcut(), other, bits)
+  claim if product.were_right() { result.holds_product(@value.ball().times(other.ball())) }
+
+  @value.times(@value.whole(), @shortcut(), other, other.view(bits), bits)
 }
 
 pub fn Long.less_multiple(self, a: Multiplier, b: Long, within: Bound, bits: Int) -> Long {

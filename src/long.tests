@@ -1,3 +1,4 @@
+import random
 import sim
 import ./helpers { encloses, ends, sample_limbs, sure_bits }
 
@@ -99,4 +100,22 @@ test "a square holds the exact one, if its leading limbs come from a rough squar
   found = a.squared_near(rough.add(nudge).widened(nudge.size()), bits)
   expect holds_products(found, a, a)
   expect found.error.is_zero() or found.sure_bits() >= min(bits, a.sure_bits()) - 4
+}
+
+// The claims on products suppose this, so they'd say nothing if it were false.
+fn any_window(seed: u32, left: u8, right: u8) -> Window {
+  tested claim product.were_right()
+
+  var rng = random.new(seed)
+  a = sample_limbs(1 + Int(left), rng.below(8), seed)
+  b = if right % 2 == 0 { copy a } else { sample_limbs(right, rng.below(8), 7) }
+  shape = Shape.fitting(max(a.size, b.size) + 1 + rng.below(b.size + 2), a.size, b.size)
+  size = shape.limbs()
+  from = [0, rng.below(size), (a.size + b.size - size + 1).clamp(0, size - 1)][rng.below(3)]
+  to = [size, from + 1 + rng.below(size - from)][rng.below(2)]
+  window(a, if a == b { :same_as_other } else { :untransformed }, b, shape, from, to)
+}
+
+test "the transforms' windows are as right as the claims suppose" (seed: u32, left: u8, right: u8) {
+  expect not any_window(seed, left, right).limbs.is_empty()
 }

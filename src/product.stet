@@ -4,10 +4,11 @@
 // coefficients, and the upper half the imaginary parts. Multiplying two of those modulo x^n - i
 // multiplies the numbers modulo B + 1, where B is 2 to the power of all the digits' bits. The
 // floats' rounding is bounded before each product, so its digits are exact.
-import big { Nat }
+import big { Nat, limbs_value }
 import parallel
+import ./ball { abs }
 import ./fourier { Points, Row, Run, quarter_turn, row, zeros }
-import ./limbs { add_word, funnel }
+import ./limbs { add_word, funnel, place }
 
 // Four digits and one more bit have to fit in a word.
 type DigitBits = Int where 1 <= it <= 15
@@ -21,6 +22,8 @@ pub data Shape { run: Run, levels: Int where 3 <= it <= 48, digit_bits: DigitBit
 // Returns the smallest shape that has at least `limbs` limbs, and whose digits are short enough for
 // typical factors of these sizes.
 pub fn Shape.fitting(limbs: Size, left: Size, right: Size) -> Shape {
+  claim result.limbs() >= limbs
+
   var digit_bits: DigitBits = 15
   loop {
     points = max((4 * limbs).ceil_div(digit_bits), 32)
@@ -57,6 +60,7 @@ type Pieces = List<List<Points>>
 
 pub fn Factor.of(limbs: [u64], shape: Shape) -> Factor {
   require limbs.size < shape.limbs()
+  claim result.shape == shape
 
   var (rows, norm) = digit_rows(limbs, shape)
   if rows.size == 1 {
@@ -76,6 +80,42 @@ pub fn Factor.of(limbs: [u64], shape: Shape) -> Factor {
 
 // Some limbs of a product, and what would be carried out of the last of them.
 pub data Window { limbs: List<u64>, carry: Int }
+
+// The prover can't follow the floats, so the claims on long products suppose this: that each window
+// that the call took from a transform was right. The tests try it.
+pub spec fn were_right() -> Bool {
+  (every Factor.times(factor, a, b, from, to) returned found {
+    found.is_right(a, b, factor.shape.limbs(), from, to)
+  })
+    and (every square(a, shape, from, to) returned found {
+      found.is_right(a, a, shape.limbs(), from, to)
+    })
+}
+
+// A whole window is congruent to the product. Any window is within 2 of the product's limbs, as
+// long as what wraps around lands well below it. Signed digits can reach a limb past the product.
+pub spec fn Window.is_right(self, a: [u64], b: [u64], size: Int, from: Int, to: Int) -> Bool {
+  product = limbs_value(a) * limbs_value(b)
+  @limbs.size == to - from
+    and (if from == 0 and to == size {
+      (limbs_value(@limbs) - @carry - product).floor_mod(place(size) + 1) == 0
+    })
+    and (if a.size + b.size < size + from {
+      abs(product - @unwrapped(product, from) * place(from))
+        <= if from == 0 { 0 } else { 2 * place(from) }
+    })
+}
+
+// The window's limbs, with the higher ones that bring them closest to the product.
+pub spec fn Window.unwrapped(self, product: Int, from: Int) -> Int {
+  limbs_value(@limbs) + @higher_limbs(product, from) * place(@limbs.size)
+}
+
+pub spec fn Window.higher_limbs(self, product: Int, from: Int) -> Int {
+  opaque
+
+  (product - (limbs_value(@limbs) - 2) * place(from)).floor_div(place(from + @limbs.size))
+}
 
 // Returns limbs `from` up to `to` of a number V that's congruent to the product, modulo B + 1. If
 // the window is the whole shape, then V is its limbs plus B times its carry. Lower limbs aren't

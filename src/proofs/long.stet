@@ -173,3 +173,111 @@ proof fn upper_limbs_changed(before: [u64], after: [u64], start: Int, added: Int
     place(start),
   )
 }
+
+proof fn radius_grows(a: Ball, b: Ball, a_size: Int, b_size: Int) {
+  require abs(a.mid) <= a_size, abs(b.mid) <= b_size, a.radius >= 0, b.radius >= 0
+  claim a.times(b).radius <= a.radius * (b_size + b.radius) + b.radius * a_size
+
+  mul_monotonic(abs(a.mid), a_size, b.radius)
+  mul_monotonic(abs(b.mid), b_size, a.radius)
+}
+
+spec fn is_near_product(count: Int, a: [u64], b: [u64], from: Int) -> Bool {
+  abs(limbs_value(a) * limbs_value(b) - count * place(from))
+    <= if from == 0 { 0 } else { 2 * place(from) }
+}
+
+// The product of two views' midpoints is that of their limbs.
+proof fn product_of_midpoints(a: View, b: View) {
+  spec count = limbs_value(a.limbs) * limbs_value(b.limbs)
+  claim a.ball().mid * b.ball().mid
+    == signed(a.negative != b.negative, count * two_to(64 * (a.exponent + b.exponent))) * one()
+
+  grain.multiplied(64 * a.exponent, 64 * b.exponent)
+  multiply_both_sides(
+    two_to(64 * a.exponent) * two_to(64 * b.exponent),
+    two_to(64 * (a.exponent + b.exponent)) * one(),
+    count,
+  )
+}
+
+proof fn product_is_held(a: View, b: View, count: Int, from: Int, carried: Int, error: Bound) {
+  spec exponent = a.exponent + b.exponent
+
+  require from >= 0, carried * one() >= a.ball().times(b.ball()).radius
+  require error.value() >= carried + if from == 0 { 0 } else { two_to(64 * (exponent + from) + 1) }
+
+  claim if is_near_product(count, a.limbs, b.limbs, from) {
+    ball_of(a.negative != b.negative, count, exponent + from, error)
+      .by(one())
+      .encloses(a.ball().times(b.ball()))
+  }
+
+  if is_near_product(count, a.limbs, b.limbs, from) {
+    unit = two_to(64 * exponent)
+    lost = limbs_value(a.limbs) * limbs_value(b.limbs) - count * place(from)
+    product_of_midpoints(a, b)
+    limbs_up(exponent, from)
+    grain.shifted(64 * (exponent + from), 1)
+    ball.product_is_within(lost, unit, if from == 0 { 0 } else { 2 * place(from) }, unit)
+    ball.product_is_within(lost * unit, one(), error.value() - carried, one())
+  }
+}
+
+proof fn two_spare_limbs(digits: [u64], a: [u64], b: [u64], from: Int) {
+  spec skipped = max(from - 2, 0)
+  spec shortfall = limbs_value(a) * limbs_value(b) - limbs_value(digits) * place(skipped)
+
+  require 0 <= from <= skipped + digits.size, a.size < limbs.base
+  require 0 <= shortfall <= min(a.size, skipped) * place(skipped + 1)
+
+  claim is_near_product(limbs_value(digits[from - skipped..]), a, b, from)
+
+  limbs.value_splits(digits, from - skipped)
+  limbs.places_add(from - skipped, skipped)
+  product_grows(
+    limbs_value(digits[..from - skipped]),
+    place(skipped),
+    place(from - skipped),
+    place(skipped),
+  )
+  if skipped > 0 {
+    limbs.next_place(skipped + 1)
+    mul_monotonic(min(a.size, skipped), limbs.base, place(skipped + 1))
+  }
+}
+
+proof fn extra_limb_shows_wrap(found: Window, a: [u64], b: [u64], size: Int, from: Int) {
+  require 0 <= from < a.size + b.size < size
+  claim if found.is_right(a, b, size, from, a.size + b.size + 1) {
+    is_near_product(
+      if found.limbs.last() == limbs.all_bits { 0 } else { limbs_value(found.limbs) },
+      a,
+      b,
+      from,
+    )
+  }
+
+  if found.is_right(a, b, size, from, a.size + b.size + 1) {
+    (whole, top) = (limbs_value(a) * limbs_value(b), a.size + b.size - from)
+    count = found.unwrapped(whole, from)
+    big.value_upper_bound(a)
+    big.value_upper_bound(b)
+    product_grows(limbs_value(a), limbs_value(b), place(a.size), place(b.size))
+    limbs.places_add(a.size, b.size)
+    limbs.places_add(top, from)
+    scaling_keeps_order(count, -2, place(from))
+    scaling_keeps_order(count, place(top) + 2, place(from))
+    prove -2 <= count <= place(top) + 2
+
+    limbs.next_place(0)
+    limbs.next_place(top)
+    limbs.places_grow(1, top)
+    big.prefix_value_step(found.limbs, top)
+    big.value_upper_bound(found.limbs[..top])
+    product_grows(found.limbs[top], place(top), limbs.all_bits, place(top))
+    scaling_keeps_order(found.limbs[top], limbs.all_bits, place(top))
+    scaling_keeps_order(found.higher_limbs(whole, from), 0, place(top + 1))
+    scaling_keeps_order(count, 0, place(from))
+  }
+}
