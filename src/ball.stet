@@ -22,6 +22,10 @@ pub spec fn Ball.encloses(self, inner: Ball) -> Bool {
   abs(@mid - inner.mid) + inner.radius <= @radius
 }
 
+pub spec fn Ball.overlaps(self, other: Ball) -> Bool {
+  abs(@mid - other.mid) <= @radius + other.radius
+}
+
 // How far the ball reaches from 0.
 pub spec fn Ball.reach(self) -> Int { abs(@mid) + @radius }
 

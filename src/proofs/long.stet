@@ -281,3 +281,192 @@ proof fn extra_limb_shows_wrap(found: Window, a: [u64], b: [u64], size: Int, fro
     scaling_keeps_order(count, 0, place(from))
   }
 }
+
+proof fn views_are_enough(
+  found: Long,
+  short_x: Ball,
+  x: Ball,
+  a: Ball,
+  short_b: Ball,
+  b: Ball,
+  within: Bound,
+) {
+  require short_x.encloses(x), short_b.encloses(b)
+  claim if found.holds_difference(short_x, a, short_b, within) {
+    found.holds_difference(x, a, b, within)
+  }
+
+  ball.encloses_at_any_scale(short_x, x, one())
+  ball.encloses_at_any_scale(short_b, b, a.mid)
+}
+
+proof fn difference_is_held(found: Ball, x: Ball, whole: Ball, exact: Ball) {
+  require found.encloses(x.minus(whole)), whole.by(one()).encloses(exact)
+  claim found.by(one()).encloses(x.by(one()).minus(exact))
+
+  ball.encloses_at_any_scale(found, x.minus(whole), one())
+}
+
+proof fn difference_is_small(x: Ball, target: Ball, whole: Ball, exact: Ball, within: Int) {
+  require target.encloses(x), whole.by(one()).encloses(exact)
+  require abs(x.mid * one() - exact.mid) <= (within + x.radius) * one() + exact.radius
+  claim abs(target.mid - whole.mid) <= within + target.radius + whole.radius
+
+  ball.encloses_at_any_scale(target, x, one())
+  ball.scale_cancels(
+    Ball { mid: target.mid, radius: within + target.radius + whole.radius },
+    whole.midpoint(),
+    one(),
+  )
+}
+
+proof fn count_is_small(count: Int, reach: Bound, exponent: Int, kept: Int) {
+  require is_in_range(exponent), kept >= 0, reach.exponent <= 64 * (exponent + kept)
+  require abs(count * two_to(64 * exponent)) <= reach.value()
+  claim abs(count) <= place(kept)
+
+  grain.ordered(reach.exponent, 64 * (exponent + kept))
+  limbs_up(exponent, kept)
+  scaling_keeps_order(count, place(kept), two_to(64 * exponent))
+  scaling_keeps_order(-count, place(kept), two_to(64 * exponent))
+}
+
+proof fn differs_by_multiple(a: Int, b: Int, size: Int, wraps: Int) {
+  require a == b + wraps * (place(size) + 1)
+  claim is_congruent(a, b, size)
+
+  scaling_keeps_order((a - b).floor_div(place(size) + 1), wraps, place(size) + 1)
+}
+
+proof fn only_small_residue(a: Int, b: Int, size: Int, first: Int, second: Int) {
+  require size >= 1, abs(a) <= place(size - 1), abs(b) <= place(size - 1)
+  require is_congruent(first, a, size),
+    is_congruent(second, first, size),
+    is_congruent(b, second, size)
+  claim a == b
+
+  modulus = place(size) + 1
+  wraps = (first - a).floor_div(modulus)
+    + (second - first).floor_div(modulus)
+    + (b - second).floor_div(modulus)
+  prove b - a == wraps * modulus
+  limbs.next_place(size - 1)
+  scaling_keeps_order(wraps, 0, modulus)
+}
+
+spec fn wraps_of_place(at: Int, size: Int) -> Int {
+  decreases at
+
+  if size <= 0 or at < size { 0 } else { place(at - size) - wraps_of_place(at - size, size) }
+}
+
+proof fn place_wraps(at: Int, size: Int) {
+  require at >= 0, size > 0
+  decreases at
+  claim place(at)
+    == signed(at / size % 2 == 1, place(at % size)) + wraps_of_place(at, size) * (place(size) + 1)
+
+  if at < size {
+    big.division_is_unique(at, size, 0, at)
+  } else {
+    place_wraps(at - size, size)
+    big.division_is_unique(at, size, (at - size) / size + 1, (at - size) % size)
+    limbs.places_add(at - size, size)
+  }
+}
+
+proof fn high_limb_decides(digits: [u64]) {
+  require digits.size >= 2
+  claim (digits[digits.size - 1] >= 1 << 63) == (2 * limbs_value(digits) >= place(digits.size))
+  claim limbs_value(digits) < place(digits.size) and place(digits.size) >= 4 * limbs.base
+
+  top = digits.size - 1
+  big.prefix_value_step(digits, top)
+  big.value_upper_bound(digits)
+  big.value_upper_bound(digits[..top])
+  limbs.next_place(top)
+  limbs.next_place(0)
+  limbs.places_grow(1, top)
+  scaling_keeps_order(digits[top], 1 << 63, place(top))
+}
+
+spec fn joined_value(digits: [u64], leading: [u64]) -> Int {
+  require digits.size > 0, leading.size > 0
+
+  carry = (Int(leading[0]) - digits[digits.size - 1] + (1 << 63)) >> 64
+  limbs_value(digits) + (limbs_value(leading[1..]) + carry) * place(digits.size)
+}
+
+proof fn carry_is_found(digits: [u64], leading: [u64], higher: Int) {
+  spec whole = limbs_value(digits) + higher * place(digits.size)
+
+  require digits.size > 0, leading.size > 0
+  require abs(whole - limbs_value(leading) * place(digits.size - 1)) <= 4 * place(digits.size - 1)
+
+  claim joined_value(digits, leading) == whole
+
+  top = digits.size - 1
+  big.prefix_value_step(digits, top)
+  big.value_upper_bound(digits[..top])
+  limbs.next_place(top)
+  off = digits[top] + higher * limbs.base - limbs_value(leading)
+  scaling_keeps_order(off, 5, place(top))
+  scaling_keeps_order(off, -6, place(top))
+  prove -6 <= off <= 5
+  prove limbs_value(leading) == leading[0] + limbs.base * limbs_value(leading[1..])
+  prove higher == limbs_value(leading[1..]) + ((Int(leading[0]) - digits[top] + (1 << 63)) >> 64)
+}
+
+proof fn squares_agree(a: View, rough: Long, error: Bound, gap: Bound, end: Int) {
+  spec exponent = 2 * a.exponent
+  spec square = a.ball().times(a.ball())
+
+  require end >= 2,
+    rough.ball().mid > 0,
+    0 <= exponent + end - 1 - rough.exponent <= rough.limbs.size
+  require rough.ball().by(one()).overlaps(square), error.value() * one() >= square.radius
+  require gap.value() >= error.value() + rough.error.value(),
+    gap.exponent <= 64 * (exponent + end - 1)
+
+  claim abs(
+    limbs_value(a.limbs) * limbs_value(a.limbs)
+      - limbs_value(rough.limbs[exponent + end - 1 - rough.exponent..]) * place(end - 1)
+  ) <= 2 * place(end - 1)
+
+  (whole, unit) = (limbs_value(a.limbs) * limbs_value(a.limbs), two_to(64 * exponent))
+  off = whole - limbs_value(rough.limbs[exponent + end - 1 - rough.exponent..]) * place(end - 1)
+  product_of_midpoints(a, a)
+  ball.scale_cancels(
+    rough.ball().widened(error.value()),
+    Ball { mid: whole * unit, radius: 0 },
+    one(),
+  )
+  grain.ordered(gap.exponent, 64 * (exponent + end - 1))
+  limbs_left_out(rough.limbs, rough.exponent, exponent + end - 1)
+  limbs_up(exponent, end - 1)
+  prove abs(off * unit) <= 2 * place(end - 1) * unit
+  scaling_keeps_order(off, 2 * place(end - 1), unit)
+  scaling_keeps_order(-off, 2 * place(end - 1), unit)
+}
+
+proof fn leading_limbs_agree(a: [u64], count: Int, leading: Int, from: Int, end: Int) {
+  spec whole = limbs_value(a) * limbs_value(a)
+
+  require is_trimmed(a), 0 < from < end <= 2 * a.size - 3, is_near_product(count, a, a, from)
+  require abs(whole - leading * place(end - 1)) <= 2 * place(end - 1)
+
+  claim count >= 0 and abs(count - leading * place(end - from - 1)) <= 4 * place(end - from - 1)
+
+  off = count - leading * place(end - from - 1)
+  limbs.places_add(end - from - 1, from)
+  limbs.places_grow(from, end - 1)
+  scaling_keeps_order(off, 4 * place(end - from - 1), place(from))
+  scaling_keeps_order(-off, 4 * place(end - from - 1), place(from))
+
+  top_limb_counts(a, 0)
+  product_grows(place(a.size - 1), place(a.size - 1), limbs_value(a), limbs_value(a))
+  limbs.places_add(a.size - 1, a.size - 1)
+  limbs.places_grow(from + 1, 2 * a.size - 2)
+  limbs.next_place(from)
+  scaling_keeps_order(count, 0, place(from))
+}
