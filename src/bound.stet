@@ -1,4 +1,5 @@
 // Upper bounds on the sizes of numbers, which may be far outside a float's range.
+import big { Nat, power }
 import ./grain { one, two_to }
 
 pub const unit_bits = 31
@@ -49,6 +50,17 @@ pub fn Bound.of(count: Int, exponent: Int = 0) -> Bound {
   proof grain.shifted(exponent, width - unit_bits)
   proof mul_monotonic(count, units * (1 << (width - unit_bits)), two_to(exponent))
   Bound { units, exponent: exponent + width }
+}
+
+pub fn Bound.of_nat(count: Nat, exponent: Int = 0) -> Bound {
+  claim result.value() >= count.value() * two_to(exponent)
+
+  dropped = max(count.bit_length() - 60, 0)
+  top = count.shr(dropped).to_u64() else panic("60 bits fit in a word")
+  above = Int(top) + Int(dropped > 0)
+  proof grain.raised(exponent, dropped)
+  proof mul_monotonic(count.value(), above * power(2, dropped), two_to(exponent))
+  Bound.of(above, exponent + dropped)
 }
 
 // Divides by 2^times, rounding up.
@@ -128,4 +140,17 @@ pub fn Bound.scaled(self, exponent: Int) -> Bound {
 
   proof grain.multiplied(@exponent - unit_bits, exponent)
   if @is_zero() { zero } else { Bound { units: @units, exponent: @exponent + exponent } }
+}
+
+// Bounds a product's error, from the sizes of its factors' midpoints and errors.
+pub fn product_error(a_size: Bound, a_error: Bound, b_size: Bound, b_error: Bound) -> Bound {
+  claim result.value() * one()
+    >= a_error.value() * (b_size.value() + b_error.value()) + b_error.value() * a_size.value()
+
+  b_reach = b_size.add(b_error)
+  (first, second) = (a_error.mul(b_reach), b_error.mul(a_size))
+  total = first.add(second)
+  proof mul_monotonic(b_size.value() + b_error.value(), b_reach.value(), a_error.value())
+  proof mul_monotonic(first.value() + second.value(), total.value(), one())
+  total
 }

@@ -50,16 +50,8 @@ pub fn Long.of(n: Int) -> Long {
 pub fn Long.from_fixed(x: Fixed) -> Long {
   claim result.ball().encloses(x.ball())
 
-  error_bits = max(x.error.bit_length() - 60, 0)
-  error_top = x.error.shr(error_bits).to_u64() else panic("60 bits fit in a word")
-  error = Bound.of(Int(error_top) + Int(error_bits > 0), error_bits)
-  units = Long.trimmed(x.mid.negative, copy x.mid.magnitude.limbs, 0, error)
-  proof {
-    grain.raised(0, error_bits)
-    mul_monotonic(x.error.value(), (error_top + Int(error_bits > 0)) * power(2, error_bits), one())
-    ball.encloses_at_any_scale(units.ball(), x.in_units().by(one()), two_to(-x.places))
-  }
-
+  units = Long.trimmed(x.mid.negative, copy x.mid.magnitude.limbs, 0, Bound.of_nat(x.error))
+  proof ball.encloses_at_any_scale(units.ball(), x.in_units().by(one()), two_to(-x.places))
   found = units.scaled(-x.places)
   proof ball.scale_cancels(found.ball(), x.ball(), one())
   found
@@ -561,7 +553,7 @@ pub fn Long.squared_near(self, rough: Long, bits: Int) -> Long {
   a = @view(bits)
   (size, exponent) = (2 * a.limbs.size, 2 * a.exponent)
   from = (2 * bit_length(a.limbs) - max(bits, 0) - 6) >> 6
-  error = product_error(@mid_size(), a.error, @mid_size(), a.error)
+  error = bound.product_error(@mid_size(), a.error, @mid_size(), a.error)
   if from < 2 or is_short(a.limbs.size, a.limbs.size, from) or not rough.is_positive() {
     return @squared(bits)
   }
@@ -627,7 +619,7 @@ fn Long.times(self, a: View, shortcut: Shortcut, other: Long, b: View, bits: Int
   proved require a.leads(self), b.leads(other), shortcut.suits(a.limbs, b.limbs)
   claim if product.were_right() { result.holds_product(@ball().times(other.ball())) }
 
-  var error = product_error(@mid_size(), a.error, other.mid_size(), b.error)
+  var error = bound.product_error(@mid_size(), a.error, other.mid_size(), b.error)
   proof ball.encloses_products(a.ball(), b.ball(), @ball(), other.ball())
   proof radius_grows(a.ball(), b.ball(), @mid_size().value(), other.mid_size().value())
   if a.limbs.is_empty() or b.limbs.is_empty() {
@@ -651,18 +643,6 @@ fn Long.times(self, a: View, shortcut: Shortcut, other: Long, b: View, bits: Int
     @ball().times(other.ball()),
   )
   found
-}
-
-fn product_error(a_size: Bound, a_error: Bound, b_size: Bound, b_error: Bound) -> Bound {
-  claim result.value() * one()
-    >= a_error.value() * (b_size.value() + b_error.value()) + b_error.value() * a_size.value()
-
-  b_reach = b_size.add(b_error)
-  (first, second) = (a_error.mul(b_reach), b_error.mul(a_size))
-  total = first.add(second)
-  proof mul_monotonic(b_size.value() + b_error.value(), b_reach.value(), a_error.value())
-  proof mul_monotonic(first.value() + second.value(), total.value(), one())
-  total
 }
 
 // Returns the product's limbs from `from` up, to within 2.

@@ -4,8 +4,9 @@
 // With x = C/k = j ln 2 + y, a term is
 //
 //   2^j · wave · (e^y (1 - k/C) + 4^-j e^-y (1 + k/C))
-import big { Integer, Nat }
+import big { Integer }
 import parallel
+import ./bound { Bound }
 import ./fixed { Fixed }
 import ./lanes { Constant, Lanes, Total, digit_bits, row }
 import ./pi
@@ -16,7 +17,7 @@ import ./wave { Wave, Waves }
 // Longer terms are quicker one at a time. This was found by timing.
 pub const max_bits = 1500
 
-// No series needs more terms than this, which keeps `lanes.ratio` exact.
+// No series needs more terms than this, which keeps the angles within what `lanes.ratio` allows.
 const max_term = 600_000_000
 
 // What the short terms share. C is `doublings` times ln 2, plus `leftover`.
@@ -25,7 +26,7 @@ pub type Constants {
   leftover: Fixed,
   ln_two: Fixed,
   pi: Fixed,
-  four_over_c: Constant,
+  inverse_c: Fixed,
   inverse_factorials: List<Constant>,
   cosine_coefficients: List<Constant>,
   common_cosines: List<Constant>,  // The products of none, either or both of cos π/4 and cos π/6.
@@ -60,16 +61,16 @@ pub fn Constants.new(divisor: Integer, bits: Size) -> Constants {
     leftover: c.sub(ln_two.mul(Fixed.of(doublings))),
     ln_two,
     pi: long_pi,
-    four_over_c: lanes.constant(roots.reciprocal(c, working).scaled(2), size),
-    inverse_factorials: inverse_factorials.map(x => lanes.constant(x, size)),
+    inverse_c: roots.reciprocal(c, working),
+    inverse_factorials: inverse_factorials.map(x => Constant.of(x, size)),
     cosine_coefficients: List.filled_by(inverse_factorials.size / 2, j => {
-      lanes.constant(
+      Constant.of(
         if j % 2 == 0 { inverse_factorials[2 * j] } else { inverse_factorials[2 * j].neg() },
         size,
       )
     }),
     common_cosines: [16, 8, 12, 6].map(
-      n => lanes.constant(roots.square_root(Fixed.of(n), working).scaled(-2), size)
+      n => Constant.of(roots.square_root(Fixed.of(n), working).scaled(-2), size)
     ),
   }
 }
@@ -101,8 +102,9 @@ fn ln_two_terms(from: Int, to: Int) -> (Integer, Integer) {
 // How many digits a window's numbers have, and how often their arguments are halved.
 type Method { size: Size, exp_halvings: Int, cos_halvings: Int }
 
-// Chooses a method that gets a term, without its weight or 2^j, to within 2^-(bits + 1), if
-// 1 + k/C is at most F = 2^factor_bits.
+// Chooses a method that should get a term, without its weight or 2^j, to within 2^-(bits + 1), if
+// 1 + k/C is at most F = 2^factor_bits. The lanes keep their own error bound, so a mistake here can
+// only make that wider.
 //
 // Count errors in units of the last digit, and let ρ be one operation's. A series of N terms is off
 // by at most (N + 3) ρ, with its argument's error and the terms that are left out. Each squaring
@@ -173,7 +175,7 @@ fn Constants.sum_window(self, first: Int, last: Int, waves: Waves, plan: Plan) -
   var terms = List<Term>()
   for group in take by_cosines { terms.append(group) }
 
-  // This makes each term right to a quarter of a unit, before it's rounded down.
+  // This should make each term right to a quarter of a unit, before it's rounded down.
   bits = max(plan.term_bits(first), @doublings / first + plan.places + weight_bits + 2)
   factor_bits = (2 * last).ceil_div(@doublings).bit_width()
   if factor_bits > 16 { panic("the series went on for far too long") }
@@ -189,12 +191,7 @@ fn Constants.sum_window(self, first: Int, last: Int, waves: Waves, plan: Plan) -
     }
   }
 
-  error = Nat.from_u64(u64(2 * terms.size))
-  Subtotal {
-    sum: Fixed { mid: total.value(), error, places: plan.places },
-    evaluated: terms.size,
-    bits_spent,
-  }
+  Subtotal { sum: total.value().scaled(-plan.places), evaluated: terms.size, bits_spent }
 }
 
 // The constants, halved for one method. `only_grows` says that the terms' second parts are too
@@ -206,84 +203,89 @@ type Window {
   leftover: Constant,
   ln_two: Constant,
   pi: Constant,
+  inverse_c: Constant,
   exp_terms: Int,
   cos_terms: Int,
+  exp_later: Bound,
+  cos_later: Bound,
 }
 
 fn Window.new(constants: Constants, method: Method, only_grows: Bool) -> Window {
+  exp_terms = method.series_terms(method.exp_halvings)
+  cos_terms = method.series_terms(method.cos_halvings - 1).ceil_div(2)
   Window {
     constants,
     method,
     only_grows,
-    leftover: lanes.constant(constants.leftover.scaled(-method.exp_halvings), method.size),
-    ln_two: lanes.constant(constants.ln_two.scaled(-method.exp_halvings), method.size),
-    pi: lanes.constant(constants.pi.scaled(-method.cos_halvings), method.size),
-    exp_terms: method.series_terms(method.exp_halvings),
-    cos_terms: method.series_terms(method.cos_halvings - 1).ceil_div(2),
+    leftover: Constant.of(constants.leftover.scaled(-method.exp_halvings), method.size),
+    ln_two: Constant.of(constants.ln_two.scaled(-method.exp_halvings), method.size),
+    pi: Constant.of(constants.pi.scaled(-method.cos_halvings), method.size),
+    inverse_c: Constant.of(constants.inverse_c, method.size + 2),
+    exp_terms,
+    cos_terms,
+    exp_later: inverse_factorial(exp_terms),
+    cos_later: inverse_factorial(2 * cos_terms),
   }
+}
+
+fn inverse_factorial(n: Int) -> Bound {
+  var found = bound.power_of_two(0)
+  for factor in 2..=n { found = found.div_int(factor) }
+  found
 }
 
 // Returns each term without its weight or 2^j. Any spare lanes repeat the last term.
 fn Window.values(self, batch: [Term]) -> Lanes {
-  var ks = [1; lanes.count]
-  for lane in 0..lanes.count { ks[lane] = batch[min(lane, batch.size - 1)].k }
-
-  doublings = @constants.doublings
-  y = lanes.ratio(
-    row(lane => F64(doublings % ks[lane])),
-    @ln_two,
-    @leftover,
-    row(lane => F64(ks[lane])),
-  )
-  var value = lanes.mul(@exp(y), @one_plus_over_c(row(lane => F64(-ks[lane]))))
-  if not @only_grows {
-    shrinking = lanes.mul(
-      @exp(y.map(digits => row(lane => -digits[lane]))),
-      @one_plus_over_c(row(lane => F64(ks[lane]))),
-    )
-    scale = lanes.powers_of_half(@method.size, lane => 2 * (doublings / ks[lane]))
-    value = lanes.add(value, lanes.mul(shrinking, scale))
+  ks = row(lane => batch[min(lane, batch.size - 1)].k)
+  (doublings, size) = (@constants.doublings, @method.size)
+  y = lanes.ratio(row(lane => doublings % ks[lane]), @ln_two, @leftover, ks)
+  var value = @exp(y).mul(@one_plus_over_c(row(lane => -ks[lane])))
+  rising = @one_plus_over_c(ks)
+  if @only_grows {
+    value = value.widened(@shrinking_size(y, rising, ks.max() else 1))
+  } else {
+    scale = lanes.powers_of_half(row(lane => 2 * (doublings / ks[lane])), size)
+    value = value.add(@exp(y.neg()).mul(rising).mul(scale))
   }
 
-  common = lanes.chosen(
-    @constants.common_cosines,
-    @method.size,
-    lane => batch[min(lane, batch.size - 1)].common,
-  )
-  value = lanes.mul(value, common)
+  common = row(lane => batch[min(lane, batch.size - 1)].common)
+  value = value.mul(lanes.chosen(@constants.common_cosines, common, size))
   for slot in 0..batch[batch.size - 1].wave.angles.size {
-    var numerators = [0.0; lanes.count], denominators = [1.0; lanes.count]
+    var numerators = [0; lanes.count], denominators = [1; lanes.count]
     for lane, term in batch {
       angle = term.wave.angles.get(slot) else continue
-      (numerators[lane], denominators[lane]) = (F64(angle.numerator), F64(angle.denominator))
+      (numerators[lane], denominators[lane]) = (angle.numerator, angle.denominator)
     }
 
-    value = lanes.mul(value, @cos(lanes.ratio(numerators, @pi, [], denominators)))
+    value = value.mul(@cos(lanes.ratio(numerators, @pi, lanes.nothing, denominators)))
   }
 
   value
 }
 
-// Two more digits make up for multiplying the constant's error. Dividing by 4 keeps the largest k
-// within what `ratio` allows.
+// Bounds 4^-j e^-y (1 + k/C), for any k up to `last`. As |y| <= 1, e^-y is below 3.
+fn Window.shrinking_size(self, halved: Lanes, rising: Lanes, last: Int) -> Bound {
+  require halved.reach().exponent <= -@method.exp_halvings
+
+  rising.reach().mul_int(3).scaled(-2 * (@constants.doublings / last))
+}
+
+// The constant has two more digits, which make up for multiplying its error.
 fn Window.one_plus_over_c(self, ks: lanes.Row) -> Lanes {
-  var sum = lanes.ratio(ks, @constants.four_over_c[..@method.size + 2], [4.0], [4.0; lanes.count])
-  sum.truncate(@method.size)
-  sum
+  lanes.multiple(ks, @inverse_c, lanes.unity, @method.size)
 }
 
 fn Window.exp(self, halved: Lanes) -> Lanes {
-  var value =
-    lanes.polynomial(@constants.inverse_factorials[..@exp_terms], halved, @method.exp_halvings)
-  for _ in 0..@method.exp_halvings { value = lanes.square(value) }
+  coefficients = @constants.inverse_factorials[..@exp_terms]
+  var value = halved.series(coefficients, @exp_later, @method.exp_halvings)
+  for _ in 0..@method.exp_halvings { value = value.square() }
   value
 }
 
 // An angle is at most π/2 before it's halved.
 fn Window.cos(self, halved: Lanes) -> Lanes {
-  zeros = 2 * (@method.cos_halvings - 1)
-  var value =
-    lanes.polynomial(@constants.cosine_coefficients[..@cos_terms], lanes.square(halved), zeros)
-  for _ in 0..@method.cos_halvings { value = lanes.square(value, 2.0, -1.0) }
+  coefficients = @constants.cosine_coefficients[..@cos_terms]
+  var value = halved.square().series(coefficients, @cos_later, 2 * (@method.cos_halvings - 1))
+  for _ in 0..@method.cos_halvings { value = value.square(is_cosine: true) }
   value
 }

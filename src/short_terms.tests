@@ -1,7 +1,7 @@
 import math
 import sim
 import ./cosine { Angle }
-import ./helpers { holds_decimal, sure_places }
+import ./helpers { encloses, holds_decimal, sure_places }
 import ./plain { check_sum, divisor_of }
 import ./tail
 
@@ -37,6 +37,31 @@ test "and the longest, and those of a huge number" {
   check_terms(1_000_000_000_000_000, 600_000, 600_050, 30)
 }
 
+// The sum's error mustn't rest on the method being good enough.
+test "a method that's too rough leaves bounds that are wide, but right" (small: u16, skip: u8) {
+  n = 1 + Int(small)
+  plan = Plan.new(n, divisor_of(n), 120)
+  constants = Constants.new(divisor_of(n), plan.term_bits(1))
+  k = 1 + Int(skip)
+  wave = Waves.up_to(n, k).get(k) else return
+  planned = Window.new(constants, Method.new(100, 8), false)
+  (exp_terms, cos_terms) = (1 + Sim.below(planned.exp_terms), 1 + Sim.below(planned.cos_terms))
+  rough = match Sim.below(4) {
+    0 => Window.new(constants, Method { ..planned.method, size: 2 + Sim.below(3) }, false)
+    1 => Window { ..planned, only_grows: true }
+    2 => Window { ..planned, exp_terms, exp_later: inverse_factorial(exp_terms) }
+    else => Window { ..planned, cos_terms, cos_later: inverse_factorial(2 * cos_terms) }
+  }
+
+  // This makes a unit small enough that the lanes' error is most of the total's.
+  values = rough.values([Term.new(k, wave)])
+  exponent = 40 - values.error.exponent
+  var total = Total()
+  total.add(values, 0, wave.weight < 0, exponent)
+  found = total.value().scaled(constants.doublings / k + wave.weight.trailing_zeros() - exponent)
+  expect encloses(found, plain.sum(n, k, k, Plan.new(n, divisor_of(n), 200)).sum)
+}
+
 // Sieving that far would take too long, so the wave is made up, with the largest angle that fits.
 test "the last term of the largest number keeps its precision" {
   n = Int.max_value()
@@ -51,5 +76,5 @@ test "the last term of the largest number keeps its precision" {
   x = math.pi * (24.0 * F64(n)).sqrt() / 6.0 / F64(max_term)
   cosine = (math.pi * 999.5 / F64(angle.denominator)).sin()
   expected = (2.0 * (x.cosh() - x.sinh() / x) * cosine).ldexp(60 - constants.doublings / max_term)
-  expect ((total.value().to_float() else 0.0) / expected).is_near(1.0, 1e-10)
+  expect ((total.value().mid.to_float() else 0.0) / expected).is_near(1.0, 1e-10)
 }
