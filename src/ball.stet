@@ -1,4 +1,5 @@
 // The words that claims use for a number with an error bound. None of this is built.
+import ./grain { one }
 
 pub spec fn abs(n: Int) -> Int {
   if n < 0 { -n } else { n }
@@ -11,12 +12,23 @@ pub spec fn Fraction.times(self, other: Fraction) -> Fraction {
   Fraction { count: @count * other.count, parts: @parts * other.parts }
 }
 
+pub spec fn Fraction.plus(self, other: Fraction) -> Fraction {
+  Fraction { count: @count * other.parts + other.count * @parts, parts: @parts * other.parts }
+}
+
+pub spec fn Fraction.in_grains(self) -> Fraction {
+  Fraction { count: @count * one(), parts: @parts }
+}
+
 // All the numbers that are within `radius` of `mid`.
 pub spec data Ball { mid: Int, radius: Int }
 
 pub spec fn Ball.holds(self, x: Fraction) -> Bool {
   x.parts > 0 and abs(x.count - @mid * x.parts) <= @radius * x.parts
 }
+
+// The same, for a ball that's counted in grains.
+pub spec fn Ball.has(self, x: Fraction) -> Bool { @holds(x.in_grains()) }
 
 pub spec fn Ball.encloses(self, inner: Ball) -> Bool {
   abs(@mid - inner.mid) + inner.radius <= @radius
@@ -63,6 +75,43 @@ pub proof fn holds_product(product: Ball, a: Ball, b: Ball, x: Fraction, y: Frac
   holds_what_it_encloses(product, a.times(b), x.times(y))
 }
 
+// The same in grains, with a third number added.
+pub proof fn has_product_plus(
+  found: Ball,
+  a: Ball,
+  b: Ball,
+  c: Ball,
+  x: Fraction,
+  y: Fraction,
+  z: Fraction,
+) {
+  require found.by(one()).encloses(a.times(b).plus(c.by(one()))), a.has(x), b.has(y), c.has(z)
+  claim found.has(x.times(y).plus(z))
+
+  (product, added) = (x.in_grains().times(y.in_grains()), z.in_grains().in_grains())
+  holds_product(a.times(b), a, b, x.in_grains(), y.in_grains())
+  holds_in_grains(c, z.in_grains())
+  holds_sum(a.times(b), c.by(one()), product, added)
+  holds_what_it_encloses(found.by(one()), a.times(b).plus(c.by(one())), product.plus(added))
+  prove product.plus(added) == x.times(y).plus(z).in_grains().in_grains()
+  holds_in_grains(found, x.times(y).plus(z).in_grains())
+}
+
+pub proof fn holds_sum(a: Ball, b: Ball, x: Fraction, y: Fraction) {
+  require a.holds(x), b.holds(y)
+  claim a.plus(b).holds(x.plus(y))
+
+  product_is_within(x.count - a.mid * x.parts, y.parts, a.radius * x.parts, y.parts)
+  product_is_within(y.count - b.mid * y.parts, x.parts, b.radius * y.parts, x.parts)
+}
+
+proof fn holds_in_grains(a: Ball, x: Fraction) {
+  claim a.by(one()).holds(x.in_grains()) == a.holds(x)
+
+  scaling_keeps_order(x.count - a.mid * x.parts, a.radius * x.parts, one())
+  scaling_keeps_order(a.mid * x.parts - x.count, a.radius * x.parts, one())
+}
+
 pub proof fn encloses_in_turn(outer: Ball, middle: Ball, inner: Ball) {
   claim if outer.encloses(middle) and middle.encloses(inner) { outer.encloses(inner) }
 }
@@ -107,4 +156,12 @@ pub proof fn product_is_within(a: Int, b: Int, most_a: Int, most_b: Int) {
   claim abs(a * b) <= most_a * most_b
 
   product_grows(abs(a), abs(b), most_a, most_b)
+}
+
+pub proof fn radius_grows(a: Ball, b: Ball, a_size: Int, b_size: Int) {
+  require abs(a.mid) <= a_size, abs(b.mid) <= b_size, a.radius >= 0, b.radius >= 0
+  claim a.times(b).radius <= a.radius * (b_size + b.radius) + b.radius * a_size
+
+  mul_monotonic(abs(a.mid), a_size, b.radius)
+  mul_monotonic(abs(b.mid), b_size, a.radius)
 }

@@ -54,6 +54,7 @@ pub fn Fixed.magnitude(self) -> Int {
 pub fn Fixed.at(self, places: Int) -> Fixed {
   claim result.places == places
   claim result.holds(@low(), @places) and result.holds(@high(), @places)
+  claim result.ball().encloses(@ball()) by { encloses_in_grains(result, self) }
   claim if places >= @places {
     result.low() == @low() * power(2, places - @places)
       and result.high() == @high() * power(2, places - @places)
@@ -67,6 +68,19 @@ pub fn Fixed.at(self, places: Int) -> Fixed {
   // Rounding down loses less than a unit of the midpoint, and less than a unit of the error.
   dropped = @places - places
   Fixed { mid: @mid.shr(dropped), error: @error.shr(dropped).add(Nat.from_u64(2)), places }
+}
+
+proof fn encloses_in_grains(outer: Fixed, inner: Fixed) {
+  require outer.holds(inner.low(), inner.places), outer.holds(inner.high(), inner.places)
+  claim outer.ball().encloses(inner.ball())
+
+  finer = max(outer.places, inner.places)
+  (outer_scale, inner_scale) =
+    (power(2, inner.places - outer.places), power(2, outer.places - inner.places))
+  grain.raised(-finer, finer - outer.places)
+  grain.raised(-finer, finer - inner.places)
+  mul_monotonic(outer.low() * outer_scale, inner.low() * inner_scale, two_to(-finer))
+  mul_monotonic(inner.high() * inner_scale, outer.high() * outer_scale, two_to(-finer))
 }
 
 // Keeps at most this many leading bits.

@@ -4,18 +4,18 @@ import ./helpers { encloses }
 
 type SmallSize = Int where 1 <= it <= 30
 
-fn Lanes.value(self, lane: Int) -> Fixed {
+fn Lanes.value(self, k: Int) -> Fixed {
   var mid = Integer.from_int(0)
-  for digits in @digits { mid = mid.shl(digit_bits).add_int(digits[lane]) }
+  for digits in @digits { mid = mid.shl(digit_bits).add_int(digits[k]) }
   Fixed.exact(mid, digit_bits * (@digits.size - 1))
 }
 
 // Whether the lane's own bound holds `exact` over `divisor`, and the midpoint is also within this
 // many roundings of it, which is what the methods are planned by.
-fn Lanes.is_near(self, lane: Int, exact: Fixed, roundings: Int = 1, divisor: Int = 1) -> Bool {
+fn Lanes.is_near(self, k: Int, exact: Fixed, roundings: Int = 1, divisor: Int = 1) -> Bool {
   error = Fixed.of(@error.units).scaled(@error.exponent - bound.unit_bits)
-  bounded = @value(lane).at(max(error.places, @value(lane).places)).widened(error)
-  planned = Fixed { ..@value(lane), error: Nat.from_u64(u64(roundings * (@digits.size + 4))) }
+  bounded = @value(k).at(max(error.places, @value(k).places)).widened(error)
+  planned = Fixed { ..@value(k), error: Nat.from_u64(u64(roundings * (@digits.size + 4))) }
   [bounded, planned].all(found => encloses(found.mul(Fixed.of(divisor)), exact))
 }
 

@@ -576,7 +576,7 @@ pub fn Long.squared_near(self, rough: Long, bits: Int) -> Long {
   found = Long.trimmed(false, digits, exponent + from, rounded)
   proof {
     ball.encloses_products(a.ball(), a.ball(), @ball(), @ball())
-    radius_grows(a.ball(), a.ball(), @mid_size().value(), @mid_size().value())
+    ball.radius_grows(a.ball(), a.ball(), @mid_size().value(), @mid_size().value())
     if before.is_right(a.limbs, a.limbs, end, from, end)
         and rough.ball().by(one()).overlaps(exact) {
       squares_agree(a, rough, error, gap, end)
@@ -621,7 +621,7 @@ fn Long.times(self, a: View, shortcut: Shortcut, other: Long, b: View, bits: Int
 
   var error = bound.product_error(@mid_size(), a.error, other.mid_size(), b.error)
   proof ball.encloses_products(a.ball(), b.ball(), @ball(), other.ball())
-  proof radius_grows(a.ball(), b.ball(), @mid_size().value(), other.mid_size().value())
+  proof ball.radius_grows(a.ball(), b.ball(), @mid_size().value(), other.mid_size().value())
   if a.limbs.is_empty() or b.limbs.is_empty() {
     proof product_of_midpoints(a, b)
     return Long.trimmed(false, [], 0, error)

@@ -174,14 +174,6 @@ proof fn upper_limbs_changed(before: [u64], after: [u64], start: Int, added: Int
   )
 }
 
-proof fn radius_grows(a: Ball, b: Ball, a_size: Int, b_size: Int) {
-  require abs(a.mid) <= a_size, abs(b.mid) <= b_size, a.radius >= 0, b.radius >= 0
-  claim a.times(b).radius <= a.radius * (b_size + b.radius) + b.radius * a_size
-
-  mul_monotonic(abs(a.mid), a_size, b.radius)
-  mul_monotonic(abs(b.mid), b_size, a.radius)
-}
-
 spec fn is_near_product(count: Int, a: [u64], b: [u64], from: Int) -> Bool {
   abs(limbs_value(a) * limbs_value(b) - count * place(from))
     <= if from == 0 { 0 } else { 2 * place(from) }
