@@ -8,6 +8,7 @@ import big { Integer }
 import parallel
 import ./bound { Bound }
 import ./fixed { Fixed }
+import ./grain { one }
 import ./lanes { Constant, Lanes, Total, digit_bits, row }
 import ./pi
 import ./plan { Plan, Subtotal, split }
@@ -228,9 +229,25 @@ fn Window.new(constants: Constants, method: Method, only_grows: Bool) -> Window 
   }
 }
 
-fn inverse_factorial(n: Int) -> Bound {
+spec fn factorial(n: Int) -> Int {
+  decreases n
+  claim result >= 1
+
+  if n <= 1 { 1 } else { n * factorial(n - 1) }
+}
+
+fn inverse_factorial(n: Size) -> Bound {
+  claim result.value() * factorial(n) >= one()
+
   var found = bound.power_of_two(0)
-  for factor in 2..=n { found = found.div_int(factor) }
+  for done in 0..n {
+    invariant found.value() * factorial(done) >= one()
+
+    spec before = found.value()
+    found = found.div_int(done + 1)
+    proof mul_monotonic(before, found.value() * (done + 1), factorial(done))
+  }
+
   found
 }
 

@@ -352,3 +352,173 @@ proof fn one_more_digit(
   next_weight(at)
   multiply_both_sides(after[at] * divisor + rest, carried * base + dividend[at], weight(at))
 }
+
+proof fn later_terms_are_small(series: Series, x: Fraction, most: Int, from: Int) {
+  require most >= 0, from >= 0, Ball { mid: 0, radius: two_to(-1) }.has(x)
+  require every j in from..series.coefficients.size {
+    Ball { mid: 0, radius: most }.has(series.coefficients[j])
+  }
+
+  decreases series.coefficients.size - from
+  claim Ball { mid: 0, radius: 2 * most }.has(series.sum(x, from))
+
+  if from < series.coefficients.size {
+    later_terms_are_small(series, x, most, from + 1)
+    grain.shifted(-1, 1)
+    ball.has_product_plus(
+      Ball { mid: 0, radius: 2 * most },
+      Ball { mid: 0, radius: two_to(-1) },
+      Ball { mid: 0, radius: 2 * most },
+      Ball { mid: 0, radius: most },
+      x,
+      series.sum(x, from + 1),
+      series.coefficients[from],
+    )
+  }
+}
+
+proof fn holds_later_terms(found: Ball, argument: Ball, first: [Constant], later: Bound) {
+  require found.mid == 0, found.radius >= 2 * later.value(), argument.reach() <= two_to(-1)
+  claim holds_sums(found, argument, first, later, first.size)
+
+  prove every x: Fraction {
+    every series: Series {
+      if argument.has(x) and series.matches(first, later) { found.has(series.sum(x, first.size)) }
+    }
+  } by {
+    ball.holds_what_it_encloses(Ball { mid: 0, radius: two_to(-1) }, argument, x.in_grains())
+    later_terms_are_small(series, x, later.value(), first.size)
+    ball.holds_what_it_encloses(
+      found,
+      Ball { mid: 0, radius: 2 * later.value() },
+      series.sum(x, first.size).in_grains(),
+    )
+  }
+
+  unfold holds_sums(found, argument, first, later, first.size)
+}
+
+proof fn holds_one_more_term(
+  found: Ball,
+  inner: Ball,
+  argument: Ball,
+  first: [Constant],
+  later: Bound,
+  j: Int,
+) {
+  require 0 <= j < first.size, holds_sums(inner, argument, first, later, j + 1)
+  require found.by(one()).encloses(argument.times(inner).plus(first[j].ball().by(one())))
+  claim holds_sums(found, argument, first, later, j)
+
+  unfold holds_sums(inner, argument, first, later, j + 1)
+  prove every x: Fraction {
+    every series: Series {
+      if argument.has(x) and series.matches(first, later) { found.has(series.sum(x, j)) }
+    }
+  } by {
+    ball.has_product_plus(
+      found,
+      argument,
+      inner,
+      first[j].ball(),
+      x,
+      series.sum(x, j + 1),
+      series.coefficients[j],
+    )
+  }
+
+  unfold holds_sums(found, argument, first, later, j)
+}
+
+proof fn value_of_power(digits: [Int], halvings: Int) {
+  require 0 <= halvings <= Int.max_value(), 1 <= digits.size < far
+  require every i in 0..digits.size { digits[i] == digit_of_power(halvings, i) }
+  claim abs(two_to(-halvings) - value(digits)) <= weight(digits.size - 1)
+
+  at = halvings.ceil_div(digit_bits)
+  zeros_count_nothing(digits, 0, min(at, digits.size))
+  if at < digits.size {
+    zeros_count_nothing(digits, at + 1, digits.size)
+    grain.shifted(-digit_bits * at, digit_bits * at - halvings)
+    prove first_digits(digits, at + 1) == two_to(-halvings)
+  } else {
+    grain.ordered(-halvings, -digit_bits * (digits.size - 1))
+  }
+}
+
+proof fn zeros_above(digits: [i128], longer: [i128]) {
+  require digits.size <= longer.size,
+    every i in 0..longer.size { longer[i] == (digits.get(i) else 0) }
+  decreases longer.size
+  claim whole(longer) == whole(digits)
+
+  if longer.size > 0 { zeros_above(digits[min(1, digits.size)..], longer[1..]) }
+}
+
+proof fn whole_after_store(digits: [i128], at: Int, digit: i128) {
+  require 0 <= at < digits.size
+  decreases at
+  claim whole(digits.with_item_at(at, digit)) * one()
+    == whole(digits) * one() + (digit - digits[at]) * weight(-at)
+
+  if at > 0 {
+    whole_after_store(digits[1..], at - 1, digit)
+    next_weight(1 - at)
+    prove digits.with_item_at(at, digit)[1..] == digits[1..].with_item_at(at - 1, digit)
+  } else {
+    prove digits.with_item_at(at, digit)[1..] == digits[1..]
+  }
+}
+
+// The digits from `at` on, moved up by `first` places and multiplied by `scale`, have made `added`
+// and a fraction, which has been rounded down.
+spec fn is_added_from(
+  at: Int,
+  digits: [Int],
+  scale: Int,
+  first: Int,
+  added: Int,
+  fraction: Int,
+) -> Bool {
+  last_place = weight(max(at - first - 1, 0))
+  exact = (value(digits) - first_digits(digits, at)) * scale * weight(-first)
+  0 <= exact - (added + fraction * last_place) * one() < last_place * one()
+}
+
+proof fn adds_one_more(at: Int, digits: [Int], scale: Int, first: Int, added: Int, fraction: Int) {
+  require Int.min_value() <= first <= Int.max_value(), Int.min_value() <= at < far
+  require is_added_from(at + 1, digits, scale, first, added, fraction)
+
+  spec digit = digit_at(digits, at) * scale
+  claim if at > first {
+    is_added_from(at, digits, scale, first, added, (fraction + digit).floor_div(base))
+  }
+
+  claim if at <= first {
+    is_added_from(at, digits, scale, first, added + digit * weight(at - first), fraction)
+  }
+
+  grain.multiplied(-digit_bits * at, digit_bits * first)
+  multiply_both_sides(weight(at) * weight(-first), weight(at - first) * one(), digit)
+  prove first_digits(digits, at + 1) == first_digits(digits, at) + digit_at(digits, at) * weight(at)
+  if at > first {
+    grain.shifted(-digit_bits * (at - first), digit_bits)
+    product_grows(
+      (fraction + digit).floor_mod(base),
+      weight(at - first) * one(),
+      base - 1,
+      weight(at - first) * one(),
+    )
+  }
+}
+
+proof fn scaled_error(error: Bound, exponent: Int, rounded_up: Int) {
+  require exponent >= Int.min_value(), max(error.exponent + exponent, 0) <= rounded_up <= 64
+  claim error.value() * two_to(exponent) <= (1 << rounded_up) * one() * one()
+
+  mul_monotonic(error.value(), two_to(error.exponent), two_to(exponent))
+  grain.multiplied(error.exponent, exponent)
+  grain.ordered(error.exponent + exponent, rounded_up)
+  grain.shifted(0, rounded_up)
+  mul_monotonic(two_to(error.exponent + exponent), two_to(rounded_up), one())
+}
