@@ -10,6 +10,7 @@ import ./fixed { Fixed }
 import ./limbs
 import ./long { Long }
 import ./newton
+import ./numeral { Divisor }
 import ./product { Factor, Shape }
 
 // Fractions with up to this many digits aren't worth halving.
@@ -21,7 +22,16 @@ const min_parallel_digits = 20_000
 // 10^19 is the largest power of ten in a word.
 const word_digits = 19
 
-pub fn text(value: Nat) -> Text {
+// Returns the digits, once they've been read back.
+pub fn text(value: Nat, divisors: [Divisor] = []) -> Text {
+  claim numeral.agrees(result, value.value(), divisors)
+
+  digits = unchecked_text(value)
+  if not numeral.check(digits, value, divisors) { panic("the digits aren't those of the count") }
+  digits
+}
+
+fn unchecked_text(value: Nat) -> Text {
   most_digits = value.bit_length() * 30_103 / 100_000 + 1  // log10 2, rounded up
   if most_digits <= 2 * leaf_digits { return value.decimal() }
 

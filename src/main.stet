@@ -1,8 +1,9 @@
 import big { Nat }
 import cli
 import ./decimal
+import ./numeral { Divisor }
 import ./partitions
-import ./report { Divisor }
+import ./report
 
 type Number = Int where it >= 0, "can't be negative"
 
@@ -23,15 +24,36 @@ Options is cli.Cli {
 
 const ramanujan_divisors: List<Divisor> = [Nat.from_u64(5), Nat.from_u64(7), Nat.from_u64(11)]
 
+fn Options.selected_divisors(self) -> [Divisor] {
+  if @divisors.is_empty() { ramanujan_divisors } else { @divisors }
+}
+
 fn main() -> u8 {
   options = cli.read<Options>("partitions") catch e { return cli.report(e) }
+  print_count(options)
+  0
+}
+
+fn print_count(options: Options) {
+  // What's printed shows the count that was accepted for this number.
+  claim Console.print.calls.size == 1
+  claim before Console.print(output) {
+    any partitions.count(n, _) returned count {
+      n == options.number
+        and if options.quiet {
+          numeral.agrees(output, count.value.value(), [])
+        } else {
+          report.shows(output, n, count, options.selected_divisors())
+        }
+    }
+  }
+
   count = partitions.count(options.number, options.guard_bits.map(bits => Size(bits)))
+  if count.value.sign() <= 0 { panic("every number has a partition") }
+
   if options.quiet {
     Console.print(decimal.text(count.value.magnitude))
   } else {
-    divisors = if options.divisors.is_empty() { ramanujan_divisors } else { options.divisors }
-    Console.print(report.text(options.number, count, divisors).trim_end())
+    Console.print(report.text(options.number, count, options.selected_divisors()))
   }
-
-  0
 }

@@ -4,46 +4,88 @@ import parallel
 import unicode
 import ./decimal
 import ./fixed { Fixed }
-import ./partitions { Attempt, Count, Evaluation }
+import ./numeral { Divisor, number_of }
+import ./partitions { Attempt, Count }
 
-pub type Divisor = Nat where not it.is_zero(), "can't be 0"
+// The report starts with digits that agree with the count, and then has their remainders.
+pub spec fn shows(report: [u8], n: Int, count: Count, divisors: [Divisor]) -> Bool {
+  any digits: Text { shows_digits(report, digits, n, count, divisors) }
+}
+
+spec fn shows_digits(
+  report: [u8],
+  digits: Text,
+  n: Int,
+  count: Count,
+  divisors: [Divisor],
+) -> Bool {
+  first = "p({n}) = {digits}\nIt has {digits.size.with_noun("digit")}.\n{recount_text(count)}\n"
+  numeral.agrees(digits, count.value.value(), divisors)
+    and (first.bytes + remainder_lines(n, number_of(digits), divisors)).is_prefix_of(report)
+}
+
+spec fn remainder_lines(n: Int, value: Int, divisors: [Divisor]) -> [u8] {
+  divisor = divisors.last() else return []
+  remainder_lines(n, value, divisors[..divisors.size - 1])
+    + "p({n}) mod "
+    + signed_decimal(divisor.value())
+    + " = "
+    + signed_decimal(value % max(divisor.value(), 1))
+    + "\n"
+}
+
+proof fn same_lines(n: Int, a: Int, b: Int, divisors: [Divisor]) {
+  require every divisor in divisors {
+    divisor.value() > 0 and a % divisor.value() == b % divisor.value()
+  }
+
+  claim remainder_lines(n, a, divisors) == remainder_lines(n, b, divisors)
+
+  if divisors.size > 0 { same_lines(n, a, b, divisors[..divisors.size - 1]) }
+}
 
 pub fn text(n: Int, count: Count, divisors: [Divisor]) -> Text {
-  (digits, details) = parallel.both_complete(
-    () => decimal.text(count.value.magnitude),
-    () => details_text(n, count, divisors),
+  require not count.value.negative
+  claim shows(result, n, count, divisors)
+
+  (digits, (remainders, precision)) = parallel.both_complete(
+    () => decimal.text(count.value.magnitude, divisors),
+    () => (remainders_text(n, count.value.magnitude, divisors), precision_text(count)),
   )
+  spec shown = digits
   var out = digits
   size = out.size
   out.insert(0, "p({n}) = ")
-  out.add("\nIt has {size.with_noun("digit")}.\n{details}")
+  out.add("\nIt has {size.with_noun("digit")}.\n{recount_text(count)}\n")
+  out.add(remainders)
+  out.add("\n{precision}")
+
+  proof same_lines(n, number_of(shown), count.value.value(), divisors)
+  prove shows_digits(out, shown, n, count, divisors)
   out
 }
 
-fn details_text(n: Int, count: Count, divisors: [Divisor]) -> Text {
-  var out = if count.is_recounted { "Direct counting by recurrence agrees.\n\n" } else { "\n" }
-  for divisor in divisors {
-    out.add("p({n}) mod {divisor} = {remainder(count.value, divisor)}\n")
+fn recount_text(count: Count) -> Str {
+  if count.is_recounted { "Direct counting by recurrence agrees.\n" } else { "" }
+}
+
+fn remainders_text(n: Int, value: Nat, divisors: [Divisor]) -> Text {
+  claim result == remainder_lines(n, value.value(), divisors)
+
+  var out = ""
+  for at, divisor in divisors {
+    invariant out == remainder_lines(n, value.value(), divisors[..at])
+
+    prove divisors[..at + 1][..at] == divisors[..at]
+    out.add("p({n}) mod {divisor.decimal()} = {numeral.remainder(value, divisor).decimal()}\n")
   }
 
-  out.add("\n")
-  out.add(match count.evaluation {
-    some(evaluation) => precision_text(evaluation, count.value)
-    none => "The series wasn't needed, so no precision was spent.\n"
-  })
-
   out
 }
 
-fn remainder(value: Integer, divisor: Divisor) -> Integer {
-  claim result.value() == value.value().floor_mod(divisor.value())
-
-  division = value.div_rem_floor(divisor.to_integer()) else panic("a divisor isn't 0")
-  division.remainder
-}
-
-fn precision_text(evaluation: Evaluation, value: Integer) -> Text {
-  var out = stretch_table(evaluation.accepted, value) + "\n"
+fn precision_text(count: Count) -> Text {
+  evaluation = count.evaluation else return "The series wasn't needed, so no precision was spent."
+  var out = stretch_table(evaluation.accepted, count.value) + "\n"
   out.add(
     "The tail after {evaluation.terms.with_noun("term")} is {below(evaluation.tail_bound)}.\n"
   )
@@ -55,7 +97,7 @@ fn precision_text(evaluation: Evaluation, value: Integer) -> Text {
 
   spent = evaluation.rejected.sum(bits_spent) + bits_spent(evaluation.accepted)
   attempts = (evaluation.rejected.size + 1).with_noun("attempt")
-  out.add("Precision spent: {spent.with_noun("bit")}, in {attempts}.\n")
+  out.add("Precision spent: {spent.with_noun("bit")}, in {attempts}.")
   out
 }
 
