@@ -40,6 +40,9 @@ pub spec fn Lanes.ball(self, k: Int) -> Ball {
   Ball { mid: value(lane(@digits, k)), radius: @error.value() }
 }
 
+pub spec fn Lanes.places(self) -> Int { digit_bits * (@digits.size - 1) }
+pub spec fn Constant.places(self) -> Int { digit_bits * (@digits.size - 1) }
+
 pub spec fn Constant.ball(self) -> Ball { Ball { mid: value(@digits), radius: @error.value() } }
 
 spec fn weight(index: Int) -> Int { two_to(-digit_bits * index) }
@@ -86,7 +89,7 @@ fn unit(size: Int) -> Bound { bound.power_of_two(-digit_bits * (size - 1)) }
 
 // The number's whole part has to fit in a digit.
 pub fn Constant.of(x: Fixed, size: Digits) -> Constant {
-  claim result.ball().encloses(x.ball())
+  claim result.ball().encloses(x.ball()) and result.places() == digit_bits * (size - 1)
 
   rounded = x.at(digit_bits * (size - 1))
   var rest = copy rounded.mid.magnitude.limbs, digits = List.filled(size, 0), carry = 0
@@ -242,6 +245,7 @@ pub fn Lanes.reach(self) -> Bound {
 }
 
 pub fn Lanes.widened(take self, extra: Bound) -> Lanes {
+  claim result.places() == (old self).places()
   claim every k in 0..count {
     result.ball(k).encloses((old self).ball(k).widened(extra.value()))
   }
@@ -265,6 +269,7 @@ pub fn Lanes.neg(self) -> Lanes {
 // Returns this number plus the other, which is exact.
 pub simd fn Lanes.add(self, other: Lanes) -> Lanes {
   require @digits.size == other.digits.size
+  claim result.places() == @places()
   claim every k in 0..count { result.ball(k).encloses(@ball(k).plus(other.ball(k))) }
 
   var columns = zeros(@digits.size)
@@ -285,6 +290,7 @@ pub simd fn Lanes.add(self, other: Lanes) -> Lanes {
 }
 
 pub fn Lanes.mul(self, other: Lanes) -> Lanes {
+  claim result.places() == @places()
   claim every k in 0..count {
     result.ball(k).by(one()).encloses(@ball(k).times(other.ball(k)))
   }
@@ -294,6 +300,7 @@ pub fn Lanes.mul(self, other: Lanes) -> Lanes {
 
 // Returns this number times the other, plus a constant, with `size` digits.
 simd fn Lanes.mul_add(self, other: Lanes, plus: Constant, size: Digits) -> Lanes {
+  claim result.digits.size == size
   claim every k in 0..count {
     result.ball(k).by(one()).encloses(@ball(k).times(other.ball(k)).plus(plus.ball().by(one())))
   }
@@ -365,6 +372,7 @@ pub simd fn Lanes.square(self, is_cosine: Bool = false) -> Lanes {
   require @digits.size > 0
   spec scale = if is_cosine { 2 } else { 1 }
   spec plus = if is_cosine { minus_one } else { nothing }
+  claim result.places() == @places()
   claim every k in 0..count {
     result.ball(k)
       .by(one())
@@ -469,6 +477,7 @@ pub simd fn multiple(factor: Row, a: Constant, plus: Constant, size: Digits) -> 
 // Returns (factor · a + plus) / divisor, with as many digits as a.
 pub simd fn ratio(factor: Row, a: Constant, plus: Constant, divisor: Row) -> Lanes {
   require every k in 0..count { 0 <= factor[k] < divisor[k] < 2 * factor_limit }
+  claim result.places() == a.places()
   claim every k in 0..count {
     result.ball(k).by(divisor[k]).encloses(a.ball().by(factor[k]).plus(plus.ball()))
   }
@@ -586,6 +595,9 @@ pub spec fn Series.matches(self, first: [Constant], later: Bound) -> Bool {
 // constant one, and none of those that aren't given is larger than `later`. The inner steps of
 // Horner's rule have fewer digits, which costs little if x is at most 2^-zeros.
 pub fn Lanes.series(self, coefficients: [Constant], later: Bound, zeros: Int) -> Lanes {
+  require coefficients.size > 0, @digits.size > 0
+  claim result.places() == @places()
+
   // However many more terms there are, the bounds hold their sum, and so they hold its limit too.
   claim every k in 0..count { holds_sums(result.ball(k), @ball(k), coefficients, later, 0) }
 
@@ -602,6 +614,7 @@ pub fn Lanes.series(self, coefficients: [Constant], later: Bound, zeros: Int) ->
 
   for j in reverse 0..coefficients.size {
     invariant every k in 0..count { holds_sums(total.ball(k), @ball(k), coefficients, later, j) }
+    invariant j > 0 or total.places() == @places()
 
     spec inner = total
     total = @mul_add(total, coefficients[j], max(@digits.size - zeros * j / digit_bits, 1))

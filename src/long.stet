@@ -290,6 +290,7 @@ fn View.from(self, exponent: Int) -> View {
 // Keeps at least this many leading bits.
 fn Long.view(self, bits: Int) -> View {
   claim result.leads(self)
+  claim min(bit_length(@limbs), bits) <= bit_length(result.limbs) <= max(bits, 0) + 66
 
   @whole().from(@exponent + ((bit_length(@limbs) - max(bits, 0) - 3) >> 6))
 }

@@ -18,8 +18,14 @@ const spare_bits = 10
 pub data Family { prime: Int, terms: List<Term>, has_own_cosines: Bool }
 
 // `parent` is k without its smallest prime. A wave vanishes if its parent's does, so the parent of
-// a term that's here is here too.
-pub data Term { k: Int, parent: Int, wave: Wave, working_bits: Size }
+// a term that's here is here too. `bits` is what it's allotted.
+pub data Term { k: Int, parent: Int, wave: Wave, bits: Size }
+
+fn Term.working_bits(self) -> Size {
+  claim @bits <= result <= @bits + 19
+
+  @bits + spare_bits + @wave.weight_bits()
+}
 
 // Returns the families of the terms up to `last`, by increasing prime.
 pub fn families(last: Int, waves: Waves, plan: Plan) -> List<Family> {
@@ -27,10 +33,9 @@ pub fn families(last: Int, waves: Waves, plan: Plan) -> List<Family> {
   for k in 1..=last {
     wave = waves.get(k) else continue
     factors = modular.factor(k)
-    working_bits = plan.term_bits(k) + spare_bits + wave.weight.trailing_zeros()
     parent = k / (factors.first()?.prime else 1)
     by_prime.get_or_insert(factors.last()?.prime else 1, [])
-      .push(Term { k, parent, wave, working_bits })
+      .push(Term { k, parent, wave, bits: plan.term_bits(k) })
   }
 
   // Only its own family can be divisible by a large prime.
@@ -42,7 +47,7 @@ pub fn families(last: Int, waves: Waves, plan: Plan) -> List<Family> {
 }
 
 // How precise the constants have to be for this family.
-pub fn Family.bits(self) -> Size { @terms[0].working_bits + 8 }
+pub fn Family.bits(self) -> Size { @terms[0].working_bits() + 8 }
 
 fn Family.owns(self, angle: Angle) -> Bool { @has_own_cosines and angle.denominator == @prime }
 
@@ -56,7 +61,7 @@ pub fn shared_cosines(families: [Family]) -> Cosines {
       for angle in term.wave.angles {
         if family.owns(angle) { continue }
         by_denominator.get_or_insert(angle.denominator, [])
-          .push(Need { angle, places: term.working_bits })
+          .push(Need { angle, places: term.working_bits() })
       }
     }
   }
@@ -109,7 +114,7 @@ fn Family.add_to(
   own = chebyshev.cosines(@terms.filter_map(term => {
     Need {
       angle: try term.wave.angles.first_where(angle => @owns(angle)),
-      places: term.working_bits,
+      places: term.working_bits(),
     }
   }))
 
@@ -117,42 +122,60 @@ fn Family.add_to(
   for term in @terms {
     root = match term.k {
       1 => none
-      2 => some(growth.exp_half_c.shortened(term.working_bits))
+      2 => some(growth.exp_half_c.shortened(term.working_bits()))
       _ if term.parent == 1 => some(term.root_of(exp_c))
       else => some(term.root_of(parents.get(term.parent) else panic("a parent comes first")))
     }
 
-    var value = term.size(root else exp_c, growth.inverse_c)
-    for angle in term.wave.angles {
-      cosine = own.get(angle) else shared.get(angle) else panic("every cosine was computed")
-      value = value.mul(cosine, term.working_bits)
-    }
-
-    sum = value.mul_int(term.wave.weight).to_fixed().at(plan.places)
-    add_to_stretch(
-      edit subtotals,
-      stretch_of(term.k),
-      Subtotal { sum, evaluated: 1, bits_spent: plan.term_bits(term.k) },
-      plan,
-    )
+    subtotal = term.subtotal(root else exp_c, growth.inverse_c, own, shared, plan)
+    add_to_stretch(edit subtotals, stretch_of(term.k), subtotal, plan)
     if root is some(growing) and 2 * term.k <= @terms[@terms.size - 1].k {
       parents[term.k] = growing
     }
   }
 }
 
+fn Term.subtotal(
+  self,
+  growing: Long,
+  inverse_c: Long,
+  own: Cosines,
+  shared: Cosines,
+  plan: Plan,
+) -> Subtotal {
+  require @k >= 1, @bits == plan.term_bits(@k)
+
+  // The tally has the bits that the term's products are worked out to, apart from the spare ones.
+  claim result.evaluated == 1 and result.bits_spent == plan.allotted(@k)
+  claim Long.mul called
+  claim before Long.mul(_, _, bits) { 0 <= bits - plan.allotted(@k) <= 19 }
+
+  var value = @size(growing, inverse_c)
+  for angle in @wave.angles {
+    cosine = own.get(angle) else shared.get(angle) else panic("every cosine was computed")
+    value = value.mul(cosine, @working_bits())
+  }
+
+  sum = value.mul_int(@wave.weight).to_fixed().at(plan.places)
+  Subtotal { sum, evaluated: 1, bits_spent: @bits }
+}
+
 // Returns e^(C/k) from its parent's. It has spare bits, as a child's weight may be larger.
-fn Term.root_of(self, parent: Long) -> Long { newton.root(parent, @k / @parent, @working_bits + 8) }
+fn Term.root_of(self, parent: Long) -> Long {
+  claim before newton.root(_, _, bits) { 0 <= bits - @bits <= 27 }
+
+  newton.root(parent, @k / @parent, @working_bits() + 8)
+}
 
 // Returns 2 cosh x - 2 sinh x / x, which is e^x (1 - 1/x) + e^-x (1 + 1/x), where x = C/k.
 fn Term.size(self, growing: Long, inverse_c: Long) -> Long {
-  minus_inverse_x = inverse_c.shortened(@working_bits).mul_int(-@k)
-  shrinking_bits = @working_bits - 2 * growing.size().exponent + 4
+  minus_inverse_x = inverse_c.shortened(@working_bits()).mul_int(-@k)
+  shrinking_bits = @working_bits() - 2 * growing.size().exponent + 4
   if shrinking_bits <= 0 {
     rest = growing.inverse_size().mul(minus_inverse_x.size().add(Long.of(1).size()))
-    return growing.mul(minus_inverse_x.add(Long.of(1)), @working_bits).widened(rest)
+    return growing.mul(minus_inverse_x.add(Long.of(1)), @working_bits()).widened(rest)
   }
 
   shrinking = newton.quotient(Long.of(1).sub(minus_inverse_x), growing, shrinking_bits)
-  growing.mul(minus_inverse_x.add(Long.of(1)), @working_bits).add(shrinking)
+  growing.mul(minus_inverse_x.add(Long.of(1)), @working_bits()).add(shrinking)
 }

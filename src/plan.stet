@@ -19,9 +19,15 @@ pub fn Plan.new(n: Int, divisor: Integer, guard_bits: Size) -> Plan {
   }
 }
 
+// The bits that the report gives for term k.
+pub spec fn Plan.allotted(self, k: Int) -> Int {
+  max(@growth_bits.ceil_div(max(k, 1)) + @places + 4, 16)
+}
+
 // The k-th term is about the k-th root of the first, so it has a k-th of the bits before the point.
 pub fn Plan.term_bits(self, k: Int) -> Int {
   require k >= 1
+  claim result == @allotted(k)
 
   max(@growth_bits.ceil_div(k) + @places + 4, min_term_bits)
 }
@@ -30,6 +36,7 @@ pub fn Plan.term_bits(self, k: Int) -> Int {
 pub proof fn precision_falls(plan: Plan, earlier: Int, later: Int) {
   require 1 <= earlier <= later <= Int.max_value()
   claim plan.term_bits(later) <= plan.term_bits(earlier)
+  claim plan.allotted(later) <= plan.allotted(earlier)
 }
 
 // What some terms add up to, and the precision that they took. A term that vanishes takes none.

@@ -52,3 +52,18 @@ test "the k-th term takes about a k-th of the count's bits" {
   expect stretches.map(stretch => stretch.last) == [1, 10, 100, 1000]
   for stretch in stretches { expect 0 <= stretch.last_bits - 3678 / stretch.last <= 32 }
 }
+
+// The first number has long terms as well as short ones.
+test "the tally is the allotted bits of each term that doesn't vanish" {
+  (n, terms, guard_bits) = (each(20_000_000, 5000), 1200, each(0, 25))
+  divisor = Integer.from_int(24 * n - 1)
+  (plan, waves) = (Plan.new(n, divisor, guard_bits), Waves.up_to(n, terms))
+  for stretch in sum_stretches(n, terms, guard_bits) {
+    var spent = 0
+    for k in stretch.first..=stretch.last {
+      if waves.get(k) is not none { spent += plan.term_bits(k) }
+    }
+
+    expect stretch.subtotal.bits_spent == spent
+  }
+}

@@ -11,9 +11,9 @@ import ./fixed { Fixed }
 import ./grain { one }
 import ./lanes { Constant, Lanes, Total, digit_bits, row }
 import ./pi
-import ./plan { Plan, Subtotal, split }
+import ./plan { Plan, Subtotal, precision_falls, split }
 import ./roots
-import ./wave { Wave, Waves }
+import ./wave { Wave, Waves, WeightBits }
 
 // Longer terms are quicker one at a time. This was found by timing.
 pub const max_bits = 1500
@@ -103,6 +103,8 @@ fn ln_two_terms(from: Int, to: Int) -> (Integer, Integer) {
 // How many digits a window's numbers have, and how often their arguments are halved.
 type Method { size: Size, exp_halvings: Int, cos_halvings: Int }
 
+spec fn Method.places(self) -> Int { digit_bits * (@size - 1) }
+
 // Chooses a method that should get a term, without its weight or 2^j, to within 2^-(bits + 1), if
 // 1 + k/C is at most F = 2^factor_bits. The lanes keep their own error bound, so a mistake here can
 // only make that wider.
@@ -113,6 +115,9 @@ type Method { size: Size, exp_halvings: Int, cos_halvings: Int }
 // 4. So each is within E = 2 · 4^cos_halvings (N + 4) ρ, and (N + 4) ρ is below 8 (size + 4)². A
 // term has at most ten cosines, and its other factor is at most 3F, so it's within 64 F E.
 fn Method.new(bits: Size, factor_bits: Int) -> Method {
+  require bits <= max_bits + 10, 0 <= factor_bits <= 16
+  claim bits <= result.places() <= bits + 104
+
   cos_halvings = max((bits / 4).isqrt() - 2, 2)
   spare = 12 + factor_bits + 2 * cos_halvings + 2 * (bits / 16 + 8).bit_width()
   Method {
@@ -165,21 +170,44 @@ fn Term.new(k: Int, take wave: Wave) -> Term {
 
 fn Constants.sum_window(self, first: Int, last: Int, waves: Waves, plan: Plan) -> Subtotal {
   // Terms with as many cosines go side by side, so that few lanes are idle.
-  var by_cosines = List.filled(11, List<Term>()), weight_bits = 0, bits_spent = 0
+  var by_cosines = List.filled(11, List<Term>())
   for k in first..=last {
     term = Term.new(k, waves.get(k) else continue)
-    weight_bits = max(weight_bits, term.wave.weight.trailing_zeros())
-    bits_spent += plan.term_bits(k)
     by_cosines[term.wave.angles.size].push(term)
   }
 
   var terms = List<Term>()
   for group in take by_cosines { terms.append(group) }
+  @sum_terms(terms, first, last, plan)
+}
+
+// A window's lanes have at most this many places more than its first term is allotted.
+const most_spare_bits = 112
+
+fn Constants.sum_terms(self, terms: [Term], first: Int, last: Int, plan: Plan) -> Subtotal {
+  require 1 <= first, every term in terms { first <= term.k <= last }
+  require plan.term_bits(first) <= max_bits, 0 < @doublings <= plan.growth_bits
+
+  // The tally is of the terms that were worked out, and each of those had the bits that it says.
+  claim result.evaluated == terms.size
+    and result.bits_spent == terms.sum(term => plan.allotted(term.k))
+  claim before Total.add(_, values, _, _, _) {
+    values.places() <= plan.allotted(first) + most_spare_bits
+      and every term in terms { values.places() >= plan.allotted(term.k) }
+  }
+
+  var weight_bits: WeightBits = 0
+  for term in terms { weight_bits = max(weight_bits, term.wave.weight_bits()) }
 
   // This should make each term right to a quarter of a unit, before it's rounded down.
   bits = max(plan.term_bits(first), @doublings / first + plan.places + weight_bits + 2)
   factor_bits = (2 * last).ceil_div(@doublings).bit_width()
   if factor_bits > 16 { panic("the series went on for far too long") }
+
+  prove @doublings / first <= plan.growth_bits.ceil_div(first)
+  prove every term in terms { plan.allotted(term.k) <= plan.allotted(first) } by {
+    precision_falls(plan, first, term.k)
+  }
 
   window =
     Window.new(self, Method.new(bits, factor_bits), 2 * (@doublings / last) > bits + factor_bits)
@@ -187,12 +215,16 @@ fn Constants.sum_window(self, first: Int, last: Int, waves: Waves, plan: Plan) -
   for batch in terms.chunks(lanes.count) {
     values = window.values(batch)
     for lane, term in batch {
-      exponent = @doublings / term.k + plan.places + term.wave.weight.trailing_zeros()
+      exponent = @doublings / term.k + plan.places + term.wave.weight_bits()
       total.add(values, lane, term.wave.weight < 0, exponent)
     }
   }
 
-  Subtotal { sum: total.value().scaled(-plan.places), evaluated: terms.size, bits_spent }
+  Subtotal {
+    sum: total.value().scaled(-plan.places),
+    evaluated: terms.size,
+    bits_spent: terms.sum(term => plan.term_bits(term.k)),
+  }
 }
 
 // The constants, halved for one method. `only_grows` says that the terms' second parts are too
@@ -210,8 +242,11 @@ type Window {
   exp_later: Bound,
   cos_later: Bound,
 }
+  claim @ln_two.places() == @method.places()
 
 fn Window.new(constants: Constants, method: Method, only_grows: Bool) -> Window {
+  claim result.method == method
+
   exp_terms = method.series_terms(method.exp_halvings)
   cos_terms = method.series_terms(method.cos_halvings - 1).ceil_div(2)
   Window {
@@ -253,6 +288,8 @@ fn inverse_factorial(n: Size) -> Bound {
 
 // Returns each term without its weight or 2^j. Any spare lanes repeat the last term.
 fn Window.values(self, batch: [Term]) -> Lanes {
+  claim result.places() == @method.places()
+
   ks = row(lane => batch[min(lane, batch.size - 1)].k)
   (doublings, size) = (@constants.doublings, @method.size)
   y = lanes.ratio(row(lane => doublings % ks[lane]), @ln_two, @leftover, ks)
@@ -268,6 +305,8 @@ fn Window.values(self, batch: [Term]) -> Lanes {
   common = row(lane => batch[min(lane, batch.size - 1)].common)
   value = value.mul(lanes.chosen(@constants.common_cosines, common, size))
   for slot in 0..batch[batch.size - 1].wave.angles.size {
+    invariant value.places() == @method.places()
+
     var numerators = [0; lanes.count], denominators = [1; lanes.count]
     for lane, term in batch {
       angle = term.wave.angles.get(slot) else continue
@@ -293,9 +332,16 @@ fn Window.one_plus_over_c(self, ks: lanes.Row) -> Lanes {
 }
 
 fn Window.exp(self, halved: Lanes) -> Lanes {
+  claim result.places() == halved.places()
+
   coefficients = @constants.inverse_factorials[..@exp_terms]
   var value = halved.series(coefficients, @exp_later, @method.exp_halvings)
-  for _ in 0..@method.exp_halvings { value = value.square() }
+  for _ in 0..@method.exp_halvings {
+    invariant value.places() == halved.places()
+
+    value = value.square()
+  }
+
   value
 }
 

@@ -11,6 +11,11 @@ import ./modular { PrimePower }
 // The angles are between 0 and π/2, and in lowest terms.
 pub data Wave { weight: Int, angles: List<Angle> }
 
+// A wave has at most eight factors besides those for 2 and 3.
+pub type WeightBits = Int where 0 <= it <= 9
+
+pub fn Wave.weight_bits(self) -> WeightBits { @weight.trailing_zeros() }
+
 // No series needs 2^32 terms.
 pub type Period = Int where 1 <= it < 1 << 32
 
