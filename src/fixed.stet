@@ -39,6 +39,7 @@ pub fn Fixed.error_bound(self) -> Fixed { Fixed.exact(@error.to_integer(), @plac
 // The largest absolute value that's inside the bounds, in units.
 fn Fixed.reach(self) -> Nat {
   claim -result.value() <= @low() and @high() <= result.value()
+  claim result.value() == @in_units().reach()
 
   @mid.magnitude.add(@error)
 }
@@ -55,6 +56,8 @@ pub fn Fixed.at(self, places: Int) -> Fixed {
   claim result.places == places
   claim result.holds(@low(), @places) and result.holds(@high(), @places)
   claim result.ball().encloses(@ball()) by { encloses_in_grains(result, self) }
+  claim (result.in_units().reach() - 3) * power(2, @places - places)
+    <= @in_units().reach() * power(2, places - @places)
   claim if places >= @places {
     result.low() == @low() * power(2, places - @places)
       and result.high() == @high() * power(2, places - @places)
@@ -180,6 +183,10 @@ pub fn Fixed.widened(take self, extra: Fixed) -> Fixed {
   claim -growth <= extra.low() * power(2, result.places - extra.places)
   claim extra.high() * power(2, result.places - extra.places) <= growth
 
+  // It's not much wider than it has to be.
+  claim growth - 3 * power(2, extra.places - result.places)
+    <= extra.in_units().reach() * power(2, result.places - extra.places)
+
   error = @error.add(extra.at(@places).reach())
   Fixed { mid: take @mid, error, places: @places }
 }
@@ -203,6 +210,8 @@ pub fn Fixed.candidates(self) -> Candidates {
   claim if result is :several {
     every n: Integer { not @holds_only(n) }
   }
+
+  claim if 2 * @error.value() < power(2, @places) { result is not :several }
 
   error = @error.to_integer()
   least = error.sub(@mid).shr(@places).neg()  // The low end, rounded up.

@@ -1,6 +1,6 @@
 // Decides when the series has settled on a count, and raises the precision until it has.
-import big { Integer }
-import ./fixed { Fixed }
+import big { Integer, power }
+import ./fixed { Candidates, Fixed }
 import ./recurrence
 import ./series { Stretch }
 import ./tail
@@ -10,6 +10,10 @@ const first_series_input = 2
 
 // Counts up to here are checked by the recurrence.
 pub const largest_small_input = 1000
+
+// No series has 2^32 terms. So with this many guard bits, each would have to be off by 2^60 units
+// for the rounding to leave several integers. More bits wouldn't mend such a bug.
+const ample_guard_bits = 96
 
 // One pass over the terms. The sum's error covers all of its rounding, but not the tail.
 pub data Attempt { guard_bits: Size, stretches: List<Stretch>, sum: Fixed }
@@ -56,20 +60,69 @@ fn evaluate(n: Int, first_guard_bits: Size?) -> (Integer, Evaluation) {
   require n >= first_series_input
   claim settles(result.1, n, result.0)
 
+  // The precision can't be raised forever.
+  claim attempt.calls.size <= 6
+
   terms = tail.terms_needed(n)
   tail_bound = tail.bound(n, terms)
 
   // Each term is off by a few units in its last place.
   var guard_bits: Size = first_guard_bits else terms.bit_width() + 8, rejected = List<Attempt>()
   loop {
+    invariant attempt.calls.size == rejected.size and rejected.size <= 5
+    invariant guard_bits + 4 >= 4 << rejected.size
+
     latest = attempt(n, terms, guard_bits)
-    match latest.sum.widened(tail_bound).candidates() {
+    match candidates(latest.sum, tail_bound) {
       :only(value) => return (value, Evaluation { terms, tail_bound, rejected, accepted: latest })
       :no_integer => panic("the error bounds leave no integer")
       :several => rejected.push(latest)
     }
 
+    if guard_bits >= ample_guard_bits { panic("more precision didn't narrow the bounds") }
+
+    prove rejected.size <= 5 by { cases rejected.size }
     guard_bits = 2 * guard_bits + 4
+  }
+}
+
+fn candidates(sum: Fixed, tail_bound: Fixed) -> Candidates {
+  claim result == sum.widened(tail_bound).candidates()
+
+  // With a tail of at most 1/4, rounding of 1/8 is always good enough, once there are 4 guard bits.
+  spec tail_size = tail_bound.in_units().reach()
+  claim if sum.places >= 6
+      and 8 * sum.error.value() <= power(2, sum.places)
+      and tail_bound.places >= 0
+      and 4 * tail_size <= power(2, tail_bound.places) {
+    result is not :several
+  }
+
+  bounds = sum.widened(tail_bound)
+  proof quarter_in_units(
+    bounds.error.value() - sum.error.value() - 3,
+    sum.places,
+    tail_size,
+    tail_bound.places,
+  )
+  proof big.power_of_two_is_monotonic(min(6, sum.places), sum.places)
+  bounds.candidates()
+}
+
+proof fn quarter_in_units(units: Int, places: Int, tail: Int, tail_places: Int) {
+  require units * power(2, tail_places - places) <= tail * power(2, places - tail_places)
+  claim if places >= 0 and tail_places >= 0 and 4 * tail <= power(2, tail_places) {
+    4 * units <= power(2, places)
+  }
+
+  if places >= 0 and tail_places >= 0 and 4 * tail <= power(2, tail_places) {
+    if places >= tail_places {
+      big.exponents_add(2, tail_places, places - tail_places)
+      mul_monotonic(4 * tail, power(2, tail_places), power(2, places - tail_places))
+    } else {
+      big.exponents_add(2, places, tail_places - places)
+      scaling_keeps_order(4 * units, power(2, places), power(2, tail_places - places))
+    }
   }
 }
 

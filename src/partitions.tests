@@ -36,6 +36,16 @@ test "too few bits are raised until one integer is left" (n: Medium, guard_bits:
   }
 }
 
+// So the precision never has to be raised anywhere near `ample_guard_bits`.
+test "rounding is a few units for each term, at any precision" (small: u16, scale: u8) {
+  n = 2 + (Int(small) << (scale % 10))
+  terms = tail.terms_needed(n)
+  for guard_bits in [0, 13, ample_guard_bits, 1400 + Int(scale)] {
+    rounding = attempt(n, terms, guard_bits).sum.error_bound()
+    expect rounding.magnitude() <= terms.bit_width() + 2 - guard_bits
+  }
+}
+
 test "however early the series stops, the true count is within the tail bound" (n: Medium) {
   for terms in [1, 2, 3, 5, 10, 25] {
     bounds = attempt(n, terms, 30).sum.widened(tail.bound(n, terms))
