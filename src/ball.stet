@@ -16,6 +16,10 @@ pub spec fn Fraction.plus(self, other: Fraction) -> Fraction {
   Fraction { count: @count * other.parts + other.count * @parts, parts: @parts * other.parts }
 }
 
+pub spec fn Fraction.neg(self) -> Fraction { Fraction { count: -@count, parts: @parts } }
+pub spec fn Fraction.is_positive(self) -> Bool { @count > 0 and @parts > 0 }
+pub spec fn Fraction.inverse(self) -> Fraction { Fraction { count: @parts, parts: @count } }
+
 pub spec fn Fraction.in_grains(self) -> Fraction {
   Fraction { count: @count * one(), parts: @parts }
 }
@@ -97,6 +101,41 @@ pub proof fn has_product_plus(
   holds_in_grains(found, x.times(y).plus(z).in_grains())
 }
 
+pub proof fn has_product(found: Ball, a: Ball, b: Ball, x: Fraction, y: Fraction) {
+  require found.by(one()).encloses(a.times(b)), a.has(x), b.has(y)
+  claim found.has(x.times(y))
+
+  has_product_plus(found, a, b, Ball { mid: 0, radius: 0 }, x, y, Fraction { count: 0, parts: 1 })
+}
+
+pub proof fn has_sum(found: Ball, a: Ball, b: Ball, x: Fraction, y: Fraction) {
+  require found.encloses(a.plus(b)), a.has(x), b.has(y)
+  claim found.has(x.plus(y))
+
+  holds_sum(a, b, x.in_grains(), y.in_grains())
+  holds_what_it_encloses(found, a.plus(b), x.plus(y).in_grains())
+}
+
+pub proof fn has_equal(a: Ball, x: Fraction, y: Fraction) {
+  require a.has(x), y.parts > 0, x.count * y.parts == y.count * x.parts
+  claim a.has(y)
+
+  off = y.count * one() - a.mid * y.parts
+  multiply_both_sides(x.count * y.parts, y.count * x.parts, one())
+  product_is_within(x.count * one() - a.mid * x.parts, y.parts, a.radius * x.parts, y.parts)
+  scaling_keeps_order(off, a.radius * y.parts, x.parts)
+  scaling_keeps_order(-off, a.radius * y.parts, x.parts)
+}
+
+// Two balls that hold one number overlap.
+pub proof fn share(a: Ball, b: Ball, x: Fraction) {
+  require a.holds(x), b.holds(x)
+  claim a.overlaps(b)
+
+  scaling_keeps_order(a.mid - b.mid, a.radius + b.radius, x.parts)
+  scaling_keeps_order(b.mid - a.mid, a.radius + b.radius, x.parts)
+}
+
 pub proof fn holds_sum(a: Ball, b: Ball, x: Fraction, y: Fraction) {
   require a.holds(x), b.holds(y)
   claim a.plus(b).holds(x.plus(y))
@@ -105,7 +144,7 @@ pub proof fn holds_sum(a: Ball, b: Ball, x: Fraction, y: Fraction) {
   product_is_within(y.count - b.mid * y.parts, x.parts, b.radius * y.parts, x.parts)
 }
 
-proof fn holds_in_grains(a: Ball, x: Fraction) {
+pub proof fn holds_in_grains(a: Ball, x: Fraction) {
   claim a.by(one()).holds(x.in_grains()) == a.holds(x)
 
   scaling_keeps_order(x.count - a.mid * x.parts, a.radius * x.parts, one())

@@ -1,7 +1,12 @@
 // Quotients and roots of long numbers, by Newton's method. Each step works out exactly how far its
 // guess misses, so a poor guess makes the bounds wider, but never wrong.
+part proofs/newton
+
+import ./ball { Ball, Fraction, abs }
 import ./bound { Bound }
+import ./grain { one, two_to }
 import ./long { Long, Multiplier }
+import ./product
 
 // How many bits of a guess that's made with floats can be relied on.
 const float_bits = 48
@@ -15,6 +20,16 @@ pub type Degree = Int where 1 <= it < 1 << 32
 
 // Returns a / x to about `bits` bits. x has to be positive, and known to within an eighth.
 pub fn quotient(a: Long, x: Long, bits: Int) -> Long {
+  claim if product.were_right() {
+    every n: Fraction {
+      every t: Fraction {
+        if a.ball().has(n) and t.is_positive() and x.ball().has(t) {
+          result.ball().has(n.times(t.inverse()))
+        }
+      }
+    }
+  }
+
   half = bits / 2 + spare_bits
   divide(a, x, Multiplier.of(reciprocal(x, half), half, 2 * half), bits)
 }
@@ -22,19 +37,50 @@ pub fn quotient(a: Long, x: Long, bits: Int) -> Long {
 // Divides in two halves, so `inverse` only has to hold 1/x to half of the bits. For any q,
 // a / x = q + (a - q x) / x.
 fn divide(a: Long, x: Long, inverse: Multiplier, bits: Int) -> Long {
+  claim if product.were_right() {
+    divides(result.ball(), a.ball(), x.ball(), inverse.value.ball())
+  }
+
   half = bits / 2 + 2
   rough = inverse.mul(a, half)
-  rest = a.less_product(rough, x, slack(a, rough, x), bits + 2)
-  inverse.mul(rest, half).add_midpoint(rough)
+  within = slack(a, rough, x)
+  rest = a.less_product(rough, x, within, bits + 2)
+  step = inverse.mul(rest, half)
+  spec correction = step.ball()
+  found = step.add_midpoint(rough)
+  proof division_is_held(
+    found.ball(),
+    correction,
+    rest,
+    rough.ball(),
+    within,
+    a.ball(),
+    x.ball(),
+    inverse.value.ball(),
+  )
+  found
 }
 
 // If the true values have a = b c, this bounds how far the midpoints are from that.
 fn slack(a: Long, b: Long, c: Long) -> Bound {
-  a.error.add(b.error.mul(c.size())).add(c.error.mul(b.mid_size()))
+  claim result.value() * one() >= b.error.value() * c.ball().reach()
+
+  (b_size, c_size) = (b.mid_size(), c.mid_size())
+  carried = bound.product_error(b_size, b.error, c_size, c.error)
+  total = a.error.add(carried)
+  proof {
+    mul_monotonic(abs(c.ball().mid), c_size.value(), b.error.value())
+    mul_nonnegative(c.error.value(), b_size.value())
+    mul_monotonic(carried.value(), total.value(), one())
+  }
+
+  total
 }
 
 fn reciprocal(x: Long, bits: Int) -> Long {
-  if bits <= float_bits { return float_inverse_root(x, 1) }
+  claim if product.were_right() { inverts(result.ball(), x.ball()) }
+
+  if bits <= float_bits { return short_inverse_root(x, 1) }
 
   half = bits / 2 + spare_bits
   improved_reciprocal(Multiplier.of(reciprocal(x, half), half, 2 * half), x, bits)
@@ -42,46 +88,172 @@ fn reciprocal(x: Long, bits: Int) -> Long {
 
 // For any r, 1/x = r + (1 - r x) / x.
 fn improved_reciprocal(rough: Multiplier, x: Long, bits: Int) -> Long {
-  one = Long.of(1)
-  rest = one.less_multiple(rough, x, slack(one, rough.value, x), bits + 2)
-  rough.mul(rest, bits / 2 + 2).add_midpoint(rough.value)
+  claim if product.were_right() {
+    every t: Fraction {
+      if t.is_positive() and x.ball().has(t) and rough.value.ball().has(t.inverse()) {
+        result.ball().has(t.inverse())
+      }
+    }
+  }
+
+  unity = Long.of(1)
+  within = slack(unity, rough.value, x)
+  rest = unity.less_multiple(rough, x, within, bits + 2)
+  step = rough.mul(rest, bits / 2 + 2)
+  spec correction = step.ball()
+  found = step.add_midpoint(rough.value)
+  proof division_is_held(
+    found.ball(),
+    correction,
+    rest,
+    rough.value.ball(),
+    within,
+    unity.ball(),
+    x.ball(),
+    rough.value.ball(),
+  )
+  prove every t: Fraction {
+    whole(1).times(t.inverse()) == t.inverse() and unity.ball().has(whole(1))
+  }
+
+  found
 }
 
 // Returns √x to about `bits` bits. x has to be positive, and known to within an eighth.
-pub fn square_root(x: Long, bits: Int) -> Long { Roots.of(x, rough_bits(bits)).finish(x, bits) }
+pub fn square_root(x: Long, bits: Int) -> Long {
+  claim if product.were_right() {
+    every y: Fraction {
+      if is_root(y, x.ball()) { result.ball().has(y) }
+    }
+  }
+
+  Roots.of(x, rough_bits(bits)).finish(x, bits)
+}
+
+pub spec fn is_root(y: Fraction, x: Ball) -> Bool { y.is_positive() and x.has(y.times(y)) }
 
 // √x and 1/√x.
 pub data Roots { direct: Long, inverse: Long }
+
+pub spec fn Roots.has(self, y: Fraction) -> Bool {
+  @direct.ball().has(y) and @inverse.ball().has(y.inverse())
+}
 
 // How many bits `Roots.finish` has to start from, which is about a quarter.
 pub fn rough_bits(bits: Int) -> Int { (bits / 2 + spare_bits) / 2 + spare_bits }
 
 pub fn Roots.of(x: Long, bits: Int) -> Roots {
+  claim if product.were_right() {
+    every y: Fraction {
+      if is_root(y, x.ball()) { result.has(y) }
+    }
+  }
+
   if bits <= float_bits {
-    inverse = float_inverse_root(x, 2)
-    return Roots { direct: x.mul(inverse, bits + 2), inverse }
+    inverse = short_inverse_root(x, 2)
+    direct = x.mul(inverse, bits + 2)
+    proof root_is_held(direct.ball(), x.ball(), inverse.ball())
+    return Roots { direct, inverse }
   }
 
   half = bits / 2 + spare_bits
   Roots { direct, inverse } = Roots.of(x, half)
   multiplier = Multiplier.of(inverse, half, 2 * half)
-  root = improved_root(x, direct, bits, gap => multiplier.mul(gap, half))
+  root = improved_root(direct, multiplier, x, bits, half)
   Roots { inverse: improved_reciprocal(multiplier, root, bits), direct: root }
 }
 
 // Returns √x. The last two steps share one inverse root, which isn't improved any further.
 pub fn Roots.finish(self, x: Long, bits: Int) -> Long {
+  claim if product.were_right() {
+    every y: Fraction {
+      if is_root(y, x.ball()) and @has(y) { result.ball().has(y) }
+    }
+  }
+
   (half, quarter) = (bits / 2 + spare_bits, rough_bits(bits))
   multiplier = Multiplier.of(@inverse.shortened(quarter), quarter, 2 * quarter)
-  root = improved_root(x, @direct.shortened(quarter), half, gap => multiplier.mul(gap, quarter))
-  improved_root(x, root, bits, gap => divide(gap, root, multiplier, half))
+  rough = @direct.shortened(quarter)
+  proof has_all_it_encloses(multiplier.value.ball(), @inverse.ball())
+  proof has_all_it_encloses(rough.ball(), @direct.ball())
+  root = improved_root(rough, multiplier, x, half, quarter)
+
+  gap = square_gap(x, root, bits)
+  stepped(root, divide(gap, root, multiplier, half))
+}
+
+fn improved_root(rough: Long, inverse: Multiplier, x: Long, bits: Int, inverse_bits: Int) -> Long {
+  claim if product.were_right() {
+    every y: Fraction {
+      if is_root(y, x.ball()) and rough.ball().has(y) and inverse.value.ball().has(y.inverse()) {
+        result.ball().has(y)
+      }
+    }
+  }
+
+  gap = square_gap(x, rough, bits)
+  over_root = inverse.mul(gap, inverse_bits)
+  proof has_all_products(over_root.ball(), gap.ball(), inverse.value.ball())
+  stepped(rough, over_root)
+}
+
+// Returns x - s², where s is the midpoint of a rough root.
+fn square_gap(x: Long, rough: Long, bits: Int) -> Long {
+  claim if product.were_right() {
+    every y: Fraction {
+      if is_root(y, x.ball()) and rough.ball().has(y) { result.ball().has(gap_of(y, rough.ball())) }
+    }
+  }
+
+  within =
+    bound.product_error(rough.mid_size(), rough.error, rough.mid_size(), rough.error).add(x.error)
+  gap = x.less_square(rough, within, bits + 2)
+  proof ball.radius_grows(
+    rough.ball(),
+    rough.ball(),
+    rough.mid_size().value(),
+    rough.mid_size().value(),
+  )
+  proof gap_is_held(gap, x.ball(), rough.ball(), within)
+  gap
 }
 
 // For any s = √x (1 + ε), √x = s + (x - s²) / (2√x) / (1 + ε/2). That last factor is within ε of 1.
-fn improved_root(x: Long, rough: Long, bits: Int, over_root: fn(Long) -> Long) -> Long {
-  step = over_root(x.less_square(rough, slack(x, rough, rough), bits + 2)).scaled(-1)
-  leftover = step.size().mul(rough.relative_error())
-  step.widened(leftover).add_midpoint(rough)
+// `over_root` is (x - s²) / √x.
+fn stepped(rough: Long, take over_root: Long) -> Long {
+  claim every y: Fraction {
+    if y.is_positive()
+        and rough.ball().has(y)
+        and (old over_root).ball().has(gap_of(y, rough.ball()).times(y.inverse())) {
+      result.ball().has(y)
+    }
+  }
+
+  step = over_root.scaled(-1)
+  (size, relative) = (step.size(), rough.relative_error())
+  leftover = size.mul(relative)
+  spec halved = step.ball()
+  found = step.widened(leftover).add_midpoint(rough)
+  prove every y: Fraction {
+    if y.is_positive()
+        and rough.ball().has(y)
+        and (old over_root).ball().has(gap_of(y, rough.ball()).times(y.inverse())) {
+      found.ball().has(y)
+    }
+  } by {
+    step_is_held(
+      found.ball(),
+      halved,
+      (old over_root).ball(),
+      rough.ball(),
+      size.value(),
+      relative.value(),
+      leftover.value(),
+      y,
+    )
+  }
+
+  found
 }
 
 // Returns x^(1/degree) to about `bits` bits. x has to be positive, and known to within an eighth.
@@ -95,7 +267,7 @@ pub fn root(x: Long, degree: Degree, bits: Int) -> Long {
 
 // Returns x^(-1/degree), in the same way.
 pub fn inverse_root(x: Long, degree: Degree, bits: Int) -> Long {
-  if bits <= float_bits { return float_inverse_root(x, degree) }
+  if bits <= float_bits { return short_inverse_root(x, degree) }
   if degree == 1 { return reciprocal(x, bits) }
 
   (guess, _, gap) = try_guess(x, degree, bits)
@@ -122,6 +294,11 @@ fn try_guess(x: Long, degree: Degree, bits: Int) -> (Long, Long, Long) {
 }
 
 fn power(base: Long, exponent: Degree, bits: Int) -> Long {
+  claim if exponent == 1 { result == base }
+  claim if exponent == 2 and product.were_right() {
+    result.holds_product(base.ball().times(base.ball()))
+  }
+
   if exponent == 1 { return copy base }
 
   square = power(base, exponent / 2, bits).squared(bits)
@@ -147,9 +324,62 @@ fn corrected(x: Long, d: Long, a: Int, b: Int, bits: Int) -> Long {
   x.mul(linear, working - zeros).add(x)
 }
 
-// Returns x^(-1/degree) to `float_bits` bits. A reciprocal or an inverse square root takes only
-// operations that IEEE rounds correctly. Other degrees are only used as guesses.
-fn float_inverse_root(x: Long, degree: Degree) -> Long {
+// Returns x^(-1/degree) to about `float_bits` bits. If a guess y has |1 - x y^degree| = d <= 1/2,
+// then the root is within 2 d y / degree of it.
+fn short_inverse_root(x: Long, degree: Degree) -> Long {
+  claim if product.were_right() and degree == 1 { inverts(result.ball(), x.ball()) }
+  claim if product.were_right() and degree == 2 {
+    every y: Fraction {
+      if is_root(y, x.ball()) { result.ball().has(y.inverse()) }
+    }
+  }
+
+  guess = float_guess(x, degree).midpoint()
+  raised = power(guess, degree, 64)
+  back = x.mul(raised, 64)
+  miss = Long.of(1).sub(back)
+  most = miss.size()
+  if most.exponent > -1 or not guess.is_positive() {
+    panic("Newton's method began too far from the root")
+  }
+
+  size = guess.mid_size()
+  scaled = size.mul(most)
+  error = scaled.mul_int(2).div_int(degree)
+  spec exact = guess.ball()
+  found = guess.widened(error)
+  proof {
+    grain.ordered(most.exponent, -1)
+    mul_monotonic(exact.mid, size.value(), most.value())
+    if degree == 1 {
+      mul_monotonic(2 * scaled.value(), found.error.value(), one())
+      guess_is_near_reciprocal(
+        found.ball(),
+        exact,
+        raised.ball(),
+        back.ball(),
+        miss.ball(),
+        x.ball(),
+        most.value(),
+      )
+    } else if degree == 2 {
+      mul_monotonic(scaled.value(), found.error.value(), one())
+      guess_is_near_root(
+        found.ball(),
+        exact,
+        raised.ball(),
+        back.ball(),
+        miss.ball(),
+        x.ball(),
+        most.value(),
+      )
+    }
+  }
+
+  found
+}
+
+fn float_guess(x: Long, degree: Degree) -> Long {
   require x.is_positive()
 
   // x is fraction · 2^exponent. The exponent may be huge, so it's divided as a whole number.
@@ -164,8 +394,5 @@ fn float_inverse_root(x: Long, degree: Degree) -> Long {
   }
 
   units = value.ldexp(60).to_int() else panic("the root is between 1 and 4")
-  found = Long.of(units).scaled(exponent.floor_div(degree) - 60)
-  relative = x.relative_error().scaled(1).div_int(degree).add(bound.power_of_two(-float_bits - 2))
-  error = found.mid_size().mul(relative)
-  found.widened(error)
+  Long.of(units).scaled(exponent.floor_div(degree) - 60)
 }
