@@ -43,3 +43,14 @@ test "a long cosine of π/5 is half the golden ratio" {
   expect encloses(golden.mul(golden).sub(golden), Fixed.of(1)) and golden.mid.sign() > 0
   expect sure_places(value) >= 20_000
 }
+
+// With so many places, the error is nearly all the allowance for the step's higher orders.
+test "a step from a poor guess allows for what it leaves out" {
+  angle = Angle { numerator: each(1, 2), denominator: each(5, 7, 97, 1001) }
+  exact = cosine.cos(angle, long_pi, 1200)
+  for zeros in [2 * angle.denominator.bit_width() + 3, 40, 100] {
+    off = Long.of(each(-1, 1)).scaled(-zeros)
+    rough = Long.from_fixed(exact.at(200)).add(off).widened(off.size())
+    expect encloses(improved(rough, angle, 900).to_fixed(), exact)
+  }
+}

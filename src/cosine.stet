@@ -50,19 +50,27 @@ pub inline fn reflect(angle: Angle) -> (Angle, Bool) {
 fn halvings(places: Size) -> Int { places.isqrt() / 3 + 1 }
 fn working_places(places: Size) -> Int { places + 2 * halvings(places) + 8 }
 
-// Works out 1 - x²/(1·2) · (1 - x²/(3·4) · (1 - ...)) from the inside.
 fn taylor_cos(acute: Angle, pi: Fixed, places: Size) -> Fixed {
   working = working_places(places)
   x = pi.at(working)
     .mul(Fixed.of(acute.numerator))
     .div_int(acute.denominator)
     .scaled(-halvings(places))
-  square = x.mul(x).at(working)
+  var value = taylor_sum(x.mul(x).at(working), working, working)
+  for _ in 0..halvings(places) {
+    value = value.mul(value).scaled(1).at(working).sub(Fixed.of(1))
+  }
 
+  value
+}
+
+// Works out 1 - x²/(1·2) · (1 - x²/(3·4) · (1 - ...)) from the inside. The terms that it leaves out
+// are below 2^-bits.
+fn taylor_sum(square: Fixed, bits: Int, places: Int) -> Fixed {
   // Each level multiplies all that's inside it by a small factor, so the inner ones can be short.
   square_zero_bits = max(-square.magnitude(), 0)
-  var levels = 0, level_places = working
-  while level_places > 0 {
+  var levels = 0, level_places = places
+  while level_places > places - bits {
     levels += 1
     level_places -= square_zero_bits + divisor(levels).bit_width() - 1
   }
@@ -73,10 +81,6 @@ fn taylor_cos(acute: Angle, pi: Fixed, places: Size) -> Fixed {
     level_places += square_zero_bits + divisor(level).bit_width() - 1
     product = square.at(level_places).mul(inner).at(level_places)
     inner = Fixed.of(1).sub(product.div_int(divisor(level)))
-  }
-
-  for _ in 0..halvings(places) {
-    inner = inner.mul(inner).scaled(1).at(working).sub(Fixed.of(1))
   }
 
   inner

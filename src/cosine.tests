@@ -49,3 +49,10 @@ test "the squares of a cosine and a sine add up to 1" (
   expect overlap(cosine, cos_of(numerator, denominator, places + 100))
   expect cosine.error.is_zero() or sure_places(cosine) >= places
 }
+
+test "a series that stops early allows for the rest" {
+  x = pi.compute(400).div_int(7)
+  for bits in 0..120 {
+    expect holds_decimal(taylor_sum(x.mul(x), bits, 200), references[0].2)
+  }
+}

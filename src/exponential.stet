@@ -18,7 +18,7 @@ pub fn exp(x: Fixed, bits: Size) -> Fixed {
   small = x.scaled(-halvings).at(places)
 
   var total = Fixed.of(1)
-  for factor in parallel.map(pieces(small), piece => taylor_sum(piece, places)) {
+  for factor in parallel.map(pieces(small), piece => taylor_sum(piece, places, places)) {
     total = total.mul(factor).at(places)
   }
 
@@ -43,14 +43,14 @@ fn pieces(x: Fixed) -> List<Fixed> {
   found
 }
 
-// Returns e^x for an exact x below 1/2.
-fn taylor_sum(x: Fixed, places: Int) -> Fixed {
+// Returns e^x for an exact x below 1/2. The terms that it leaves out are below 2^-bits.
+fn taylor_sum(x: Fixed, bits: Int, places: Int) -> Fixed {
   zero_bits = -x.magnitude()
   if zero_bits < 1 { panic("the argument wasn't halved enough") }
 
   // The first term that's left out is below 2^-skipped_bits, and the rest don't double it.
   var terms = 1, skipped_bits = 2 * zero_bits + 1
-  while skipped_bits <= places {
+  while skipped_bits <= bits {
     terms += 1
     skipped_bits += zero_bits + (terms + 1).bit_width() - 1
   }

@@ -56,3 +56,9 @@ test "a long argument and its negation cancel" {
   product = exp(x, 8000).mul(exp(x.neg(), 8000))
   expect encloses(product, Fixed.of(1)) and sure_bits(product) >= 8000
 }
+
+// The argument is just below a power of two, which leaves the allowance the least room.
+test "a series that stops early allows for the rest" {
+  x = Fixed.of(each(-1023, 1023)).scaled(-10 - each(1, 4, 16))
+  for bits in 0..80 { expect encloses(taylor_sum(x, bits, 300), exp(x, 400)) }
+}

@@ -91,7 +91,8 @@ fn Mean.compared(take self, divisor: Integer, halvings: Int, bits: Int) -> (Long
 
 // The lowest steps of each square root are too short to share among cores. So a scout, which has a
 // quarter of the places, takes each step of the mean just before the full chain does.
-fn Mean.of(q: Long, places: Int) -> Mean {
+// It stops once later steps would change less than the rounding has, or than `enough`.
+fn Mean.of(q: Long, places: Int, enough: Bound = bound.zero) -> Mean {
   var chain = Chain.start(q, places)
   zeros = -q.size().exponent
   var scout = chain.shortened(newton.rough_bits(places - zeros) + zeros + spare_places)
@@ -99,7 +100,7 @@ fn Mean.of(q: Long, places: Int) -> Mean {
   loop {
     (rest, hint) = parallel.both_complete(() => chain.follow(hint), () => scout.lead())
     steps += 1
-    if rest.exponent < chain.b_squared.error.exponent { break }
+    if rest.exponent < max(chain.b_squared.error.exponent, enough.exponent) { break }
   }
 
   chain.sums.catch_up(chain.b_squared)

@@ -1,4 +1,4 @@
-import ./helpers { overlap, sure_bits }
+import ./helpers { encloses, overlap, sure_bits }
 
 type Number = Int where it >= 1
 type Bits = Int where 100 <= it <= 6000
@@ -29,4 +29,32 @@ test "a guess that's too short leaves bounds that are wide, but right" {
   divisor = divisor_of(each(2, 10_000_000))
   found = improved(directly(divisor, 70), divisor, 9000).exp_half_c.to_fixed()
   expect overlap(found, directly(divisor, 9000).exp_half_c.to_fixed()) and sure_bits(found) < 3000
+}
+
+// Just below a power of two, which leaves the allowances the least room.
+fn q_with(zeros: Int) -> Long { Long.of((1 << 20) - 1).scaled(-20 - zeros) }
+
+// Rounding would hide a wrong allowance for the later steps, unless they're much larger than it.
+test "a mean that stops early allows for the later steps" {
+  q = q_with(each(3, 10, 40))
+  whole = Mean.of(q, 6000)
+  for zeros in [20, 100, 400, 1000] {
+    early = Mean.of(q, 6000, bound.power_of_two(-zeros))
+    expect encloses(early.limit_squared.to_fixed(), whole.limit_squared.to_fixed())
+    expect encloses(early.legendre_sum.to_fixed(), whole.legendre_sum.to_fixed())
+  }
+}
+
+test "the θs allow for their later terms, when the first of those is as large as it can be" {
+  (zeros, next) = (each(1, 3, 20), each(2..8))
+  (early, whole) = (Thetas.of(q_with(zeros), next * next * zeros), Thetas.of(q_with(zeros), 3000))
+  expect encloses(early.third.to_fixed(), whole.third.to_fixed())
+  expect encloses(early.fourth.to_fixed(), whole.fourth.to_fixed())
+  expect encloses(early.curvature.to_fixed(), whole.curvature.to_fixed())
+}
+
+test "a tiny exponential allows for its later terms" {
+  x = q_with(each(1, 5, 30)).mul_int(each(-1, 1))
+  exact = exponential.exp(x.to_fixed(), 1500).mul(Fixed.of(last_factorial))
+  expect encloses(scaled_exp(x, 1000).to_fixed(), exact)
 }

@@ -1,3 +1,4 @@
+import ./helpers { encloses }
 import ./plan { stretches }
 import ./plain { check_sum, divisor_of }
 
@@ -24,4 +25,12 @@ test "each stretch is the plain terms' sum, rounded down" (
 test "so are those of terms that are long enough for transforms" {
   check_terms(each(30_000_000, 30_000_004, 30_000_024), 30, 20)
   check_terms(each(1, 24), 12, 6000)
+}
+
+// The numbers are short and exact, so no rounding hides the part that's left out.
+test "a term allows for e^-x, when that's too small to work out" {
+  term = Term { k: each(1, 5, 40), parent: 1, wave: Wave { weight: 1, angles: [] }, bits: 200 }
+  (growing, inverse_c) = (Long.of(3).scaled(each(110, 300)), Long.of(1).scaled(-4))
+  precise = Term { ..term, bits: 2000 }.size(growing, inverse_c)
+  expect encloses(term.size(growing, inverse_c).to_fixed(), precise.to_fixed())
 }

@@ -18,7 +18,10 @@ type Run { numerator: Integer, denominator: Integer, sum: Integer }
 // Returns pi to at least `bits` bits.
 pub fn compute(bits: Size) -> Fixed {
   working = bits + 8
-  terms = working / bits_per_term + 2
+  from_terms(working / bits_per_term + 2, working)
+}
+
+fn from_terms(terms: Int, working: Size) -> Fixed {
   run = sum_terms(0, terms)
 
   // The terms alternate and shrink, so the rest of them add up to less than the first of those.

@@ -14,3 +14,13 @@ test "a long pi is inside a shorter one" {
   expect encloses(compute(bits), compute(2 * bits))
   expect sure_bits(compute(bits)) >= bits
 }
+
+// Rounding would hide a wrong allowance for the later terms, unless they're much larger than it.
+test "a series that stops early allows for the rest" {
+  terms = each(1..=12)
+  found = from_terms(terms, 900)
+  expect encloses(found, compute(1200))
+
+  // The sum is a whole number, so with fewer terms its own rounding is the larger part.
+  if terms >= 4 { expect sure_bits(found) >= bits_per_term * terms - 12 }
+}

@@ -77,13 +77,15 @@ pub fn Constants.new(divisor: Integer, bits: Size) -> Constants {
 }
 
 // ln 2 = 2 (1/3 + 1/(3 · 3³) + 1/(5 · 3⁵) + ...)
-fn ln_two(places: Size) -> Fixed {
-  terms = places / 3 + 1
+fn ln_two(places: Size) -> Fixed { ln_two_from(places / 3 + 1, places) }
+
+// Each term is under an eighth of the one before.
+fn ln_two_from(terms: Int, places: Size) -> Fixed {
   (sum, denominator) = ln_two_terms(0, terms)
   Fixed.exact(sum.mul_int(6), 0)
     .at(places)
     .div(denominator.mul(Integer.from_int(9).pow(terms)))
-    .widened(Fixed.power_of_two(-places))
+    .widened(Fixed.power_of_two(-3 * terms))
 }
 
 // Returns Σ 9^(to - 1 - j) / (2j + 1), as a fraction.

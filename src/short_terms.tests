@@ -20,6 +20,10 @@ test "ln 2 holds the published digits" {
   expect sure_places(ln_two(places)) >= places - 3
 }
 
+test "its series allows for the rest, if it stops early" {
+  expect encloses(ln_two_from(each(1..40), 200), ln_two(300))
+}
+
 test "each term is the plain one, rounded down" (small: u16, scale: u8, guard_bits: u8) {
   n = 1 + (Int(small) << (scale % 16))
   k = 1 + n.isqrt() / 320 + Sim.below(1 + n.isqrt() / sim.one_of([1, 8, 100]))
