@@ -147,17 +147,24 @@ fn Term.subtotal(
 
   // The tally has the bits that the term's products are worked out to, apart from the spare ones.
   claim result.evaluated == 1 and result.bits_spent == plan.allotted(@k)
-  claim Long.mul called
-  claim before Long.mul(_, _, bits) { 0 <= bits - plan.allotted(@k) <= 19 }
+  claim Term.product called
+  claim before Term.product(term, _, _) { term.bits == plan.allotted(@k) }
+  claim never uses Long.mul except [Term.product, newton.quotient]
 
   var value = @size(growing, inverse_c)
   for angle in @wave.angles {
     cosine = own.get(angle) else shared.get(angle) else panic("every cosine was computed")
-    value = value.mul(cosine, @working_bits())
+    value = @product(value, cosine)
   }
 
   sum = value.mul_int(@wave.weight).to_fixed().at(plan.places)
   Subtotal { sum, evaluated: 1, bits_spent: @bits }
+}
+
+fn Term.product(self, a: Long, b: Long) -> Long {
+  claim before Long.mul(_, _, bits) { 0 <= bits - @bits <= 19 }
+
+  a.mul(b, @working_bits())
 }
 
 // Returns e^(C/k) from its parent's. It has spare bits, as a child's weight may be larger.
@@ -173,9 +180,9 @@ fn Term.size(self, growing: Long, inverse_c: Long) -> Long {
   shrinking_bits = @working_bits() - 2 * growing.size().exponent + 4
   if shrinking_bits <= 0 {
     rest = growing.inverse_size().mul(minus_inverse_x.size().add(Long.of(1).size()))
-    return growing.mul(minus_inverse_x.add(Long.of(1)), @working_bits()).widened(rest)
+    return @product(growing, minus_inverse_x.add(Long.of(1))).widened(rest)
   }
 
   shrinking = newton.quotient(Long.of(1).sub(minus_inverse_x), growing, shrinking_bits)
-  growing.mul(minus_inverse_x.add(Long.of(1)), @working_bits()).add(shrinking)
+  @product(growing, minus_inverse_x.add(Long.of(1))).add(shrinking)
 }

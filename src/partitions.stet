@@ -87,7 +87,10 @@ fn evaluate(n: Int, first_guard_bits: Size?) -> (Integer, Evaluation) {
 }
 
 fn candidates(sum: Fixed, tail_bound: Fixed) -> Candidates {
-  claim result == sum.widened(tail_bound).candidates()
+  claim if result is :only(value) { sum.widened(tail_bound).holds_only(value) }
+  claim if result is :several {
+    every value: Integer { not sum.widened(tail_bound).holds_only(value) }
+  }
 
   // With a tail of at most 1/4, rounding of 1/8 is always good enough, once there are 4 guard bits.
   spec tail_size = tail_bound.in_units().reach()
