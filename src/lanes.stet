@@ -3,7 +3,7 @@
 // A number is a list of signed digits in base 2^28, of which the first is its whole part. The lanes
 // share one bound on their errors. Every operation's result holds the true answer, wherever in
 // their bounds the operands' true values are.
-part proofs/lanes
+part lanes_series, lanes_total, proofs/lanes
 
 import big { Integer, Nat, limbs_value }
 import ./ball { Ball, Fraction, abs }
@@ -569,79 +569,6 @@ inline fn divided(rest: Row, column: Row, divisor: Row, inverse: [F64; count]) -
   (quotient, remainder)
 }
 
-// A power series, cut off after any number of terms.
-pub spec data Series { coefficients: [Fraction] }
-
-// Adds up the terms from `first` on, over x^first.
-pub spec fn Series.sum(self, x: Fraction, first: Int) -> Fraction {
-  decreases @coefficients.size - first
-
-  if 0 <= first < @coefficients.size {
-    x.times(@sum(x, first + 1)).plus(@coefficients[first])
-  } else {
-    Fraction { count: 0, parts: 1 }
-  }
-}
-
-pub spec fn Series.matches(self, first: [Constant], later: Bound) -> Bool {
-  first.size <= @coefficients.size
-    and (every j in 0..first.size { first[j].ball().has(@coefficients[j]) })
-    and every j in first.size..@coefficients.size {
-      Ball { mid: 0, radius: later.value() }.has(@coefficients[j])
-    }
-}
-
-// Returns the sum of a power series, for an x of at most 1/2. The coefficients start from the
-// constant one, and none of those that aren't given is larger than `later`. The inner steps of
-// Horner's rule have fewer digits, which costs little if x is at most 2^-zeros.
-pub fn Lanes.series(self, coefficients: [Constant], later: Bound, zeros: Int) -> Lanes {
-  require coefficients.size > 0, @digits.size > 0
-  claim result.places() == @places()
-
-  // However many more terms there are, the bounds hold their sum, and so they hold its limit too.
-  claim every k in 0..count { holds_sums(result.ball(k), @ball(k), coefficients, later, 0) }
-
-  reach = @reach()
-  if reach.exponent >= 0 { panic("a series' argument wasn't halved enough") }
-
-  var total = Lanes { digits: [], error: later.add(later), size: bound.zero }
-  prove every k in 0..count {
-    holds_sums(total.ball(k), @ball(k), coefficients, later, coefficients.size)
-  } by {
-    grain.ordered(reach.exponent, -1)
-    holds_later_terms(total.ball(k), @ball(k), coefficients, later)
-  }
-
-  for j in reverse 0..coefficients.size {
-    invariant every k in 0..count { holds_sums(total.ball(k), @ball(k), coefficients, later, j) }
-    invariant j > 0 or total.places() == @places()
-
-    spec inner = total
-    total = @mul_add(total, coefficients[j], max(@digits.size - zeros * j / digit_bits, 1))
-    prove every k in 0..count { holds_sums(total.ball(k), @ball(k), coefficients, later, j) } by {
-      holds_one_more_term(total.ball(k), inner.ball(k), @ball(k), coefficients, later, j)
-    }
-  }
-
-  total
-}
-
-pub spec fn holds_sums(
-  found: Ball,
-  argument: Ball,
-  first: [Constant],
-  later: Bound,
-  from: Int,
-) -> Bool {
-  opaque
-
-  every x: Fraction {
-    every series: Series {
-      if argument.has(x) and series.matches(first, later) { found.has(series.sum(x, from)) }
-    }
-  }
-}
-
 // Gives each lane the constant that it chooses. They have to have at least `size` digits.
 pub fn chosen(constants: [Constant], choices: Row, size: Digits) -> Lanes {
   require every k in 0..count { 0 <= choices[k] < constants.size }
@@ -707,94 +634,4 @@ inline fn digit_of_power(halvings: Int, index: Int) -> Int {
 
   shift = digit_bits * index - halvings
   if 0 <= shift < digit_bits { 1 << shift } else { 0 }
-}
-
-// A sum of whole numbers, as digits that haven't been carried yet, with the lowest first.
-pub type Total { digits: List<i128>, error: Size }
-
-pub spec fn Total.ball(self) -> Ball { Ball { mid: whole(@digits), radius: @error }.by(one()) }
-
-spec fn whole(digits: [i128]) -> Int {
-  if digits.size == 0 { 0 } else { digits[0] + base * whole(digits[1..]) }
-}
-
-pub fn Total.new() -> Total {
-  claim result.ball() == Ball { mid: 0, radius: 0 }
-
-  Total { digits: [], error: 0 }
-}
-
-// Adds lane k's number times ±2^exponent, rounded down. That's off by a unit, and by the lane's own
-// error, which is rounded up.
-pub fn Total.add(edit self, x: Lanes, k: Int, is_negative: Bool, exponent: Int) {
-  require 0 <= k < count
-  spec added = x.ball(k).by(if is_negative { -two_to(exponent) } else { two_to(exponent) })
-  claim @ball().by(one()).encloses((old self).ball().by(one()).plus(added))
-
-  first = exponent.floor_div(digit_bits)
-  shift = exponent.floor_mod(digit_bits)
-  scale = if is_negative { -(1 << shift) } else { 1 << shift }
-  @digits.grow_to(max(first + 1, 1), 0)
-  proof zeros_above(old @digits, @digits)
-
-  spec digits = lane(x.digits, k)
-  spec start = whole(@digits)
-  var fraction = 0
-  for i in reverse min(first + 1, 0)..x.digits.size {
-    invariant @digits.size > max(first, 0) and @error == old @error
-    invariant is_added_from(i, digits, scale, first, (whole(@digits) - start) * one(), fraction)
-
-    digit = if i < 0 { 0 } else { x.digits[i][k] * scale }
-    prove digit == digit_at(digits, i) * scale
-    proof adds_one_more(i, digits, scale, first, (whole(@digits) - start) * one(), fraction)
-    if i > first {
-      fraction = (fraction + digit) >> digit_bits
-    } else {
-      add_at(edit @digits, first - i, digit)
-    }
-  }
-
-  prove is_added_from(
-    min(first + 1, 0),
-    digits,
-    scale,
-    first,
-    (whole(@digits) - start) * one(),
-    fraction,
-  )
-  add_at(edit @digits, 0, fraction)
-  rounded_up = max(x.error.exponent + exponent, 0)
-  @error += 1 + (1 << rounded_up)
-  proof {
-    grain.shifted(digit_bits * first, shift)
-    multiply_both_sides(two_to(exponent), weight(-first) * (1 << shift), value(digits))
-    prove abs(added.mid - (whole(@digits) - start) * one() * one()) <= one() * one()
-    scaled_error(x.error, exponent, rounded_up)
-    prove added.radius == x.error.value() * two_to(exponent)
-    multiply_both_sides(@error, old @error + 1 + (1 << rounded_up), one() * one())
-    prove @ball().by(one()).radius
-      >= (old self).ball().by(one()).radius + one() * one() + added.radius
-  }
-}
-
-inline fn add_at(edit digits: [i128], at: Int, more: Int) {
-  claim whole(digits) * one() == whole(old digits) * one() + more * weight(-at)
-
-  sum = digits[at] + more
-  proof whole_after_store(digits, at, sum)
-  digits[at] = sum
-}
-
-pub fn Total.value(self) -> Fixed {
-  claim result.places == 0 and result.ball() == @ball()
-
-  var mid = Integer.from_int(0)
-  proof big.power_of_two_is_shift(digit_bits)
-  for i, digit in reverse @digits {
-    invariant mid.value() == whole(@digits[i..])
-
-    mid = mid.shl(digit_bits).add(Integer.from_i128(digit))
-  }
-
-  Fixed { mid, error: Nat.from_u64(u64(@error)), places: 0 }
 }
