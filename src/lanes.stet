@@ -83,6 +83,16 @@ spec fn rows_within(rows: [Row], most: Int) -> Bool {
 
 pub const nothing = Constant { digits: [], error: bound.zero }
 pub const unity = Constant { digits: [1], error: bound.zero }
+const minus_one = Constant { digits: [-1], error: bound.zero }
+
+pub proof fn constants_are_as_named() {
+  claim nothing.ball() == Ball { mid: 0, radius: 0 }
+  claim unity.ball() == Ball { mid: one(), radius: 0 } and minus_one.ball() == unity.ball().neg()
+
+  value_of_leading(unity.digits, 1)
+  value_of_leading(minus_one.digits, 1)
+  prove leading(unity.digits, 1) == 1 and leading(minus_one.digits, 1) == -1
+}
 
 // A unit of the last of this many digits.
 fn unit(size: Int) -> Bound { bound.power_of_two(-digit_bits * (size - 1)) }
@@ -364,8 +374,6 @@ fn columns_left_out(factor_size: Size, size: Digits) -> Bound {
 
   Bound.of(factor_size + 1, -digit_bits * (size - 1))
 }
-
-const minus_one = Constant { digits: [-1], error: bound.zero }
 
 // Returns x², or 2x² - 1, which is the cosine of twice the angle if x is a cosine.
 pub simd fn Lanes.square(self, is_cosine: Bool = false) -> Lanes {
