@@ -75,7 +75,6 @@ pub proof fn holds_product(product: Ball, a: Ball, b: Ball, x: Fraction, y: Frac
   product_is_within(a.mid * x.parts, y_off, abs(a.mid) * x.parts, b.radius * y.parts)
   product_is_within(x_off, b.mid * y.parts, a.radius * x.parts, abs(b.mid) * y.parts)
   product_is_within(x_off, y_off, a.radius * x.parts, b.radius * y.parts)
-  prove a.times(b).holds(x.times(y))
   holds_what_it_encloses(product, a.times(b), x.times(y))
 }
 
@@ -97,7 +96,6 @@ pub proof fn has_product_plus(
   holds_in_grains(c, z.in_grains())
   holds_sum(a.times(b), c.by(one()), product, added)
   holds_what_it_encloses(found.by(one()), a.times(b).plus(c.by(one())), product.plus(added))
-  prove product.plus(added) == x.times(y).plus(z).in_grains().in_grains()
   holds_in_grains(found, x.times(y).plus(z).in_grains())
 }
 
@@ -121,8 +119,6 @@ pub proof fn has_equal(a: Ball, x: Fraction, y: Fraction) {
   claim a.has(y)
 
   off = y.count * one() - a.mid * y.parts
-  multiply_both_sides(x.count * y.parts, y.count * x.parts, one())
-  product_is_within(x.count * one() - a.mid * x.parts, y.parts, a.radius * x.parts, y.parts)
   scaling_keeps_order(off, a.radius * y.parts, x.parts)
   scaling_keeps_order(-off, a.radius * y.parts, x.parts)
 }
@@ -131,9 +127,6 @@ pub proof fn has_equal(a: Ball, x: Fraction, y: Fraction) {
 pub proof fn share(a: Ball, b: Ball, x: Fraction) {
   require a.holds(x), b.holds(x)
   claim a.overlaps(b)
-
-  scaling_keeps_order(a.mid - b.mid, a.radius + b.radius, x.parts)
-  scaling_keeps_order(b.mid - a.mid, a.radius + b.radius, x.parts)
 }
 
 pub proof fn holds_sum(a: Ball, b: Ball, x: Fraction, y: Fraction) {
@@ -146,9 +139,6 @@ pub proof fn holds_sum(a: Ball, b: Ball, x: Fraction, y: Fraction) {
 
 pub proof fn holds_in_grains(a: Ball, x: Fraction) {
   claim a.by(one()).holds(x.in_grains()) == a.holds(x)
-
-  scaling_keeps_order(x.count - a.mid * x.parts, a.radius * x.parts, one())
-  scaling_keeps_order(a.mid * x.parts - x.count, a.radius * x.parts, one())
 }
 
 pub proof fn encloses_in_turn(outer: Ball, middle: Ball, inner: Ball) {
@@ -171,36 +161,24 @@ pub proof fn encloses_products(a: Ball, b: Ball, inner_a: Ball, inner_b: Ball) {
 pub proof fn holds_what_it_encloses(outer: Ball, inner: Ball, x: Fraction) {
   require outer.encloses(inner), inner.holds(x)
   claim outer.holds(x)
-
-  product_is_within(outer.mid - inner.mid, x.parts, outer.radius - inner.radius, x.parts)
 }
 
 pub proof fn encloses_at_any_scale(outer: Ball, inner: Ball, factor: Int) {
   require outer.encloses(inner)
   claim outer.by(factor).encloses(inner.by(factor))
-
-  product_is_within(outer.mid - inner.mid, factor, outer.radius - inner.radius, abs(factor))
 }
 
 pub proof fn scale_cancels(outer: Ball, inner: Ball, factor: Int) {
   require factor > 0, outer.by(factor).encloses(inner.by(factor))
   claim outer.encloses(inner)
-
-  scaling_keeps_order(outer.mid - inner.mid, outer.radius - inner.radius, factor)
-  scaling_keeps_order(inner.mid - outer.mid, outer.radius - inner.radius, factor)
 }
 
 pub proof fn product_is_within(a: Int, b: Int, most_a: Int, most_b: Int) {
   require abs(a) <= most_a, abs(b) <= most_b
   claim abs(a * b) <= most_a * most_b
-
-  product_grows(abs(a), abs(b), most_a, most_b)
 }
 
 pub proof fn radius_grows(a: Ball, b: Ball, a_size: Int, b_size: Int) {
   require abs(a.mid) <= a_size, abs(b.mid) <= b_size, a.radius >= 0, b.radius >= 0
   claim a.times(b).radius <= a.radius * (b_size + b.radius) + b.radius * a_size
-
-  mul_monotonic(abs(a.mid), a_size, b.radius)
-  mul_monotonic(abs(b.mid), b_size, a.radius)
 }

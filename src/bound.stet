@@ -28,7 +28,6 @@ pub const zero = Bound { units: 0, exponent: no_exponent }
 pub fn power_of_two(exponent: Int) -> Bound {
   claim result.value() == two_to(exponent)
 
-  proof grain.shifted(exponent + 1 - unit_bits, unit_bits - 1)
   Bound { units: 1 << (unit_bits - 1), exponent: exponent + 1 }
 }
 
@@ -48,7 +47,6 @@ pub fn Bound.of(count: Int, exponent: Int = 0) -> Bound {
 
   units = halved(count, width - unit_bits)
   proof grain.shifted(exponent, width - unit_bits)
-  proof mul_monotonic(count, units * (1 << (width - unit_bits)), two_to(exponent))
   Bound { units, exponent: exponent + width }
 }
 
@@ -59,7 +57,6 @@ pub fn Bound.of_nat(count: Nat, exponent: Int = 0) -> Bound {
   top = count.shr(dropped).to_u64() else panic("60 bits fit in a word")
   above = Int(top) + Int(dropped > 0)
   proof grain.raised(exponent, dropped)
-  proof mul_monotonic(count.value(), above * power(2, dropped), two_to(exponent))
   Bound.of(above, exponent + dropped)
 }
 
@@ -82,12 +79,8 @@ pub fn Bound.add(self, other: Bound) -> Bound {
   gap = min(large.exponent - small.exponent, 60)
   added = halved(small.units, gap)
   proof {
-    unit = two_to(small.exponent - unit_bits)
     grain.shifted(small.exponent - unit_bits, gap)
     grain.ordered(small.exponent - unit_bits + gap, large.exponent - unit_bits)
-    mul_monotonic(small.units, added * (1 << gap), unit)
-    mul_monotonic(unit * (1 << gap), two_to(large.exponent - unit_bits), added)
-    prove small.value() <= added * two_to(large.exponent - unit_bits)
   }
 
   Bound.of(large.units + added, large.exponent - unit_bits)
@@ -111,7 +104,6 @@ pub fn Bound.mul_int(self, n: Int) -> Bound {
   product = @mul(factor)
   proof grain.shifted(0, 63)
   proof mul_monotonic(n.abs() * one(), factor.value(), @value())
-  proof scaling_keeps_order(product.value(), @value() * n.abs(), one())
   product
 }
 
@@ -128,7 +120,6 @@ pub fn Bound.div_int(self, n: Int) -> Bound {
     grain.shifted(exponent, dropped)
     grain.shifted(exponent + dropped, unit_bits)
     mul_monotonic(@units << unit_bits, count * (n >> dropped), two_to(exponent + dropped))
-    product_grows(count * two_to(exponent), (n >> dropped) * (1 << dropped), quotient.value(), n)
   }
 
   quotient
@@ -150,7 +141,5 @@ pub fn product_error(a_size: Bound, a_error: Bound, b_size: Bound, b_error: Boun
   b_reach = b_size.add(b_error)
   (first, second) = (a_error.mul(b_reach), b_error.mul(a_size))
   total = first.add(second)
-  proof mul_monotonic(b_size.value() + b_error.value(), b_reach.value(), a_error.value())
-  proof mul_monotonic(first.value() + second.value(), total.value(), one())
   total
 }

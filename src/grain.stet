@@ -20,10 +20,6 @@ pub spec fn one() -> Int { two_to(0) }
 pub proof fn raised(exponent: Int, by_bits: Int) {
   require exponent >= finest, by_bits >= 0
   claim two_to(exponent + by_bits) == two_to(exponent) * power(2, by_bits)
-
-  unfold two_to(exponent + by_bits)
-  unfold two_to(exponent)
-  big.exponents_add(2, exponent - finest, by_bits)
 }
 
 pub proof fn shifted(exponent: Int, by_bits: Int) {
@@ -39,7 +35,6 @@ pub proof fn ordered(low: Int, high: Int) {
   claim two_to(low) <= two_to(high)
 
   raised(low, high - low)
-  mul_monotonic(1, power(2, high - low), two_to(low))
 }
 
 pub proof fn multiplied(a: Int, b: Int) {

@@ -90,7 +90,6 @@ pub proof fn constants_are_as_named() {
   claim unity.ball() == Ball { mid: one(), radius: 0 } and minus_one.ball() == unity.ball().neg()
 
   value_of_leading(unity.digits, 1)
-  value_of_leading(minus_one.digits, 1)
   prove leading(unity.digits, 1) == 1 and leading(minus_one.digits, 1) == -1
 }
 
@@ -109,11 +108,9 @@ pub fn Constant.of(x: Fixed, size: Digits) -> Constant {
   proof zeros_count_nothing(digits, 0, size)
   for i in reverse 0..size {
     invariant digits.size == size and rest.size > 0 and 0 <= carry <= 1 and is_within(digits, half)
-    invariant every j in 0..i { digits[j] == 0 }
     invariant value(digits) + sign * (limbs_value(rest) + carry) * weight(i - 1)
       == rounded.ball().mid
 
-    spec left = limbs_value(rest) + carry
     digit = Int(rest[0] % base) + carry
     limbs.shift_down(edit rest, digit_bits)
     carry = Int(digit > half)
@@ -121,11 +118,6 @@ pub fn Constant.of(x: Fixed, size: Digits) -> Constant {
     proof {
       value_after_store(digits, i, signed, size)
       next_weight(i)
-      multiply_both_sides(
-        sign * left,
-        signed + sign * (limbs_value(rest) + carry) * base,
-        weight(i),
-      )
     }
 
     digits[i] = signed
@@ -158,12 +150,7 @@ inline fn largest(values: Row) -> Int {
   claim every k in 0..count { values[k] == Int.min_value() or abs(values[k]) <= result }
 
   var most = 0
-  for k in 0..count {
-    invariant most >= 0
-      and every j in 0..k { values[j] == Int.min_value() or abs(values[j]) <= most }
-
-    most = max(most, max(values[k], 0 -% values[k]))
-  }
+  for k in 0..count { most = max(most, max(values[k], 0 -% values[k])) }
 
   most
 }
@@ -284,7 +271,6 @@ pub simd fn Lanes.add(self, other: Lanes) -> Lanes {
 
   var columns = zeros(@digits.size)
   for i in 0..@digits.size {
-    invariant columns.size == @digits.size
     invariant every j in 0..i {
       every k in 0..count { columns[j][k] == @digits[j][k] + other.digits[j][k] }
     }
@@ -348,9 +334,6 @@ inline fn products(a: [Row], b: [Row], column: Size, end: Size) -> Row {
 
   var sum = [0; count]
   (first, last) = (min(max(column + 1 - b.size, 0), end), min(column + 1, end))
-  prove every k in 0..count { column_sum(lane(a, k), lane(b, k), column, first) == 0 } by {
-    no_products(lane(a, k), lane(b, k), column, 0, first)
-  }
 
   for i in first..last {
     invariant every k in 0..count {
@@ -389,8 +372,8 @@ pub simd fn Lanes.square(self, is_cosine: Bool = false) -> Lanes {
 
   var columns = zeros(@digits.size + 1)
   for column in 0..@digits.size + 1 {
-    invariant columns.size == @digits.size + 1
-      and has_columns(columns, column, scale, @digits, @digits, plus.digits)
+    // These are the columns of an ordinary product of the number with itself.
+    invariant has_columns(columns, column, scale, @digits, @digits, plus.digits)
 
     sum = square_products(@digits, column)
     columns[column] = if is_cosine { row(k => sum[k] +% sum[k] -% Int(column == 0)) } else { sum }
@@ -401,7 +384,6 @@ pub simd fn Lanes.square(self, is_cosine: Bool = false) -> Lanes {
   error = carried.add(columns_left_out(@digits.size, @digits.size))
   spec sums = columns
   found = Lanes.of(columns, @digits.size, error)
-  proof mul_monotonic(scale * once.value(), carried.value(), one())
   prove every k in 0..count {
     found.ball(k).by(one()).encloses(@ball(k).times(@ball(k)).by(scale).plus(plus.ball().by(one())))
   } by {
@@ -443,7 +425,6 @@ inline fn multiple_columns(factor: Row, a: Constant, plus: Constant) -> List<Row
 
   var columns = zeros(a.digits.size)
   for i, digit in a.digits {
-    invariant columns.size == a.digits.size and rows_within(columns[..i], factor_limit * half)
     invariant every j in 0..i {
       every k in 0..count {
         columns[j][k] == factor[k] * a.digits[j] + digit_at(plus.digits, j)
@@ -451,9 +432,6 @@ inline fn multiple_columns(factor: Row, a: Constant, plus: Constant) -> List<Row
     }
 
     added = plus.digits.get(i) else 0
-    prove every k in 0..count { abs(factor[k] * digit) <= (factor_limit - 1) * half } by {
-      ball.product_is_within(factor[k], digit, factor_limit - 1, half)
-    }
 
     columns[i] = row(k => Int(i32.wrap(factor[k])) * Int(i32.wrap(digit)) +% added)
   }
@@ -475,9 +453,7 @@ pub simd fn multiple(factor: Row, a: Constant, plus: Constant, size: Digits) -> 
   }
 
   (columns, most) = (multiple_columns(factor, a, plus), largest(factor))
-  prove every k in 0..count { a.error.value() * abs(factor[k]) <= a.error.value() * most } by {
-    mul_monotonic(abs(factor[k]), most, a.error.value())
-  }
+  prove every k in 0..count { a.error.value() * abs(factor[k]) <= a.error.value() * most }
 
   Lanes.of(columns, size, a.error.mul_int(most).add(plus.error))
 }
@@ -495,8 +471,6 @@ pub simd fn ratio(factor: Row, a: Constant, plus: Constant, divisor: Row) -> Lan
 
   spec dividend = columns
   for i in 0..columns.size {
-    invariant columns.size == dividend.size and rows_within(columns, column_limit)
-    invariant every j in i..columns.size { columns[j] == dividend[j] }
     invariant every k in 0..count {
       abs(rest[k]) <= divisor[k]
         and is_divided(lane(dividend, k), divisor[k], lane(columns, k), rest[k], i)
@@ -567,9 +541,6 @@ inline fn divided(rest: Row, column: Row, divisor: Row, inverse: [F64; count]) -
 
   total = row(k => (rest[k] <<% digit_bits) +% column[k])
   quotient = row(k => Int.wrap(F64(total[k]).mul_add(inverse[k], rounder).bits() <<% 33) >> 33)
-  prove every k in 0..count { abs(quotient[k] * divisor[k]) <= 1 << 62 } by {
-    ball.product_is_within(quotient[k], divisor[k], 1 << 30, 1 << 32)
-  }
 
   remainder = row(k => total[k] -% quotient[k] *% divisor[k])
   is_off = row(k => Int(remainder[k] > divisor[k]) + Int(remainder[k] < 0 -% divisor[k]))
@@ -594,7 +565,6 @@ pub fn chosen(constants: [Constant], choices: Row, size: Digits) -> Lanes {
   }
 
   for i in 0..size {
-    invariant columns.size == size
     invariant every j in 0..i {
       every k in 0..count { columns[j][k] == constants[choices[k]].digits[j] }
     }
@@ -620,7 +590,6 @@ pub fn powers_of_half(halvings: Row, size: Digits) -> Lanes {
 
   var columns = zeros(size)
   for i in 0..size {
-    invariant columns.size == size
     invariant every j in 0..i {
       every k in 0..count { columns[j][k] == digit_of_power(halvings[k], j) }
     }

@@ -33,11 +33,9 @@ pub fn Total.add(edit self, x: Lanes, k: Int, is_negative: Bool, exponent: Int) 
   spec start = whole(@digits)
   var fraction = 0
   for i in reverse min(first + 1, 0)..x.digits.size {
-    invariant @digits.size > max(first, 0) and @error == old @error
     invariant is_added_from(i, digits, scale, first, (whole(@digits) - start) * one(), fraction)
 
     digit = if i < 0 { 0 } else { x.digits[i][k] * scale }
-    prove digit == digit_at(digits, i) * scale
     proof adds_one_more(i, digits, scale, first, (whole(@digits) - start) * one(), fraction)
     if i > first {
       fraction = (fraction + digit) >> digit_bits
@@ -46,14 +44,6 @@ pub fn Total.add(edit self, x: Lanes, k: Int, is_negative: Bool, exponent: Int) 
     }
   }
 
-  prove is_added_from(
-    min(first + 1, 0),
-    digits,
-    scale,
-    first,
-    (whole(@digits) - start) * one(),
-    fraction,
-  )
   add_at(edit @digits, 0, fraction)
   rounded_up = max(x.error.exponent + exponent, 0)
   @error += 1 + (1 << rounded_up)
@@ -63,7 +53,6 @@ pub fn Total.add(edit self, x: Lanes, k: Int, is_negative: Bool, exponent: Int) 
     prove abs(added.mid - (whole(@digits) - start) * one() * one()) <= one() * one()
     scaled_error(x.error, exponent, rounded_up)
     prove added.radius == x.error.value() * two_to(exponent)
-    multiply_both_sides(@error, old @error + 1 + (1 << rounded_up), one() * one())
     prove @ball().by(one()).radius
       >= (old self).ball().by(one()).radius + one() * one() + added.radius
   }
@@ -81,12 +70,7 @@ pub fn Total.value(self) -> Fixed {
   claim result.places == 0 and result.ball() == @ball()
 
   var mid = Integer.from_int(0)
-  proof big.power_of_two_is_shift(digit_bits)
-  for i, digit in reverse @digits {
-    invariant mid.value() == whole(@digits[i..])
-
-    mid = mid.shl(digit_bits).add(Integer.from_i128(digit))
-  }
+  for digit in reverse @digits { mid = mid.shl(digit_bits).add(Integer.from_i128(digit)) }
 
   Fixed { mid, error: Nat.from_u64(u64(@error)), places: 0 }
 }

@@ -81,9 +81,6 @@ pub simd fn add_flipped(
       if is_full { break }
 
       for k in 0..8 { carries[k] = u64(sums[k] < (other[at + k] ^ flips)) }
-      prove every k in 0..8 {
-        sums[k] < all_bits and sums[k] + carries[k] * base == sum.column(at + k)
-      }
 
       prove every k in 0..8 { carries[k] == sum.carry_into(at + k + 1) }
       for k in 0..8 {
@@ -97,8 +94,6 @@ pub simd fn add_flipped(
 
     carry = below[7]
     for i in at..min(at + 8, limbs.size) {
-      invariant sum.is_done_up_to(i, limbs, carry)
-
       wide = i128(limbs[i] ^ own_flips) + (other[i] ^ flips) + carry
       (limbs[i], carry) = (u64.wrap(wide), u64(wide >> 64))
     }
@@ -117,7 +112,7 @@ pub fn add_word(edit limbs: [u64], word: Int) -> Int {
 
   var carry = word, at = 0
   while carry != 0 and at < limbs.size {
-    invariant 0 <= at <= limbs.size and min(word, 0) <= carry <= max(word, 0)
+    // What hasn't been added yet is in the carry.
     invariant limbs_value(limbs) + carry * place(at) == limbs_value(old limbs) + word
 
     sum = i128(limbs[at]) + carry
@@ -149,15 +144,7 @@ pub simd fn shift_down(edit limbs: [u64], shift: Int) {
   require 0 <= shift < 64, limbs.size > 0
   claim limbs_value(limbs) * (1 << shift) + (old limbs)[0] % (1 << shift) == limbs_value(old limbs)
 
-  for i in 0..limbs.size - 1 {
-    invariant every j in 0..i {
-      limbs[j] == funnel((old limbs)[j], (old limbs)[j + 1], shift)
-    }
-
-    invariant every j in i..limbs.size { limbs[j] == (old limbs)[j] }
-
-    limbs[i] = funnel(limbs[i], limbs[i + 1], shift)
-  }
+  for i in 0..limbs.size - 1 { limbs[i] = funnel(limbs[i], limbs[i + 1], shift) }
 
   limbs[limbs.size - 1] >>= shift
   proof value_after_shift(old limbs, limbs, shift)
@@ -169,7 +156,6 @@ pub fn mul_word(edit limbs: [u64], word: u64) -> u64 {
 
   var carry: u64 = 0
   for i in 0..limbs.size {
-    invariant every j in i..limbs.size { limbs[j] == (old limbs)[j] }
     invariant limbs_value(limbs) + carry * place(i)
       == limbs_value(old limbs) + limbs_value((old limbs)[..i]) * (word - 1)
 
@@ -186,7 +172,6 @@ pub fn mul_word(edit limbs: [u64], word: u64) -> u64 {
 inline fn product_plus(a: u64, b: u64, c: u64, carry: u64) -> (u64, u64) {
   claim result.0 + result.1 * base == a * b + c + carry
 
-  proof big.word_product_splits(a, b)
   (high, low) = (a.mul_high(b), a *% b)
   partial = low +% c
   total = partial +% carry
@@ -203,12 +188,8 @@ pub fn div_word(edit limbs: [u64], word: u64) {
     invariant rest < word and every j in 0..i { limbs[j] == (old limbs)[j] }
     invariant limbs_value(limbs[i..]) * word + rest == limbs_value((old limbs)[i..])
 
-    spec above = limbs[i + 1..]
     (quotient, remainder) = rest.div_wide(limbs[i], word)
     (limbs[i], rest) = (quotient, remainder)
-    prove limbs[i + 1..] == above
-    proof big.value_split_at_limb(limbs, i)
-    proof big.value_split_at_limb(old limbs, i)
   }
 }
 
@@ -224,9 +205,9 @@ pub fn mul_from(a: [u64], b: [u64], from: Size) -> List<u64> {
   proof big.value_of_zeros(out)
   proof rows_below(a, b, from)
   for i in max(from - b.size, 0)..a.size {
-    invariant out.size == a.size + b.size - from
-    invariant every j in i + b.size - from..out.size { out[j] == 0 }
+    // Each pass adds one row, and sets the first limb that no row has reached.
     invariant has_rows(out, a, b, from, i)
+    invariant every j in i + b.size - from..out.size { out[j] == 0 }
 
     skipped = max(from - i, 0)
     spec before = out

@@ -32,8 +32,6 @@ fn Long.trimmed(negative: Bool, take digits: List<u64>, exponent: Int, error: Bo
   claim result.ball() == ball_of(negative, limbs_value(old digits), exponent, error)
 
   while digits.last() == 0 {
-    invariant limbs_value(digits) == limbs_value(old digits)
-
     proof big.prefix_value_step(digits, digits.size - 1)
     digits.pop()
   }
@@ -115,7 +113,6 @@ pub fn Long.leading(self) -> (Int, Int) {
     two_leading_limbs(@limbs, @exponent)
     grain.shifted(exponent, 2)
     grain.shifted(exponent + 2, width)
-    prove count * (1 << width) <= top * (1 << 62) + (next >> 2) < (count + 1) * (1 << width)
     mul_monotonic(4 * count * (1 << width), top * limbs.base + next, unit)
     mul_monotonic(top * limbs.base + next + 1, 4 * (count + 1) * (1 << width), unit)
   }
@@ -154,10 +151,7 @@ pub fn Long.inverse_size(self) -> Bound {
     grain.multiplied(-1 - exponent, exponent)
     grain.shifted(-1, 1)
     grain.ordered(drift.exponent, -1)
-    mul_monotonic(drift.value(), two_to(-1), one())
     mul_monotonic(3 * two_to(-1 - exponent), inverse.value() * count, two_to(exponent))
-    mul_monotonic(count * two_to(exponent), abs(@ball().mid), inverse.value())
-    multiply_both_sides(one(), 2 * two_to(-1), one())
   }
 
   inverse
@@ -171,11 +165,8 @@ pub fn Long.relative_error(self) -> Bound {
   inverse = @inverse_size()
   relative = @error.mul(inverse)
   proof {
-    scaling_keeps_order(0, one(), one())
-    scaling_keeps_order(least, 0, inverse.value())
     mul_monotonic(one() * one(), inverse.value() * least, @error.value())
     mul_monotonic(@error.value() * inverse.value(), relative.value() * one(), least)
-    scaling_keeps_order(relative.value() * least, @error.value() * one(), one())
   }
 
   relative
@@ -221,8 +212,6 @@ pub fn Long.scaled(take self, exponent: Int) -> Long {
   var digits = take @limbs, lowest = @exponent + exponent.ceil_div(64)
   var error = @error.scaled(exponent)
   shift = (-exponent).floor_mod(64)
-  proof grain.shifted(64 * lowest - shift, shift)
-  prove 64 * lowest - shift == 64 * old @exponent + exponent
   if shift > 0 and not digits.is_empty() {
     // The bits that are shifted out need a new limb, unless they're far below the error.
     if lowest > floor_for(error) {

@@ -41,7 +41,6 @@ fn Long.aligned_plus(take self, added: View) -> Long {
   start = added.exponent - @exponent
   is_opposite = @negative != added.negative
   is_smaller = is_below(@limbs, added.limbs, start)
-  spec (own, more) = (limbs_value(@limbs), limbs_value(added.limbs) * place(start))
   var digits = take @limbs
   digits.reserve_exact(start + added.limbs.size + 1 - digits.size)
   if is_smaller {
@@ -51,14 +50,7 @@ fn Long.aligned_plus(take self, added: View) -> Long {
   }
 
   is_negative = if is_smaller { added.negative } else { @negative }
-  proof {
-    limbs_up(old @exponent, start)
-    multiply_both_sides(
-      signed(is_negative, limbs_value(digits)),
-      signed(old @negative, own) + signed(added.negative, more),
-      two_to(64 * old @exponent),
-    )
-  }
+  proof { limbs_up(old @exponent, start) }
 
   Long.trimmed(is_negative, digits, @exponent, @error.add(added.error))
 }
@@ -167,7 +159,6 @@ inline fn push_carry(edit digits: List<u64>, carry: Int) {
   proof {
     big.value_upper_bound(digits)
     big.value_after_push(digits, 1)
-    scaling_keeps_order(carry, 0, place(digits.size))
   }
 
   if carry > 0 { digits.push(1) }

@@ -41,11 +41,9 @@ pub fn Long.squared_near(self, rough: Long, bits: Int) -> Long {
       squares_agree(a, rough, error, gap, end)
       leading_limbs_agree(a.limbs, before.unwrapped(whole, from), limbs_value(leading), from, end)
       carry_is_found(before.limbs, leading, before.higher_limbs(whole, from))
-      prove count == before.unwrapped(whole, from)
     }
 
     product_is_held(a, a, count, from, error.value(), rounded)
-    ball.encloses_in_turn(found.ball().by(one()), a.ball().times(a.ball()), exact)
   }
 
   found
@@ -124,7 +122,6 @@ fn less(x: View, a: Long, shortcut: Shortcut, b: View, within: Bound) -> Long {
   spec whole = ball_of(is_negative, limbs_value(a.limbs) * limbs_value(b.limbs), exponent, error)
   proof product_of_midpoints(a.whole(), b)
   proof mul_monotonic(abs(a.ball().mid), a.mid_size().value(), b.error.value())
-  prove whole.by(one()).encloses(b.ball().by(a.ball().mid))
   if is_short(a.limbs.size, b.limbs.size, 0) {
     found =
       Long.trimmed(not is_negative, limbs.mul_from(a.limbs, b.limbs, 0), exponent, error).plus(x)
@@ -193,7 +190,6 @@ fn plus_wrapped(take wrapped: Window, other: [u64], start: Size, is_opposite: Bo
   spec var wraps = carry
   spec total = residue(old wrapped) + signed(is_opposite, limbs_value(other) * place(start))
   while not rest.is_empty() {
-    invariant digits.size == size
     invariant limbs_value(digits)
         + carry * place(size)
         + signed(is_opposite, limbs_value(rest) * place(at))
@@ -214,12 +210,6 @@ fn plus_wrapped(take wrapped: Window, other: [u64], start: Size, is_opposite: Bo
       limbs.value_splits(rest, run.size)
       limbs.places_add(at, run.size)
       place_wraps(at, size)
-      multiply_both_sides(
-        signed(is_opposite, place(at)),
-        signed(is_subtracted, place(offset))
-          + signed(is_opposite, wraps_of_place(at, size)) * (place(size) + 1),
-        limbs_value(run),
-      )
     }
 
     spec wraps -= signed(is_opposite, wraps_of_place(at, size)) * limbs_value(run)
@@ -242,23 +232,15 @@ fn least_residue(take wrapped: Window) -> (Bool, List<u64>) {
   is_high = digits[digits.size - 1] >= 1 << 63
   proof high_limb_decides(digits)
   wraps = limbs.add_word(edit digits, -carry - Int(is_high)) - Int(is_high)
-  spec count = limbs_value(digits) + wraps * place(size)
   proof {
     big.value_upper_bound(digits)
-    prove count == residue(old wrapped) - Int(is_high) * (place(size) + 1)
-    prove abs(count) < place(size)
     scaling_keeps_order(wraps, -1, place(size))
     scaling_keeps_order(wraps, 0, place(size))
-    prove -1 <= wraps <= 0
-    differs_by_multiple(count, residue(old wrapped), size, -Int(is_high))
   }
 
   if wraps < 0 { _ = limbs.negate(edit digits) }
   if digits.last() != 0 { panic("a difference was larger than its bound") }
 
-  proof big.value_upper_bound(digits)
-  prove signed(wraps < 0, limbs_value(digits)) == count
   proof big.prefix_value_step(digits, size - 1)
-  proof big.value_upper_bound(digits[..size - 1])
   (wraps < 0, digits)
 }

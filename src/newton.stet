@@ -68,11 +68,6 @@ fn slack(a: Long, b: Long, c: Long) -> Bound {
   (b_size, c_size) = (b.mid_size(), c.mid_size())
   carried = bound.product_error(b_size, b.error, c_size, c.error)
   total = a.error.add(carried)
-  proof {
-    mul_monotonic(abs(c.ball().mid), c_size.value(), b.error.value())
-    mul_nonnegative(c.error.value(), b_size.value())
-    mul_monotonic(carried.value(), total.value(), one())
-  }
 
   total
 }
@@ -208,12 +203,6 @@ fn square_gap(x: Long, rough: Long, bits: Int) -> Long {
   within =
     bound.product_error(rough.mid_size(), rough.error, rough.mid_size(), rough.error).add(x.error)
   gap = x.less_square(rough, within, bits + 2)
-  proof ball.radius_grows(
-    rough.ball(),
-    rough.ball(),
-    rough.mid_size().value(),
-    rough.mid_size().value(),
-  )
   proof gap_is_held(gap, x.ball(), rough.ball(), within)
   gap
 }

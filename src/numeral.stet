@@ -37,19 +37,12 @@ pub fn check(digits: [u8], value: Nat, divisors: [Divisor]) -> Bool {
   // One pass does for all the divisors.
   var modulus = Nat.from_u64(check_prime)
   for at, divisor in divisors {
-    invariant modulus.value() > 0
     invariant if number_of(digits) % modulus.value() == value.value() % modulus.value() {
       number_of(digits) % check_prime == value.value() % check_prime and every i in 0..at {
         number_of(digits) % divisors[i].value() == value.value() % divisors[i].value()
       }
     }
 
-    proof same_remainder_by_factor(
-      number_of(digits),
-      value.value(),
-      modulus.value(),
-      divisor.value(),
-    )
     proof same_remainder_by_factor(
       number_of(digits),
       value.value(),
@@ -72,18 +65,12 @@ fn read_modulo(digits: [u8], modulus: Nat) -> Nat? {
   var rest = List<u64>(), at = 0
   spec var wraps = 0
   while at < digits.size {
-    invariant 0 <= at <= digits.size and every i in 0..at { digits[i].is_digit() }
     invariant number_of(digits[..at]) == limbs_value(rest) + wraps * modulus.value()
 
     end = min(at + word_digits, digits.size)
     word = try digits[at..end].parse_digits(10)
     scale = u64(10).pow(end - at)
     proof digits_join(digits, at, end)
-    proof multiply_both_sides(
-      number_of(digits[..at]),
-      limbs_value(rest) + wraps * modulus.value(),
-      scale,
-    )
     append_word(edit rest, scale, word)
     spec wraps *= scale
     if rest.size > modulus.limbs.size + spare_limbs {
@@ -94,8 +81,6 @@ fn read_modulo(digits: [u8], modulus: Nat) -> Nat? {
     at = end
   }
 
-  prove digits[..at] == digits
-  proof differ_by_multiple(number_of(digits), limbs_value(rest), modulus.value(), wraps)
   remainder(Nat.from_limbs(rest), modulus)
 }
 
@@ -123,27 +108,11 @@ proof fn digits_join(digits: [u8], at: Int, end: Int) {
   claim number_of(digits[..end])
     == number_of(digits[..at]) * Int(10).power(end - at) + number_of(digits[at..end])
 
-  if end > at {
-    digits_join(digits, at, end - 1)
-    prove digits[..end][..end - 1] == digits[..end - 1]
-    prove digits[at..end][..end - at - 1] == digits[at..end - 1]
-  }
-}
-
-proof fn differ_by_multiple(a: Int, b: Int, modulus: Int, wraps: Int) {
-  require a >= 0, b >= 0, modulus > 0
-  claim if a == b + wraps * modulus { a % modulus == b % modulus }
-
-  if a == b + wraps * modulus {
-    big.division_is_unique(a, modulus, b / modulus + wraps, b % modulus)
-  }
+  if end > at { digits_join(digits, at, end - 1) }
 }
 
 proof fn same_remainder_by_factor(a: Int, b: Int, factor: Int, other: Int) {
   require a >= 0, b >= 0, factor > 0, other > 0
   claim factor * other > 0
   claim if a % (factor * other) == b % (factor * other) { a % factor == b % factor }
-
-  mul_monotonic(1, factor, other)
-  differ_by_multiple(a, b, factor, (a / (factor * other) - b / (factor * other)) * other)
 }

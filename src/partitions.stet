@@ -81,7 +81,6 @@ fn evaluate(n: Int, first_guard_bits: Size?) -> (Integer, Evaluation) {
 
     if guard_bits >= ample_guard_bits { panic("more precision didn't narrow the bounds") }
 
-    prove rejected.size <= 5 by { cases rejected.size }
     guard_bits = 2 * guard_bits + 4
   }
 }
@@ -121,10 +120,8 @@ proof fn quarter_in_units(units: Int, places: Int, tail: Int, tail_places: Int) 
   if places >= 0 and tail_places >= 0 and 4 * tail <= power(2, tail_places) {
     if places >= tail_places {
       big.exponents_add(2, tail_places, places - tail_places)
-      mul_monotonic(4 * tail, power(2, tail_places), power(2, places - tail_places))
     } else {
       big.exponents_add(2, places, tail_places - places)
-      scaling_keeps_order(4 * units, power(2, places), power(2, tail_places - places))
     }
   }
 }

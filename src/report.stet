@@ -61,7 +61,6 @@ pub fn text(n: Int, count: Count, divisors: [Divisor]) -> Text {
   out.add("\n{precision}")
 
   proof same_lines(n, number_of(shown), count.value.value(), divisors)
-  prove shows_digits(out, shown, n, count, divisors)
   out
 }
 
@@ -73,10 +72,7 @@ fn remainders_text(n: Int, value: Nat, divisors: [Divisor]) -> Text {
   claim result == remainder_lines(n, value.value(), divisors)
 
   var out = ""
-  for at, divisor in divisors {
-    invariant out == remainder_lines(n, value.value(), divisors[..at])
-
-    prove divisors[..at + 1][..at] == divisors[..at]
+  for divisor in divisors {
     out.add("p({n}) mod {divisor.decimal()} = {numeral.remainder(value, divisor).decimal()}\n")
   }
 

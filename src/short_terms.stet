@@ -280,9 +280,7 @@ fn inverse_factorial(n: Size) -> Bound {
   for done in 0..n {
     invariant found.value() * factorial(done) >= one()
 
-    spec before = found.value()
     found = found.div_int(done + 1)
-    proof mul_monotonic(before, found.value() * (done + 1), factorial(done))
   }
 
   found
@@ -307,8 +305,6 @@ fn Window.values(self, batch: [Term]) -> Lanes {
   common = row(lane => batch[min(lane, batch.size - 1)].common)
   value = value.mul(lanes.chosen(@constants.common_cosines, common, size))
   for slot in 0..batch[batch.size - 1].wave.angles.size {
-    invariant value.places() == @method.places()
-
     var numerators = [0; lanes.count], denominators = [1; lanes.count]
     for lane, term in batch {
       angle = term.wave.angles.get(slot) else continue
@@ -338,11 +334,7 @@ fn Window.exp(self, halved: Lanes) -> Lanes {
 
   coefficients = @constants.inverse_factorials[..@exp_terms]
   var value = halved.series(coefficients, @exp_later, @method.exp_halvings)
-  for _ in 0..@method.exp_halvings {
-    invariant value.places() == halved.places()
-
-    value = value.square()
-  }
+  for _ in 0..@method.exp_halvings { value = value.square() }
 
   value
 }

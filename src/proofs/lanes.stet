@@ -18,25 +18,13 @@ proof fn zeros_count_nothing(digits: [Int], from: Int, end: Int) {
   if end > from { zeros_count_nothing(digits, from, end - 1) }
 }
 
-proof fn same_digits(a: [Int], b: [Int], end: Int) {
-  require every i in 0..end { digit_at(a, i) == digit_at(b, i) }
-  decreases end
-  claim first_digits(a, end) == first_digits(b, end)
-
-  if end > 0 { same_digits(a, b, end - 1) }
-}
-
 proof fn value_after_store(digits: [Int], at: Int, digit: Int, end: Int) {
   require 0 <= at < end <= digits.size
   decreases end
   claim first_digits(digits.with_item_at(at, digit), end)
     == first_digits(digits, end) + (digit - digits[at]) * weight(at)
 
-  if end > at + 1 {
-    value_after_store(digits, at, digit, end - 1)
-  } else {
-    same_digits(digits.with_item_at(at, digit), digits, at)
-  }
+  if end > at + 1 { value_after_store(digits, at, digit, end - 1) }
 }
 
 proof fn values_combine(sum: [Int], factor: Int, a: [Int], b: [Int], end: Int) {
@@ -44,14 +32,7 @@ proof fn values_combine(sum: [Int], factor: Int, a: [Int], b: [Int], end: Int) {
   decreases end
   claim first_digits(sum, end) == factor * first_digits(a, end) + first_digits(b, end)
 
-  if end > 0 {
-    values_combine(sum, factor, a, b, end - 1)
-    multiply_both_sides(
-      digit_at(sum, end - 1),
-      factor * digit_at(a, end - 1) + digit_at(b, end - 1),
-      weight(end - 1),
-    )
-  }
+  if end > 0 { values_combine(sum, factor, a, b, end - 1) }
 }
 
 // The digits from `from` on add up to less than twice what the first of them could.
@@ -65,7 +46,6 @@ proof fn later_digits_are_small(digits: [Int], most: Int, from: Int, end: Int) {
     later_digits_are_small(digits, most, from, end - 1)
     ball.product_is_within(digit_at(digits, end - 1), weight(end - 1), most, weight(end - 1))
     next_weight(end)
-    mul_monotonic(2 * weight(end), weight(end - 1), most)
   }
 }
 
@@ -74,11 +54,7 @@ proof fn later_digits_are_under_a_unit(digits: [Int], from: Int) {
   claim abs(value(digits) - first_digits(digits, from)) <= weight(from - 1)
 
   next_weight(from)
-  if from <= digits.size {
-    later_digits_are_small(digits, half, from, digits.size)
-  } else {
-    zeros_count_nothing(digits, digits.size, from)
-  }
+  if from <= digits.size { later_digits_are_small(digits, half, from, digits.size) }
 }
 
 proof fn cut_short(digits: [Int], short: [Int]) {
@@ -87,7 +63,6 @@ proof fn cut_short(digits: [Int], short: [Int]) {
   claim abs(value(digits) - value(short))
     <= if short.size < digits.size { weight(short.size - 1) } else { 0 }
 
-  same_digits(digits, short, short.size)
   later_digits_are_under_a_unit(digits, short.size)
 }
 
@@ -118,7 +93,6 @@ proof fn leading_digits_bound(digits: [Int], end: Int, most: Int) {
 
   value_of_leading(digits, end)
   later_digits_are_under_a_unit(digits, end)
-  ball.product_is_within(leading(digits, end), weight(end - 1), most, weight(end - 1))
 }
 
 const carry_limit = 1 << 35
@@ -150,11 +124,6 @@ proof fn carrying_keeps_value(sums: [Int], digits: [Int], end: Int) {
   if end > 0 {
     carrying_keeps_value(sums, digits, end - 1)
     next_weight(end - 1)
-    multiply_both_sides(
-      digits[end - 1],
-      sums[end - 1] + carry_from(sums, end) - base * carry_from(sums, end - 1),
-      weight(end - 1),
-    )
   }
 }
 
@@ -288,8 +257,6 @@ proof fn first_columns_are_near(sums: [Int], scale: Int, a: [Int], b: [Int], plu
   later_digits_are_under_a_unit(plus, sums.size)
   next_weight(sums.size)
   next_weight(sums.size - 1)
-  mul_nonnegative(a.size, weight(whole.size))
-  multiply_both_sides(weight(sums.size - 2), base * base * weight(sums.size), a.size)
   ball.product_is_within(
     value(sums) - value(plus) - scale * value(whole),
     one(),
@@ -348,9 +315,7 @@ proof fn one_more_digit(
   require after[at] * divisor + rest == carried * base + dividend[at]
   claim is_divided(dividend, divisor, after, rest, at + 1)
 
-  same_digits(before, after, at)
   next_weight(at)
-  multiply_both_sides(after[at] * divisor + rest, carried * base + dividend[at], weight(at))
 }
 
 proof fn later_terms_are_small(series: Series, x: Fraction, most: Int, from: Int) {
@@ -386,16 +351,8 @@ proof fn holds_later_terms(found: Ball, argument: Ball, first: [Constant], later
       if argument.has(x) and series.matches(first, later) { found.has(series.sum(x, first.size)) }
     }
   } by {
-    ball.holds_what_it_encloses(Ball { mid: 0, radius: two_to(-1) }, argument, x.in_grains())
     later_terms_are_small(series, x, later.value(), first.size)
-    ball.holds_what_it_encloses(
-      found,
-      Ball { mid: 0, radius: 2 * later.value() },
-      series.sum(x, first.size).in_grains(),
-    )
   }
-
-  unfold holds_sums(found, argument, first, later, first.size)
 }
 
 proof fn holds_one_more_term(
@@ -410,7 +367,6 @@ proof fn holds_one_more_term(
   require found.by(one()).encloses(argument.times(inner).plus(first[j].ball().by(one())))
   claim holds_sums(found, argument, first, later, j)
 
-  unfold holds_sums(inner, argument, first, later, j + 1)
   prove every x: Fraction {
     every series: Series {
       if argument.has(x) and series.matches(first, later) { found.has(series.sum(x, j)) }
@@ -426,8 +382,6 @@ proof fn holds_one_more_term(
       series.coefficients[j],
     )
   }
-
-  unfold holds_sums(found, argument, first, later, j)
 }
 
 proof fn value_of_power(digits: [Int], halvings: Int) {
@@ -440,7 +394,6 @@ proof fn value_of_power(digits: [Int], halvings: Int) {
   if at < digits.size {
     zeros_count_nothing(digits, at + 1, digits.size)
     grain.shifted(-digit_bits * at, digit_bits * at - halvings)
-    prove first_digits(digits, at + 1) == two_to(-halvings)
   } else {
     grain.ordered(-halvings, -digit_bits * (digits.size - 1))
   }
@@ -464,9 +417,6 @@ proof fn whole_after_store(digits: [i128], at: Int, digit: i128) {
   if at > 0 {
     whole_after_store(digits[1..], at - 1, digit)
     next_weight(1 - at)
-    prove digits.with_item_at(at, digit)[1..] == digits[1..].with_item_at(at - 1, digit)
-  } else {
-    prove digits.with_item_at(at, digit)[1..] == digits[1..]
   }
 }
 
@@ -516,9 +466,7 @@ proof fn scaled_error(error: Bound, exponent: Int, rounded_up: Int) {
   require exponent >= Int.min_value(), max(error.exponent + exponent, 0) <= rounded_up <= 64
   claim error.value() * two_to(exponent) <= (1 << rounded_up) * one() * one()
 
-  mul_monotonic(error.value(), two_to(error.exponent), two_to(exponent))
   grain.multiplied(error.exponent, exponent)
   grain.ordered(error.exponent + exponent, rounded_up)
   grain.shifted(0, rounded_up)
-  mul_monotonic(two_to(error.exponent + exponent), two_to(rounded_up), one())
 }

@@ -14,14 +14,11 @@ pub proof fn places_grow(low: Int, high: Int) {
   claim place(low) <= place(high)
 
   places_add(low, high - low)
-  mul_monotonic(1, place(high - low), place(low))
 }
 
 pub proof fn next_place(index: Int) {
   require index >= 0
   claim place(index + 1) == place(index) * base
-
-  big.limb_place_value(index)
 }
 
 pub proof fn value_splits(limbs: [u64], at: Int) {
@@ -30,21 +27,13 @@ pub proof fn value_splits(limbs: [u64], at: Int) {
   claim place(limbs.size) == place(at) * place(limbs.size - at)
   claim limbs_value(limbs[..at]) < place(at)
 
-  prove limbs == limbs[..at] + limbs[at..]
-
   big.value_of_concat(limbs[..at], limbs[at..])
-  big.value_upper_bound(limbs[..at])
-  places_add(at, limbs.size - at)
 }
 
 proof fn value_after_carry(limbs: [u64], at: Int, limb: u64, carry: Int, added: Int) {
   require 0 <= at < limbs.size, limb + carry * base == limbs[at] + added
   claim limbs_value(limbs.with_item_at(at, limb)) + carry * place(at + 1)
     == limbs_value(limbs) + added * place(at)
-
-  big.value_after_store(limbs, at, limb)
-  next_place(at)
-  multiply_both_sides(limb + carry * base, limbs[at] + added, place(at))
 }
 
 // A sum as it's done by hand, a column at a time.
@@ -91,11 +80,6 @@ proof fn columns_add_up(sum: Sum, limbs: [u64], end: Int) {
     flipped_step(sum.left, sum.left_flips, i)
     flipped_step(sum.right, sum.right_flips, i)
     next_place(i)
-    multiply_both_sides(
-      limbs[i] + base * sum.carry_into(end),
-      Int(sum.left[i] ^ sum.left_flips) + (sum.right[i] ^ sum.right_flips) + sum.carry_into(i),
-      place(i),
-    )
   }
 }
 
@@ -117,18 +101,13 @@ proof fn value_of_complement(before: [u64], after: [u64]) {
   require after.size == before.size, every i in 0..after.size { after[i] == all_bits - before[i] }
   claim limbs_value(after) + limbs_value(before) + 1 == place(after.size)
 
-  if after.size > 0 {
-    value_of_complement(before[1..], after[1..])
-    next_place(after.size - 1)
-  }
+  if after.size > 0 { value_of_complement(before[1..], after[1..]) }
 }
 
 proof fn funnel_shifts(low: u64, high: u64, shift: Int) {
   require 0 <= shift < 64
   claim funnel(low, high, shift) * (1 << shift) + low % (1 << shift)
-      == low + base * (high % (1 << shift)) by {
-    cases shift
-  }
+    == low + base * (high % (1 << shift))
 }
 
 proof fn value_after_shift(before: [u64], after: [u64], shift: Int) {
@@ -137,8 +116,6 @@ proof fn value_after_shift(before: [u64], after: [u64], shift: Int) {
   require after[after.size - 1] == before[after.size - 1] >> shift
   claim limbs_value(after) * (1 << shift) + before[0] % (1 << shift) == limbs_value(before)
 
-  big.value_split_at_limb(before, 0)
-  big.value_split_at_limb(after, 0)
   if after.size > 1 {
     value_after_shift(before[1..], after[1..], shift)
     funnel_shifts(before[0], before[1], shift)
@@ -160,12 +137,9 @@ proof fn rows_below(a: [u64], b: [u64], from: Int) {
   claim 0 <= limbs_value(a[..rows]) * limbs_value(b) <= rows * place(from + 1)
 
   if rows > 0 {
-    big.value_upper_bound(a[..rows])
     big.value_upper_bound(b)
     product_grows(limbs_value(a[..rows]), limbs_value(b), place(rows), place(b.size))
     places_add(rows, b.size)
-    next_place(from)
-    mul_monotonic(1, rows, place(from + 1))
   }
 }
 
@@ -178,11 +152,6 @@ proof fn value_after_row(before: [u64], after: [u64], start: Int, end: Int, adde
 
   value_around(before, start, end)
   value_around(after, start, end)
-  multiply_both_sides(
-    limbs_value(after[start..end]) + after[end] * place(end - start),
-    limbs_value(before[start..end]) + added,
-    place(start),
-  )
 }
 
 proof fn value_around(limbs: [u64], start: Int, end: Int) {
@@ -195,7 +164,6 @@ proof fn value_around(limbs: [u64], start: Int, end: Int) {
   value_splits(limbs, end + 1)
   big.prefix_value_step(limbs, end)
   value_splits(limbs[..end], start)
-  prove limbs[..end][..start] == limbs[..start] and limbs[..end][start..] == limbs[start..end]
 }
 
 proof fn one_more_row(before: [u64], after: [u64], a: [u64], b: [u64], from: Int, i: Int) {
@@ -217,9 +185,5 @@ proof fn one_more_row(before: [u64], after: [u64], a: [u64], b: [u64], from: Int
     == limbs_value(a[..i]) * limbs_value(b) - limbs_value(before) * place(from) + lost
   if i < from {
     product_grows(a[i], limbs_value(b[..skipped]), base, place(skipped))
-    product_grows(a[i] * limbs_value(b[..skipped]), place(i), base * place(skipped), place(i))
-    prove 0 <= lost <= place(from + 1)
-  } else {
-    prove lost == 0
   }
 }

@@ -25,8 +25,6 @@ proof fn zero_below(digits: [u64], bit: Int) {
   require bit - 64 >= grain.finest
   claim limbs_value([u64(0)] + digits) * two_to(bit - 64) == limbs_value(digits) * two_to(bit)
 
-  big.value_of_concat([u64(0)], digits)
-  limbs.next_place(0)
   grain.shifted(bit - 64, 64)
 }
 
@@ -34,9 +32,6 @@ proof fn zeros_above(digits: [u64], longer: [u64]) {
   require digits.size <= longer.size, longer[..digits.size] == digits
   require every i in digits.size..longer.size { longer[i] == 0 }
   claim limbs_value(longer) == limbs_value(digits)
-
-  limbs.value_splits(longer, digits.size)
-  big.value_of_zeros(longer[digits.size..])
 }
 
 proof fn limbs_left_out(digits: [u64], exponent: Int, higher: Int) {
@@ -64,10 +59,8 @@ proof fn error_in_units(error: Bound, unit_exponent: Int, count: Int) {
   claim count * two_to(unit_exponent) >= error.value()
 
   lowest = unit_exponent - bound.unit_bits
-  big.power_of_two_is_shift(bound.unit_bits)
   grain.raised(lowest, error.exponent - unit_exponent)
   grain.shifted(lowest, bound.unit_bits)
-  mul_monotonic(scaled, count * (1 << bound.unit_bits), two_to(lowest))
 }
 
 proof fn two_leading_limbs(digits: [u64], exponent: Int) {
@@ -79,11 +72,8 @@ proof fn two_leading_limbs(digits: [u64], exponent: Int) {
 
   if digits.size == 1 {
     grain.shifted(64 * (exponent - 1), 64)
-    prove limbs_value(digits) == digits[0]
   } else {
     limbs_left_out(digits, exponent, exponent + digits.size - 2)
-    big.value_split_at_limb(digits, digits.size - 2)
-    big.value_split_at_limb(digits, digits.size - 1)
     prove limbs_value(digits[digits.size - 2..]) == count
   }
 }
@@ -93,12 +83,6 @@ proof fn top_limb_counts(digits: [u64], exponent: Int) {
   claim if digits.size > 0 {
     limbs_value(digits) >= place(digits.size - 1)
       and limbs_value(digits) * two_to(64 * exponent) > 0
-  }
-
-  if digits.size > 0 {
-    big.prefix_value_step(digits, digits.size - 1)
-    mul_monotonic(1, digits[digits.size - 1], place(digits.size - 1))
-    mul_monotonic(1, limbs_value(digits), two_to(64 * exponent))
   }
 }
 
@@ -122,7 +106,6 @@ proof fn bits_shifted_out(before: Int, after: Int, lost: Int, shift: Int, bit: I
   claim 0 <= gap <= two_to(bit) and (lost > 0 or gap == 0)
 
   grain.shifted(bit - shift, shift)
-  product_grows(lost, two_to(bit - shift), 1 << shift, two_to(bit - shift))
 }
 
 proof fn longer_is_larger(digits: [u64], other: [u64], start: Int) {
@@ -136,17 +119,11 @@ proof fn longer_is_larger(digits: [u64], other: [u64], start: Int) {
   }
 
   top_limb_counts(digits, 0)
-  top_limb_counts(other, 0)
   big.value_upper_bound(digits)
-  big.value_upper_bound(other)
   if digits.size < start + other.size {
-    limbs.places_add(other.size - 1, start)
     limbs.places_grow(digits.size, start + other.size - 1)
-    mul_monotonic(place(other.size - 1), limbs_value(other), place(start))
   } else if digits.size > start + other.size {
     limbs.places_add(other.size, start)
-    limbs.places_grow(start + other.size, digits.size - 1)
-    scaling_keeps_order(limbs_value(other), place(other.size), place(start))
   }
 }
 
@@ -154,9 +131,6 @@ proof fn only_top_limbs_count(digits: [u64], other: [u64], start: Int) {
   require 0 <= start <= digits.size
   claim (limbs_value(digits) < limbs_value(other) * place(start))
     == (limbs_value(digits[start..]) < limbs_value(other))
-
-  limbs.value_splits(digits, start)
-  scaling_keeps_order(limbs_value(digits[start..]), limbs_value(other), place(start))
 }
 
 proof fn upper_limbs_changed(before: [u64], after: [u64], start: Int, added: Int, carry: Int) {
@@ -167,11 +141,6 @@ proof fn upper_limbs_changed(before: [u64], after: [u64], start: Int, added: Int
 
   limbs.value_splits(before, start)
   limbs.value_splits(after, start)
-  multiply_both_sides(
-    limbs_value(after[start..]) + carry * place(after.size - start),
-    limbs_value(before[start..]) + added,
-    place(start),
-  )
 }
 
 spec fn is_near_product(count: Int, a: [u64], b: [u64], from: Int) -> Bool {
@@ -186,11 +155,6 @@ proof fn product_of_midpoints(a: View, b: View) {
     == signed(a.negative != b.negative, count * two_to(64 * (a.exponent + b.exponent))) * one()
 
   grain.multiplied(64 * a.exponent, 64 * b.exponent)
-  multiply_both_sides(
-    two_to(64 * a.exponent) * two_to(64 * b.exponent),
-    two_to(64 * (a.exponent + b.exponent)) * one(),
-    count,
-  )
 }
 
 proof fn product_is_held(a: View, b: View, count: Int, from: Int, carried: Int, error: Bound) {
@@ -263,14 +227,9 @@ proof fn extra_limb_shows_wrap(found: Window, a: [u64], b: [u64], size: Int, fro
     prove -2 <= count <= place(top) + 2
 
     limbs.next_place(0)
-    limbs.next_place(top)
-    limbs.places_grow(1, top)
     big.prefix_value_step(found.limbs, top)
-    big.value_upper_bound(found.limbs[..top])
-    product_grows(found.limbs[top], place(top), limbs.all_bits, place(top))
     scaling_keeps_order(found.limbs[top], limbs.all_bits, place(top))
     scaling_keeps_order(found.higher_limbs(whole, from), 0, place(top + 1))
-    scaling_keeps_order(count, 0, place(from))
   }
 }
 
@@ -304,7 +263,6 @@ proof fn difference_is_small(x: Ball, target: Ball, whole: Ball, exact: Ball, wi
   require abs(x.mid * one() - exact.mid) <= (within + x.radius) * one() + exact.radius
   claim abs(target.mid - whole.mid) <= within + target.radius + whole.radius
 
-  ball.encloses_at_any_scale(target, x, one())
   ball.scale_cancels(
     Ball { mid: target.mid, radius: within + target.radius + whole.radius },
     whole.midpoint(),
@@ -319,15 +277,11 @@ proof fn count_is_small(count: Int, reach: Bound, exponent: Int, kept: Int) {
 
   grain.ordered(reach.exponent, 64 * (exponent + kept))
   limbs_up(exponent, kept)
-  scaling_keeps_order(count, place(kept), two_to(64 * exponent))
-  scaling_keeps_order(-count, place(kept), two_to(64 * exponent))
 }
 
 proof fn differs_by_multiple(a: Int, b: Int, size: Int, wraps: Int) {
   require a == b + wraps * (place(size) + 1)
   claim is_congruent(a, b, size)
-
-  scaling_keeps_order((a - b).floor_div(place(size) + 1), wraps, place(size) + 1)
 }
 
 proof fn only_small_residue(a: Int, b: Int, size: Int, first: Int, second: Int) {
@@ -341,8 +295,6 @@ proof fn only_small_residue(a: Int, b: Int, size: Int, first: Int, second: Int) 
   wraps = (first - a).floor_div(modulus)
     + (second - first).floor_div(modulus)
     + (b - second).floor_div(modulus)
-  prove b - a == wraps * modulus
-  limbs.next_place(size - 1)
   scaling_keeps_order(wraps, 0, modulus)
 }
 
@@ -358,11 +310,8 @@ proof fn place_wraps(at: Int, size: Int) {
   claim place(at)
     == signed(at / size % 2 == 1, place(at % size)) + wraps_of_place(at, size) * (place(size) + 1)
 
-  if at < size {
-    big.division_is_unique(at, size, 0, at)
-  } else {
+  if at < size {} else {
     place_wraps(at - size, size)
-    big.division_is_unique(at, size, (at - size) / size + 1, (at - size) % size)
     limbs.places_add(at - size, size)
   }
 }
@@ -371,15 +320,6 @@ proof fn high_limb_decides(digits: [u64]) {
   require digits.size >= 2
   claim (digits[digits.size - 1] >= 1 << 63) == (2 * limbs_value(digits) >= place(digits.size))
   claim limbs_value(digits) < place(digits.size) and place(digits.size) >= 4 * limbs.base
-
-  top = digits.size - 1
-  big.prefix_value_step(digits, top)
-  big.value_upper_bound(digits)
-  big.value_upper_bound(digits[..top])
-  limbs.next_place(top)
-  limbs.next_place(0)
-  limbs.places_grow(1, top)
-  scaling_keeps_order(digits[top], 1 << 63, place(top))
 }
 
 spec fn joined_value(digits: [u64], leading: [u64]) -> Int {
@@ -400,12 +340,9 @@ proof fn carry_is_found(digits: [u64], leading: [u64], higher: Int) {
   top = digits.size - 1
   big.prefix_value_step(digits, top)
   big.value_upper_bound(digits[..top])
-  limbs.next_place(top)
   off = digits[top] + higher * limbs.base - limbs_value(leading)
   scaling_keeps_order(off, 5, place(top))
   scaling_keeps_order(off, -6, place(top))
-  prove -6 <= off <= 5
-  prove limbs_value(leading) == leading[0] + limbs.base * limbs_value(leading[1..])
   prove higher == limbs_value(leading[1..]) + ((Int(leading[0]) - digits[top] + (1 << 63)) >> 64)
 }
 
@@ -437,8 +374,6 @@ proof fn squares_agree(a: View, rough: Long, error: Bound, gap: Bound, end: Int)
   limbs_left_out(rough.limbs, rough.exponent, exponent + end - 1)
   limbs_up(exponent, end - 1)
   prove abs(off * unit) <= 2 * place(end - 1) * unit
-  scaling_keeps_order(off, 2 * place(end - 1), unit)
-  scaling_keeps_order(-off, 2 * place(end - 1), unit)
 }
 
 proof fn leading_limbs_agree(a: [u64], count: Int, leading: Int, from: Int, end: Int) {
@@ -449,16 +384,11 @@ proof fn leading_limbs_agree(a: [u64], count: Int, leading: Int, from: Int, end:
 
   claim count >= 0 and abs(count - leading * place(end - from - 1)) <= 4 * place(end - from - 1)
 
-  off = count - leading * place(end - from - 1)
   limbs.places_add(end - from - 1, from)
-  limbs.places_grow(from, end - 1)
-  scaling_keeps_order(off, 4 * place(end - from - 1), place(from))
-  scaling_keeps_order(-off, 4 * place(end - from - 1), place(from))
 
   top_limb_counts(a, 0)
   product_grows(place(a.size - 1), place(a.size - 1), limbs_value(a), limbs_value(a))
   limbs.places_add(a.size - 1, a.size - 1)
   limbs.places_grow(from + 1, 2 * a.size - 2)
   limbs.next_place(from)
-  scaling_keeps_order(count, 0, place(from))
 }

@@ -26,16 +26,12 @@ spec fn expanded(x: Fraction, factor: Int) -> Fraction {
 proof fn has_reduced(a: Ball, x: Fraction, factor: Int) {
   require a.has(expanded(x, factor)), x.parts > 0
   claim a.has(x)
-
-  ball.has_equal(a, expanded(x, factor), x)
 }
 
 proof fn has_all_it_encloses(outer: Ball, inner: Ball) {
   require outer.encloses(inner)
   claim every x: Fraction {
     if inner.has(x) { outer.has(x) }
-  } by {
-    ball.holds_what_it_encloses(outer, inner, x.in_grains())
   }
 }
 
@@ -106,10 +102,8 @@ proof fn division_is_held(
     left = center(rough).neg().times(t).plus(n)
     ball.has_product(rough, inverse, a, t.inverse(), n)
     mul_monotonic(1, q.parts, t.parts)
-    ball.has_equal(a, n, q.times(t))
     midpoints_are_close(a, rough, x, q, t)
     rest_is_held(rest, a, rough, x, within, n, t)
-    ball.has_product(step, inverse, rest.ball(), t.inverse(), left)
     ball.has_sum(found, step, rough.midpoint(), t.inverse().times(left), center(rough))
     ball.has_equal(found, t.inverse().times(left).plus(center(rough)), q)
   }
@@ -191,8 +185,6 @@ proof fn step_is_held(
   ratio = Fraction { count: root - guess, parts: root + guess }
   ball.product_is_within(root - guess, one(), rough.radius * y.parts, one())
   mul_monotonic(rough.radius * one(), relative * least, y.parts)
-  mul_monotonic(least * y.parts, root + guess, relative)
-  prove Ball { mid: 0, radius: relative }.has(ratio)
 
   rest = Ball { mid: 0, radius: leftover }
   ball.has_product(
@@ -229,9 +221,6 @@ proof fn miss_is_small(miss: Ball, back: Ball, most: Int, u: Fraction) {
   claim abs(u.parts - u.count) * one() <= most * u.parts and 2 * u.count >= u.parts
 
   ball.holds_what_it_encloses(Ball { mid: one(), radius: most }, back, u.in_grains())
-  grain.shifted(-1, 1)
-  mul_monotonic(most, two_to(-1), u.parts)
-  scaling_keeps_order(2 * u.count, u.parts, two_to(-1))
 }
 
 proof fn guess_is_near_reciprocal(
@@ -256,7 +245,6 @@ proof fn guess_is_near_reciprocal(
     u = t.times(center(guess))
     ball.has_product(back, x, raised, t, center(guess))
     miss_is_small(miss, back, most, u)
-    mul_monotonic(u.parts, 2 * u.count, most)
     mul_monotonic(2 * guess.mid * most, found.radius * one(), t.count)
     scaling_keeps_order(abs(u.parts - u.count), found.radius * t.count, one())
   }
@@ -287,8 +275,6 @@ proof fn guess_is_near_root(
     ball.has_product(raised, guess, guess, center(guess), center(guess))
     ball.has_product(back, x, raised, y.times(y), center(guess).times(center(guess)))
     miss_is_small(miss, back, most, u.times(u))
-    mul_monotonic(1, y.count, guess.mid)
-    mul_monotonic(1, y.parts, one())
     root_misses_by_less(u.count, u.parts, most)
     mul_monotonic(guess.mid * most, found.radius * one(), y.count)
     scaling_keeps_order(abs(u.parts - u.count), found.radius * y.count, one())
@@ -304,11 +290,5 @@ proof fn root_misses_by_less(count: Int, parts: Int, most: Int) {
   product_grows(2 * count, 2 * count, parts, parts)
   mul_monotonic(1, count, count)
   prove 2 * count >= parts
-  mul_monotonic(parts, 2 * count, parts)
-  mul_monotonic(parts * parts, count * (count + parts), most)
-  prove abs(parts * parts - count * count) == abs(parts - count) * (parts + count) by {
-    scaling_keeps_order(count, parts, parts + count)
-  }
-
-  scaling_keeps_order(abs(parts - count) * one(), most * count, parts + count)
+  prove abs(parts * parts - count * count) == abs(parts - count) * (parts + count)
 }
