@@ -198,6 +198,13 @@ fn Constants.sum_terms(self, terms: [Term], first: Int, last: Int, plan: Plan) -
       and every term in terms { values.places() >= plan.allotted(term.k) }
   }
 
+  // As many values are added as there are terms, and the sum's error is the one that the total
+  // worked out.
+  claim Total.add.calls.size == terms.size
+  claim any Total.value(_) returned total {
+    result.sum.in_units() == total.in_units() and result.sum.places == plan.places
+  }
+
   var weight_bits: WeightBits = 0
   for term in terms { weight_bits = max(weight_bits, term.wave.weight_bits()) }
 
@@ -215,8 +222,13 @@ fn Constants.sum_terms(self, terms: [Term], first: Int, last: Int, plan: Plan) -
     Window.new(self, Method.new(bits, factor_bits), 2 * (@doublings / last) > bits + factor_bits)
   var total = Total()
   for batch in terms.chunks(lanes.count) {
+    invariant Total.add.calls.size + _rest.remaining().sum(later => later.size) == terms.size
+
     values = window.values(batch)
+    spec earlier = Total.add.calls.size
     for lane, term in batch {
+      invariant Total.add.calls.size == earlier + lane
+
       exponent = @doublings / term.k + plan.places + term.wave.weight_bits()
       total.add(values, lane, term.wave.weight < 0, exponent)
     }
