@@ -20,10 +20,12 @@
 - 0 and 1 each have one partition. The tail bound doesn't apply to them, so they skip the series,
   and the report says that no precision was spent.
 - The series takes the fewest terms that bring the tail bound below 1/4.
-- After an attempt with g guard bits leaves several integers, the next has 2g + 4.
+- After an attempt with g guard bits leaves several integers, the next has 2g + 4. If g was 96 or
+  more, only a bug could have caused that, so the command panics rather than going on forever.
 - `--guard-bits` can be from 0 to 65,535. A divisor can have up to 5,000 digits.
 - No term that's evaluated gets fewer than 16 bits.
 - The bits in the report are those that each term is allotted, and the work has spare bits beyond
   them. Terms of up to 1,500 bits are worked on in runs of neighbors, at the precision of the run's
   first.
+- If the digits don't read back with the count's remainders, the command panics and prints nothing.
 - The output is the same on any number of cores.

@@ -49,20 +49,58 @@ The number can be from 0 to 2^63 - 1, as far as time and memory allow. A bad com
 | 10^15 | 35,228,031 | 20 s | 620 MB |
 
 ## What's proved
+The proofs are about calls that return. They cover the arithmetic that the terms are made from, and
+what happens to their sum. That the formulas built from that arithmetic are Rademacher's terms is
+only tested, so **that the count is exact isn't proved.**
+
+**Accepting a count**
 - For any number from 2 up, a count is accepted only if it's the one integer within the computed
   sum's rounding bound plus the tail bound for that many terms. That those two bounds are right
   also depends on the parts below that are only tested.
-- The `Fixed` numbers' sums, differences, products, quotients by a whole number and roundings never
-  lose the true value from their error bounds. Those numbers add up the series' subtotals, and hold
-  the tail bound and the short constants. The terms themselves use faster arithmetic, which is only
-  tested.
+- With a tail of at most 1/4, rounding of at most 1/8 never leaves several integers, once the sum has
+  6 binary places.
+
+**Error bounds.** Each of these operations keeps the true value inside its result's bounds, wherever
+in their own bounds the operands are. How narrow those bounds are is only tested.
+- `Fixed` numbers, which hold the subtotals and the short constants: sums, differences, products,
+  quotients by a whole number and roundings.
+- The lanes, which hold the short terms: constants, sums, products, squares, ratios, and adding them
+  to a window's total, whose error comes from theirs. A power series' bounds hold its sum however
+  many more terms it has, given a bound on their coefficients.
+- `Long` numbers, which hold the long terms: conversions, sums, differences, roundings, scalings,
+  products and quotients by a word, and bounds on sizes. Under those, the limbs' arithmetic is proved,
+  and so is that a `Bound` always rounds up.
+- Products of two `Long`s, **if the float transforms gave the right limbs.** `product.were_right`
+  says what's supposed of them, and it's only tested. Short products use no transform.
+- On the same condition, the products that wrap around, if the caller's bound or rough square is
+  right, and Newton's quotients and square roots of `Long`s. Those two are stated for answers that
+  are fractions, as claims have no real numbers. So they say nothing of an exact number's irrational
+  root.
+
+**Precision**
 - A later term is never allotted more bits than an earlier one.
-- The remainder of a count by a divisor is worked out correctly.
+- A long term adds its allotted bits to the tally. Its own products are asked for that many, or up to
+  19 more, and any root that it takes up to 27 more. The bits of its cosines and of e^-x aren't covered.
+- A window of short terms adds the allotted bits of its terms to the tally. Their values have at
+  least that many binary places, and at most 112 more than the window's first term is allotted.
+- That each term is in just one family or window, and adding up their tallies, is only tested.
+
+**What's printed**
+- The report starts with digits that passed the check below against the accepted count. `--quiet`
+  prints only such digits. The remainders that follow are exactly those of the printed digits, and
+  of the accepted count.
 
 ## What's checked on every run
 - Up to 1,000, the count equals the one from Euler's recurrence.
-- The tail bound is below 1/4, and the bounds leave at least one integer.
-- Each step of Newton's method starts close enough for its error bound to apply.
+- The tail bound is below 1/4, the bounds leave at least one integer, and the count is positive.
+- An attempt with 96 or more guard bits leaves one integer. So there are at most six attempts.
+- The digits are read back before they're printed. They have no leading 0, and have the count's
+  remainder by a 64-bit prime and by each divisor. That check is proved to mean what it says. Wrong
+  digits could only pass if they were off by a multiple of all of those.
+- Each step of Newton's method starts close enough for its error bound to apply. For a `Long`, the
+  first guess gets its error from how far it misses.
+- The lanes' numbers, factors and divisors are within their limits, each quotient's digit leaves a
+  small remainder, and each series' argument is at most 1/2.
 
 If one of those failed, the command would panic and print no count.
 
@@ -71,34 +109,38 @@ worst-case bound on the rounding. If that doesn't leave the digits exact, the `b
 multiplies instead.
 
 ## What's only tested
-- The long products, against the `big` library's. The bound on their rounding follows Percival's
-  argument, with this program's constants worked out in a comment.
-- That the terms' arithmetic, which is the `Long` numbers and the lanes, keeps the true value in
-  bounds. The tests compare each operation with exact `Fixed` numbers, and the terms with a plain
-  version that uses only those.
-- That pi, the exponentials, the mean, the cosines and the roots allow enough for what their series
-  and Newton steps leave out. The comments give the arguments. The tests compare them with mpmath's
-  digits, with exact powers, and with each other.
+- The transforms' products, against the `big` library's and against `product.were_right`. The bound
+  on their rounding follows Percival's argument, with this program's constants worked out in a
+  comment.
+- That pi, ln 2, the exponentials, the mean, the cosines, the `Fixed` roots and the other `Long` roots
+  allow enough for what their series and Newton steps leave out. The comments give the arguments. The
+  tests compare them with mpmath's digits, with exact powers, and with each other. Each series is
+  also stopped early, so that rounding can't hide a missing allowance.
+- That the terms are put together rightly from the proved operations, and allow for an e^-x that's
+  left out, against a plain version that uses only `Fixed` numbers.
 - That the terms are Rademacher's, against his definition by Dedekind sums. His bound on the tail is
   taken from the literature, and is tried on series that stop early.
 - That the count is exact: against the recurrence for every number up to 1,500, against SymPy and
   published counts up to 10^12, and by Ramanujan's congruences. Three reports up to 10^13 are
   compared with those of an earlier, plain program. slow/largest.sh checks 10^15.
-- That raising the precision ends with an answer, and that the first attempt is normally enough.
-- The printed report, including the count's decimal digits and the tally of bits.
+- That the checks above pass, so that there's an answer. The rounding is a few units for each term at
+  any precision, and the first attempt is normally enough.
+- The conversion to decimal, and the report's table and totals of bits.
 
 ## Where things are
 | File in src/ | What it has |
 |-|-|
+| ball.stet, grain.stet, proofs/ | The words that the claims use for bounds, and the lemmas. None of it is built |
 | fixed.stet | Fixed-point numbers with proved error bounds |
 | roots.stet, pi.stet, exponential.stet, cosine.stet | Functions of those, for short constants and first guesses |
 | fourier.stet, product.stet, limbs.stet | Arithmetic on long whole numbers |
-| long.stet, bound.stet, newton.stet | Fast long numbers with error bounds, and their quotients and roots |
+| long.stet and its parts, bound.stet, newton.stet | Fast long numbers with error bounds, and their quotients and roots |
 | growth.stet | The first term's exponential, from an arithmetic-geometric mean. It takes most of the time |
 | wave.stet, modular.stet | Each term's oscillating factor, as a product of a few cosines |
 | long_terms.stet, chebyshev.stet | The terms of over 1,500 bits, and their cosines |
-| short_terms.stet, lanes.stet | The other terms, 32 at a time |
+| short_terms.stet, lanes.stet and its parts | The other terms, 32 at a time |
 | plan.stet, series.stet, tail.stet | The terms' precision, their sum, and the bound on those left out |
 | partitions.stet, recurrence.stet | Accepting a count or trying again, and direct counting |
-| decimal.stet, report.stet, main.stet | The output and the command line |
+| decimal.stet, numeral.stet | Finding the digits, and reading them back |
+| report.stet, main.stet | The output and the command line |
 | plain.tests | The plain version of the terms, which the fast ones are tested against |
