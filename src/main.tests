@@ -76,3 +76,14 @@ test "a bad command line is refused" with scenarios {
     }
   })
 }
+
+const divisor_refusal = CommandResult {
+  exit_code: 2,
+  stderr: "partitions: --mod must be a whole number, 1 or more, of up to 5,000 digits (see --help)\n",
+}
+
+test "a divisor that's too long is refused for its length" with scenarios {
+  with_tool(() => {
+    expect run_command("5 --mod {"9".repeat(5001)}") == divisor_refusal
+  })
+}
