@@ -1,4 +1,6 @@
 // These tests run the real main on a simulated machine.
+import random
+import sim
 import server/scenarios { CommandResult, run_command }
 
 fn with_tool(scene: fn()) { scenarios.run(main, autostart: false, scene) }
@@ -85,5 +87,23 @@ const divisor_refusal = CommandResult {
 test "a divisor that's too long is refused for its length" with scenarios {
   with_tool(() => {
     expect run_command("5 --mod {"9".repeat(5001)}") == divisor_refusal
+  })
+}
+
+test "a divisor is refused just when it breaks the rule that the refusal states" (seed: u32)
+    with scenarios {
+  var rng = random.new(seed), digits = ""
+  radix = sim.one_of([1, 2, 10, 10])
+  for _ in 0..sim.one_of([1, 4, 20, 4999, 5000, 5001, 12_000]) { digits.add_int(rng.below(radix)) }
+  given = sim.one_of([digits, digits, digits, "-{digits}", "{digits}.5", "1,{digits}"])
+
+  with_tool(() => {
+    outcome = run_command("100 --mod={given}")
+    if Nat.parse_decimal(given, 5000) is some(divisor) and not divisor.is_zero() {
+      remainder = 190_569_292 % (divisor.to_u64() else u64.max_value())
+      expect outcome.stdout.contains("\n\np(100) mod {divisor} = {remainder}\n\n")
+    } else {
+      expect outcome == divisor_refusal
+    }
   })
 }
