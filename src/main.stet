@@ -7,12 +7,27 @@ import ./report
 
 type Number = Int where it >= 0, "can't be negative"
 
+// A divisor on the command line. A Nat's own refusal would invite 0, and leave out the limit.
+data GivenDivisor { divisor: Divisor }
+
+GivenDivisor is Shown {
+  fn text(self) -> Text { @divisor.decimal() }
+}
+
+GivenDivisor is FromText {
+  misfit = "must be a whole number, 1 or more, of up to 5,000 digits"
+
+  fn read(text: Str) -> GivenDivisor? {
+    GivenDivisor { divisor: try Divisor.of(try Nat.parse_decimal(text, max_digits: 5000)) }
+  }
+}
+
 // Counts the ways to write N as a sum of positive integers, ignoring their order.
 data Options {
   number: Number,
-  divisors: List<Divisor>,  // print the remainder by M, in place of those by 5, 7 and 11
-  guard_bits: u16?,         // round terms to this many binary places at the first attempt
-  quiet: Bool,              // print only the count
+  divisors: List<GivenDivisor>,  // print the remainder by M, in place of those by 5, 7 and 11
+  guard_bits: u16?,              // round terms to this many binary places at the first attempt
+  quiet: Bool,                   // print only the count
 }
 
 Options is cli.Cli {
@@ -24,8 +39,8 @@ Options is cli.Cli {
 
 const ramanujan_divisors: List<Divisor> = [Nat.from_u64(5), Nat.from_u64(7), Nat.from_u64(11)]
 
-fn Options.selected_divisors(self) -> [Divisor] {
-  if @divisors.is_empty() { ramanujan_divisors } else { @divisors }
+fn Options.selected_divisors(self) -> List<Divisor> {
+  if @divisors.is_empty() { ramanujan_divisors } else { @divisors.map(given => given.divisor) }
 }
 
 fn main() -> u8 {

@@ -62,12 +62,11 @@ test "it says when the series or the recurrence wasn't used" with scenarios {
   })
 }
 
-table Refusal  | arguments: Str        | message: Str {
-  missing      | ""                    | "too few arguments for N: expected 1"
-  negative     | "-3"                  | "N: can't be negative"
-  fraction     | "1.5"                 | "N has to be an integer"
-  too_large    | "9223372036854775808" | "N is out of range"
-  zero_divisor | "5 --mod 0"           | "--mod: can't be 0"
+table Refusal | arguments: Str        | message: Str {
+  missing     | ""                    | "too few arguments for N: expected 1"
+  negative    | "-3"                  | "N: can't be negative"
+  fraction    | "1.5"                 | "N has to be an integer"
+  too_large   | "9223372036854775808" | "N is out of range"
 }
 
 test "a bad command line is refused" with scenarios {
@@ -84,8 +83,9 @@ const divisor_refusal = CommandResult {
   stderr: "partitions: --mod must be a whole number, 1 or more, of up to 5,000 digits (see --help)\n",
 }
 
-test "a divisor that's too long is refused for its length" with scenarios {
+test "a divisor that's 0 or too long is refused with the whole rule" with scenarios {
   with_tool(() => {
+    expect run_command("5 --mod 0") == divisor_refusal
     expect run_command("5 --mod {"9".repeat(5001)}") == divisor_refusal
   })
 }

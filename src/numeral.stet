@@ -3,7 +3,7 @@
 import big { Nat, limbs_value }
 import ./limbs
 
-pub type Divisor = Nat where not it.is_zero(), "can't be 0"
+pub type Divisor = Nat where not it.is_zero()
 
 // The largest prime in a word. One wrong digit always changes the remainder by it, and so do all
 // but one in 2^64 of random mistakes.
