@@ -1,5 +1,8 @@
 import sim
+import ./fixed { Fixed }
 import ./helpers { sample_limbs }
+import ./long { Long }
+import ./newton
 
 fn residue(window: Window, shape: Shape) -> Nat {
   modulus = Nat.from_u64(1).shl(64 * shape.limbs()).add(Nat.from_u64(1)).to_integer()
@@ -68,4 +71,19 @@ test "digits that are too large for the floats get the library's product" {
   (_, norm) = digit_rows(limbs, shape)
   expect shape.digit_bits == 15 and not shape.is_exact(norm, norm)
   expect Nat.from_limbs(square(limbs, shape, 0, 120_000).limbs) == Nat.from_limbs(limbs).pow(2)
+}
+
+// This has random limbs, which the floats should always be able to multiply.
+fn ordinary_number(size: Size) -> Long {
+  Long.from_fixed(Fixed.exact(Nat.from_limbs(sample_limbs(size, 4, size)).to_integer()))
+}
+
+fn ordinary_reciprocal() -> Long {
+  tested claim plain_window never called
+
+  newton.inverse_root(ordinary_number(106_000), 1, 64 * 106_000)
+}
+
+test "a reciprocal as long as those for p(5 · 10^13) doesn't need the library's products" {
+  expect ordinary_reciprocal().is_positive()
 }
