@@ -87,3 +87,26 @@ fn ordinary_reciprocal() -> Long {
 test "a reciprocal as long as those for p(5 · 10^13) doesn't need the library's products" {
   expect ordinary_reciprocal().is_positive()
 }
+
+type Operation = square | quotient | inverse_root | square_root | cube_root
+type LongSize = Int where 65_000 <= it <= 130_000
+
+fn on_ordinary_number(operation: Operation, size: LongSize) -> Long {
+  tested claim plain_window never called
+
+  (x, bits) = (ordinary_number(size), 64 * size)
+  match operation {
+    :square => x.squared(bits)
+    :quotient => newton.quotient(ordinary_number(size - 1), x, 2 * bits)
+    :inverse_root => newton.inverse_root(x, 1, bits)
+    :square_root => newton.Roots.of(x, bits).direct
+    :cube_root => newton.root(x, 3, bits)
+  }
+}
+
+// Digits first have to be shortened at about these sizes.
+test "nor does any other operation on ordinary numbers" {
+  set_time_limit(120s)
+  expect on_ordinary_number(each(Operation.all), each(65_000, 80_000, 100_000, 125_000))
+    .is_positive()
+}
