@@ -111,7 +111,9 @@ pub fn Multiplier.of(take value: Long, other_bits: Int, result_bits: Int) -> Mul
   (own, other) = (value.limbs.size, other_bits / 64 + 3)
   if is_short(own, other, min(own, other)) { return Multiplier { value, factor: none } }
 
-  shape = Shape.fitting(max(result_bits / 64 + 7, own + 1), own, other)
+  // A difference wraps around, so its other factor can be as long as the result.
+  longest = max(other, result_bits / 64 + 3)
+  shape = Shape.fitting(max(result_bits / 64 + 7, own + 1), own, longest)
   factor = Factor.of(value.limbs, shape)
   Multiplier { value, factor }
 }
