@@ -124,6 +124,11 @@ pub spec fn Window.higher_limbs(self, product: Int, from: Int) -> Int {
 pub fn Factor.times(self, limbs: [u64], other: [u64], from: Size, to: Size) -> Window {
   require other.size < @shape.limbs(), from < to <= @shape.limbs()
 
+  // The floats are only used once these very digits have passed the bound on their rounding.
+  claim before multiply_rows(_, _, _) {
+    any digit_rows(_, _) returned found { Shape.is_exact(@shape, found.1, @norm) returned true }
+  }
+
   var (rows, norm) = digit_rows(other, @shape)
   if not @shape.is_exact(norm, @norm) { return plain_window(limbs, other, @shape, from, to) }
   multiply_rows(edit rows, @rows, @shape)
@@ -133,6 +138,9 @@ pub fn Factor.times(self, limbs: [u64], other: [u64], from: Size, to: Size) -> W
 // The same for a square, which takes one transform less.
 pub fn square(limbs: [u64], shape: Shape, from: Size, to: Size) -> Window {
   require limbs.size < shape.limbs(), from < to <= shape.limbs()
+  claim before multiply_rows(_, _, _) {
+    any digit_rows(_, _) returned found { Shape.is_exact(shape, found.1, found.1) returned true }
+  }
 
   var (rows, norm) = digit_rows(limbs, shape)
   if not shape.is_exact(norm, norm) { return plain_window(limbs, limbs, shape, from, to) }

@@ -70,7 +70,9 @@ test "digits that are too large for the floats get the library's product" {
   limbs = pattern.low_limbs(60_000)
   (_, norm) = digit_rows(limbs, shape)
   expect shape.digit_bits == 15 and not shape.is_exact(norm, norm)
-  expect Nat.from_limbs(square(limbs, shape, 0, 120_000).limbs) == Nat.from_limbs(limbs).pow(2)
+  exact = Nat.from_limbs(limbs).pow(2)
+  expect Nat.from_limbs(square(limbs, shape, 0, 120_000).limbs) == exact
+  expect Nat.from_limbs(Factor.of(limbs, shape).times(limbs, limbs, 0, 120_000).limbs) == exact
 }
 
 // This has random limbs, which the floats should always be able to multiply.
