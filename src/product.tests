@@ -32,6 +32,13 @@ test "so are those of a shape that's cut into pieces" {
   check_products(shape, sample_limbs(shape.limbs() - 1, kind, 1), sample_limbs(9000, kind, 2))
 }
 
+// From about p(10^15) up, the longest products have digits of under 14 bits, with code of their
+// own.
+test "and those of one with shorter digits" {
+  shape = Shape { run: each(5, 6), levels: grid_levels + 1, digit_bits: each(12, 13, 14) }
+  check_products(shape, sample_limbs(shape.limbs() - 1, 4, 1), sample_limbs(9000, 4, 2))
+}
+
 fn check_window(a: [u64], b: [u64], from: Size, to: Size) {
   shape = Shape.fitting(a.size + b.size + 1, a.size, b.size)
   expect shape.limbs() > a.size + b.size
