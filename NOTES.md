@@ -6,6 +6,12 @@
   Ramanujan's 5, 7 and 11, unless the user selects others. The terms are the 1st, the 10th, the
   100th and so on, and the last.
 - **Which inputs are "small"?** Those up to 1,000 are recounted by recurrence on every run.
+- **Is the "precision spent" what the terms need, or what the arithmetic carried?** The report gives
+  what they're allotted. Terms of up to 1,500 bits are worked on in runs of neighbors, at the
+  precision of the run's first, since 32 of them share each vector operation. So for p(10^6), terms
+  11 to 100 are reported as "335 to 36" bits each and 4,596 in all, but each is worked out to 392
+  places, or 19,208 in all. The report could give those figures instead. Shorter runs would bring
+  the two closer, but would leave lanes idle.
 
 ## Rules that must always hold
 1. The count that I'm shown is the exact number of partitions.
@@ -24,8 +30,7 @@
   more, only a bug could have caused that, so the command panics rather than going on forever.
 - `--guard-bits` can be from 0 to 65,535. A divisor can have up to 5,000 digits.
 - No term that's evaluated gets fewer than 16 bits.
-- The bits in the report are those that each term is allotted, and the work has spare bits beyond
-  them. Terms of up to 1,500 bits are worked on in runs of neighbors, at the precision of the run's
-  first.
+- A row's "bits each" are those allotted to its first and last terms, even if those vanish.
+- `--quiet` prints no remainders, even with `--mod`.
 - If the digits don't read back with the count's remainders, the command panics and prints nothing.
 - The output is the same on any number of cores.

@@ -1,8 +1,8 @@
 # partitions
 
 Counts the ways to write a number as a sum of positive integers, by Rademacher's series. It builds
-its own long products, exponentials, cosines and roots, and gives each term only the bits that it
-needs. Every number carries a bound on its error. A count is printed only when those bounds and the
+its own long products, exponentials, cosines and roots, and works out later terms to fewer
+bits. Every number carries a bound on its error. A count is printed only when those bounds and the
 bound on the series' tail leave one integer. Otherwise the precision is raised.
 
 ## Running it
@@ -30,14 +30,18 @@ prints
 
 A term that vanishes isn't evaluated, and spends no bits. A row's remainder is the size of the count
 minus all the terms so far. The guard bits are the binary places that each term is rounded to. The
-precision spent adds up the bits of every evaluated term, in every attempt.
+precision spent adds up the bits that every evaluated term is allotted, in every attempt. The work
+has more than that: terms of up to 1,500 bits are worked on in runs of neighbors, with the bits of the
+run's first and some to spare.
 
     tmp/partitions 100000000 --quiet             # only the count, which has 11,132 digits
     tmp/partitions 1000000 --mod 13 --mod 1000   # other remainders
     tmp/partitions 200 --guard-bits 0            # start too low, and watch the precision rise
 
 The number can be from 0 to 2^63 - 1, as far as time and memory allow. A bad command line exits with
-2. These times are on four cores with AVX-512. With only AVX2 they're about twice as long.
+2, and a refused request for memory with 102. The time and memory grow about as fast as the count's
+length, so at that rate the largest number would need some 60 GB. These times are on four cores with
+AVX-512. With only AVX2 they're about twice as long.
 
 | Number | Digits | Time | Memory |
 |-|-:|-:|-:|
@@ -51,7 +55,8 @@ The number can be from 0 to 2^63 - 1, as far as time and memory allow. A bad com
 ## What's proved
 The proofs are about calls that return. They cover the arithmetic that the terms are made from, and
 what happens to their sum. That the formulas built from that arithmetic are Rademacher's terms is
-only tested, so **that the count is exact isn't proved.**
+only tested, so **that the count is exact isn't proved.** Above 1,000, no second method checks it as
+it runs, so a mistake in a term could give a wrong count with no warning.
 
 **Accepting a count**
 - For any number from 2 up, a count is accepted only if it's the one integer within the computed
@@ -71,7 +76,8 @@ in their own bounds the operands are. How narrow those bounds are is only tested
   products and quotients by a word, and bounds on sizes. Under those, the limbs' arithmetic is proved,
   and so is that a `Bound` always rounds up.
 - Products of two `Long`s, **if the float transforms gave the right limbs.** `product.were_right`
-  says what's supposed of them, and it's only tested. Short products use no transform.
+  says what's supposed of them, and it's only tested. It also supposes that a transform that's kept
+  for several products is that of the right number. Short products use no transform.
 - On the same condition, the products that wrap around, if the caller's bound or rough square is
   right, and Newton's quotients and square roots of `Long`s. Those two are stated for answers that
   are fractions, as claims have no real numbers. So they say nothing of an exact number's irrational
@@ -80,15 +86,17 @@ in their own bounds the operands are. How narrow those bounds are is only tested
 **Precision**
 - A later term is never allotted more bits than an earlier one.
 - A long term adds its allotted bits to the tally. Its own products are asked for that many, or up to
-  19 more, and any root that it takes up to 27 more. The bits of its cosines and of e^-x aren't covered.
+  19 more, and any root that it takes up to 27 more. The bits of its cosines, of e^-x and of the
+  constants that the terms share aren't covered.
 - A window of short terms adds the allotted bits of its terms to the tally. Their values have at
   least that many binary places, and at most 112 more than the window's first term is allotted.
+  No claim limits a window's length, so its last term may have many times its allotted bits.
 - That each term is in just one family or window, and adding up their tallies, is only tested.
 
 **What's printed**
 - The report starts with digits that passed the check below against the accepted count. `--quiet`
   prints only such digits. The remainders that follow are exactly those of the printed digits, and
-  of the accepted count.
+  of the accepted count. That their divisors are the ones that you selected is only tested.
 
 ## What's checked on every run
 - Up to 1,000, the count equals the one from Euler's recurrence.
@@ -106,7 +114,8 @@ If one of those failed, the command would panic and print no count.
 
 Long products are done in floats. Before each one, the sizes of its factors' digits are put into a
 worst-case bound on the rounding. If that doesn't leave the digits exact, the `big` library
-multiplies instead.
+multiplies instead. Both functions that multiply in floats are proved to make that check first. Adding
+up the digits' sizes is only tested, and so is that ordinary numbers pass.
 
 ## What's only tested
 - The transforms' products, against the `big` library's and against `product.were_right`. The bound
