@@ -1,28 +1,22 @@
 # Notes
 
-## Open questions
-- **What are the "selected remainders"?** They could be the count's remainders by some divisors, or
-  what remains of the series after some of its terms. The command prints both. The divisors are
-  Ramanujan's 5, 7 and 11, unless the user selects others. The terms are the 1st, the 10th, the
-  100th and so on, and the last.
-- **Which inputs are "small"?** Those up to 1,000 are recounted by recurrence on every run.
-- **Is the "precision spent" what the terms need, or what the arithmetic carried?** The report gives
-  what they're allotted. Terms of up to 1,500 bits are worked on in runs of neighbors, at the
-  precision of the run's first, since 32 of them share each vector operation. So for p(10^6), terms
-  11 to 100 are reported as "335 to 36" bits each and 4,596 in all, but each is worked out to 392
-  places, or 19,208 in all. The report could give those figures instead. Shorter runs would bring
-  the two closer, but would leave lanes idle.
-
 ## Rules that must always hold
 1. The count that I'm shown is the exact number of partitions.
 2. I'm shown a count only when the rounding and tail bounds together leave one possible integer.
    Otherwise the precision is raised, and I still get my answer.
 3. An error bound never understates: the true value is always inside it.
-4. For a small number, the count is the one that the recurrence gives.
+4. For a small number, which is one up to 1,000, the count is the one that the recurrence gives.
 5. Later terms are computed with fewer bits, and the precision that I'm told was spent.
 6. The remainders are those of the count that I'm shown.
 
 ## Other rules
+- The "selected remainders" are of two kinds, and the report has both: the count's remainders by
+  some divisors, and what remains of the series after some of its terms. The divisors are
+  Ramanujan's 5, 7 and 11, unless the user selects others. The terms are the 1st, the 10th, the
+  100th and so on, and the last.
+- Numbers up to 1,000 are recounted by recurrence on every run. No second method is wanted above that.
+- The "precision spent" is the bits that the terms are allotted, and not those that the arithmetic
+  carried.
 - 0 and 1 each have one partition. The tail bound doesn't apply to them, so they skip the series,
   and the report says that no precision was spent.
 - The series takes the fewest terms that bring the tail bound below 1/4.
