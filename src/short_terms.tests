@@ -3,6 +3,7 @@ import sim
 import ./cosine { Angle }
 import ./helpers { encloses, holds_decimal, sure_places }
 import ./plain { check_sum, divisor_of }
+import ./series
 import ./tail
 
 fn check_terms(n: Int, first: Int, last: Int, guard_bits: Size) {
@@ -81,4 +82,18 @@ test "the last term of the largest number keeps its precision" {
   cosine = (math.pi * 999.5 / F64(angle.denominator)).sin()
   expected = (2.0 * (x.cosh() - x.sinh() / x) * cosine).ldexp(60 - constants.doublings / max_term)
   expect ((total.value().mid.to_float() else 0.0) / expected).is_near(1.0, 1e-10)
+}
+
+// 1 + k/C is the longest part of a term's work, and shows which term each lane has.
+fn terms_11_to_100_of_a_million() -> Subtotal {
+  spec plan = Plan.new(1_000_000, divisor_of(1_000_000), 17)
+  tested claim before lanes.multiple(ks, inverse_c, _, _) {
+    every k in ks { inverse_c.places() <= 2 * plan.term_bits(k.abs()) + 200 }
+  }
+
+  series.sum_stretches(1_000_000, 100, 17)[2].subtotal
+}
+
+test "terms 11 to 100 of p(1,000,000) are worked out to about the bits that they're allotted" {
+  expect terms_11_to_100_of_a_million().bits_spent == 4596
 }
