@@ -6,7 +6,9 @@
    Otherwise the precision is raised, and I still get my answer.
 3. An error bound never understates: the true value is always inside it.
 4. For a small number, which is one up to 1,000, the count is the one that the recurrence gives.
-5. Later terms are computed with fewer bits, and the precision that I'm told was spent.
+5. Later terms are computed with fewer bits. No term is worked out to fewer bits than it's allotted,
+   or to more than twice those plus 200, for any number and guard bits. A constant, root or cosine
+   that several terms share may have what the most precise of them needs.
 6. The remainders are those of the count that I'm shown.
 
 ## Other rules

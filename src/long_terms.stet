@@ -176,6 +176,11 @@ fn Term.root_of(self, parent: Long) -> Long {
 
 // Returns 2 cosh x - 2 sinh x / x, which is e^x (1 - 1/x) + e^-x (1 + 1/x), where x = C/k.
 fn Term.size(self, growing: Long, inverse_c: Long) -> Long {
+  claim before Long.shortened(_, bits) { 0 <= bits - @bits <= 19 }
+  claim before newton.quotient(_, _, bits) {
+    if growing.size().exponent >= 0 { bits - @bits <= 23 }
+  }
+
   minus_inverse_x = inverse_c.shortened(@working_bits()).mul_int(-@k)
   shrinking_bits = @working_bits() - 2 * growing.size().exponent + 4
   if shrinking_bits <= 0 {

@@ -1,4 +1,5 @@
 import ./helpers { encloses }
+import ./limbs
 import ./plan { stretches }
 import ./plain { check_sum, divisor_of }
 
@@ -33,4 +34,33 @@ test "a term allows for e^-x, when that's too small to work out" {
   (growing, inverse_c) = (Long.of(3).scaled(each(110, 300)), Long.of(1).scaled(-4))
   precise = Term { ..term, bits: 2000 }.size(growing, inverse_c)
   expect encloses(term.size(growing, inverse_c).to_fixed(), precise.to_fixed())
+}
+
+type Number = Int where 1 <= it <= 20_000_000
+type LongGuardBits = Int where 1550 <= it <= 2500
+
+// The constants and cosines are far longer than the term needs, as an earlier term's would be. Its
+// own work starts once they're ready.
+fn lone_term(n: Number, k: Last, guard_bits: LongGuardBits) -> Subtotal {
+  spec most_bits = 2 * Plan.new(n, divisor_of(n), guard_bits).term_bits(k) + 200
+  tested claim before limbs.mul_from(a, b, _) {
+    if shared_cosines returned _ { 64 * max(a.size, b.size) <= most_bits }
+  }
+
+  tested claim before long.window(a, _, b, _, _, _) {
+    if shared_cosines returned _ { 64 * max(a.size, b.size) <= most_bits }
+  }
+
+  plan = Plan.new(n, divisor_of(n), guard_bits)
+  wave = Waves.up_to(n, k).get(k) else return plan.nothing()
+  term = Term { k, parent: 1, wave, bits: plan.term_bits(k) }
+  ample = Term { ..term, bits: 3 * term.bits }
+  constants = growth.compute(divisor_of(n), ample.bits)
+  exp_c = constants.exp_half_c.squared(ample.bits)
+  cosines = shared_cosines([Family { prime: 1, terms: [ample], has_own_cosines: false }])
+  term.subtotal(term.root_of(exp_c), constants.inverse_c, Cosines(), cosines, plan)
+}
+
+test "no factor in a term's own work has more than twice its bits plus 200" {
+  expect lone_term(each(2, 20_000_000), each(1, 2, 3, 12, 128), each(1550, 2500)).evaluated == 1
 }

@@ -171,6 +171,9 @@ fn Term.new(k: Int, take wave: Wave) -> Term {
 }
 
 fn Constants.sum_window(self, first: Int, last: Int, waves: Waves, plan: Plan) -> Subtotal {
+  proved require plan.allotted(first) <= 2 * plan.allotted(last)
+  claim before Window.values(window, batch) { window.suits(batch, plan) }
+
   // Terms with as many cosines go side by side, so that few lanes are idle.
   var by_cosines = List.filled(11, List<Term>())
   for k in first..=last {
@@ -189,6 +192,7 @@ const most_spare_bits = 112
 fn Constants.sum_terms(self, terms: [Term], first: Int, last: Int, plan: Plan) -> Subtotal {
   require 1 <= first, every term in terms { first <= term.k <= last }
   require plan.term_bits(first) <= max_bits, 0 < @doublings <= plan.growth_bits
+  proved require plan.allotted(first) <= 2 * plan.allotted(last)
 
   // The tally is of the terms that were worked out, and each of those had the bits that it says.
   claim result.evaluated == terms.size
@@ -197,6 +201,8 @@ fn Constants.sum_terms(self, terms: [Term], first: Int, last: Int, plan: Plan) -
     values.places() <= plan.allotted(first) + most_spare_bits
       and every term in terms { values.places() >= plan.allotted(term.k) }
   }
+
+  claim before Window.values(window, batch) { window.suits(batch, plan) }
 
   // As many values are added as there are terms, and the sum's error is the one that the total
   // worked out.
@@ -214,8 +220,11 @@ fn Constants.sum_terms(self, terms: [Term], first: Int, last: Int, plan: Plan) -
   if factor_bits > 16 { panic("the series went on for far too long") }
 
   prove @doublings / first <= plan.growth_bits.ceil_div(first)
-  prove every term in terms { plan.allotted(term.k) <= plan.allotted(first) } by {
+  prove every term in terms {
+    plan.allotted(last) <= plan.allotted(term.k) <= plan.allotted(first)
+  } by {
     precision_falls(plan, first, term.k)
+    precision_falls(plan, term.k, last)
   }
 
   window =
@@ -257,6 +266,16 @@ type Window {
   cos_later: Bound,
 }
   claim @ln_two.places() == @method.places()
+  claim @inverse_c.places() == @method.places() + 2 * digit_bits
+
+// No term is worked out to fewer bits than it's allotted, or to more than twice those plus 200.
+// Its k/C has the most.
+spec fn Window.suits(self, batch: [Term], plan: Plan) -> Bool {
+  every term in batch {
+    plan.allotted(term.k) <= @method.places() <= @inverse_c.places()
+      and @inverse_c.places() <= 2 * plan.allotted(term.k) + 200
+  }
+}
 
 fn Window.new(constants: Constants, method: Method, only_grows: Bool) -> Window {
   claim result.method == method
