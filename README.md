@@ -31,8 +31,9 @@ prints
 A term that vanishes isn't evaluated, and spends no bits. A row's remainder is the size of the count
 minus all the terms so far. The guard bits are the binary places that each term is rounded to. The
 precision spent adds up the bits that every evaluated term is allotted, in every attempt. The work
-has more than that: terms of up to 1,500 bits are worked on in runs of neighbors, with the bits of the
-run's first and some to spare.
+has some to spare, and terms of up to 1,500 bits are worked on in windows of neighbors, with the bits
+of the window's first. But no term is worked out to more than twice its allotted bits plus 200. A
+constant, root or cosine that several terms share has what the most precise of them needs.
 
     tmp/partitions 100000000 --quiet             # only the count, which has 11,132 digits
     tmp/partitions 1000000 --mod 13 --mod 1000   # other remainders
@@ -85,12 +86,13 @@ in their own bounds the operands are. How narrow those bounds are is only tested
 
 **Precision**
 - A later term is never allotted more bits than an earlier one.
-- A long term adds its allotted bits to the tally. Its own products are asked for that many, or up to
-  19 more, and any root that it takes up to 27 more. The bits of its cosines, of e^-x and of the
-  constants that the terms share aren't covered.
+- A long term adds its allotted bits to the tally. Its own products and its k/C are asked for that
+  many, or up to 19 more, and any root that it takes up to 27 more. If its e^x is at least 1, its e^-x
+  is asked for at most 23 more. That those operations keep near the bits that they're asked for is
+  only tested. The bits of its cosines and of the constants that the terms share aren't covered.
 - A window of short terms adds the allotted bits of its terms to the tally. Their values have at
   least that many binary places, and at most 112 more than the window's first term is allotted.
-  No claim limits a window's length, so its last term may have many times its allotted bits.
+  None is worked out to more than twice its own allotted bits plus 200.
 - That each term is in just one family or window, and adding up their tallies, is only tested.
 
 **What's printed**

@@ -55,6 +55,8 @@ pub fn Subtotal.add(edit self, other: Subtotal) {
 
 // Cuts a range of terms into pieces. `last_of` says where a piece that starts at some term ends.
 pub fn split(first: Int, last: Int, last_of: fn(Int) -> Int) -> List<(Int, Int)> {
+  claim every piece in result { piece.0 <= last and piece.1 == min(last_of(piece.0), last) }
+
   var pieces = List<(Int, Int)>(), start = first
   while start <= last {
     end = min(last_of(start), last)

@@ -144,7 +144,7 @@ fn Method.series_terms(self, zeros: Int) -> Int {
 pub fn sum(first: Int, last: Int, waves: Waves, plan: Plan, constants: Constants) -> Subtotal {
   require last <= max_term
 
-  windows = split(first, last, start => start + (start / 8).clamp(96, 4096))
+  windows = split(first, last, start => window_end(start, plan))
   var total = plan.nothing()
   for part in reverse parallel.map(
     windows,
@@ -154,6 +154,20 @@ pub fn sum(first: Int, last: Int, waves: Waves, plan: Plan, constants: Constants
   }
 
   total
+}
+
+// All of a window's terms are worked out to the bits of its first. So it has enough terms to fill a
+// few batches, unless that would take in one with under half of those bits.
+fn window_end(start: Int, plan: Plan) -> Int {
+  require 1 <= start <= max_term
+  claim every k in start..=result { plan.allotted(start) <= 2 * plan.allotted(k) } by {
+    precision_falls(plan, k, result)
+  }
+
+  claim result >= start
+
+  most = (start / 8).clamp(96, 4096)
+  start + most.partition_point(i => 2 * plan.term_bits(start + i + 1) >= plan.term_bits(start))
 }
 
 // A wave's cosines of π/4 and π/6 have been taken out, and `common` says which it had.
