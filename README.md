@@ -92,7 +92,8 @@ in their own bounds the operands are. How narrow those bounds are is only tested
   only tested. The bits of its cosines and of the constants that the terms share aren't covered.
 - A window of short terms adds the allotted bits of its terms to the tally. Their values have at
   least that many binary places, and at most 112 more than the window's first term is allotted.
-  None is worked out to more than twice its own allotted bits plus 200.
+  None is worked out to more than twice its own allotted bits plus 200. In a window that starts at
+  term 768 or later, the first is allotted at most an eighth more than any other, plus 17.
 - That each term is in just one family or window, and adding up their tallies, is only tested.
 
 **What's printed**

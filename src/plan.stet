@@ -39,6 +39,19 @@ pub proof fn precision_falls(plan: Plan, earlier: Int, later: Int) {
   claim plan.allotted(later) <= plan.allotted(earlier)
 }
 
+// A term that's at most an eighth further on takes nearly as many.
+pub proof fn precision_falls_slowly(plan: Plan, earlier: Int, later: Int) {
+  require 1 <= earlier <= later
+  claim if 8 * later <= 9 * earlier { plan.allotted(earlier) <= plan.allotted(later) * 9 / 8 + 17 }
+
+  if 8 * later <= 9 * earlier {
+    (more, fewer) = (plan.growth_bits.ceil_div(earlier), plan.growth_bits.ceil_div(later))
+    prove (more - 1) * earlier < plan.growth_bits <= fewer * later
+    mul_monotonic(8 * later, 9 * earlier, fewer)
+    prove 8 * (more - 1) < 9 * fewer
+  }
+}
+
 // What some terms add up to, and the precision that they took. A term that vanishes takes none.
 pub data Subtotal { sum: Fixed, evaluated: Int = 0, bits_spent: Int = 0 }
 

@@ -11,7 +11,7 @@ import ./fixed { Fixed }
 import ./grain { one }
 import ./lanes { Constant, Lanes, Total, digit_bits, row }
 import ./pi
-import ./plan { Plan, Subtotal, precision_falls, split }
+import ./plan { Plan, Subtotal, precision_falls, precision_falls_slowly, split }
 import ./roots
 import ./wave { Wave, Waves, WeightBits }
 
@@ -156,12 +156,19 @@ pub fn sum(first: Int, last: Int, waves: Waves, plan: Plan, constants: Constants
   total
 }
 
-// All of a window's terms are worked out to the bits of its first. So it has enough terms to fill a
-// few batches, unless that would take in one with under half of those bits.
+// All of a window's terms are worked out to the bits of its first. That may be twice a later one's
+// early on, where lanes would otherwise be idle, but the bulk of the terms get little extra.
+spec fn can_share_bits(plan: Plan, first: Int, later: Int) -> Bool {
+  plan.allotted(first) <= 2 * plan.allotted(later)
+    and if first >= 768 { plan.allotted(first) <= plan.allotted(later) * 9 / 8 + 17 }
+}
+
+// A window has enough terms to fill a few batches, if they have at least half of its first's bits.
 fn window_end(start: Int, plan: Plan) -> Int {
   require 1 <= start <= max_term
-  claim every k in start..=result { plan.allotted(start) <= 2 * plan.allotted(k) } by {
+  claim every k in start..=result { can_share_bits(plan, start, k) } by {
     precision_falls(plan, k, result)
+    precision_falls_slowly(plan, start, k)
   }
 
   claim result >= start
@@ -185,7 +192,7 @@ fn Term.new(k: Int, take wave: Wave) -> Term {
 }
 
 fn Constants.sum_window(self, first: Int, last: Int, waves: Waves, plan: Plan) -> Subtotal {
-  proved require plan.allotted(first) <= 2 * plan.allotted(last)
+  proved require can_share_bits(plan, first, last)
   claim before Window.values(window, batch) { window.suits(batch, plan) }
 
   // Terms with as many cosines go side by side, so that few lanes are idle.
