@@ -89,7 +89,10 @@ in their own bounds the operands are. How narrow those bounds are is only tested
 - A long term adds its allotted bits to the tally. Its own products and its k/C are asked for that
   many, or up to 19 more, and any root that it takes up to 27 more. If its e^x is at least 1, its e^-x
   is asked for at most 23 more. That those operations keep near the bits that they're asked for is
-  only tested. The bits of its cosines and of the constants that the terms share aren't covered.
+  only tested.
+- Each long cosine is asked for the allotted bits of a term that has it, or up to 19 more. That it's
+  worked out to about those is only tested. The bits of the constants that the terms share aren't
+  covered.
 - A window of short terms adds the allotted bits of its terms to the tally. Their values have at
   least that many binary places, and at most 112 more than the window's first term is allotted.
   None is worked out to more than twice its own allotted bits plus 200. In a window that starts at

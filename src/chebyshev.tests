@@ -37,6 +37,13 @@ test "so does each multiple of an angle, as the places fall" {
   }
 }
 
+test "a multiple that's needed to fewer places is only worked out to those" {
+  first = Need { angle: Angle { numerator: 1, denominator: 97 }, places: 3000 }
+  later = Need { angle: Angle { numerator: each(2, 3, 30, 48), denominator: 97 }, places: 500 }
+  value = cosines([later, first]).get(later.angle) else panic("it's missing")
+  expect value.to_fixed().places <= later.places + 200
+}
+
 test "a long cosine of π/5 is half the golden ratio" {
   value = cos(Angle { numerator: 1, denominator: 5 }, 20_000).to_fixed()
   golden = value.scaled(1)

@@ -53,8 +53,23 @@ fn Family.owns(self, angle: Angle) -> Bool { @has_own_cosines and angle.denomina
 
 pub type Cosines = Map<Angle, Long>
 
+// One of these terms has the angle, and is allotted that many bits, apart from the spare ones.
+spec fn asks_for(terms: [Term], need: Need) -> Bool {
+  any term in terms {
+    term.wave.angles.has(need.angle) and 0 <= need.places - term.bits <= 19
+  }
+}
+
 // Returns the cosines that several families may need.
 pub fn shared_cosines(families: [Family]) -> Cosines {
+  claim before work_out_cosines(groups) {
+    every needs in groups {
+      every need in needs {
+        any family in families { asks_for(family.terms, need) }
+      }
+    }
+  }
+
   var by_denominator = Map<Int, List<Need>>()
   for family in families {
     for term in family.terms {
@@ -66,8 +81,13 @@ pub fn shared_cosines(families: [Family]) -> Cosines {
     }
   }
 
+  work_out_cosines(by_denominator.values())
+}
+
+// Each group's angles have one denominator.
+fn work_out_cosines(groups: [List<Need>]) -> Cosines {
   var all = Cosines()
-  for found in take parallel.map(by_denominator.values(), needs => chebyshev.cosines(needs)) {
+  for found in take parallel.map(groups, needs => chebyshev.cosines(needs)) {
     for angle, value in take found { all[angle] = value }
   }
 
@@ -111,6 +131,10 @@ fn Family.add_to(
   shared: Cosines,
   plan: Plan,
 ) {
+  claim before chebyshev.cosines(needs) {
+    every need in needs { asks_for(@terms, need) }
+  }
+
   own = chebyshev.cosines(@terms.filter_map(term => {
     Need {
       angle: try term.wave.angles.first_where(angle => @owns(angle)),

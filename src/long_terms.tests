@@ -64,3 +64,21 @@ fn lone_term(n: Number, k: Last, guard_bits: LongGuardBits) -> Subtotal {
 test "no factor in a term's own work has more than twice its bits plus 200" {
   expect lone_term(each(2, 20_000_000), each(1, 2, 3, 12, 128), each(1550, 2500)).evaluated == 1
 }
+
+// Each step of a square root rounds up to whole limbs, which adds up to five at any length.
+test "a shared cosine has the places of the first term with its denominator, and a few limbs" (
+  n: Number,
+  last: Last,
+  guard_bits: LongGuardBits,
+) {
+  (plan, waves) = (Plan.new(n, divisor_of(n), guard_bits), Waves.up_to(n, last))
+  var most_bits = Map<Int, Int>()
+  for k in reverse 1..last + 1 {
+    wave = waves.get(k) else continue
+    for angle in wave.angles { most_bits[angle.denominator] = plan.term_bits(k) }
+  }
+
+  for angle, value in shared_cosines(families(last, waves, plan)) {
+    expect most_bits.get(angle.denominator) is some(bits) and value.to_fixed().places <= bits + 384
+  }
+}
