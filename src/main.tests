@@ -107,3 +107,17 @@ test "a divisor is refused just when it breaks the rule that the refusal states"
     }
   })
 }
+
+test "with --quiet, --mod prints only the remainders, one on each line" with scenarios {
+  with_tool(() => {
+    expect run_command("200 --quiet --mod 7") == CommandResult { stdout: "4\n" }
+    expect run_command("1000 -q -m 1000 -m 13 -m 1 -m 13 -m 100000000000000000000")
+      == CommandResult { stdout: "991\n2\n0\n2\n32622473692149727991\n" }
+    expect run_command("0 --mod 2 --quiet") == CommandResult { stdout: "1\n" }
+    expect run_command("200 --quiet") == CommandResult { stdout: "3972999029388\n" }
+    expect run_command("1000000 --quiet --mod 1000000007 --guard-bits 0")
+      == CommandResult { stdout: "419139981\n" }
+    expect run_command("--help").stdout
+      .contains("print only the count, or with --mod only the remainders, one on each line\n")
+  })
+}

@@ -17,6 +17,9 @@ expect_count 100000000 '11132 1760517045 9836637702'
 expect_count 1000000000 '35219 1604535084 3685688339'
 expect_count 1000000000000 '1113996 6129000962 6867626906'
 
+expect_equal 'p(10^12) mod 10^10' "$("$PROGRAM" 1000000000000 --quiet --mod 10000000000)" 6867626906
+expect_equal 'p(10^13) mod 10^10' "$("$PROGRAM" 10000000000000 --quiet --mod 10000000000)" 4630811575
+
 # These whole reports are the ones that the program printed before it was tuned. It had the big
 # library's products, and other methods for the constants, the cosines and the digits.
 expect_report() {
