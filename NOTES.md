@@ -9,7 +9,8 @@
 5. Later terms are computed with fewer bits. No term is worked out to fewer bits than it's allotted,
    or to more than twice those plus 200, for any number and guard bits. A constant, root or cosine
    that several terms share may have what the most precise of them needs.
-6. The remainders are those of the count that I'm shown.
+6. The remainders are those of the count that I'm shown. One that's printed with `--quiet` is that
+   of the exact count, and is the one that the full report gives.
 
 ## Other rules
 - The "selected remainders" are of two kinds, and the report has both: the count's remainders by
@@ -27,6 +28,5 @@
 - `--guard-bits` can be from 0 to 65,535. A divisor can have up to 5,000 digits.
 - No term that's evaluated gets fewer than 16 bits.
 - A row's "bits each" are those allotted to its first and last terms, even if those vanish.
-- `--quiet` prints no remainders, even with `--mod`.
 - If the digits don't read back with the count's remainders, the command panics and prints nothing.
 - The output is the same on any number of cores.

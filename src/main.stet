@@ -55,10 +55,13 @@ fn print_count(options: Options) {
   claim before Console.print(output) {
     any partitions.count(n, _) returned count {
       n == options.number
-        and if options.quiet {
+        and if not options.quiet {
+          report.shows(output, n, count, options.selected_divisors())
+        } else if options.divisors.is_empty() {
           numeral.agrees(output, count.value.value(), [])
         } else {
-          report.shows(output, n, count, options.selected_divisors())
+          output
+            == report.bare_lines(count.value.value(), options.divisors.map(given => given.divisor))
         }
     }
   }

@@ -121,3 +121,21 @@ test "with --quiet, --mod prints only the remainders, one on each line" with sce
       .contains("print only the count, or with --mod only the remainders, one on each line\n")
   })
 }
+
+type Modest = Int where 0 <= it <= 100_000
+type Modulus = u64 where it > 0
+type Moduli = List<Modulus> where 1 <= it.size <= 5
+
+test "a quiet run gives the same remainders as the full report" (n: Modest, moduli: Moduli)
+    with scenarios {
+  arguments = "{n} {moduli.map(modulus => "-m {modulus}").join(" ")}"
+  with_tool(() => {
+    var remainders = ""
+    for line in run_command(arguments).stdout.lines() {
+      if line.words().list() is [_, "mod", _, "=", remainder] { remainders.add("{remainder}\n") }
+    }
+
+    expect remainders.count("\n") == moduli.size
+    expect run_command("{arguments} --quiet") == CommandResult { stdout: remainders }
+  })
+}

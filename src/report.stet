@@ -34,6 +34,14 @@ spec fn remainder_lines(n: Int, value: Int, divisors: [Divisor]) -> [u8] {
     + "\n"
 }
 
+// Just the remainders, one on each line, with no line break after the last.
+pub spec fn bare_lines(value: Int, divisors: [Divisor]) -> [u8] {
+  divisor = divisors.last() else return []
+  digits = signed_decimal(value % max(divisor.value(), 1))
+  if divisors.size == 1 { return digits }
+  bare_lines(value, divisors[..divisors.size - 1]) + "\n" + digits
+}
+
 proof fn same_lines(n: Int, a: Int, b: Int, divisors: [Divisor]) {
   require every divisor in divisors {
     divisor.value() > 0 and a % divisor.value() == b % divisor.value()
