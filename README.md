@@ -37,7 +37,11 @@ constant, root or cosine that several terms share has what the most precise of t
 
     tmp/partitions 100000000 --quiet             # only the count, which has 11,132 digits
     tmp/partitions 1000000 --mod 13 --mod 1000   # other remainders
+    tmp/partitions 200 --quiet --mod 7           # only the remainder, 4
     tmp/partitions 200 --guard-bits 0            # start too low, and watch the precision rise
+
+With `--quiet` and at least one `--mod`, it prints only the remainders: one bare number on each line,
+for each `--mod` in the order given, repeats included.
 
 The number can be from 0 to 2^63 - 1, as far as time and memory allow. A bad command line exits with
 2, and a refused request for memory with 102. The time and memory grow about as fast as the count's
@@ -100,15 +104,17 @@ in their own bounds the operands are. How narrow those bounds are is only tested
 - That each term is in just one family or window, and adding up their tallies, is only tested.
 
 **What's printed**
-- The report starts with digits that passed the check below against the accepted count. `--quiet`
-  prints only such digits. The remainders that follow are exactly those of the printed digits, and
-  of the accepted count. That their divisors are the ones that you selected is only tested.
+- The report starts with digits that passed the check below against the accepted count. The
+  remainders that follow are exactly those of the printed digits, and of the accepted count. That
+  their divisors are the ones that you selected is only tested.
+- `--quiet` alone prints only such digits. With `--mod`, it prints exactly the accepted count's
+  remainder by each divisor that was read from the command line, in order.
 
 ## What's checked on every run
 - Up to 1,000, the count equals the one from Euler's recurrence.
 - The tail bound is below 1/4, the bounds leave at least one integer, and the count is positive.
 - An attempt with 96 or more guard bits leaves one integer. So there are at most six attempts.
-- The digits are read back before they're printed. They have no leading 0, and have the count's
+- The count's digits are read back before they're printed. They have no leading 0, and have the count's
   remainder by a 64-bit prime and by each divisor. That check is proved to mean what it says. Wrong
   digits could only pass if they were off by a multiple of all of those.
 - Each step of Newton's method starts close enough for its error bound to apply. For a `Long`, the

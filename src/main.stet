@@ -27,7 +27,9 @@ data Options {
   number: Number,
   divisors: List<GivenDivisor>,  // print the remainder by M, in place of those by 5, 7 and 11
   guard_bits: u16?,              // round terms to this many binary places at the first attempt
-  quiet: Bool,                   // print only the count
+
+  // print only the count, or with --mod only the remainders, one on each line in the order given
+  quiet: Bool,
 }
 
 Options is cli.Cli {
@@ -69,9 +71,11 @@ fn print_count(options: Options) {
   count = partitions.count(options.number, options.guard_bits.map(bits => Size(bits)))
   if count.value.sign() <= 0 { panic("every number has a partition") }
 
-  if options.quiet {
+  if not options.quiet {
+    Console.print(report.text(options.number, count, options.selected_divisors()))
+  } else if options.divisors.is_empty() {
     Console.print(decimal.text(count.value.magnitude))
   } else {
-    Console.print(report.text(options.number, count, options.selected_divisors()))
+    Console.print(report.bare_remainders(count.value.magnitude, options.selected_divisors()))
   }
 }

@@ -117,8 +117,9 @@ test "with --quiet, --mod prints only the remainders, one on each line" with sce
     expect run_command("200 --quiet") == CommandResult { stdout: "3972999029388\n" }
     expect run_command("1000000 --quiet --mod 1000000007 --guard-bits 0")
       == CommandResult { stdout: "419139981\n" }
-    expect run_command("--help").stdout
-      .contains("print only the count, or with --mod only the remainders, one on each line\n")
+    expect run_command("--help").stdout.contains(
+      "print only the count, or with --mod only the remainders, one on each line in the order given"
+    )
   })
 }
 

@@ -87,6 +87,18 @@ fn remainders_text(n: Int, value: Nat, divisors: [Divisor]) -> Text {
   out
 }
 
+pub fn bare_remainders(value: Nat, divisors: [Divisor]) -> Text {
+  claim result == bare_lines(value.value(), divisors)
+
+  var out = ""
+  for at, divisor in divisors {
+    if at > 0 { out.add("\n") }
+    out.add(numeral.remainder(value, divisor).decimal())
+  }
+
+  out
+}
+
 fn precision_text(count: Count) -> Text {
   evaluation = count.evaluation else return "The series wasn't needed, so no precision was spent."
   var out = stretch_table(evaluation.accepted, count.value) + "\n"
