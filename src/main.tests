@@ -90,6 +90,12 @@ test "a divisor that's 0 or too long is refused with the whole rule" with scenar
   })
 }
 
+test "a huge number's bad command line is refused with no warning" with scenarios {
+  with_tool(() => {
+    expect run_command("1000000000000000000 --quiet --mod 0") == divisor_refusal
+  })
+}
+
 test "a divisor is refused just when it breaks the rule that the refusal states" (seed: u32)
     with scenarios {
   var rng = random.new(seed), digits = ""

@@ -1,0 +1,38 @@
+#!/bin/sh
+# Starts the built program, $PROGRAM, on numbers that are too large to finish, and stops it again.
+set -eu
+
+# Runs it until it writes to standard error, or for so many tenths of a second. It has to be at work
+# still, with nothing printed.
+start_and_stop() {
+  tenths=$1
+  shift
+  : > errors
+  "$PROGRAM" "$@" > output 2> errors &
+  pid=$!
+  while [ ! -s errors ] && [ "$tenths" -gt 0 ]; do
+    sleep 0.1
+    tenths=$((tenths - 1))
+  done
+
+  sleep 0.2
+  kill "$pid" || true
+  status=0
+  wait "$pid" 2> /dev/null || status=$?
+  [ "$status" = 143 ] && [ ! -s output ] || { echo "$*: it didn't carry on ($status)"; exit 1; }
+}
+
+expect_warning() {
+  gigabytes=$1
+  shift
+  start_and_stop 100 "$@"
+  echo "partitions: this may take minutes or longer, and about $gigabytes GB of memory" > expected
+  cmp -s expected errors || { echo "$*: expected $(cat expected), but got: $(cat errors)"; exit 1; }
+}
+
+expect_warning 20 1000000000000000000
+expect_warning 2 10000000000000001 --quiet
+expect_warning 60 9223372036854775807 --quiet --mod 7
+
+start_and_stop 10 10000000000000000
+[ ! -s errors ] || { echo "10^16 got a warning: $(cat errors)"; exit 1; }
