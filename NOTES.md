@@ -26,6 +26,8 @@
 - After an attempt with g guard bits leaves several integers, the next has 2g + 4. If g was 96 or
   more, only a bug could have caused that, so the command panics rather than going on forever.
 - `--guard-bits` can be from 0 to 65,535. A divisor can have up to 5,000 digits.
+- A number above 10^16 gets one warning on standard error, even with `--quiet`, once the command line
+  is accepted and before the work starts. The work goes on, even if the warning can't be written.
 - No term that's evaluated gets fewer than 16 bits.
 - A row's "bits each" are those allotted to its first and last terms, even if those vanish.
 - If the digits don't read back with the count's remainders, the command panics and prints nothing.

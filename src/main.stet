@@ -1,5 +1,6 @@
 import big { Nat }
 import cli
+import io
 import ./decimal
 import ./numeral { Divisor }
 import ./partitions
@@ -66,6 +67,18 @@ fn print_count(options: Options) {
             == report.bare_lines(count.value.value(), options.divisors.map(given => given.divisor))
         }
     }
+  }
+
+  // Work on a number above 10^16 only starts after one warning, and other numbers get none. Its
+  // figure is 2 √(N / 10^16), rounded down.
+  spec gigabytes = (4 * options.number / 10_000_000_000_000_000).isqrt()
+  claim before partitions.count(n, _) {
+    io.print_error.calls.size == if n > 10_000_000_000_000_000 { 1 } else { 0 }
+  }
+
+  claim before io.print_error(line) {
+    partitions.count never called
+      and line == "partitions: this may take minutes or longer, and about {gigabytes} GB of memory"
   }
 
   count = partitions.count(options.number, options.guard_bits.map(bits => Size(bits)))
