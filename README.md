@@ -45,8 +45,12 @@ for each `--mod` in the order given, repeats included.
 
 The number can be from 0 to 2^63 - 1, as far as time and memory allow. A bad command line exits with
 2, and a refused request for memory with 102. The time and memory grow about as fast as the count's
-length, so at that rate the largest number would need some 60 GB. These times are on four cores with
-AVX-512. With only AVX2 they're about twice as long.
+length. For a number N above 10^16, it warns on standard error before it starts, and carries on:
+
+    partitions: this may take minutes or longer, and about 20 GB of memory
+
+The figure is 2 √(N / 10^16), rounded down, which is 60 for the largest number. These times are on
+four cores with AVX-512. With only AVX2 they're about twice as long.
 
 | Number | Digits | Time | Memory |
 |-|-:|-:|-:|
@@ -109,6 +113,8 @@ in their own bounds the operands are. How narrow those bounds are is only tested
   their divisors are the ones that you selected is only tested.
 - `--quiet` alone prints only such digits. With `--mod`, it prints exactly the accepted count's
   remainder by each divisor that was read from the command line, in order.
+- Work on a number above 10^16 starts only after one warning, which has the words and the figure
+  above. No other number gets one. The figure itself is an estimate, from smaller runs.
 
 ## What's checked on every run
 - Up to 1,000, the count equals the one from Euler's recurrence.

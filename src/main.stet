@@ -81,6 +81,8 @@ fn print_count(options: Options) {
       and line == "partitions: this may take minutes or longer, and about {gigabytes} GB of memory"
   }
 
+  if warning(options.number) is some(line) { io.print_error(line) }
+
   count = partitions.count(options.number, options.guard_bits.map(bits => Size(bits)))
   if count.value.sign() <= 0 { panic("every number has a partition") }
 
@@ -91,4 +93,14 @@ fn print_count(options: Options) {
   } else {
     Console.print(report.bare_remainders(count.value.magnitude, options.selected_divisors()))
   }
+}
+
+// This number needs about 2 GB of memory, which grows as the square root of the number.
+const largest_unwarned = 10_000_000_000_000_000
+
+fn warning(n: Number) -> Text? {
+  if n <= largest_unwarned { return none }
+
+  gigabytes = (n / (largest_unwarned / 4)).isqrt()
+  "partitions: this may take minutes or longer, and about {gigabytes} GB of memory"
 }

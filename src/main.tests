@@ -146,3 +146,16 @@ test "a quiet run gives the same remainders as the full report" (n: Modest, modu
     expect run_command("{arguments} --quiet") == CommandResult { stdout: remainders }
   })
 }
+
+fn warning_of(gigabytes: Int) -> Text {
+  "partitions: this may take minutes or longer, and about {gigabytes} GB of memory"
+}
+
+test warning {
+  0                         => none
+  10_000_000_000_000_000    => none
+  10_000_000_000_000_001    => warning_of(2)
+  999_999_999_999_999_999   => warning_of(19)
+  1_000_000_000_000_000_000 => warning_of(20)
+  Int.max_value()           => warning_of(60)
+}
