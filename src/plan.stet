@@ -46,8 +46,6 @@ pub proof fn precision_falls_slowly(plan: Plan, earlier: Int, later: Int) {
 
   if 8 * later <= 9 * earlier {
     (more, fewer) = (plan.growth_bits.ceil_div(earlier), plan.growth_bits.ceil_div(later))
-    prove (more - 1) * earlier < plan.growth_bits <= fewer * later
-    mul_monotonic(8 * later, 9 * earlier, fewer)
     prove 8 * (more - 1) < 9 * fewer
   }
 }
