@@ -11,6 +11,9 @@
    that several terms share may have what the most precise of them needs.
 6. The remainders are those of the count that I'm shown. One that's printed with `--quiet` is that
    of the exact count, and is the one that the full report gives.
+7. A table has one row for each number in its range, in order, and no others.
+8. Each row gives just what a run on that number alone gives.
+9. The closing lines are true of the whole range, and are the same with `--summary` as without.
 
 ## Other rules
 - The "selected remainders" are of two kinds, and the report has both: the count's remainders by
@@ -28,7 +31,13 @@
 - `--guard-bits` can be from 0 to 65,535. A divisor can have up to 5,000 digits.
 - A number above 10^16 gets one warning on standard error, even with `--quiet`, once the command line
   is accepted and before the work starts. The work goes on, even if the warning can't be written.
+  A table gets the warning of the largest number that has a row, which needn't be LAST, before its
+  header.
+- A table's rows come out as the work goes on, and its memory doesn't grow with their number. A table
+  of huge numbers needs about what its largest needs alone.
+- A table is no slower than its numbers run one by one, and 0 to 10,000 is several times as fast.
 - No term that's evaluated gets fewer than 16 bits.
 - A row's "bits each" are those allotted to its first and last terms, even if those vanish.
-- If the digits don't read back with the count's remainders, the command panics and prints nothing.
+- If the digits don't read back with the count's remainders, the command panics and prints nothing
+  more.
 - The output is the same on any number of cores.
