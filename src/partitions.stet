@@ -24,6 +24,14 @@ pub data Evaluation { terms: Int, tail_bound: Fixed, rejected: List<Attempt>, ac
 // `evaluation` is none if the series wasn't needed.
 pub data Count { value: Integer, evaluation: Evaluation?, is_recounted: Bool }
 
+fn Attempt.bits_spent(self) -> Int { @stretches.sum(stretch => stretch.subtotal.bits_spent) }
+
+// The precision that was spent over all the attempts.
+pub fn Count.bits_spent(self) -> Int {
+  evaluation = @evaluation else return 0
+  evaluation.rejected.sum(Attempt.bits_spent) + evaluation.accepted.bits_spent()
+}
+
 // Returns p(n). Without `first_guard_bits`, it starts with a precision that should be enough.
 pub fn count(n: Int, first_guard_bits: Size? = none) -> Count {
   require n >= 0

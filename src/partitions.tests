@@ -21,6 +21,12 @@ test "0 and 1 have one partition each" {
     == Count { value: Integer.from_int(1), evaluation: none, is_recounted: true }
 }
 
+test "the precision spent covers every attempt, and is 0 without the series" {
+  expect count(200).bits_spent() == 367
+  expect count(200, 0).bits_spent() == 1022
+  expect count(each(0, 1)).bits_spent() == 0
+}
+
 test "too few bits are raised until one integer is left" (n: Medium, guard_bits: FewBits) {
   (value, evaluation) = evaluate(n, guard_bits)
   expect value == direct_counts[n]

@@ -111,9 +111,8 @@ fn precision_text(count: Count) -> Text {
 
   out.add("{rounding_text(evaluation.accepted)}, which leaves one integer.\n")
 
-  spent = evaluation.rejected.sum(bits_spent) + bits_spent(evaluation.accepted)
   attempts = (evaluation.rejected.size + 1).with_noun("attempt")
-  out.add("Precision spent: {spent.with_noun("bit")}, in {attempts}.")
+  out.add("Precision spent: {count.bits_spent().with_noun("bit")}, in {attempts}.")
   out
 }
 
@@ -137,10 +136,6 @@ fn stretch_table(attempt: Attempt, value: Integer) -> Text {
 fn rounding_text(attempt: Attempt) -> Text {
   rounding = attempt.sum.error_bound()
   "With {attempt.guard_bits.with_noun("guard bit")}, rounding is {below(rounding)}"
-}
-
-fn bits_spent(attempt: Attempt) -> Int {
-  attempt.stretches.sum(stretch => stretch.subtotal.bits_spent)
 }
 
 fn below(x: Fixed) -> Text { "under 2^{x.magnitude()}" }
