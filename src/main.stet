@@ -4,9 +4,12 @@ import io
 import ./decimal
 import ./numeral { Divisor }
 import ./partitions
+import ./range { Range }
 import ./report
+import ./tabulation { Form, Table }
 
 type Number = Int where it >= 0, "can't be negative"
+type Step = Int where it >= 1, "must be 1 or more"
 
 // A divisor on the command line. A Nat's own refusal would invite 0, and leave out the limit.
 data GivenDivisor { divisor: Divisor }
@@ -31,13 +34,22 @@ data Options {
 
   // print only the count, or with --mod only the remainders, one on each line in the order given
   quiet: Bool,
+
+  // print a table of the numbers from N up to LAST; with --quiet, only its rows, each with the
+  // number and its count, or with --mod its remainders
+  last: Number?,
+  step: Step?,  // with --to, tabulate only N, N + S, N + 2S and so on
 }
+  where (last else number) >= number, "--to can't be below N",
+    step is none or last is not none, "--step needs --to"
 
 Options is cli.Cli {
   number as "N",
   divisors as "-m --mod M",
   guard_bits as "-g --guard-bits BITS",
-  quiet as "-q --quiet"
+  quiet as "-q --quiet",
+  last as "--to LAST",
+  step as "--step S"
 }
 
 const ramanujan_divisors: List<Divisor> = [Nat.from_u64(5), Nat.from_u64(7), Nat.from_u64(11)]
@@ -46,10 +58,36 @@ fn Options.selected_divisors(self) -> List<Divisor> {
   if @divisors.is_empty() { ramanujan_divisors } else { @divisors.map(given => given.divisor) }
 }
 
+fn Options.first_guard_bits(self) -> Size? { @guard_bits.map(bits => Size(bits)) }
+
+fn Options.form(self) -> Form {
+  if not @quiet { :full } else if @divisors.is_empty() { :counts } else { :remainders }
+}
+
 fn main() -> u8 {
   options = cli.read<Options>("partitions") catch e { return cli.report(e) }
-  print_count(options)
+  if options.last is some(last) {
+    print_table(options, last) catch e { return report_lost_output(e) }
+  } else {
+    print_count(options)
+  }
+
   0
+}
+
+// These are the codes that the runtime exits with if a single count can't be printed.
+fn report_lost_output(error: io.Error) -> u8 {
+  if error.reason is :closed { 141 } else { io.report(101, "partitions: {error}") }
+}
+
+fn print_table(options: Options, last: Number) fails io.Error {
+  range = Range { first: options.number, last, step: options.step else 1 }
+  Table {
+    range,
+    guard_bits: options.first_guard_bits(),
+    divisors: options.selected_divisors(),
+    form: options.form(),
+  }.print()
 }
 
 fn print_count(options: Options) {
@@ -83,7 +121,7 @@ fn print_count(options: Options) {
 
   if warning(options.number) is some(line) { io.print_error(line) }
 
-  count = partitions.count(options.number, options.guard_bits.map(bits => Size(bits)))
+  count = partitions.count(options.number, options.first_guard_bits())
   if count.value.sign() <= 0 { panic("every number has a partition") }
 
   if not options.quiet {

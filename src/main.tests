@@ -159,3 +159,83 @@ test warning {
   1_000_000_000_000_000_000 => warning_of(20)
   Int.max_value()           => warning_of(60)
 }
+
+// A run that succeeds and prints this, with a tab in place of each "|".
+fn table_of(text: Str) -> CommandResult { CommandResult { stdout: text.replace("|", "\t") + "\n" } }
+
+test "a table has a header, and a row for each number in its range" with scenarios {
+  with_tool(() => {
+    expect run_command("4 --to 15 --step 5 --mod 5 --mod 3") == table_of("""
+      n|digits|bits|mod 5|mod 3|p(n)
+      4|1|346|0|2|5
+      9|2|349|0|0|30
+      14|3|363|0|0|135
+      """)
+  })
+}
+
+test "a table's divisors are 5, 7 and 11, and 0 and 1 take no bits" with scenarios {
+  with_tool(() => {
+    expect run_command("0 --to 6") == table_of("""
+      n|digits|bits|mod 5|mod 7|mod 11|p(n)
+      0|1|0|1|1|1|1
+      1|1|0|1|1|1|1
+      2|1|278|2|2|2|2
+      3|1|292|3|3|3|3
+      4|1|346|0|5|5|5
+      5|1|346|2|0|7|7
+      6|2|344|1|4|0|11
+      """)
+  })
+}
+
+test "every row starts with the given guard bits, and a divisor can be repeated" with scenarios {
+  with_tool(() => {
+    expect run_command("200 --to 1200 --step 500 --guard-bits 0 --mod 1000 --mod 1 --mod 1000")
+      == table_of("""
+        n|digits|bits|mod 1000|mod 1|mod 1000|p(n)
+        200|13|1022|388|0|388|3972999029388
+        700|26|1748|659|0|659|60378285202834474611028659
+        1200|35|1863|657|0|657|46240102378152881298913555099661657
+        """)
+  })
+}
+
+test "a quiet table has only rows, with the count or with its remainders" with scenarios {
+  with_tool(() => {
+    expect run_command("999 --to 1002 --quiet") == table_of("""
+      999|23127843459154899464880444632250
+      1000|24061467864032622473692149727991
+      1001|25032297938763929621013218349796
+      1002|26041797385576000582369625213281
+      """)
+    expect run_command("1000004 --to 100000000 --step 33000000 -q -m 5 -m 1000000007")
+      == table_of("""
+        1000004|0|231507862
+        34000004|0|351491422
+        67000004|0|156133094
+        """)
+    expect run_command("100 --to 100 -q") == table_of("100|190569292")
+  })
+}
+
+table BadTable   | arguments: Str                        | message: Str {
+  backward       | "10 --to 9"                           | "--to can't be below N"
+  negative_last  | "0 --to -1"                           | "--to: can't be negative"
+  malformed_last | "0 --to 1e3"                          | "--to has to be an integer"
+  too_large_last | "0 --to 9223372036854775808"          | "--to is out of range"
+  zero_step      | "0 --to 5 --step 0"                   | "--step: must be 1 or more"
+  negative_step  | "5 --to 5 --step -1"                  | "--step: must be 1 or more"
+  malformed_step | "0 --to 5 --step 1.5"                 | "--step has to be an integer"
+  too_large_step | "0 --to 5 --step 9223372036854775808" | "--step is out of range"
+  lone_step      | "5 --step 1"                          | "--step needs --to"
+}
+
+test "a bad table is refused, with its option's name" with scenarios {
+  with_tool(() => {
+    for refusal in BadTable.all {
+      expect run_command(refusal.arguments)
+        == CommandResult { exit_code: 2, stderr: "partitions: {refusal.message} (see --help)\n" }
+    }
+  })
+}
