@@ -39,9 +39,15 @@ data Options {
   // number and its count, or with --mod its remainders
   last: Number?,
   step: Step?,  // with --to, tabulate only N, N + S, N + 2S and so on
+
+  // with --to, print only the closing lines: how many of the counts each divisor divides, where it
+  // first fails, and the precision spent
+  summary: Bool,
 }
   where (last else number) >= number, "--to can't be below N",
-    step is none or last is not none, "--step needs --to"
+    step is none or last is not none, "--step needs --to",
+    not summary or last is not none, "--summary needs --to",
+    not (summary and quiet), "--summary can't be used with --quiet"
 
 Options is cli.Cli {
   number as "N",
@@ -61,6 +67,7 @@ fn Options.selected_divisors(self) -> List<Divisor> {
 fn Options.first_guard_bits(self) -> Size? { @guard_bits.map(bits => Size(bits)) }
 
 fn Options.form(self) -> Form {
+  if @summary { return :summary }
   if not @quiet { :full } else if @divisors.is_empty() { :counts } else { :remainders }
 }
 

@@ -163,13 +163,17 @@ test warning {
 // A run that succeeds and prints this, with a tab in place of each "|".
 fn table_of(text: Str) -> CommandResult { CommandResult { stdout: text.replace("|", "\t") + "\n" } }
 
-test "a table has a header, and a row for each number in its range" with scenarios {
+test "a table has a header, a row for each number in its range, and closing lines" with scenarios {
   with_tool(() => {
     expect run_command("4 --to 15 --step 5 --mod 5 --mod 3") == table_of("""
       n|digits|bits|mod 5|mod 3|p(n)
       4|1|346|0|2|5
       9|2|349|0|0|30
       14|3|363|0|0|135
+
+      5 divides 3 of 3.
+      3 divides 2 of 3, and first fails at p(4).
+      Precision spent: 1,058 bits.
       """)
   })
 }
@@ -185,6 +189,11 @@ test "a table's divisors are 5, 7 and 11, and 0 and 1 take no bits" with scenari
       4|1|346|0|5|5|5
       5|1|346|2|0|7|7
       6|2|344|1|4|0|11
+
+      5 divides 1 of 7, and first fails at p(0).
+      7 divides 1 of 7, and first fails at p(0).
+      11 divides 1 of 7, and first fails at p(0).
+      Precision spent: 1,606 bits.
       """)
   })
 }
@@ -197,6 +206,11 @@ test "every row starts with the given guard bits, and a divisor can be repeated"
         200|13|1022|388|0|388|3972999029388
         700|26|1748|659|0|659|60378285202834474611028659
         1200|35|1863|657|0|657|46240102378152881298913555099661657
+
+        1000 divides 0 of 3, and first fails at p(200).
+        1 divides 3 of 3.
+        1000 divides 0 of 3, and first fails at p(200).
+        Precision spent: 4,633 bits.
         """)
   })
 }
@@ -219,6 +233,37 @@ test "a quiet table has only rows, with the count or with its remainders" with s
   })
 }
 
+test "a summary has only the closing lines, with commas in the tallies" with scenarios {
+  set_time_limit(120s)
+  with_tool(() => {
+    expect run_command("19 --to 11000 --step 10 --summary --mod 5 --mod 35 --mod 2") == table_of("""
+      5 divides 1,099 of 1,099.
+      35 divides 316 of 1,099, and first fails at p(29).
+      2 divides 571 of 1,099, and first fails at p(29).
+      Precision spent: 1,406,114 bits.
+      """)
+  })
+}
+
+test "a range of one number is still a table" with scenarios {
+  with_tool(() => {
+    expect run_command("5 --to 9223372036854775807 --step 9223372036854775807 --summary")
+      == table_of("""
+        5 divides 0 of 1, and first fails at p(5).
+        7 divides 1 of 1.
+        11 divides 0 of 1, and first fails at p(5).
+        Precision spent: 346 bits.
+        """)
+    expect run_command("0 --to 0 --mod 1000") == table_of("""
+      n|digits|bits|mod 1000|p(n)
+      0|1|0|1|1
+
+      1000 divides 0 of 1, and first fails at p(0).
+      Precision spent: 0 bits.
+      """)
+  })
+}
+
 table BadTable   | arguments: Str                        | message: Str {
   backward       | "10 --to 9"                           | "--to can't be below N"
   negative_last  | "0 --to -1"                           | "--to: can't be negative"
@@ -229,6 +274,8 @@ table BadTable   | arguments: Str                        | message: Str {
   malformed_step | "0 --to 5 --step 1.5"                 | "--step has to be an integer"
   too_large_step | "0 --to 5 --step 9223372036854775808" | "--step is out of range"
   lone_step      | "5 --step 1"                          | "--step needs --to"
+  lone_summary   | "5 --summary"                         | "--summary needs --to"
+  quiet_summary  | "0 --to 5 --summary -q"               | "--summary can't be used with --quiet"
 }
 
 test "a bad table is refused, with its option's name" with scenarios {

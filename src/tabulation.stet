@@ -5,9 +5,11 @@ import ./decimal
 import ./numeral { Divisor }
 import ./partitions
 import ./range { Range }
+import ./summary { Summary }
 
-// A `full` table has a header. The others have only rows, with the count or with its remainders.
-pub type Form = full | counts | remainders
+// A `full` table has a header, rows and closing lines. `counts` and `remainders` have only shorter
+// rows, and a `summary` has only the closing lines.
+pub type Form = full | counts | remainders | summary
 
 pub data Table { range: Range, guard_bits: Size?, divisors: List<Divisor>, form: Form }
 
@@ -15,7 +17,18 @@ pub data Table { range: Range, guard_bits: Size?, divisors: List<Divisor>, form:
 pub fn Table.print(self) fails io.Error {
   if @form is :full { io.write_stdout(header(@divisors)) }
 
-  for index in 0..=@range.last_index() { io.write_stdout(@row(@range.at(index))) }
+  var summary = Summary(@divisors)
+  for index in 0..=@range.last_index() {
+    row = @row(@range.at(index))
+    if row.line is some(line) { io.write_stdout(line) }
+    summary.add(row.number, row.remainders, row.bits_spent)
+  }
+
+  match @form {
+    :full => io.write_stdout("\n{summary.text()}")
+    :summary => io.write_stdout(summary.text())
+    :counts | :remainders => {}
+  }
 }
 
 fn header(divisors: [Divisor]) -> Text {
@@ -24,20 +37,27 @@ fn header(divisors: [Divisor]) -> Text {
   out + "\tp(n)\n"
 }
 
-fn Table.row(self, n: Int) -> Text {
+// What one number adds to the closing lines, and its own line if the form has one.
+data Row { number: Int, remainders: List<Nat>, bits_spent: Int, line: Text? }
+
+fn Table.row(self, n: Int) -> Row {
   count = partitions.count(n, @guard_bits)
   if count.value.sign() <= 0 { panic("every number has a partition") }
 
   value = count.value.magnitude
   remainders = @divisors.map(divisor => numeral.remainder(value, divisor))
-  match @form {
+  bits_spent = count.bits_spent()
+  line: Text? = match @form {
     :full => {
       digits = decimal.text(value, @divisors)
-      "{n}\t{digits.size}\t{count.bits_spent()}{fields(remainders)}\t{digits}\n"
+      "{n}\t{digits.size}\t{bits_spent}{fields(remainders)}\t{digits}\n"
     }
     :counts => "{n}\t{decimal.text(value)}\n"
     :remainders => "{n}{fields(remainders)}\n"
+    :summary => none
   }
+
+  Row { number: n, remainders, bits_spent, line }
 }
 
 fn fields(numbers: [Nat]) -> Text {
