@@ -89,6 +89,8 @@ fn report_lost_output(error: io.Error) -> u8 {
 
 fn print_table(options: Options, last: Number) fails io.Error {
   range = Range { first: options.number, last, step: options.step else 1 }
+  if warning(range.largest()) is some(line) { io.print_error(line) }
+
   Table {
     range,
     guard_bits: options.first_guard_bits(),

@@ -264,21 +264,22 @@ test "a range of one number is still a table" with scenarios {
   })
 }
 
-table BadTable   | arguments: Str                        | message: Str {
-  backward       | "10 --to 9"                           | "--to can't be below N"
-  negative_last  | "0 --to -1"                           | "--to: can't be negative"
-  malformed_last | "0 --to 1e3"                          | "--to has to be an integer"
-  too_large_last | "0 --to 9223372036854775808"          | "--to is out of range"
-  zero_step      | "0 --to 5 --step 0"                   | "--step: must be 1 or more"
-  negative_step  | "5 --to 5 --step -1"                  | "--step: must be 1 or more"
-  malformed_step | "0 --to 5 --step 1.5"                 | "--step has to be an integer"
-  too_large_step | "0 --to 5 --step 9223372036854775808" | "--step is out of range"
-  lone_step      | "5 --step 1"                          | "--step needs --to"
-  lone_summary   | "5 --summary"                         | "--summary needs --to"
-  quiet_summary  | "0 --to 5 --summary -q"               | "--summary can't be used with --quiet"
+table BadTable   | arguments: Str                             | message: Str {
+  backward       | "10 --to 9"                                | "--to can't be below N"
+  negative_last  | "0 --to -1"                                | "--to: can't be negative"
+  malformed_last | "0 --to 1e3"                               | "--to has to be an integer"
+  too_large_last | "0 --to 9223372036854775808"               | "--to is out of range"
+  zero_step      | "0 --to 5 --step 0"                        | "--step: must be 1 or more"
+  negative_step  | "5 --to 5 --step -1"                       | "--step: must be 1 or more"
+  malformed_step | "0 --to 5 --step 1.5"                      | "--step has to be an integer"
+  too_large_step | "0 --to 5 --step 9223372036854775808"      | "--step is out of range"
+  lone_step      | "5 --step 1"                               | "--step needs --to"
+  lone_summary   | "5 --summary"                              | "--summary needs --to"
+  quiet_summary  | "0 --to 5 --summary -q"                    | "--summary can't be used with --quiet"
+  huge_backward  | "20000000000000001 --to 20000000000000000" | "--to can't be below N"
 }
 
-test "a bad table is refused, with its option's name" with scenarios {
+test "a bad table is refused, with its option's name and no warning" with scenarios {
   with_tool(() => {
     for refusal in BadTable.all {
       expect run_command(refusal.arguments)
