@@ -84,7 +84,10 @@ fn main() -> u8 {
 
 // These are the codes that the runtime exits with if a single count can't be printed.
 fn report_lost_output(error: io.Error) -> u8 {
-  if error.reason is :closed { 141 } else { io.report(101, "partitions: {error}") }
+  if error.reason is :closed { return 141 }
+
+  io.print_error("partitions: {error.unquoted()}")
+  101
 }
 
 fn print_table(options: Options, last: Number) fails io.Error {
