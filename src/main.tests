@@ -287,3 +287,65 @@ test "a bad table is refused, with its option's name and no warning" with scenar
     }
   })
 }
+
+// What a run on one number reports.
+data Report { number: Int, count: Text, digits: Text, bits: Int, remainders: List<Text> }
+
+fn run_alone(number: Int, options: Str) -> Report {
+  var found = Report { number, count: "", digits: "", bits: 0, remainders: [] }
+  for line in run_command("{number} {options}").stdout.lines() {
+    match line.replace(",", "").words().list() {
+      [_, "=", count] => found.count = count
+      ["It", "has", digits, _] => found.digits = digits
+      [_, "mod", _, "=", remainder] => found.remainders.push(remainder)
+      ["Precision", "spent:", bits, ..] => found.bits = bits.to_int() else panic("not a number")
+      else => {}
+    }
+  }
+
+  found
+}
+
+fn closing_lines(reports: [Report], moduli: [Int]) -> Text {
+  var lines = List<Text>()
+  for at, modulus in moduli {
+    failures = reports.filter(each => each.remainders[at] != "0")
+    end = if failures.first() is some(first) {
+      ", and first fails at p({first.number})"
+    } else {
+      ""
+    }
+
+    lines.push("{modulus} divides {reports.size - failures.size} of {reports.size}{end}.")
+  }
+
+  lines.push("Precision spent: {reports.sum(each => each.bits).with_commas()} bits.")
+  lines.join("\n")
+}
+
+test "each form of table gives what its numbers give one by one" (seed: u32) with scenarios {
+  set_time_limit(120s)
+  var rng = random.new(seed)
+  first = sim.one_of([0, 0, 4, 985, 999_985]) + 5 * rng.below(3)
+  step = sim.one_of([1, 2, 5, 35])
+  last = first + rng.below(step * sim.one_of([1, 3, 3, 6, 6, 45]))
+  moduli = List.filled_by(1 + rng.below(4), _ => sim.one_of([1, 2, 5, 7, 1_000_000_007]))
+  guard_bits = sim.one_of(["", "-g 0", "-g 5", "-g 200"])
+  options = "{guard_bits} {moduli.map(modulus => "-m {modulus}").join(" ")}"
+  range = "{first} --to {last} --step {step}"
+
+  with_tool(() => {
+    var reports = List<Report>()
+    for n in first..=last by step { reports.push(run_alone(n, options)) }
+
+    header = "n|digits|bits|{moduli.map(modulus => "mod {modulus}").join("|")}|p(n)"
+    rows = reports.map(r => "{r.number}|{r.digits}|{r.bits}|{r.remainders.join("|")}|{r.count}")
+    closing = closing_lines(reports, moduli)
+    expect run_command("{range} {options}") == table_of("{header}\n{rows.join("\n")}\n\n{closing}")
+    expect run_command("{range} {options} --summary") == table_of(closing)
+    expect run_command("{range} {options} --quiet")
+      == table_of(reports.map(r => "{r.number}|{r.remainders.join("|")}").join("\n"))
+    expect run_command("{range} {guard_bits} --quiet")
+      == table_of(reports.map(r => "{r.number}|{r.count}").join("\n"))
+  })
+}
