@@ -1,6 +1,7 @@
 // Prints a table of counts, a row at a time.
 import big { Nat }
 import io
+import parallel
 import ./decimal
 import ./numeral { Divisor }
 import ./partitions
@@ -17,11 +18,13 @@ pub data Table { range: Range, guard_bits: Size?, divisors: List<Divisor>, form:
 pub fn Table.print(self) fails io.Error {
   if @form is :full { io.write_stdout(header(@divisors)) }
 
-  var summary = Summary(@divisors)
-  for index in 0..=@range.last_index() {
-    row = @row(@range.at(index))
-    if row.line is some(line) { io.write_stdout(line) }
-    summary.add(row.number, row.remainders, row.bits_spent)
+  var summary = Summary(@divisors), done = 0
+  while done <= @range.last_index() {
+    for row in @batch(done) {
+      if row.line is some(line) { io.write_stdout(line) }
+      summary.add(row.number, row.remainders, row.bits_spent)
+      done += 1
+    }
   }
 
   match @form {
@@ -35,6 +38,22 @@ fn header(divisors: [Divisor]) -> Text {
   var out = "n\tdigits\tbits"
   for divisor in divisors { out.add("\tmod {divisor.decimal()}") }
   out + "\tp(n)\n"
+}
+
+// Numbers up to here take too little time to share out their own terms well, so the cores take a
+// row each. A larger one is worked on alone, so that it doesn't hold up earlier rows or share
+// memory.
+const largest_batched = 1_000_000
+const max_batch_size = 32
+
+fn batch_size(range: Range, start: Int) -> Int {
+  size = min(range.last_index() - start, max_batch_size - 1) + 1
+  if range.at(start + (size - 1)) <= largest_batched { size } else { 1 }
+}
+
+// Works out the row at this index, and perhaps some of the next.
+fn Table.batch(self, start: Int) -> List<Row> {
+  parallel.filled_by(batch_size(@range, start), i => @row(@range.at(start + i)))
 }
 
 // What one number adds to the closing lines, and its own line if the form has one.
