@@ -90,7 +90,33 @@ fn report_lost_output(error: io.Error) -> u8 {
   101
 }
 
+spec fn Options.asks_for(self, asked: Table, last: Int) -> Bool {
+  asked.range.first == @number
+    and asked.range.last == last
+    and asked.range.step == (@step else 1)
+    and asked.guard_bits == @first_guard_bits()
+    and asked.divisors == @selected_divisors()
+    and match asked.form {
+      :full => not @quiet and not @summary
+      :counts => @quiet and @divisors.is_empty()
+      :remainders => @quiet and not @divisors.is_empty()
+      :summary => @summary
+    }
+}
+
 fn print_table(options: Options, last: Number) fails io.Error {
+  // It prints the table that was asked for.
+  claim Table.print.calls.size == 1 and succeeds == (Table.print never failed)
+  claim before Table.print(printed) { options.asks_for(printed, last) }
+
+  // The table gets the warning of its largest number, first.
+  spec largest = last - (last - options.number) % (options.step else 1)
+  claim before Table.print(_) {
+    io.print_error.calls.size == if largest > 10_000_000_000_000_000 { 1 } else { 0 }
+  }
+
+  claim before io.print_error(line) { Table.print never called and warning(largest) == line }
+
   range = Range { first: options.number, last, step: options.step else 1 }
   if warning(range.largest()) is some(line) { io.print_error(line) }
 

@@ -2,19 +2,76 @@
 import big { Nat }
 import ./numeral { Divisor }
 
+// A row, as the claims see it.
+pub spec data Entry { number: Int, count: Int, bits_spent: Int }
+
+spec fn Entry.is_multiple_of(self, divisor: Divisor) -> Bool {
+  @count % max(divisor.value(), 1) == 0
+}
+
+pub spec fn closing_lines(entries: [Entry], divisors: [Divisor]) -> [u8] {
+  divisor_lines(entries, divisors)
+    + "Precision spent: "
+    + decimal_with_commas(entries.sum(entry => entry.bits_spent))
+    + " bits.\n"
+}
+
+spec fn divisor_lines(entries: [Entry], divisors: [Divisor]) -> [u8] {
+  divisor = divisors.last() else return []
+  divisor_lines(entries, divisors[..divisors.size - 1]) + divisor_line(entries, divisor)
+}
+
+spec fn divisor_line(entries: [Entry], divisor: Divisor) -> [u8] {
+  start = signed_decimal(divisor.value())
+    + " divides "
+    + decimal_with_commas(entries.count(entry => entry.is_multiple_of(divisor)))
+    + " of "
+    + decimal_with_commas(entries.size)
+  failure =
+    entries.first_where(entry => not entry.is_multiple_of(divisor)) else return start + ".\n"
+  start + ", and first fails at p(" + signed_decimal(failure.number) + ").\n"
+}
+
+pub spec fn are_remainders(remainders: [Nat], count: Int, divisors: [Divisor]) -> Bool {
+  remainders.size == divisors.size
+    and every at, divisor in divisors { remainders[at].value() == count % max(divisor.value(), 1) }
+}
+
 // How many of the counts a divisor divides, and the first number whose count it doesn't.
 data Tally { divisor: Divisor, multiples: Int = 0, first_failure: Int? = none }
 
-pub type Summary { tallies: List<Tally>, rows: Int = 0, bits_spent: Int = 0 }
+spec fn Tally.is_true_of(self, entries: [Entry]) -> Bool {
+  @multiples == entries.count(entry => entry.is_multiple_of(@divisor))
+    and match entries.first_where(entry => not entry.is_multiple_of(@divisor)) {
+      some(failure) => @first_failure is some(n) and n == failure.number
+      none => @first_failure is none
+    }
+}
+
+pub type Summary {
+  tallies: List<Tally>,
+  rows: Int = 0,
+  bits_spent: Int = 0,
+  pub readonly entries: ProofOnly<List<Entry>> = proof_only([]),
+}
+  claim @rows == @entries.size and @bits_spent == @entries.sum(entry => entry.bits_spent)
+  claim every tally in @tallies { tally.is_true_of(@entries) }
+
+pub spec fn Summary.divisors(self) -> [Divisor] { @tallies.map(tally => tally.divisor) }
 
 pub fn Summary.new(divisors: [Divisor]) -> Summary {
+  claim result.divisors() == divisors and result.entries.is_empty()
+
   Summary { tallies: divisors.map(divisor => Tally { divisor }) }
 }
 
 // Adds the row for n, whose count has these remainders by the divisors.
-pub fn Summary.add(edit self, n: Int, remainders: [Nat], bits_spent: Int) {
-  require remainders.size == @tallies.size
+pub fn Summary.add(edit self, n: Int, remainders: [Nat], bits_spent: Int, entry: ProofOnly<Entry>) {
+  proved require entry.number == n and entry.bits_spent == bits_spent
+  proved require are_remainders(remainders, entry.count, @divisors())
+  claim @entries == old @entries + [entry] and @divisors() == old @divisors()
 
+  @entries = proof_only(@entries + [entry])
   @rows += 1
   @bits_spent += bits_spent
   for at, edit tally in @tallies {
@@ -27,8 +84,15 @@ pub fn Summary.add(edit self, n: Int, remainders: [Nat], bits_spent: Int) {
 }
 
 pub fn Summary.text(self) -> Text {
+  claim result == closing_lines(@entries, @divisors())
+
   var out = ""
-  for tally in @tallies { out.add(tally.line(@rows)) }
+  for at, tally in @tallies {
+    invariant out == divisor_lines(@entries, @divisors()[..at])
+
+    out.add(tally.line(@rows))
+  }
+
   out + "Precision spent: {@bits_spent.with_commas()} bits.\n"
 }
 

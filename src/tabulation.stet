@@ -3,10 +3,10 @@ import big { Nat }
 import io
 import parallel
 import ./decimal
-import ./numeral { Divisor }
+import ./numeral { Divisor, number_of }
 import ./partitions
 import ./range { Range }
-import ./summary { Summary }
+import ./summary { Entry, Summary, are_remainders, closing_lines }
 
 // A `full` table has a header, rows and closing lines. `counts` and `remainders` have only shorter
 // rows, and a `summary` has only the closing lines.
@@ -14,19 +14,125 @@ pub type Form = full | counts | remainders | summary
 
 pub data Table { range: Range, guard_bits: Size?, divisors: List<Divisor>, form: Form }
 
+// A table is written in pieces: its header, each row, and its closing lines.
+spec fn Table.pieces(self) -> Int {
+  match @form {
+    :full => @range.size() + 2
+    :counts | :remainders => @range.size()
+    :summary => 1
+  }
+}
+
+spec fn Table.is_piece(self, text: [u8], at: Int) -> Bool {
+  match @form {
+    :full if at == 0 => text == "n\tdigits\tbits".bytes + headings(@divisors) + "\tp(n)\n"
+    :full if at <= @range.size() => @is_row(text, @range.number(at - 1))
+    :full => @is_closing(text, "\n")
+    :counts | :remainders => @is_row(text, @range.number(at))
+    :summary => @is_closing(text, "")
+  }
+}
+
+spec fn headings(divisors: [Divisor]) -> [u8] {
+  divisor = divisors.last() else return []
+  headings(divisors[..divisors.size - 1]) + "\tmod " + signed_decimal(divisor.value())
+}
+
+// The entry has what a run on n alone would find.
+spec fn Table.is_entry(self, entry: Entry, n: Int) -> Bool {
+  0 <= n <= Int.max_value()
+    and entry.number == n
+    and entry.count == partitions.count(n, @guard_bits).value.value()
+    and entry.bits_spent == partitions.count(n, @guard_bits).bits_spent()
+}
+
+spec fn Table.is_row(self, text: [u8], n: Int) -> Bool {
+  any entry: Entry { @is_entry(entry, n) and @shows(text, entry) }
+}
+
+spec fn Table.shows(self, text: [u8], entry: Entry) -> Bool {
+  number = signed_decimal(entry.number)
+  remainders = remainder_fields(entry.count, @divisors)
+  match @form {
+    :full => any digits: Text {
+      numeral.agrees(digits, entry.count, @divisors)
+        and text
+          == number
+            + "\t"
+            + signed_decimal(digits.size)
+            + "\t"
+            + signed_decimal(entry.bits_spent)
+            + remainders
+            + "\t"
+            + digits
+            + "\n"
+    }
+    :counts => any digits: Text {
+      numeral.agrees(digits, entry.count, []) and text == number + "\t" + digits + "\n"
+    }
+    :remainders => text == number + remainders + "\n"
+    :summary => false
+  }
+}
+
+spec fn remainder_fields(count: Int, divisors: [Divisor]) -> [u8] {
+  divisor = divisors.last() else return []
+  remainder_fields(count, divisors[..divisors.size - 1])
+    + "\t"
+    + signed_decimal(count % max(divisor.value(), 1))
+}
+
+// An `any` over a plain list would leave out the longest ranges.
+spec data Rows { entries: List<Entry> }
+
+spec fn Table.is_closing(self, text: [u8], gap: [u8]) -> Bool {
+  any rows: Rows {
+    rows.entries.size == @range.size()
+      and @are_entries(rows.entries)
+      and text == gap + closing_lines(rows.entries, @divisors)
+  }
+}
+
+spec fn Table.are_entries(self, entries: [Entry]) -> Bool {
+  every at, entry in entries { @is_entry(entry, @range.number(at)) }
+}
+
 // Nothing is buffered, so the rows so far stand if the command is stopped.
 pub fn Table.print(self) fails io.Error {
+  // However far it gets, it has written the table's first pieces, in order, and nothing else.
+  claim before io.write_stdout(text) {
+    io.write_stdout.calls.size < @pieces()
+      and @is_piece(text, io.write_stdout.calls.size)
+      and io.write_stdout never failed
+  }
+
+  // It only stops short, or fails, if a write fails.
+  claim succeeds == (io.write_stdout never failed)
+  claim if succeeds { io.write_stdout.calls.size == @pieces() }
+
   if @form is :full { io.write_stdout(header(@divisors)) }
 
   var summary = Summary(@divisors), done = 0
+  spec before_rows = io.write_stdout.calls.size
   while done <= @range.last_index() {
-    for row in @batch(done) {
+    invariant 0 <= done <= @range.size() and summary.entries.size == done
+    invariant @are_entries(summary.entries) and summary.divisors() == @divisors
+    invariant io.write_stdout.calls.size == before_rows + if @form is :summary { 0 } else { done }
+
+    spec start = done
+    for at, row in @batch(done) {
+      invariant done == start + at and summary.entries.size == done
+      invariant @are_entries(summary.entries) and summary.divisors() == @divisors
+      invariant io.write_stdout.calls.size == before_rows + if @form is :summary { 0 } else { done }
+
       if row.line is some(line) { io.write_stdout(line) }
-      summary.add(row.number, row.remainders, row.bits_spent)
+      summary.add(row.number, row.remainders, row.bits_spent, row.entry)
       done += 1
     }
   }
 
+  spec rows = Rows { entries: summary.entries }
+  prove rows.entries.size == @range.size() and @are_entries(rows.entries)
   match @form {
     :full => io.write_stdout("\n{summary.text()}")
     :summary => io.write_stdout(summary.text())
@@ -35,6 +141,8 @@ pub fn Table.print(self) fails io.Error {
 }
 
 fn header(divisors: [Divisor]) -> Text {
+  claim result == "n\tdigits\tbits".bytes + headings(divisors) + "\tp(n)\n"
+
   var out = "n\tdigits\tbits"
   for divisor in divisors { out.add("\tmod {divisor.decimal()}") }
   out + "\tp(n)\n"
@@ -53,19 +161,40 @@ fn batch_size(range: Range, start: Int) -> Int {
 
 // Works out the row at this index, and perhaps some of the next.
 fn Table.batch(self, start: Int) -> List<Row> {
+  require 0 <= start <= @range.last_index()
+  claim 1 <= result.size <= @range.size() - start
+  claim every at, row in result { @suits(row, @range.number(start + at)) }
+
   parallel.filled_by(batch_size(@range, start), i => @row(@range.at(start + i)))
 }
 
 // What one number adds to the closing lines, and its own line if the form has one.
-data Row { number: Int, remainders: List<Nat>, bits_spent: Int, line: Text? }
+data Row {
+  number: Int,
+  remainders: List<Nat>,
+  bits_spent: Int,
+  line: Text?,
+  entry: ProofOnly<Entry>,
+}
+
+spec fn Table.suits(self, row: Row, n: Int) -> Bool {
+  @is_entry(row.entry, n)
+    and row.number == n
+    and row.bits_spent == row.entry.bits_spent
+    and are_remainders(row.remainders, row.entry.count, @divisors)
+    and if row.line is some(line) { @shows(line, row.entry) } else { @form is :summary }
+}
 
 fn Table.row(self, n: Int) -> Row {
+  claim @suits(result, n)
+
   count = partitions.count(n, @guard_bits)
   if count.value.sign() <= 0 { panic("every number has a partition") }
 
   value = count.value.magnitude
   remainders = @divisors.map(divisor => numeral.remainder(value, divisor))
   bits_spent = count.bits_spent()
+  proof same_fields(remainders, value.value(), @divisors)
   line: Text? = match @form {
     :full => {
       digits = decimal.text(value, @divisors)
@@ -76,11 +205,32 @@ fn Table.row(self, n: Int) -> Row {
     :summary => none
   }
 
-  Row { number: n, remainders, bits_spent, line }
+  Row {
+    number: n,
+    remainders,
+    bits_spent,
+    line,
+    entry: proof_only(Entry { number: n, count: value.value(), bits_spent }),
+  }
+}
+
+spec fn fields_of(numbers: [Nat]) -> [u8] {
+  number = numbers.last() else return []
+  fields_of(numbers[..numbers.size - 1]) + "\t" + signed_decimal(number.value())
 }
 
 fn fields(numbers: [Nat]) -> Text {
+  claim result == fields_of(numbers)
+
   var out = ""
   for number in numbers { out.add("\t{number.decimal()}") }
   out
+}
+
+proof fn same_fields(remainders: [Nat], count: Int, divisors: [Divisor]) {
+  require are_remainders(remainders, count, divisors)
+  claim fields_of(remainders) == remainder_fields(count, divisors)
+
+  last = divisors.size - 1
+  if last >= 0 { same_fields(remainders[..last], count, divisors[..last]) }
 }
