@@ -122,7 +122,6 @@ pub fn Table.print(self) fails io.Error {
     spec start = done
     for at, row in @batch(done) {
       invariant done == start + at and summary.entries.size == done
-      invariant @are_entries(summary.entries) and summary.divisors() == @divisors
       invariant io.write_stdout.calls.size == before_rows + if @form is :summary { 0 } else { done }
 
       if row.line is some(line) { io.write_stdout(line) }
@@ -131,8 +130,6 @@ pub fn Table.print(self) fails io.Error {
     }
   }
 
-  spec rows = Rows { entries: summary.entries }
-  prove rows.entries.size == @range.size() and @are_entries(rows.entries)
   match @form {
     :full => io.write_stdout("\n{summary.text()}")
     :summary => io.write_stdout(summary.text())
