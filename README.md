@@ -61,6 +61,43 @@ four cores with AVX-512. With only AVX2 they're about twice as long.
 | 10^14 | 11,140,072 | 2.7 s | 210 MB |
 | 10^15 | 35,228,031 | 20 s | 620 MB |
 
+## Tables
+`N --to LAST` makes a table of N, N + 1 and so on up to LAST. With `--step S`, it has N, N + S,
+N + 2S and so on, for as long as those are at most LAST. LAST can be from N to 2^63 - 1, and S from 1
+to 2^63 - 1.
+
+    tmp/partitions 4 --to 15 --step 5 --mod 5 --mod 3
+
+prints this, with one tab between fields:
+
+    n   digits  bits  mod 5  mod 3  p(n)
+    4   1       346   0      2      5
+    9   2       349   0      0      30
+    14  3       363   0      0      135
+
+    5 divides 3 of 3.
+    3 divides 2 of 3, and first fails at p(4).
+    Precision spent: 1,058 bits.
+
+Each divisor has a column and a closing line, in the order given. They're 5, 7 and 11 unless `--mod`
+selects others. "bits" is the precision spent by a run on that number alone, over all its attempts,
+and the last line has the total. `--guard-bits` sets every row's first attempt.
+
+    tmp/partitions 0 --to 100 --quiet                        # only rows: the number and its count
+    tmp/partitions 0 --to 100 --quiet --mod 5 --mod 7        # the number and its remainders
+    tmp/partitions 4 --to 10000 --step 5 --mod 5 --summary   # only the closing lines
+
+`--step` and `--summary` need `--to`, and `--summary` can't be used with `--quiet`. If the largest
+number that has a row is above 10^16, the table gets that number's warning, once, before it starts.
+
+Rows come out as the work goes on, and memory doesn't grow with their number. Numbers up to 10^6 are
+shared among the cores in batches of 32, so 0 to 10,000 takes about a second. Larger ones are worked
+on one at a time.
+
+A congruence that fails is an answer, and exits with 0. If the command has to stop partway, the rows
+so far stand, and there are no closing lines. It exits with 141 if its reader has gone, as after
+`| head`, and with 101 if its output can't be written.
+
 ## What's proved
 The proofs are about calls that return. They cover the arithmetic that the terms are made from, and
 what happens to their sum. That the formulas built from that arithmetic are Rademacher's terms is
@@ -116,6 +153,19 @@ in their own bounds the operands are. How narrow those bounds are is only tested
 - Work on a number above 10^16 starts only after one warning, which has the words and the figure
   above. No other number gets one. The figure itself is an estimate, from smaller runs.
 
+**Tables**
+- A table has one row for each number in its range, in order, and no others. However far it gets,
+  it has written only the start of that table, and it writes nothing after a write that failed.
+- A row is made from the count that's accepted for that number alone, with the same guard bits. It has
+  that count's exact remainders and its tally of bits, and digits that passed the check below. That
+  the tally is the figure in a single run's report is only tested.
+- The closing lines have the true tallies, first failures and total of those counts, over the whole
+  range. They're the same with `--summary` as without, and are written after the last row.
+- A table starts after one warning if its largest number is above 10^16, and otherwise gets none.
+- The range and the form are those that were read from the command line. Reading and refusing the
+  options, passing on the divisors and guard bits, the exit codes and how soon a row comes out are
+  only tested. Time and memory were measured by hand.
+
 ## What's checked on every run
 - Up to 1,000, the count equals the one from Euler's recurrence.
 - The tail bound is below 1/4, the bounds leave at least one integer, and the count is positive.
@@ -128,7 +178,8 @@ in their own bounds the operands are. How narrow those bounds are is only tested
 - The lanes' numbers, factors and divisors are within their limits, each quotient's digit leaves a
   small remainder, and each series' argument is at most 1/2.
 
-If one of those failed, the command would panic and print no count.
+If one of those failed, the command would panic and print no count. A table would stop before that
+number's batch.
 
 Long products are done in floats. Before each one, the sizes of its factors' digits are put into a
 worst-case bound on the rounding. If that doesn't leave the digits exact, the `big` library
@@ -169,5 +220,6 @@ up the digits' sizes is only tested, and so is that ordinary numbers pass.
 | plan.stet, series.stet, tail.stet | The terms' precision, their sum, and the bound on those left out |
 | partitions.stet, recurrence.stet | Accepting a count or trying again, and direct counting |
 | decimal.stet, numeral.stet | Finding the digits, and reading them back |
-| report.stet, main.stet | The output and the command line |
+| range.stet, tabulation.stet, summary.stet | A table's numbers, its rows and its closing lines |
+| report.stet, main.stet | A single count's output, and the command line |
 | plain.tests | The plain version of the terms, which the fast ones are tested against |

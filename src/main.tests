@@ -288,6 +288,15 @@ test "a bad table is refused, with its option's name and no warning" with scenar
   })
 }
 
+test "the help explains the options for tables" with scenarios {
+  with_tool(() => {
+    help = run_command("--help").stdout.words().list().join(" ")
+    expect help.contains("--to LAST print a table of the numbers from N up to LAST")
+    expect help.contains("--step S with --to, tabulate only N, N + S, N + 2S and so on")
+    expect help.contains("--summary with --to, print only the closing lines")
+  })
+}
+
 // What a run on one number reports.
 data Report { number: Int, count: Text, digits: Text, bits: Int, remainders: List<Text> }
 
