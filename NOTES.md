@@ -1,5 +1,10 @@
 # Notes
 
+## Open question
+What should `--terms K` do when K terms are too few to settle the count, as in `200 --terms 5`? The
+ticket doesn't say, and no precision can make up for their tail. Rule 2 promises an answer, so the
+command tries them, and then goes on with its own number of terms. A refusal would need rule 2 changed.
+
 ## Rules that must always hold
 1. The count that I'm shown is the exact number of partitions.
 2. I'm shown a count only when the rounding and tail bounds together leave one possible integer.
@@ -14,6 +19,7 @@
 7. A table has one row for each number in its range, in order, and no others.
 8. Each row gives just what a run on that number alone gives.
 9. The closing lines are true of the whole range, and are the same with `--summary` as without.
+10. What the report says of the terms, the tail and the bits is true of the work that was done.
 
 ## Other rules
 - The "selected remainders" are of two kinds, and the report has both: the count's remainders by
@@ -25,9 +31,15 @@
   carried.
 - 0 and 1 each have one partition. The tail bound doesn't apply to them, so they skip the series,
   and the report says that no precision was spent.
-- The series takes the fewest terms that bring the tail bound below 1/4.
+- The series takes the fewest terms that bring the tail bound below 1/4, unless `--terms` gives their
+  number. Unless `--guard-bits` is given, the first attempt has 8 more guard bits than that number
+  has binary digits.
 - After an attempt with g guard bits leaves several integers, the next has 2g + 4. If g was 96 or
-  more, only a bug could have caused that, so the command panics rather than going on forever.
+  more and the tail bound is below 1/4, only a bug could have caused that, so the command panics
+  rather than going on forever.
+- The terms that were asked for are too few if their tail bound is 1 or more, or if it's 1/4 or more
+  and 96 or more guard bits still leave several integers. The command then starts again as it would
+  without `--terms`. The precision spent includes the attempts that were given up.
 - `--guard-bits` can be from 0 to 65,535. A divisor can have up to 5,000 digits.
 - A number above 10^16 gets one warning on standard error, even with `--quiet`, once the command line
   is accepted and before the work starts. The work goes on, even if the warning can't be written.
