@@ -21,6 +21,9 @@ pub const max_bits = 1500
 // No series needs more terms than this, which keeps the angles within what `lanes.ratio` allows.
 const max_term = 600_000_000
 
+// 1 + k/C is below 2 to this power. It's largest for the millionth term of p(2).
+const max_factor_bits = 19
+
 // What the short terms share. C is `doublings` times ln 2, plus `leftover`.
 pub type Constants {
   doublings: Int,
@@ -37,8 +40,8 @@ pub type Constants {
 pub fn Constants.new(divisor: Integer, bits: Size) -> Constants {
   require bits <= max_bits
 
-  // This allows for the largest weight and k/C. Multiples of these constants have up to 35 bits
-  // more.
+  // The extra 10 + 16 bits cover a window's 6 for the largest weight, and its max_factor_bits for
+  // k/C. Multiples of these constants have up to 35 bits more.
   longest = Method.new(bits + 10, 16)
   size = longest.size + 2
   working = digit_bits * size + 64
@@ -117,8 +120,8 @@ spec fn Method.places(self) -> Int { digit_bits * (@size - 1) }
 // 4. So each is within E = 2 · 4^cos_halvings (N + 4) ρ, and (N + 4) ρ is below 8 (size + 4)². A
 // term has at most ten cosines, and its other factor is at most 3F, so it's within 64 F E.
 fn Method.new(bits: Size, factor_bits: Int) -> Method {
-  require bits <= max_bits + 10, 0 <= factor_bits <= 16
-  claim bits <= result.places() <= bits + 104
+  require bits <= max_bits + 10, 0 <= factor_bits <= max_factor_bits
+  claim bits <= result.places() <= bits + factor_bits + 87
 
   cos_halvings = max((bits / 4).isqrt() - 2, 2)
   spare = 12 + factor_bits + 2 * cos_halvings + 2 * (bits / 16 + 8).bit_width()
@@ -212,7 +215,7 @@ const most_spare_bits = 112
 
 fn Constants.sum_terms(self, terms: [Term], first: Int, last: Int, plan: Plan) -> Subtotal {
   require 1 <= first, every term in terms { first <= term.k <= last }
-  require plan.term_bits(first) <= max_bits, 0 < @doublings <= plan.growth_bits
+  require plan.term_bits(first) <= max_bits, 0 < @doublings < plan.growth_bits
   proved require plan.allotted(first) <= 2 * plan.allotted(last)
 
   // The tally is of the terms that were worked out, and each of those had the bits that it says.
@@ -238,9 +241,9 @@ fn Constants.sum_terms(self, terms: [Term], first: Int, last: Int, plan: Plan) -
   // This should make each term right to a quarter of a unit, before it's rounded down.
   bits = max(plan.term_bits(first), @doublings / first + plan.places + weight_bits + 2)
   factor_bits = (2 * last).ceil_div(@doublings).bit_width()
-  if factor_bits > 16 { panic("the series went on for far too long") }
+  if factor_bits > max_factor_bits { panic("the series went on for far too long") }
 
-  prove @doublings / first <= plan.growth_bits.ceil_div(first)
+  prove @doublings / first < plan.growth_bits.ceil_div(first)
   prove every term in terms {
     plan.allotted(last) <= plan.allotted(term.k) <= plan.allotted(first)
   } by {

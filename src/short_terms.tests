@@ -42,6 +42,16 @@ test "and the longest, and those of a huge number" {
   check_terms(1_000_000_000_000_000, 600_000, 600_050, 30)
 }
 
+// Here k/C is at its largest, and a term's two parts nearly cancel. The guard bits run through
+// a whole digit, so that some of them leave the method little to spare.
+test "and those near the millionth term of a tiny number" {
+  set_time_limit(120s)
+  for guard_bits in 20..20 + digit_bits { check_terms(2, 999_950, 1_000_000, guard_bits) }
+  for n in [2, 3, 37] {
+    for guard_bits in [0, max_bits - 10] { check_terms(n, 999_950, 1_000_000, guard_bits) }
+  }
+}
+
 // The sum's error mustn't rest on the method being good enough.
 test "a method that's too rough leaves bounds that are wide, but right" (small: u16, skip: u8) {
   n = 1 + Int(small)
