@@ -1,4 +1,5 @@
-// Decides when the series has settled on a count, and raises the precision until it has.
+// Decides when the series has settled on a count, and raises the precision until it has. If it was
+// asked for too few terms, it takes more.
 import big { Integer, power }
 import ./fixed { Candidates, Fixed }
 import ./recurrence
@@ -15,11 +16,24 @@ pub const largest_small_input = 1000
 // for the rounding to leave several integers. More bits wouldn't mend such a bug.
 const ample_guard_bits = 96
 
+// How many of the series' terms can be asked for.
+pub type Terms = Int where 1 <= it <= 1_000_000, "must be from 1 to 1,000,000"
+
 // One pass over the terms. The sum's error covers all of its rounding, but not the tail.
 pub data Attempt { guard_bits: Size, stretches: List<Stretch>, sum: Fixed }
 
-// How a count was reached. The rejected attempts left more than one possible integer.
-pub data Evaluation { terms: Int, tail_bound: Fixed, rejected: List<Attempt>, accepted: Attempt }
+// The attempts with a number of terms whose tail was too wide to leave one integer.
+pub data Shortfall { terms: Int, tail_bound: Fixed, rejected: List<Attempt> }
+
+// How a count was reached. The rejected attempts left more than one possible integer. A shortfall
+// came before them all.
+pub data Evaluation {
+  terms: Int,
+  tail_bound: Fixed,
+  rejected: List<Attempt>,
+  accepted: Attempt,
+  shortfall: Shortfall? = none,
+}
 
 // `evaluation` is none if the series wasn't needed.
 pub data Count { value: Integer, evaluation: Evaluation?, is_recounted: Bool }
@@ -29,11 +43,18 @@ fn Attempt.bits_spent(self) -> Int { @stretches.sum(stretch => stretch.subtotal.
 // The precision that was spent over all the attempts.
 pub fn Count.bits_spent(self) -> Int {
   evaluation = @evaluation else return 0
-  evaluation.rejected.sum(Attempt.bits_spent) + evaluation.accepted.bits_spent()
+  given_up = if evaluation.shortfall is some(short) {
+    short.rejected.sum(Attempt.bits_spent)
+  } else {
+    0
+  }
+
+  given_up + evaluation.rejected.sum(Attempt.bits_spent) + evaluation.accepted.bits_spent()
 }
 
-// Returns p(n). Without `first_guard_bits`, it starts with a precision that should be enough.
-pub fn count(n: Int, first_guard_bits: Size? = none) -> Count {
+// Returns p(n). Without `first_guard_bits` or `asked_terms`, it starts with a precision or a number
+// of terms that should be enough.
+pub fn count(n: Int, first_guard_bits: Size? = none, asked_terms: Terms? = none) -> Count {
   require n >= 0
   claim if n >= 2 {
     result.evaluation is some(evaluation) and settles(evaluation, n, result.value)
@@ -44,7 +65,7 @@ pub fn count(n: Int, first_guard_bits: Size? = none) -> Count {
 
   var value = Integer.from_int(1), evaluation: Evaluation? = none
   if n >= first_series_input {
-    (settled, reached_by) = evaluate(n, first_guard_bits)
+    (settled, reached_by) = evaluate(n, first_guard_bits, asked_terms)
     (value, evaluation) = (settled, reached_by)
   }
 
@@ -64,14 +85,34 @@ spec fn settles(evaluation: Evaluation, n: Int, value: Integer) -> Bool {
     and evaluation.accepted.sum.widened(evaluation.tail_bound).holds_only(value)
 }
 
-fn evaluate(n: Int, first_guard_bits: Size?) -> (Integer, Evaluation) {
+fn evaluate(n: Int, first_guard_bits: Size?, asked_terms: Terms? = none) -> (Integer, Evaluation) {
   require n >= first_series_input
   claim settles(result.1, n, result.0)
 
-  // The precision can't be raised forever.
+  // The precision can't be raised forever, with the terms that were asked for or with its own.
+  claim attempt.calls.size <= if asked_terms is none { 6 } else { 12 }
+
+  var shortfall: Shortfall? = none
+  if asked_terms is some(terms) {
+    match try_terms(n, terms, first_guard_bits) {
+      :settled(value, evaluation) => return (value, evaluation)
+      :too_few(tried) => shortfall = tried
+    }
+  }
+
+  :settled(value, evaluation) = try_terms(n, tail.terms_needed(n), first_guard_bits)
+    else panic("a tail below 1/4 is narrow enough")
+  (value, Evaluation { ..evaluation, shortfall })
+}
+
+type Outcome = settled(Integer, Evaluation) | too_few(Shortfall)
+
+// Raises the precision until this many terms leave one integer, or their tail is to blame.
+fn try_terms(n: Int, terms: Int, first_guard_bits: Size?) -> Outcome {
+  require n >= first_series_input
+  claim if result is :settled(value, evaluation) { settles(evaluation, n, value) }
   claim attempt.calls.size <= 6
 
-  terms = tail.terms_needed(n)
   tail_bound = tail.bound(n, terms)
 
   // Each term is off by a few units in its last place.
@@ -82,15 +123,26 @@ fn evaluate(n: Int, first_guard_bits: Size?) -> (Integer, Evaluation) {
 
     latest = attempt(n, terms, guard_bits)
     match candidates(latest.sum, tail_bound) {
-      :only(value) => return (value, Evaluation { terms, tail_bound, rejected, accepted: latest })
+      :only(value) =>
+        return :settled(value, Evaluation { terms, tail_bound, rejected, accepted: latest })
       :no_integer => panic("the error bounds leave no integer")
       :several => rejected.push(latest)
+    }
+
+    if is_tail_to_blame(tail_bound, guard_bits) {
+      return :too_few(Shortfall { terms, tail_bound, rejected })
     }
 
     if guard_bits >= ample_guard_bits { panic("more precision didn't narrow the bounds") }
 
     guard_bits = 2 * guard_bits + 4
   }
+}
+
+// A tail bound of 1 or more always leaves several integers. From 1/4 up to 1, it depends on where
+// the sum falls, so the precision is raised until the rounding is too small to matter.
+fn is_tail_to_blame(tail_bound: Fixed, guard_bits: Size) -> Bool {
+  tail_bound.magnitude() > if guard_bits < ample_guard_bits { 0 } else { -2 }
 }
 
 fn candidates(sum: Fixed, tail_bound: Fixed) -> Candidates {

@@ -59,6 +59,52 @@ test "however early the series stops, the true count is within the tail bound" (
   }
 }
 
+type FewTerms = Terms where it <= 60
+
+test "the terms that are asked for are used just when they can settle the count" (
+  n: Medium,
+  terms: FewTerms,
+  guard_bits: u8?,
+) {
+  first_guard_bits = guard_bits.map(bits => Size(bits))
+  (value, evaluation) = evaluate(n, first_guard_bits, terms)
+  expect value == direct_counts[n]
+
+  if attempt(n, terms, 300).sum.widened(tail.bound(n, terms)).candidates() is :only(_) {
+    expect evaluation.terms == terms and evaluation.shortfall is none
+  } else {
+    expect evaluation.shortfall is some(shortfall) and shortfall.terms == terms
+    expect Evaluation { ..evaluation, shortfall: none } == evaluate(n, first_guard_bits).1
+  }
+}
+
+fn guard_bits_given_up(n: Int, terms: Terms, first_guard_bits: Size?) -> List<Int> {
+  shortfall = evaluate(n, first_guard_bits, terms).1.shortfall else return []
+  shortfall.rejected.map(tried => Int(tried.guard_bits))
+}
+
+// The tail bounds after 5, 8 and 10 terms of p(200) are about 7, 0.94 and 0.6. After 8 terms of
+// p(205) it's just below 1, but the sum is too far from the count.
+test "the precision is only raised while it might make up for the tail" {
+  expect guard_bits_given_up(200, 5, none) == [11] and guard_bits_given_up(200, 5, 0) == [0]
+  expect guard_bits_given_up(200, each(8, 10), each(none, some(0))) == []
+  expect guard_bits_given_up(205, 8, none) == [12, 28, 60, 124]
+  expect guard_bits_given_up(205, 8, 0) == [0, 4, 12, 28, 60, 124]
+  expect guard_bits_given_up(205, 8, 96) == [96]
+}
+
+test "any number of terms gives a tiny number's count" {
+  set_time_limit(120s)
+  for n in 2..=40 {
+    for terms in 1..=24 { expect evaluate(n, none, terms).0 == direct_counts[n] }
+  }
+}
+
+test "asking for the usual number of terms changes nothing" (n: Medium, guard_bits: FewBits?) {
+  first_guard_bits = guard_bits.map(bits => Size(bits))
+  expect count(n, first_guard_bits, tail.terms_needed(n)) == count(n, first_guard_bits)
+}
+
 test "Ramanujan's congruences hold" (multiple: Multiple) {
   // 24n - 1 is a multiple of 5 · 7 · 11, and so is p(n).
   value = count(385 * multiple + 369).value
