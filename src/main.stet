@@ -3,7 +3,7 @@ import cli
 import io
 import ./decimal
 import ./numeral { Divisor }
-import ./partitions
+import ./partitions { Terms }
 import ./range { Range }
 import ./report
 import ./tabulation { Form, Table }
@@ -32,6 +32,10 @@ data Options {
   divisors: List<GivenDivisor>,  // print the remainder by M, in place of those by 5, 7 and 11
   guard_bits: u16?,              // round terms to this many binary places at the first attempt
 
+  // sum the series' first K terms, from 1 to 1,000,000, in place of the command's own choice; if
+  // they're too few to settle the count, it goes on with its own
+  terms: Terms?,
+
   // print only the count, or with --mod only the remainders, one on each line in the order given
   quiet: Bool,
 
@@ -53,6 +57,7 @@ Options is cli.Cli {
   number as "N",
   divisors as "-m --mod M",
   guard_bits as "-g --guard-bits BITS",
+  terms as "--terms K",
   quiet as "-q --quiet",
   last as "--to LAST",
   step as "--step S"
@@ -132,8 +137,10 @@ fn print_count(options: Options) {
   // What's printed shows the count that was accepted for this number.
   claim Console.print.calls.size == 1
   claim before Console.print(output) {
-    any partitions.count(n, _) returned count {
+    any partitions.count(n, guard_bits, terms) returned count {
       n == options.number
+        and guard_bits == options.first_guard_bits()
+        and terms == options.terms
         and if not options.quiet {
           report.shows(output, n, count, options.selected_divisors())
         } else if options.divisors.is_empty() {
@@ -148,7 +155,7 @@ fn print_count(options: Options) {
   // Work on a number above 10^16 only starts after one warning, and other numbers get none. Its
   // figure is 2 √(N / 10^16), rounded down.
   spec gigabytes = (4 * options.number / 10_000_000_000_000_000).isqrt()
-  claim before partitions.count(n, _) {
+  claim before partitions.count(n, _, _) {
     io.print_error.calls.size == if n > 10_000_000_000_000_000 { 1 } else { 0 }
   }
 
@@ -159,7 +166,7 @@ fn print_count(options: Options) {
 
   if warning(options.number) is some(line) { io.print_error(line) }
 
-  count = partitions.count(options.number, options.first_guard_bits())
+  count = partitions.count(options.number, options.first_guard_bits(), options.terms)
   if count.value.sign() <= 0 { panic("every number has a partition") }
 
   if not options.quiet {

@@ -147,6 +147,116 @@ test "a quiet run gives the same remainders as the full report" (n: Modest, modu
   })
 }
 
+test "--terms sets the report's rows, its tail and its precision" with scenarios {
+  with_tool(() => {
+    expect run_command("200 --terms 28") == run_command("200")
+    expect run_command("200 --terms 100").stdout.ends_with("""
+      p(200) mod 11 = 4
+
+      terms      evaluated  bits each  bits spent  remainder
+      1                  1         64          64  under 2^16
+      2 to 10            8   36 to 16         171  under 2^-6
+      11 to 100         43         16         688  under 2^-8
+
+      The tail after 100 terms is under 2^-2.
+      With 15 guard bits, rounding is under 2^-8, which leaves one integer.
+      Precision spent: 923 bits, in 1 attempt.
+
+      """)
+  })
+}
+
+test "fewer terms than usual are used if they leave one integer" with scenarios {
+  with_tool(() => {
+    expect run_command("200 --terms 10").stdout.ends_with("""
+      terms    evaluated  bits each  bits spent  remainder
+      1                1         61          61  under 2^16
+      2 to 10          8   33 to 16         157  under 2^-6
+
+      The tail after 10 terms is under 2^0.
+      With 12 guard bits, rounding is under 2^-7, which leaves one integer.
+      Precision spent: 218 bits, in 1 attempt.
+
+      """)
+  })
+}
+
+// The five terms take 60 + 32 + 23 + 18 + 16 = 149 bits, on top of the usual 367.
+test "with too few terms, the report says so, and still has the count" with scenarios {
+  with_tool(() => {
+    outcome = run_command("200 --terms 5")
+    expect outcome.exit_code == 0 and outcome.stderr == ""
+    expect outcome.stdout.starts_with("p(200) = 3972999029388\n")
+    expect outcome.stdout.ends_with("""
+      11 to 28          9         16         144  under 2^-7
+
+      With only 5 terms, as you asked, the tail is under 2^3.
+      With 11 guard bits, rounding is under 2^-7, which leaves several integers.
+      That tail is too wide to settle the count, so more terms were summed.
+
+      The tail after 28 terms is under 2^-2.
+      With 13 guard bits, rounding is under 2^-8, which leaves one integer.
+      Precision spent: 516 bits, in 2 attempts.
+
+      """)
+    expect run_command("205 --terms 8 -g 0").stdout.ends_with("3,842 bits, in 9 attempts.\n")
+  })
+}
+
+test "--terms works with the other options, and 0 and 1 still skip the series" with scenarios {
+  with_tool(() => {
+    expect run_command("1000000 --terms 5000 --quiet --mod 1000000007")
+      == CommandResult { stdout: "419139981\n" }
+    expect run_command("1000000 --terms 1 -q -m 1000000007")
+      == CommandResult { stdout: "419139981\n" }
+    expect run_command("200 --terms 28 -g 0") == run_command("200 -g 0")
+    expect run_command("0 --terms 1000000") == run_command("0")
+    expect run_command("1 --terms 50") == CommandResult {
+      stdout: """
+        p(1) = 1
+        It has 1 digit.
+        Direct counting by recurrence agrees.
+
+        p(1) mod 5 = 1
+        p(1) mod 7 = 1
+        p(1) mod 11 = 1
+
+        The series wasn't needed, so no precision was spent.
+
+        """,
+    }
+  })
+}
+
+const terms_rule = "--terms: must be from 1 to 1,000,000"
+
+table BadTerms | arguments: Str                    | message: Str {
+  missing      | "200 --terms"                     | "--terms needs a value after it: K"
+  zero         | "200 --terms 0"                   | terms_rule
+  negative     | "1 --terms -1"                    | terms_rule
+  too_many     | "200 --to 300 --terms 1000001"    | terms_rule
+  far_too_many | "200 --terms 9223372036854775808" | "--terms is out of range"
+  malformed    | "200 --terms 1.5"                 | "--terms has to be an integer"
+  huge_number  | "1000000000000000000 --terms 0"   | terms_rule
+}
+
+test "a bad number of terms is refused, with the option's name and no warning" with scenarios {
+  with_tool(() => {
+    for refusal in BadTerms.all {
+      expect run_command(refusal.arguments)
+        == CommandResult { exit_code: 2, stderr: "partitions: {refusal.message} (see --help)\n" }
+    }
+  })
+}
+
+test "the help explains --terms" with scenarios {
+  with_tool(() => {
+    help = run_command("--help").stdout.words().list().join(" ")
+    expect help.contains("--terms K sum the series' first K terms, from 1 to 1,000,000")
+    expect help.contains("if they're too few to settle the count, it goes on with its own")
+  })
+}
+
 fn warning_of(gigabytes: Int) -> Text {
   "partitions: this may take minutes or longer, and about {gigabytes} GB of memory"
 }

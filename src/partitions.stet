@@ -40,6 +40,10 @@ pub data Count { value: Integer, evaluation: Evaluation?, is_recounted: Bool }
 
 fn Attempt.bits_spent(self) -> Int { @stretches.sum(stretch => stretch.subtotal.bits_spent) }
 
+pub fn Evaluation.attempt_count(self) -> Int {
+  (@shortfall?.rejected.size else 0) + @rejected.size + 1
+}
+
 // The precision that was spent over all the attempts.
 pub fn Count.bits_spent(self) -> Int {
   evaluation = @evaluation else return 0

@@ -5,7 +5,7 @@ import unicode
 import ./decimal
 import ./fixed { Fixed }
 import ./numeral { Divisor, number_of }
-import ./partitions { Attempt, Count }
+import ./partitions { Attempt, Count, Shortfall }
 
 // The report starts with digits that agree with the count, and then has their remainders.
 pub spec fn shows(report: [u8], n: Int, count: Count, divisors: [Divisor]) -> Bool {
@@ -102,18 +102,28 @@ pub fn bare_remainders(value: Nat, divisors: [Divisor]) -> Text {
 fn precision_text(count: Count) -> Text {
   evaluation = count.evaluation else return "The series wasn't needed, so no precision was spent."
   var out = stretch_table(evaluation.accepted, count.value) + "\n"
+  if evaluation.shortfall is some(shortfall) { out.add(shortfall_text(shortfall)) }
+
   out.add(
     "The tail after {evaluation.terms.with_noun("term")} is {below(evaluation.tail_bound)}.\n"
   )
-  for attempt in evaluation.rejected {
-    out.add("{rounding_text(attempt)}, which leaves several integers.\n")
-  }
-
+  out.add(rejected_text(evaluation.rejected))
   out.add("{rounding_text(evaluation.accepted)}, which leaves one integer.\n")
 
-  attempts = (evaluation.rejected.size + 1).with_noun("attempt")
+  attempts = evaluation.attempt_count().with_noun("attempt")
   out.add("Precision spent: {count.bits_spent().with_noun("bit")}, in {attempts}.")
   out
+}
+
+fn shortfall_text(shortfall: Shortfall) -> Text {
+  terms = shortfall.terms.with_noun("term")
+  "With only {terms}, as you asked, the tail is {below(shortfall.tail_bound)}.\n"
+    + rejected_text(shortfall.rejected)
+    + "That tail is too wide to settle the count, so more terms were summed.\n\n"
+}
+
+fn rejected_text(attempts: [Attempt]) -> Text {
+  attempts.map(attempt => "{rounding_text(attempt)}, which leaves several integers.\n").join("")
 }
 
 fn stretch_table(attempt: Attempt, value: Integer) -> Text {
