@@ -32,8 +32,8 @@ data Options {
   divisors: List<GivenDivisor>,  // print the remainder by M, in place of those by 5, 7 and 11
   guard_bits: u16?,              // round terms to this many binary places at the first attempt
 
-  // sum the series' first K terms, from 1 to 1,000,000, in place of the command's own choice; if
-  // they're too few to settle the count, it goes on with its own
+  // sum the series' first K terms, from 1 to 1,000,000, in place of the command's own choice, for N
+  // or for every row of a table; if they're too few to settle a count, it goes on with its own
   terms: Terms?,
 
   // print only the count, or with --mod only the remainders, one on each line in the order given
@@ -100,6 +100,7 @@ spec fn Options.asks_for(self, asked: Table, last: Int) -> Bool {
     and asked.range.last == last
     and asked.range.step == (@step else 1)
     and asked.guard_bits == @first_guard_bits()
+    and asked.terms == @terms
     and asked.divisors == @selected_divisors()
     and match asked.form {
       :full => not @quiet and not @summary
@@ -128,6 +129,7 @@ fn print_table(options: Options, last: Number) fails io.Error {
   Table {
     range,
     guard_bits: options.first_guard_bits(),
+    terms: options.terms,
     divisors: options.selected_divisors(),
     form: options.form(),
   }.print()

@@ -253,7 +253,7 @@ test "the help explains --terms" with scenarios {
   with_tool(() => {
     help = run_command("--help").stdout.words().list().join(" ")
     expect help.contains("--terms K sum the series' first K terms, from 1 to 1,000,000")
-    expect help.contains("if they're too few to settle the count, it goes on with its own")
+    expect help.contains("if they're too few to settle a count, it goes on with its own")
   })
 }
 
@@ -322,6 +322,34 @@ test "every row starts with the given guard bits, and a divisor can be repeated"
         1000 divides 0 of 3, and first fails at p(200).
         Precision spent: 4,633 bits.
         """)
+  })
+}
+
+test "--terms applies to every row" with scenarios {
+  with_tool(() => {
+    expect run_command("200 --to 200 --terms 100") == table_of("""
+      n|digits|bits|mod 5|mod 7|mod 11|p(n)
+      200|13|923|3|4|4|3972999029388
+
+      5 divides 0 of 1, and first fails at p(200).
+      7 divides 0 of 1, and first fails at p(200).
+      11 divides 0 of 1, and first fails at p(200).
+      Precision spent: 923 bits.
+      """)
+    expect run_command("1000 --to 2000 --step 500 --terms 300 --guard-bits 24 --mod 13")
+      == table_of("""
+        n|digits|bits|mod 13|p(n)
+        1000|32|3871|2|24061467864032622473692149727991
+        1500|40|3463|1|1329461690763193888825263136701886891117
+        2000|46|4106|3|4720819175619413888601432406799959512200344166
+
+        13 divides 0 of 3, and first fails at p(1000).
+        Precision spent: 11,440 bits.
+        """)
+    expect run_command("0 --to 14 --terms 64 --mod 5 --summary") == table_of("""
+      5 divides 4 of 15, and first fails at p(0).
+      Precision spent: 8,443 bits.
+      """)
   })
 }
 
@@ -450,7 +478,8 @@ test "each form of table gives what its numbers give one by one" (seed: u32) wit
   last = first + rng.below(step * sim.one_of([1, 3, 3, 6, 6, 45]))
   moduli = List.filled_by(1 + rng.below(4), _ => sim.one_of([1, 2, 5, 7, 1_000_000_007]))
   guard_bits = sim.one_of(["", "-g 0", "-g 5", "-g 200"])
-  options = "{guard_bits} {moduli.map(modulus => "-m {modulus}").join(" ")}"
+  terms = sim.one_of(["", "", "", "--terms 2", "--terms 16", "--terms 500"])
+  options = "{guard_bits} {terms} {moduli.map(modulus => "-m {modulus}").join(" ")}"
   range = "{first} --to {last} --step {step}"
 
   with_tool(() => {
@@ -464,7 +493,7 @@ test "each form of table gives what its numbers give one by one" (seed: u32) wit
     expect run_command("{range} {options} --summary") == table_of(closing)
     expect run_command("{range} {options} --quiet")
       == table_of(reports.map(r => "{r.number}|{r.remainders.join("|")}").join("\n"))
-    expect run_command("{range} {guard_bits} --quiet")
+    expect run_command("{range} {guard_bits} {terms} --quiet")
       == table_of(reports.map(r => "{r.number}|{r.count}").join("\n"))
   })
 }

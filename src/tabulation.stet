@@ -4,7 +4,7 @@ import io
 import parallel
 import ./decimal
 import ./numeral { Divisor, number_of }
-import ./partitions
+import ./partitions { Terms }
 import ./range { Range }
 import ./summary { Entry, Summary, are_remainders, closing_lines }
 
@@ -12,7 +12,13 @@ import ./summary { Entry, Summary, are_remainders, closing_lines }
 // rows, and a `summary` has only the closing lines.
 pub type Form = full | counts | remainders | summary
 
-pub data Table { range: Range, guard_bits: Size?, divisors: List<Divisor>, form: Form }
+pub data Table {
+  range: Range,
+  guard_bits: Size?,
+  terms: Terms?,
+  divisors: List<Divisor>,
+  form: Form,
+}
 
 // A table is written in pieces: its header, each row, and its closing lines.
 spec fn Table.pieces(self) -> Int {
@@ -42,8 +48,8 @@ spec fn headings(divisors: [Divisor]) -> [u8] {
 spec fn Table.is_entry(self, entry: Entry, n: Int) -> Bool {
   0 <= n <= Int.max_value()
     and entry.number == n
-    and entry.count == partitions.count(n, @guard_bits).value.value()
-    and entry.bits_spent == partitions.count(n, @guard_bits).bits_spent()
+    and entry.count == partitions.count(n, @guard_bits, @terms).value.value()
+    and entry.bits_spent == partitions.count(n, @guard_bits, @terms).bits_spent()
 }
 
 spec fn Table.is_row(self, text: [u8], n: Int) -> Bool {
@@ -147,11 +153,14 @@ fn header(divisors: [Divisor]) -> Text {
 
 // Numbers up to here take too little time to share out their own terms well, so the cores take a
 // row each. A larger one is worked on alone, so that it doesn't hold up earlier rows or share
-// memory.
+// memory. So is any number, if it's asked for many terms.
 const largest_batched = 1_000_000
+const most_batched_terms = 10_000
 const max_batch_size = 32
 
-fn batch_size(range: Range, start: Int) -> Int {
+fn batch_size(range: Range, start: Int, terms: Terms? = none) -> Int {
+  if terms is some(asked) and asked > most_batched_terms { return 1 }
+
   size = min(range.last_index() - start, max_batch_size - 1) + 1
   if range.at(start + (size - 1)) <= largest_batched { size } else { 1 }
 }
@@ -162,7 +171,7 @@ fn Table.batch(self, start: Int) -> List<Row> {
   claim 1 <= result.size <= @range.size() - start
   claim every at, row in result { @suits(row, @range.number(start + at)) }
 
-  parallel.filled_by(batch_size(@range, start), i => @row(@range.at(start + i)))
+  parallel.filled_by(batch_size(@range, start, @terms), i => @row(@range.at(start + i)))
 }
 
 // What one number adds to the closing lines, and its own line if the form has one.
@@ -185,7 +194,7 @@ spec fn Table.suits(self, row: Row, n: Int) -> Bool {
 fn Table.row(self, n: Int) -> Row {
   claim @suits(result, n)
 
-  count = partitions.count(n, @guard_bits)
+  count = partitions.count(n, @guard_bits, @terms)
   if count.value.sign() <= 0 { panic("every number has a partition") }
 
   value = count.value.magnitude

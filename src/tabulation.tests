@@ -12,3 +12,9 @@ test "a batch never has a large number beside another" {
   expect batch_size(Range { first: 0, last: top, step: top }, each(0, 1)) == 1
   expect batch_size(Range { first: 0, last: top, step: 1 }, each(top - 5, top)) == 1
 }
+
+test "a row with many terms is worked on alone" {
+  small = Range { first: 0, last: 100, step: 1 }
+  expect batch_size(small, 0, each(1, 10_000)) == 32
+  expect batch_size(small, 0, each(10_001, 1_000_000)) == 1
+}
