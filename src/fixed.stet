@@ -48,6 +48,9 @@ fn Fixed.reach(self) -> Nat {
 pub fn Fixed.magnitude(self) -> Int {
   claim -power(2, result + @places) < @low() and @high() < power(2, result + @places)
 
+  // No smaller exponent would do, unless the number is exactly 0.
+  claim @in_units().reach() == 0 or 2 * @in_units().reach() >= power(2, result + @places)
+
   @reach().bit_length() - @places
 }
 

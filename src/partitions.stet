@@ -61,15 +61,19 @@ pub fn Count.bits_spent(self) -> Int {
 pub fn count(n: Int, first_guard_bits: Size? = none, asked_terms: Terms? = none) -> Count {
   require n >= 0
   claim if n >= 2 {
-    result.evaluation is some(evaluation) and settles(evaluation, n, result.value)
+    result.evaluation is some(evaluation)
+      and settles(evaluation, n, result.value)
+      and heeds(evaluation, n, asked_terms)
   }
 
+  claim if n < 2 { result.evaluation is none }
   claim result.is_recounted == (n <= 1000)
   claim if n <= 1000 { result.value == recurrence.counts_up_to(n)[n] }
 
   var value = Integer.from_int(1), evaluation: Evaluation? = none
   if n >= first_series_input {
     (settled, reached_by) = evaluate(n, first_guard_bits, asked_terms)
+    prove heeds(reached_by, n, asked_terms)
     (value, evaluation) = (settled, reached_by)
   }
 
@@ -84,14 +88,68 @@ pub fn count(n: Int, first_guard_bits: Size? = none, asked_terms: Terms? = none)
 // The series' sum, with its rounding error and the tail bound for as many terms, holds the value
 // and no other integer.
 spec fn settles(evaluation: Evaluation, n: Int, value: Integer) -> Bool {
-  evaluation.accepted == attempt(n, evaluation.terms, evaluation.accepted.guard_bits)
-    and evaluation.tail_bound == tail.bound(n, evaluation.terms)
-    and evaluation.accepted.sum.widened(evaluation.tail_bound).holds_only(value)
+  is_settled(evaluation.accepted, n, evaluation.terms, evaluation.tail_bound, value)
+}
+
+spec fn is_settled(tried: Attempt, n: Int, terms: Int, tail_bound: Fixed, value: Integer) -> Bool {
+  opaque
+
+  tried == attempt(n, terms, tried.guard_bits)
+    and tail_bound == tail.bound(n, terms)
+    and tried.sum.widened(tail_bound).holds_only(value)
+}
+
+// The terms are those that were asked for. They only give way to the usual number once they've been
+// tried, and have left several integers for a reason that no precision should mend.
+spec fn heeds(evaluation: Evaluation, n: Int, asked_terms: Terms?) -> Bool {
+  opaque
+
+  are_unsettled(evaluation.rejected, n, evaluation.terms, evaluation.tail_bound)
+    and if evaluation.shortfall is some(shortfall) {
+      asked_terms is some(asked)
+        and falls_short(shortfall, n, asked)
+        and evaluation.terms == tail.terms_needed(n)
+    } else {
+      evaluation.terms == (asked_terms else tail.terms_needed(n))
+    }
+}
+
+spec fn falls_short(shortfall: Shortfall, n: Int, terms: Int) -> Bool {
+  latest = shortfall.rejected.last() else return false
+  shortfall.terms == terms
+    and are_unsettled(shortfall.rejected, n, terms, shortfall.tail_bound)
+    and is_too_wide(shortfall.tail_bound, latest.guard_bits)
+}
+
+// The bound is 1 or more, or it's 1/4 or more and there were at least 96 guard bits.
+spec fn is_too_wide(tail_bound: Fixed, guard_bits: Int) -> Bool {
+  opaque
+
+  tail_bound.magnitude() > 0 or (tail_bound.magnitude() > -2 and guard_bits >= 96)
+}
+
+spec fn are_unsettled(attempts: [Attempt], n: Int, terms: Int, tail_bound: Fixed) -> Bool {
+  every tried in attempts { is_unsettled(tried, n, terms, tail_bound) }
+}
+
+// It's a sum of that many terms, whose bounds don't single out an integer.
+spec fn is_unsettled(tried: Attempt, n: Int, terms: Int, tail_bound: Fixed) -> Bool {
+  opaque
+
+  attempt(n, terms, tried.guard_bits) returns _
+    and tried == attempt(n, terms, tried.guard_bits)
+    and tail_bound == tail.bound(n, terms)
+    and tried.sum.widened(tail_bound) returns _
+    and every value: Integer { not tried.sum.widened(tail_bound).holds_only(value) }
 }
 
 fn evaluate(n: Int, first_guard_bits: Size?, asked_terms: Terms? = none) -> (Integer, Evaluation) {
   require n >= first_series_input
   claim settles(result.1, n, result.0)
+  claim heeds(result.1, n, asked_terms)
+
+  // It keeps a record of as many attempts as it made.
+  claim attempt.calls.size == result.1.attempt_count()
 
   // The precision can't be raised forever, with the terms that were asked for or with its own.
   claim attempt.calls.size <= if asked_terms is none { 6 } else { 12 }
@@ -114,7 +172,19 @@ type Outcome = settled(Integer, Evaluation) | too_few(Shortfall)
 // Raises the precision until this many terms leave one integer, or their tail is to blame.
 fn try_terms(n: Int, terms: Int, first_guard_bits: Size?) -> Outcome {
   require n >= first_series_input
-  claim if result is :settled(value, evaluation) { settles(evaluation, n, value) }
+  claim if result is :settled(value, evaluation) {
+    settles(evaluation, n, value)
+      and evaluation.terms == terms
+      and evaluation.shortfall is none
+      and are_unsettled(evaluation.rejected, n, terms, evaluation.tail_bound)
+  }
+
+  claim if result is :too_few(shortfall) { falls_short(shortfall, n, terms) }
+  claim attempt.calls.size == match result {
+    :settled(_, evaluation) => evaluation.rejected.size + 1
+    :too_few(shortfall) => shortfall.rejected.size
+  }
+
   claim attempt.calls.size <= 6
 
   tail_bound = tail.bound(n, terms)
@@ -124,16 +194,25 @@ fn try_terms(n: Int, terms: Int, first_guard_bits: Size?) -> Outcome {
   loop {
     invariant attempt.calls.size == rejected.size and rejected.size <= 5
     invariant guard_bits + 4 >= 4 << rejected.size
+    invariant are_unsettled(rejected, n, terms, tail_bound)
 
     latest = attempt(n, terms, guard_bits)
     match candidates(latest.sum, tail_bound) {
-      :only(value) =>
+      :only(value) => {
+        prove is_settled(latest, n, terms, tail_bound, value)
         return :settled(value, Evaluation { terms, tail_bound, rejected, accepted: latest })
+      }
       :no_integer => panic("the error bounds leave no integer")
-      :several => rejected.push(latest)
+      :several => {
+        prove is_unsettled(latest, n, terms, tail_bound)
+        rejected.push(latest)
+      }
     }
 
     if is_tail_to_blame(tail_bound, guard_bits) {
+      prove are_unsettled(rejected, n, terms, tail_bound)
+      prove rejected.last() is some(tried) and tried.guard_bits == guard_bits
+      prove is_too_wide(tail_bound, guard_bits)
       return :too_few(Shortfall { terms, tail_bound, rejected })
     }
 
@@ -146,6 +225,8 @@ fn try_terms(n: Int, terms: Int, first_guard_bits: Size?) -> Outcome {
 // A tail bound of 1 or more always leaves several integers. From 1/4 up to 1, it depends on where
 // the sum falls, so the precision is raised until the rounding is too small to matter.
 fn is_tail_to_blame(tail_bound: Fixed, guard_bits: Size) -> Bool {
+  claim result == is_too_wide(tail_bound, guard_bits)
+
   tail_bound.magnitude() > if guard_bits < ample_guard_bits { 0 } else { -2 }
 }
 
@@ -191,6 +272,8 @@ proof fn quarter_in_units(units: Int, places: Int, tail: Int, tail_places: Int) 
 }
 
 fn attempt(n: Int, terms: Int, guard_bits: Size) -> Attempt {
+  claim result.guard_bits == guard_bits
+
   stretches = series.sum_stretches(n, terms, guard_bits)
   var sum = Fixed.of(0)
   for stretch in stretches { sum = sum.add(stretch.subtotal.sum) }
