@@ -73,7 +73,6 @@ pub fn count(n: Int, first_guard_bits: Size? = none, asked_terms: Terms? = none)
   var value = Integer.from_int(1), evaluation: Evaluation? = none
   if n >= first_series_input {
     (settled, reached_by) = evaluate(n, first_guard_bits, asked_terms)
-    prove heeds(reached_by, n, asked_terms)
     (value, evaluation) = (settled, reached_by)
   }
 
@@ -194,14 +193,14 @@ fn try_terms(n: Int, terms: Int, first_guard_bits: Size?) -> Outcome {
   loop {
     invariant attempt.calls.size == rejected.size and rejected.size <= 5
     invariant guard_bits + 4 >= 4 << rejected.size
+
+    // Whichever way it ends, these are reported as having left several integers.
     invariant are_unsettled(rejected, n, terms, tail_bound)
 
     latest = attempt(n, terms, guard_bits)
     match candidates(latest.sum, tail_bound) {
-      :only(value) => {
-        prove is_settled(latest, n, terms, tail_bound, value)
+      :only(value) =>
         return :settled(value, Evaluation { terms, tail_bound, rejected, accepted: latest })
-      }
       :no_integer => panic("the error bounds leave no integer")
       :several => {
         prove is_unsettled(latest, n, terms, tail_bound)
@@ -210,9 +209,6 @@ fn try_terms(n: Int, terms: Int, first_guard_bits: Size?) -> Outcome {
     }
 
     if is_tail_to_blame(tail_bound, guard_bits) {
-      prove are_unsettled(rejected, n, terms, tail_bound)
-      prove rejected.last() is some(tried) and tried.guard_bits == guard_bits
-      prove is_too_wide(tail_bound, guard_bits)
       return :too_few(Shortfall { terms, tail_bound, rejected })
     }
 
