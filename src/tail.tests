@@ -15,6 +15,11 @@ test "the bound is Rademacher's, rounded up a little" (n: Number, extra_terms: u
   expect 1.0 <= to_float(bound(n, terms)) / formula(n, terms) <= 1.0001
 }
 
+test "so it is for the fewest and the most terms that can be asked for" {
+  (n, terms) = (each(2, 200, 10_000), each(1, 2, 1_000_000))
+  expect 1.0 <= to_float(bound(n, terms)) / formula(n, terms) <= 1.001
+}
+
 test "no more terms are taken than bring the tail below a quarter" (n: Number) {
   terms = terms_needed(n)
   expect formula(n, terms) < 0.25 and formula(n, terms - 1) > 0.2499
