@@ -61,6 +61,35 @@ four cores with AVX-512. With only AVX2 they're about twice as long.
 | 10^14 | 11,140,072 | 2.7 s | 210 MB |
 | 10^15 | 35,228,031 | 20 s | 620 MB |
 
+## Choosing the number of terms
+The command takes the fewest terms that bring the tail below 1/4: 28 for 200, and 446 for a million.
+`--terms K` asks for the first K instead, from 1 to 1,000,000. A term that vanishes counts among them.
+
+    tmp/partitions 200 --terms 10    # the tail is under 2^0, and 218 bits are spent
+    tmp/partitions 200 --terms 100   # the tail is under 2^-2, and 923 bits are spent
+
+The report's rows, tail and precision go by the terms that were summed. Unless `--guard-bits` is
+given, the first attempt's guard bits follow from their number, so `200 --terms 28` gives the report
+above. It works with the other options, and applies to every row of a table. 0 and 1 still skip the
+series.
+
+If K terms leave a tail that's too wide to settle the count, no precision can help. The command tries
+them, and then goes on with its own number of terms, so you still get the exact count. The report
+says so. Its rows are those of the attempt that was accepted, and the precision spent covers all the
+attempts. `200 --terms 5` ends with
+
+    With only 5 terms, as you asked, the tail is under 2^3.
+    With 11 guard bits, rounding is under 2^-7, which leaves several integers.
+    That tail is too wide to settle the count, so more terms were summed.
+
+    The tail after 28 terms is under 2^-2.
+    With 13 guard bits, rounding is under 2^-8, which leaves one integer.
+    Precision spent: 516 bits, in 2 attempts.
+
+With `--quiet` or in a table, this happens without a message. It takes up to about twice the usual
+time, or longer if the tail is just below 1, where the precision is raised first. A million terms
+take about 0.1 s for a small number, or a minute and 270 MB with 65,535 guard bits.
+
 ## Tables
 `N --to LAST` makes a table of N, N + 1 and so on up to LAST. With `--step S`, it has N, N + S,
 N + 2S and so on, for as long as those are at most LAST. LAST can be from N to 2^63 - 1, and S from 1
@@ -92,7 +121,7 @@ number that has a row is above 10^16, the table gets that number's warning, once
 
 Rows come out as the work goes on, and memory doesn't grow with their number. Numbers up to 10^6 are
 shared among the cores in batches of 32, so 0 to 10,000 takes about a second. Larger ones are worked
-on one at a time.
+on one at a time, and so are all of them if `--terms` is above 10,000.
 
 A congruence that fails is an answer, and exits with 0. If the command has to stop partway, the rows
 so far stand, and there are no closing lines. It exits with 141 if its reader has gone, as after
@@ -110,6 +139,13 @@ it runs, so a mistake in a term could give a wrong count with no warning.
   also depends on the parts below that are only tested.
 - With a tail of at most 1/4, rounding of at most 1/8 never leaves several integers, once the sum has
   6 binary places.
+- The accepted sum has the number of terms that `--terms` asked for, or the command's own without it.
+  It only gives up those that were asked for once they've been summed and failed to single out an
+  integer, with a tail bound of 1 or more, or of 1/4 or more and at least 96 guard bits. It then
+  takes its own number.
+- Each attempt that's recorded is the sum for its recorded terms and guard bits, and has the tail
+  bound for those terms. As many are recorded as were made. Putting that record into the report's
+  words, and the choice of guard bits, are only tested.
 
 **Error bounds.** Each of these operations keeps the true value inside its result's bounds, wherever
 in their own bounds the operands are. How narrow those bounds are is only tested.
@@ -156,9 +192,9 @@ in their own bounds the operands are. How narrow those bounds are is only tested
 **Tables**
 - A table has one row for each number in its range, in order, and no others. However far it gets,
   it has written only the start of that table, and it writes nothing after a write that failed.
-- A row is made from the count that's accepted for that number alone, with the same guard bits. It has
-  that count's exact remainders and its tally of bits, and digits that passed the check below. That
-  the tally is the figure in a single run's report is only tested.
+- A row is made from the count that's accepted for that number alone, with the same guard bits and
+  `--terms`. It has that count's exact remainders and its tally of bits, and digits that passed the
+  check below. That the tally is the figure in a single run's report is only tested.
 - The closing lines have the true tallies, first failures and total of those counts, over the whole
   range. They're the same with `--summary` as without, and are written after the last row.
 - A table starts after one warning if its largest number is above 10^16, and otherwise gets none.
@@ -168,8 +204,10 @@ in their own bounds the operands are. How narrow those bounds are is only tested
 
 ## What's checked on every run
 - Up to 1,000, the count equals the one from Euler's recurrence.
-- The tail bound is below 1/4, the bounds leave at least one integer, and the count is positive.
-- An attempt with 96 or more guard bits leaves one integer. So there are at most six attempts.
+- The tail bound for the command's own number of terms is below 1/4, the bounds leave at least one
+  integer, and the count is positive.
+- With a tail bound below 1/4, an attempt with 96 or more guard bits leaves one integer. There are at
+  most six attempts, or twelve if the terms that were asked for are given up.
 - The count's digits are read back before they're printed. They have no leading 0, and have the count's
   remainder by a 64-bit prime and by each divisor. That check is proved to mean what it says. Wrong
   digits could only pass if they were off by a multiple of all of those.
@@ -200,7 +238,8 @@ up the digits' sizes is only tested, and so is that ordinary numbers pass.
   taken from the literature, and is tried on series that stop early.
 - That the count is exact: against the recurrence for every number up to 1,500, against SymPy and
   published counts up to 10^12, and by Ramanujan's congruences. Three reports up to 10^13 are
-  compared with those of an earlier, plain program. slow/largest.sh checks 10^15.
+  compared with those of an earlier, plain program. slow/largest.sh checks 10^15. With `--terms`,
+  it's compared with the recurrence or the usual count, from 1 term up to 1,000,000.
 - That the checks above pass, so that there's an answer. The rounding is a few units for each term at
   any precision, and the first attempt is normally enough.
 - The conversion to decimal, and the report's table and totals of bits.
