@@ -199,8 +199,11 @@ fn try_terms(n: Int, terms: Int, first_guard_bits: Size?) -> Outcome {
 
     latest = attempt(n, terms, guard_bits)
     match candidates(latest.sum, tail_bound) {
-      :only(value) =>
+      :only(value) => {
+        // The count rests on this attempt alone, whatever came before.
+        prove is_settled(latest, n, terms, tail_bound, value)
         return :settled(value, Evaluation { terms, tail_bound, rejected, accepted: latest })
+      }
       :no_integer => panic("the error bounds leave no integer")
       :several => {
         prove is_unsettled(latest, n, terms, tail_bound)
