@@ -128,79 +128,82 @@ so far stand, and there are no closing lines. It exits with 141 if its reader ha
 `| head`, and with 101 if its output can't be written.
 
 ## What's proved
-The proofs are about calls that return. They cover the arithmetic that the terms are made from, and
-what happens to their sum. That the formulas built from that arithmetic are Rademacher's terms is
-only tested, so **that the count is exact isn't proved.** Above 1,000, no second method checks it as
-it runs, so a mistake in a term could give a wrong count with no warning.
+**That the count is exact isn't proved.** The proofs cover the basic arithmetic, the rule for
+accepting a count, and what's printed from it. It's only tested that the formulas built from that
+arithmetic are Rademacher's terms, and that his bound on the tail is worked out rightly. Above 1,000,
+no second method checks the count as it runs, so a mistake in a term could give a wrong count with no
+warning.
+
+Four more gaps are shared by the rules below. These are only tested:
+- That the command finishes with an answer. A proof says nothing of a run that panics or never ends.
+- Reading and refusing the options, passing on the divisors and guard bits, and the exit codes.
+- That a sum which is asked for K terms has each of the first K just once, and that their bits are
+  added up rightly.
+- All that the report says after the count's remainders: its rows of terms, the tail, the rounding
+  and the precision spent.
 
 **Accepting a count**
-- For any number from 2 up, a count is accepted only if it's the one integer within the computed
-  sum's rounding bound plus the tail bound for that many terms. That those two bounds are right
-  also depends on the parts below that are only tested.
+- From 2 up, a count is accepted only if it's the one integer within the sum's rounding bound plus
+  its tail bound.
 - With a tail of at most 1/4, rounding of at most 1/8 never leaves several integers, once the sum has
   6 binary places.
-- The accepted sum has the number of terms that `--terms` asked for, or the command's own without it.
-  It only gives up those that were asked for once they've been summed and failed to single out an
-  integer, with a tail bound of 1 or more, or of 1/4 or more and at least 96 guard bits. It then
-  takes its own number.
-- Each attempt that's recorded is the sum for its recorded terms and guard bits, and has the tail
-  bound for those terms. As many are recorded as were made. Putting that record into the report's
-  words, and the choice of guard bits, are only tested.
+- The sum is asked for the K terms of `--terms`, or without that for the command's own number.
+- The command gives up K for its own number only after K terms have failed to single out an integer.
+  Their tail bound must also be 1 or more, or else 1/4 or more with at least 96 guard bits.
+- As many attempts are recorded as were made, and each has the sum and the tail bound for its own
+  terms and guard bits. How the guard bits are chosen is only tested.
 
-**Error bounds.** Each of these operations keeps the true value inside its result's bounds, wherever
-in their own bounds the operands are. How narrow those bounds are is only tested.
-- `Fixed` numbers, which hold the subtotals and the short constants: sums, differences, products,
-  quotients by a whole number and roundings.
-- The lanes, which hold the short terms: constants, sums, products, squares, ratios, and adding them
-  to a window's total, whose error comes from theirs. A power series' bounds hold its sum however
-  many more terms it has, given a bound on their coefficients.
-- `Long` numbers, which hold the long terms: conversions, sums, differences, roundings, scalings,
-  products and quotients by a word, and bounds on sizes. Under those, the limbs' arithmetic is proved,
-  and so is that a `Bound` always rounds up.
-- Products of two `Long`s, **if the float transforms gave the right limbs.** `product.were_right`
-  says what's supposed of them, and it's only tested. It also supposes that a transform that's kept
-  for several products is that of the right number. Short products use no transform.
-- On the same condition, the products that wrap around, if the caller's bound or rough square is
-  right, and Newton's quotients and square roots of `Long`s. Those two are stated for answers that
-  are fractions, as claims have no real numbers. So they say nothing of an exact number's irrational
-  root.
+**What's printed**
+- The digits in a report, in a table or from `--quiet` have passed the check against the accepted
+  count that the next section describes.
+- A report's remainders are exactly those of the accepted count, and of its printed digits.
+- `--quiet` with `--mod` prints exactly the accepted count's remainder by each divisor, in order.
+- Work on a number above 10^16 starts only after one warning, with the words and the figure above. No
+  other number gets one. A table goes by its largest number. The figure itself is only an estimate.
+
+**Tables**
+- A table has the range and the form that were asked for. Unless it's a summary, it has one row for
+  each number in the range, in order, and no others.
+- If it stops early, it has written only the start of that table. It writes nothing after a write
+  that failed, though that write may leave a row cut short.
+- A row has the count, the remainders and the bits that its number gets alone, with the same guard
+  bits and `--terms`.
+- The closing lines come after the last row, and are the same with `--summary` as without. They say
+  truly how many of the range's counts each divisor divides, where it first fails, and what the rows'
+  bits add up to.
+
+How soon a row comes out is only tested. Time and memory were measured by hand.
+
+**Error bounds.** Each operation below keeps the true answer inside its error bound, if its inputs
+were inside theirs. How narrow the bounds are is only tested. A *long* term is one that's allotted
+over 1,500 bits, and the rest are *short*.
+- For subtotals and short constants: sums, differences, products, roundings and division by a whole
+  number.
+- For short terms: constants, sums, products, squares, ratios and adding to a total. A power series'
+  bound also covers the terms that are left out, if it's given a true bound on their coefficients.
+- For long terms: conversions, sums, differences, roundings, bounds on sizes, multiplying by a power
+  of two, and multiplying or dividing by a small whole number.
+- For long terms too: products, quotients and square roots, **but only if the Fourier transforms,
+  which multiply in floats, gave the right digits.** That's only tested, as is reusing a transform
+  for the right number. `product.were_right` states what's assumed.
+
+That last rule has two more limits. A product that skips leading digits which are already known has
+to be told them rightly. And quotients and square roots are proved only for true answers that are
+fractions, so the proof says nothing of a root such as √2.
 
 **Precision**
 - A later term is never allotted more bits than an earlier one.
-- A long term adds its allotted bits to the tally. Its own products and its k/C are asked for that
-  many, or up to 19 more, and any root that it takes up to 27 more. If its e^x is at least 1, its e^-x
-  is asked for at most 23 more. That those operations keep near the bits that they're asked for is
-  only tested.
-- Each long cosine is asked for the allotted bits of a term that has it, or up to 19 more. That it's
-  worked out to about those is only tested. The bits of the constants that the terms share aren't
-  covered.
-- A window of short terms adds the allotted bits of its terms to the tally. Their values have at
-  least that many binary places, and at most 112 more than the window's first term is allotted.
-  None is worked out to more than twice its own allotted bits plus 200. In a window that starts at
-  term 768 or later, the first is allotted at most an eighth more than any other, plus 17.
-- That each term is in just one family or window, and adding up their tallies, is only tested.
+- Each term that's evaluated is charged just the bits that it's allotted.
+- A short term is worked out to at least its allotted bits, and at most twice those plus 200.
+- Short terms are worked on in groups of neighbors. Their values have at most 112 more bits than the
+  group's first term is allotted. In a group that starts at term 768 or later, the first is allotted
+  at most an eighth more than any other, plus 17.
+- A long term asks for its allotted bits, and at most 19 more for a product or its factor k/C, or 27
+  more for a root. It asks at most 23 more for its e^-x, if its e^x is at least 1.
+- A long cosine is asked for the allotted bits of a term that uses it, and at most 19 more.
 
-**What's printed**
-- The report starts with digits that passed the check below against the accepted count. The
-  remainders that follow are exactly those of the printed digits, and of the accepted count. That
-  their divisors are the ones that you selected is only tested.
-- `--quiet` alone prints only such digits. With `--mod`, it prints exactly the accepted count's
-  remainder by each divisor that was read from the command line, in order.
-- Work on a number above 10^16 starts only after one warning, which has the words and the figure
-  above. No other number gets one. The figure itself is an estimate, from smaller runs.
-
-**Tables**
-- A table has one row for each number in its range, in order, and no others. However far it gets,
-  it has written only the start of that table, and it writes nothing after a write that failed.
-- A row is made from the count that's accepted for that number alone, with the same guard bits and
-  `--terms`. It has that count's exact remainders and its tally of bits, and digits that passed the
-  check below. That the tally is the figure in a single run's report is only tested.
-- The closing lines have the true tallies, first failures and total of those counts, over the whole
-  range. They're the same with `--summary` as without, and are written after the last row.
-- A table starts after one warning if its largest number is above 10^16, and otherwise gets none.
-- The range and the form are those that were read from the command line. Reading and refusing the
-  options, passing on the divisors and guard bits, the exit codes and how soon a row comes out are
-  only tested. Time and memory were measured by hand.
+That long terms and cosines are then worked out to about the bits that were asked for is only tested.
+No proof covers the bits of the constants that the terms share.
 
 ## What's checked on every run
 - Up to 1,000, the count equals the one from Euler's recurrence.
@@ -211,10 +214,10 @@ in their own bounds the operands are. How narrow those bounds are is only tested
 - The count's digits are read back before they're printed. They have no leading 0, and have the count's
   remainder by a 64-bit prime and by each divisor. That check is proved to mean what it says. Wrong
   digits could only pass if they were off by a multiple of all of those.
-- Each step of Newton's method starts close enough for its error bound to apply. For a `Long`, the
+- Each step of Newton's method starts close enough for its error bound to apply. For a long term, the
   first guess gets its error from how far it misses.
-- The lanes' numbers, factors and divisors are within their limits, each quotient's digit leaves a
-  small remainder, and each series' argument is at most 1/2.
+- In the short terms, the numbers, factors and divisors are within their limits, each quotient's
+  digit leaves a small remainder, and each series' argument is at most 1/2.
 
 If one of those failed, the command would panic and print no count. A table would stop before that
 number's batch.
