@@ -328,8 +328,8 @@ test "every row starts with the given guard bits, and a divisor can be repeated"
 test "--terms applies to every row" with scenarios {
   with_tool(() => {
     expect run_command("200 --to 200 --terms 100") == table_of("""
-      n|digits|bits|mod 5|mod 7|mod 11|p(n)
-      200|13|923|3|4|4|3972999029388
+      n|digits|terms|bits|mod 5|mod 7|mod 11|p(n)
+      200|13|100|923|3|4|4|3972999029388
 
       5 divides 0 of 1, and first fails at p(200).
       7 divides 0 of 1, and first fails at p(200).
@@ -338,10 +338,10 @@ test "--terms applies to every row" with scenarios {
       """)
     expect run_command("1000 --to 2000 --step 500 --terms 300 --guard-bits 24 --mod 13")
       == table_of("""
-        n|digits|bits|mod 13|p(n)
-        1000|32|3871|2|24061467864032622473692149727991
-        1500|40|3463|1|1329461690763193888825263136701886891117
-        2000|46|4106|3|4720819175619413888601432406799959512200344166
+        n|digits|terms|bits|mod 13|p(n)
+        1000|32|300|3871|2|24061467864032622473692149727991
+        1500|40|300|3463|1|1329461690763193888825263136701886891117
+        2000|46|300|4106|3|4720819175619413888601432406799959512200344166
 
         13 divides 0 of 3, and first fails at p(1000).
         Precision spent: 11,440 bits.
@@ -350,6 +350,80 @@ test "--terms applies to every row" with scenarios {
       5 divides 4 of 15, and first fails at p(0).
       Precision spent: 8,443 bits.
       """)
+  })
+}
+
+test "a table shows the terms that were summed, and says when there were too few" with scenarios {
+  with_tool(() => {
+    expect run_command("200 --to 200 --terms 5") == table_of("""
+      n|digits|terms|bits|mod 5|mod 7|mod 11|p(n)
+      200|13|28|516|3|4|4|3972999029388
+
+      5 divides 0 of 1, and first fails at p(200).
+      7 divides 0 of 1, and first fails at p(200).
+      11 divides 0 of 1, and first fails at p(200).
+      5 terms were too few for 1 of 1, first for p(200).
+      Precision spent: 516 bits.
+      """)
+    expect run_command("200 --to 205 --terms 8 --mod 5") == table_of("""
+      n|digits|terms|bits|mod 5|p(n)
+      200|13|8|186|3|3972999029388
+      201|13|8|185|2|4328363658647
+      202|13|28|2361|3|4714566886083
+      203|13|8|202|3|5134205287973
+      204|13|8|186|0|5590088317495
+      205|13|28|2655|0|6085253859260
+
+      5 divides 2 of 6, and first fails at p(200).
+      8 terms were too few for 2 of 6, first for p(202).
+      Precision spent: 5,775 bits.
+      """)
+  })
+}
+
+test "0 and 1 sum no terms, and one term is never too few for them" with scenarios {
+  with_tool(() => {
+    expect run_command("0 --to 3 --terms 1 --mod 2") == table_of("""
+      n|digits|terms|bits|mod 2|p(n)
+      0|1|0|0|1|1
+      1|1|0|0|1|1
+      2|1|29|295|0|2
+      3|1|28|308|1|3
+
+      2 divides 1 of 4, and first fails at p(0).
+      1 term was too few for 2 of 4, first for p(2).
+      Precision spent: 603 bits.
+      """)
+  })
+}
+
+test "a summary says when the terms were too few, and a quiet table doesn't" with scenarios {
+  with_tool(() => {
+    expect run_command("195 --to 210 --terms 8 --summary") == table_of("""
+      5 divides 8 of 16, and first fails at p(195).
+      7 divides 2 of 16, and first fails at p(195).
+      11 divides 4 of 16, and first fails at p(197).
+      8 terms were too few for 6 of 16, first for p(202).
+      Precision spent: 16,942 bits.
+      """)
+    expect run_command("200 --to 202 --terms 5 --quiet") == table_of("""
+      200|3972999029388
+      201|4328363658647
+      202|4714566886083
+      """)
+  })
+}
+
+test "the line on too few terms has commas, except in the number that it names" with scenarios {
+  set_time_limit(120s)
+  with_tool(() => {
+    expect run_command("1000 --to 2100 --terms 3 --mod 13 --summary") == table_of("""
+      13 divides 95 of 1,101, and first fails at p(1000).
+      3 terms were too few for 1,101 of 1,101, first for p(1000).
+      Precision spent: 1,111,064 bits.
+      """)
+    expect run_command("100000000 --to 100000000 --terms 1000 --summary").stdout
+      .contains("\n1,000 terms were too few for 1 of 1, first for p(100000000).\n")
   })
 }
 
