@@ -3,14 +3,15 @@ import big { Nat }
 import ./numeral { Divisor }
 
 // A row, as the claims see it.
-pub spec data Entry { number: Int, count: Int, bits_spent: Int }
+pub spec data Entry { number: Int, count: Int, terms: Int, had_too_few: Bool, bits_spent: Int }
 
 spec fn Entry.is_multiple_of(self, divisor: Divisor) -> Bool {
   @count % max(divisor.value(), 1) == 0
 }
 
-pub spec fn closing_lines(entries: [Entry], divisors: [Divisor]) -> [u8] {
+pub spec fn closing_lines(entries: [Entry], divisors: [Divisor], asked_terms: Int?) -> [u8] {
   divisor_lines(entries, divisors)
+    + shortfall_line(entries, asked_terms)
     + "Precision spent: "
     + decimal_with_commas(entries.sum(entry => entry.bits_spent))
     + " bits.\n"
@@ -30,6 +31,20 @@ spec fn divisor_line(entries: [Entry], divisor: Divisor) -> [u8] {
   failure =
     entries.first_where(entry => not entry.is_multiple_of(divisor)) else return start + ".\n"
   start + ", and first fails at p(" + signed_decimal(failure.number) + ").\n"
+}
+
+spec fn shortfall_line(entries: [Entry], asked_terms: Int?) -> [u8] {
+  terms = asked_terms else return []
+  first = entries.first_where(entry => entry.had_too_few) else return []
+  decimal_with_commas(terms)
+    + (if terms == 1 { " term was" } else { " terms were" })
+    + " too few for "
+    + decimal_with_commas(entries.count(entry => entry.had_too_few))
+    + " of "
+    + decimal_with_commas(entries.size)
+    + ", first for p("
+    + signed_decimal(first.number)
+    + ").\n"
 }
 
 pub spec fn are_remainders(remainders: [Nat], count: Int, divisors: [Divisor]) -> Bool {
@@ -84,7 +99,7 @@ pub fn Summary.add(edit self, n: Int, remainders: [Nat], bits_spent: Int, entry:
 }
 
 pub fn Summary.text(self) -> Text {
-  claim result == closing_lines(@entries, @divisors())
+  claim result == closing_lines(@entries, @divisors(), none)
 
   var out = ""
   for at, tally in @tallies {

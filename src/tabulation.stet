@@ -4,7 +4,7 @@ import io
 import parallel
 import ./decimal
 import ./numeral { Divisor, number_of }
-import ./partitions { Terms }
+import ./partitions { Count, Terms }
 import ./range { Range }
 import ./summary { Entry, Summary, are_remainders, closing_lines }
 
@@ -31,12 +31,17 @@ spec fn Table.pieces(self) -> Int {
 
 spec fn Table.is_piece(self, text: [u8], at: Int) -> Bool {
   match @form {
-    :full if at == 0 => text == "n\tdigits\tbits".bytes + headings(@divisors) + "\tp(n)\n"
+    :full if at == 0 => @is_header(text)
     :full if at <= @range.size() => @is_row(text, @range.number(at - 1))
     :full => @is_closing(text, "\n")
     :counts | :remainders => @is_row(text, @range.number(at))
     :summary => @is_closing(text, "")
   }
+}
+
+spec fn Table.is_header(self, text: [u8]) -> Bool {
+  start = if @terms is none { "n\tdigits\tbits" } else { "n\tdigits\tterms\tbits" }
+  text == start.bytes + headings(@divisors) + "\tp(n)\n"
 }
 
 spec fn headings(divisors: [Divisor]) -> [u8] {
@@ -50,6 +55,13 @@ spec fn Table.is_entry(self, entry: Entry, n: Int) -> Bool {
     and entry.number == n
     and entry.count == partitions.count(n, @guard_bits, @terms).value.value()
     and entry.bits_spent == partitions.count(n, @guard_bits, @terms).bits_spent()
+    and has_terms_of(entry, partitions.count(n, @guard_bits, @terms))
+}
+
+// The terms are those of the sum that was accepted, and were too few if others were given up first.
+spec fn has_terms_of(entry: Entry, count: Count) -> Bool {
+  evaluation = count.evaluation else return entry.terms == 0 and not entry.had_too_few
+  entry.terms == evaluation.terms and entry.had_too_few == (evaluation.shortfall is not none)
 }
 
 spec fn Table.is_row(self, text: [u8], n: Int) -> Bool {
@@ -58,6 +70,7 @@ spec fn Table.is_row(self, text: [u8], n: Int) -> Bool {
 
 spec fn Table.shows(self, text: [u8], entry: Entry) -> Bool {
   number = signed_decimal(entry.number)
+  terms = if @terms is none { [] } else { "\t".bytes + signed_decimal(entry.terms) }
   remainders = remainder_fields(entry.count, @divisors)
   match @form {
     :full => any digits: Text {
@@ -66,6 +79,7 @@ spec fn Table.shows(self, text: [u8], entry: Entry) -> Bool {
           == number
             + "\t"
             + signed_decimal(digits.size)
+            + terms
             + "\t"
             + signed_decimal(entry.bits_spent)
             + remainders
@@ -95,7 +109,7 @@ spec fn Table.is_closing(self, text: [u8], gap: [u8]) -> Bool {
   any rows: Rows {
     rows.entries.size == @range.size()
       and @are_entries(rows.entries)
-      and text == gap + closing_lines(rows.entries, @divisors)
+      and text == gap + closing_lines(rows.entries, @divisors, @terms)
   }
 }
 
@@ -216,7 +230,15 @@ fn Table.row(self, n: Int) -> Row {
     remainders,
     bits_spent,
     line,
-    entry: proof_only(Entry { number: n, count: value.value(), bits_spent }),
+    entry: proof_only(
+      Entry {
+        number: n,
+        count: value.value(),
+        terms: count.evaluation?.terms else 0,
+        had_too_few: count.evaluation?.shortfall is not none,
+        bits_spent,
+      }
+    ),
   }
 }
 
