@@ -1,10 +1,5 @@
 # Notes
 
-## Open question
-What should `--terms K` do when K terms are too few to settle the count, as in `200 --terms 5`? The
-ticket doesn't say, and no precision can make up for their tail. Rule 2 promises an answer, so the
-command tries them, and then goes on with its own number of terms. A refusal would need rule 2 changed.
-
 ## Rules that must always hold
 1. The count that I'm shown is the exact number of partitions.
 2. I'm shown a count only when the rounding and tail bounds together leave one possible integer.
@@ -17,8 +12,9 @@ command tries them, and then goes on with its own number of terms. A refusal wou
 6. The remainders are those of the count that I'm shown. One that's printed with `--quiet` is that
    of the exact count, and is the one that the full report gives.
 7. A table has one row for each number in its range, in order, and no others.
-8. Each row gives just what a run on that number alone gives.
-9. The closing lines are true of the whole range, and are the same with `--summary` as without.
+8. Each row gives just what a run on that number alone gives, and that includes its terms.
+9. The closing lines are true of the whole range, and are the same with `--summary` as without. The
+   one on too few terms counts just the rows whose own reports say that the terms were too few.
 10. What the report says of the terms, the tail and the bits is true of the work that was done.
 
 ## Other rules

@@ -86,9 +86,9 @@ attempts. `200 --terms 5` ends with
     With 13 guard bits, rounding is under 2^-8, which leaves one integer.
     Precision spent: 516 bits, in 2 attempts.
 
-With `--quiet` or in a table, this happens without a message. It takes up to about twice the usual
-time, or longer if the tail is just below 1, where the precision is raised first. A million terms
-take about 0.1 s for a small number, or a minute and 270 MB with 65,535 guard bits.
+A table says so in a closing line. With `--quiet`, there's no message. It takes up to about twice the
+usual time, or longer if the tail is just below 1, where the precision is raised first. A million
+terms take about 0.1 s for a small number, or a minute and 270 MB with 65,535 guard bits.
 
 ## Tables
 `N --to LAST` makes a table of N, N + 1 and so on up to LAST. With `--step S`, it has N, N + S,
@@ -111,6 +111,22 @@ prints this, with one tab between fields:
 Each divisor has a column and a closing line, in the order given. They're 5, 7 and 11 unless `--mod`
 selects others. "bits" is the precision spent by a run on that number alone, over all its attempts,
 and the last line has the total. `--guard-bits` sets every row's first attempt.
+
+With `--terms`, there's also a column "terms", which has the number of terms in the sum that was
+accepted, or 0 for 0 and 1. If the terms were too few for any row, one more closing line says for how
+many of all the rows, even with `--summary`. `--quiet` has neither. `201 --to 203 --terms 8 --mod 5`
+prints
+
+    n    digits  terms  bits  mod 5  p(n)
+    201  13      8      185   2      4328363658647
+    202  13      28     2361  3      4714566886083
+    203  13      8      202   3      5134205287973
+
+    5 divides 0 of 3, and first fails at p(201).
+    8 terms were too few for 1 of 3, first for p(202).
+    Precision spent: 2,748 bits.
+
+A table can also be shorter:
 
     tmp/partitions 0 --to 100 --quiet                        # only rows: the number and its count
     tmp/partitions 0 --to 100 --quiet --mod 5 --mod 7        # the number and its remainders
@@ -167,12 +183,15 @@ Four more gaps are shared by the rules below. These are only tested:
 - If it stops early, it has written only the start of that table. It writes nothing after a write
   that failed, though that write may leave a row cut short.
 - A row has the count, the remainders and the bits that its number gets alone, with the same guard
-  bits and `--terms`.
+  bits and `--terms`. With `--terms`, a full row also has the number of terms that the accepted sum
+  was asked for.
 - The closing lines come after the last row, and are the same with `--summary` as without. They say
   truly how many of the range's counts each divisor divides, where it first fails, and what the rows'
-  bits add up to.
+  bits add up to. They say that the terms were too few just if some row gave them up, and then for how
+  many rows and for which first.
 
-How soon a row comes out is only tested. Time and memory were measured by hand.
+That a single report's words on its terms agree with the table is only tested, and so is how soon a
+row comes out. Time and memory were measured by hand.
 
 **Error bounds.** Each operation below keeps the true answer inside its error bound, if its inputs
 were inside theirs. How narrow the bounds are is only tested. A *long* term is one that's allotted

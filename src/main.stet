@@ -45,7 +45,7 @@ data Options {
   step: Step?,  // with --to, tabulate only N, N + S, N + 2S and so on
 
   // with --to, print only the closing lines: how many of the counts each divisor divides, where it
-  // first fails, and the precision spent
+  // first fails, how often --terms gave too few, and the precision spent
   summary: Bool,
 }
   where (last else number) >= number, "--to can't be below N",

@@ -44,6 +44,12 @@ pub fn Evaluation.attempt_count(self) -> Int {
   (@shortfall?.rejected.size else 0) + @rejected.size + 1
 }
 
+// How many terms the accepted sum has.
+pub fn Count.terms(self) -> Int { @evaluation?.terms else 0 }
+
+// Whether the terms that were asked for were given up.
+pub fn Count.had_too_few(self) -> Bool { @evaluation?.shortfall is not none }
+
 // The precision that was spent over all the attempts.
 pub fn Count.bits_spent(self) -> Int {
   evaluation = @evaluation else return 0

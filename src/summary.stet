@@ -63,14 +63,27 @@ spec fn Tally.is_true_of(self, entries: [Entry]) -> Bool {
     }
 }
 
+// How many of the rows had too few terms, and the first number that did.
+data Shortfalls { rows: Int = 0, first: Int? = none }
+
+spec fn Shortfalls.is_true_of(self, entries: [Entry]) -> Bool {
+  @rows == entries.count(entry => entry.had_too_few)
+    and match entries.first_where(entry => entry.had_too_few) {
+      some(first) => @first is some(n) and n == first.number
+      none => @first is none
+    }
+}
+
 pub type Summary {
   tallies: List<Tally>,
+  shortfalls: Shortfalls = Shortfalls {},
   rows: Int = 0,
   bits_spent: Int = 0,
   pub readonly entries: ProofOnly<List<Entry>> = proof_only([]),
 }
   claim @rows == @entries.size and @bits_spent == @entries.sum(entry => entry.bits_spent)
   claim every tally in @tallies { tally.is_true_of(@entries) }
+  claim @shortfalls.is_true_of(@entries)
 
 pub spec fn Summary.divisors(self) -> [Divisor] { @tallies.map(tally => tally.divisor) }
 
@@ -81,14 +94,28 @@ pub fn Summary.new(divisors: [Divisor]) -> Summary {
 }
 
 // Adds the row for n, whose count has these remainders by the divisors.
-pub fn Summary.add(edit self, n: Int, remainders: [Nat], bits_spent: Int, entry: ProofOnly<Entry>) {
-  proved require entry.number == n and entry.bits_spent == bits_spent
+pub fn Summary.add(
+  edit self,
+  n: Int,
+  remainders: [Nat],
+  had_too_few: Bool,
+  bits_spent: Int,
+  entry: ProofOnly<Entry>,
+) {
+  proved require entry.number == n
+    and entry.had_too_few == had_too_few
+    and entry.bits_spent == bits_spent
   proved require are_remainders(remainders, entry.count, @divisors())
   claim @entries == old @entries + [entry] and @divisors() == old @divisors()
 
   @entries = proof_only(@entries + [entry])
   @rows += 1
   @bits_spent += bits_spent
+  if had_too_few {
+    @shortfalls.rows += 1
+    if @shortfalls.first is none { @shortfalls.first = n }
+  }
+
   for at, edit tally in @tallies {
     if remainders[at].is_zero() {
       tally.multiples += 1
@@ -98,8 +125,8 @@ pub fn Summary.add(edit self, n: Int, remainders: [Nat], bits_spent: Int, entry:
   }
 }
 
-pub fn Summary.text(self) -> Text {
-  claim result == closing_lines(@entries, @divisors(), none)
+pub fn Summary.text(self, asked_terms: Int?) -> Text {
+  claim result == closing_lines(@entries, @divisors(), asked_terms)
 
   var out = ""
   for at, tally in @tallies {
@@ -108,10 +135,18 @@ pub fn Summary.text(self) -> Text {
     out.add(tally.line(@rows))
   }
 
+  out.add(@shortfalls.line(asked_terms, @rows))
   out + "Precision spent: {@bits_spent.with_commas()} bits.\n"
 }
 
 fn Tally.line(self, rows: Int) -> Text {
   failure = if @first_failure is some(n) { ", and first fails at p({n})" } else { "" }
   "{@divisor.decimal()} divides {@multiples.with_commas()} of {rows.with_commas()}{failure}.\n"
+}
+
+// There's no line if the terms were enough for every row.
+fn Shortfalls.line(self, asked_terms: Int?, all_rows: Int) -> Text {
+  (some(terms), some(n)) = (asked_terms, @first) else return ""
+  subject = terms.with_noun("term was", "terms were")
+  "{subject} too few for {@rows.with_commas()} of {all_rows.with_commas()}, first for p({n}).\n"
 }

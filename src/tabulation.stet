@@ -130,7 +130,7 @@ pub fn Table.print(self) fails io.Error {
   claim succeeds == (io.write_stdout never failed)
   claim if succeeds { io.write_stdout.calls.size == @pieces() }
 
-  if @form is :full { io.write_stdout(header(@divisors)) }
+  if @form is :full { io.write_stdout(@header()) }
 
   var summary = Summary(@divisors), done = 0
   spec before_rows = io.write_stdout.calls.size
@@ -145,23 +145,25 @@ pub fn Table.print(self) fails io.Error {
       invariant io.write_stdout.calls.size == before_rows + if @form is :summary { 0 } else { done }
 
       if row.line is some(line) { io.write_stdout(line) }
-      summary.add(row.number, row.remainders, row.bits_spent, row.entry)
+      summary.add(row.number, row.remainders, row.had_too_few, row.bits_spent, row.entry)
       done += 1
     }
   }
 
   match @form {
-    :full => io.write_stdout("\n{summary.text()}")
-    :summary => io.write_stdout(summary.text())
+    :full => io.write_stdout("\n{summary.text(@terms)}")
+    :summary => io.write_stdout(summary.text(@terms))
     :counts | :remainders => {}
   }
 }
 
-fn header(divisors: [Divisor]) -> Text {
-  claim result == "n\tdigits\tbits".bytes + headings(divisors) + "\tp(n)\n"
+fn Table.header(self) -> Text {
+  claim @is_header(result)
 
-  var out = "n\tdigits\tbits"
-  for divisor in divisors { out.add("\tmod {divisor.decimal()}") }
+  var out = "n\tdigits"
+  if @terms is not none { out.add("\tterms") }
+  out.add("\tbits")
+  for divisor in @divisors { out.add("\tmod {divisor.decimal()}") }
   out + "\tp(n)\n"
 }
 
@@ -192,6 +194,7 @@ fn Table.batch(self, start: Int) -> List<Row> {
 data Row {
   number: Int,
   remainders: List<Nat>,
+  had_too_few: Bool,
   bits_spent: Int,
   line: Text?,
   entry: ProofOnly<Entry>,
@@ -200,6 +203,7 @@ data Row {
 spec fn Table.suits(self, row: Row, n: Int) -> Bool {
   @is_entry(row.entry, n)
     and row.number == n
+    and row.had_too_few == row.entry.had_too_few
     and row.bits_spent == row.entry.bits_spent
     and are_remainders(row.remainders, row.entry.count, @divisors)
     and if row.line is some(line) { @shows(line, row.entry) } else { @form is :summary }
@@ -213,12 +217,14 @@ fn Table.row(self, n: Int) -> Row {
 
   value = count.value.magnitude
   remainders = @divisors.map(divisor => numeral.remainder(value, divisor))
+  had_too_few = count.had_too_few()
   bits_spent = count.bits_spent()
   proof same_fields(remainders, value.value(), @divisors)
   line: Text? = match @form {
     :full => {
       digits = decimal.text(value, @divisors)
-      "{n}\t{digits.size}\t{bits_spent}{fields(remainders)}\t{digits}\n"
+      terms = if @terms is none { "" } else { "\t{count.terms()}" }
+      "{n}\t{digits.size}{terms}\t{bits_spent}{fields(remainders)}\t{digits}\n"
     }
     :counts => "{n}\t{decimal.text(value)}\n"
     :remainders => "{n}{fields(remainders)}\n"
@@ -228,16 +234,11 @@ fn Table.row(self, n: Int) -> Row {
   Row {
     number: n,
     remainders,
+    had_too_few,
     bits_spent,
     line,
     entry: proof_only(
-      Entry {
-        number: n,
-        count: value.value(),
-        terms: count.evaluation?.terms else 0,
-        had_too_few: count.evaluation?.shortfall is not none,
-        bits_spent,
-      }
+      Entry { number: n, count: value.value(), terms: count.terms(), had_too_few, bits_spent }
     ),
   }
 }
