@@ -264,10 +264,15 @@ fn warning_of(gigabytes: Int) -> Text {
 test warning {
   0                         => none
   10_000_000_000_000_000    => none
-  10_000_000_000_000_001    => warning_of(2)
-  999_999_999_999_999_999   => warning_of(19)
-  1_000_000_000_000_000_000 => warning_of(20)
-  Int.max_value()           => warning_of(60)
+  10_000_000_000_000_001    => warning_of(3)
+  22_000_000_000_000_000    => warning_of(4)  // This took 3.1 GB.
+  40_000_000_000_000_000    => warning_of(5)
+  40_000_000_000_000_001    => warning_of(6)
+  100_000_000_000_000_000   => warning_of(8)  // This took 6.8 GB.
+  999_999_999_999_999_999   => warning_of(25)
+  1_000_000_000_000_000_000 => warning_of(25)
+  1_000_000_000_000_000_001 => warning_of(26)
+  Int.max_value()           => warning_of(76)
 }
 
 // A run that succeeds and prints this, with a tab in place of each "|".
