@@ -154,16 +154,15 @@ fn print_count(options: Options) {
     }
   }
 
-  // Work on a number above 10^16 only starts after one warning, and other numbers get none. Its
-  // figure is 2 √(N / 10^16), rounded down.
-  spec gigabytes = (4 * options.number / 10_000_000_000_000_000).isqrt()
+  // Work on a number above 10^16 only starts after one warning, and other numbers get none.
+  spec figure = gigabytes(options.number)
   claim before partitions.count(n, _, _) {
     io.print_error.calls.size == if n > 10_000_000_000_000_000 { 1 } else { 0 }
   }
 
   claim before io.print_error(line) {
     partitions.count never called
-      and line == "partitions: this may take minutes or longer, and about {gigabytes} GB of memory"
+      and line == "partitions: this may take minutes or longer, and about {figure} GB of memory"
   }
 
   if warning(options.number) is some(line) { io.print_error(line) }
@@ -186,6 +185,13 @@ const largest_unwarned = 10_000_000_000_000_000
 fn warning(n: Number) -> Text? {
   if n <= largest_unwarned { return none }
 
-  gigabytes = (n / (largest_unwarned / 4)).isqrt()
-  "partitions: this may take minutes or longer, and about {gigabytes} GB of memory"
+  "partitions: this may take minutes or longer, and about {gigabytes(n)} GB of memory"
+}
+
+fn gigabytes(n: Number) -> Int {
+  // It's 2.5 √(n / 10^16), rounded up. Here both sides are doubled and squared.
+  claim result >= 0 and 4 * result * result * 10_000_000_000_000_000 >= 25 * n
+  claim result == 0 or 4 * (result - 1) * (result - 1) * 10_000_000_000_000_000 < 25 * n
+
+  (n / (largest_unwarned / 4)).isqrt()
 }
