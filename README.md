@@ -47,9 +47,9 @@ The number can be from 0 to 2^63 - 1, as far as time and memory allow. A bad com
 2, and a refused request for memory with 102. The time and memory grow about as fast as the count's
 length. For a number N above 10^16, it warns on standard error before it starts, and carries on:
 
-    partitions: this may take minutes or longer, and about 20 GB of memory
+    partitions: this may take minutes or longer, and about 25 GB of memory
 
-The figure is 2 √(N / 10^16), rounded down, which is 60 for the largest number. These times are on
+The figure is 2 √(N / 10^16), rounded up, which is 76 for the largest number. These times are on
 four cores with AVX-512. With only AVX2 they're about twice as long.
 
 | Number | Digits | Time | Memory |
@@ -175,7 +175,8 @@ Four more gaps are shared by the rules below. These are only tested:
 - A report's remainders are exactly those of the accepted count, and of its printed digits.
 - `--quiet` with `--mod` prints exactly the accepted count's remainder by each divisor, in order.
 - Work on a number above 10^16 starts only after one warning, with the words and the figure above. No
-  other number gets one. A table goes by its largest number. The figure itself is only an estimate.
+  other number gets one. A table goes by its largest number. The figure itself is only an estimate,
+  and slow/memory.sh compares it with three real runs.
 
 **Tables**
 - A table has the range and the form that were asked for. Unless it's a summary, it has one row for

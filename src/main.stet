@@ -179,8 +179,10 @@ fn print_count(options: Options) {
   }
 }
 
-// This number needs about 2 GB of memory, which grows as the square root of the number.
 const largest_unwarned = 10_000_000_000_000_000
+
+// Memory grows as the square root of the number. With a margin, this number takes 1 GB.
+const one_gigabyte_number = 1_600_000_000_000_000
 
 fn warning(n: Number) -> Text? {
   if n <= largest_unwarned { return none }
@@ -193,5 +195,7 @@ fn gigabytes(n: Number) -> Int {
   claim result >= 0 and 4 * result * result * 10_000_000_000_000_000 >= 25 * n
   claim result == 0 or 4 * (result - 1) * (result - 1) * 10_000_000_000_000_000 < 25 * n
 
-  (n / (largest_unwarned / 4)).isqrt()
+  square = n.ceil_div(one_gigabyte_number)
+  root = square.isqrt()
+  if root * root == square { root } else { root + 1 }
 }
