@@ -93,6 +93,7 @@ test "a divisor that's 0 or too long is refused with the whole rule" with scenar
 test "a huge number's bad command line is refused with no warning" with scenarios {
   with_tool(() => {
     expect run_command("1000000000000000000 --quiet --mod 0") == divisor_refusal
+    expect run_command("100000000000000 --guard-bits 65535 --mod 0") == divisor_refusal
   })
 }
 

@@ -1,5 +1,6 @@
 #!/bin/sh
-# Starts the built program, $PROGRAM, on numbers that are too large to finish, and stops it again.
+# Starts the built program, $PROGRAM, on numbers that get warnings. Most are too large to finish, so it
+# stops them again.
 set -eu
 
 # Runs it until it writes to standard error, or for so many tenths of a second. It has to be at work
@@ -22,12 +23,24 @@ start_and_stop() {
   [ "$status" = 143 ] && [ ! -s output ] || { echo "$*: it didn't carry on ($status)"; exit 1; }
 }
 
+memory_warning() {
+  echo "partitions: this may take minutes or longer, and about $1 GB of memory"
+}
+
+guard_warning() {
+  echo 'partitions: with so many guard bits, this may take minutes or longer, and several times the usual memory'
+}
+
+# Standard error has to have just what's in the file "expected".
+check_errors() {
+  cmp -s expected errors || { echo "$*: expected $(cat expected), but got: $(cat errors)"; exit 1; }
+}
+
 expect_warning() {
-  gigabytes=$1
+  memory_warning "$1" > expected
   shift
   start_and_stop 100 "$@"
-  echo "partitions: this may take minutes or longer, and about $gigabytes GB of memory" > expected
-  cmp -s expected errors || { echo "$*: expected $(cat expected), but got: $(cat errors)"; exit 1; }
+  check_errors "$@"
 }
 
 expect_warning 25 1000000000000000000
@@ -46,5 +59,35 @@ start_and_stop 10 0 --to 10000000000000001 --step 2 --summary
 
 # It comes once, before the header.
 "$PROGRAM" 0 --to 10000000000000001 2>&1 | head -n 3 | cut -f 1 > output
-printf '%s\n' 'partitions: this may take minutes or longer, and about 3 GB of memory' n 0 > expected
+printf '%s\n' "$(memory_warning 3)" n 0 > expected
+cmp expected output
+
+# Over 1,000 guard bits get a warning above 10^13, before the work starts.
+guard_warning > expected
+start_and_stop 100 100000000000000 --guard-bits 65535
+check_errors '10^14 with the most guard bits'
+
+# The work goes on to its answer.
+"$PROGRAM" 10000000000359 --guard-bits 1001 --quiet --mod 385 > output 2> errors
+check_errors 'one count with 1,001 guard bits'
+echo 0 | cmp - output
+
+"$PROGRAM" 4 --to 10000000000359 --step 10000000000355 -g 1001 -q -m 5 > output 2> errors
+check_errors 'a table with 1,001 guard bits'
+printf '%s\t%s\n' 4 0 10000000000359 0 | cmp - output
+
+# There's none at either limit, even if LAST is past it.
+: > expected
+"$PROGRAM" 10000000000001 --guard-bits 1000 -q -m 5 > output 2> errors
+check_errors '1,000 guard bits'
+"$PROGRAM" 0 --to 19999999999999 --step 10000000000000 --guard-bits 1001 --summary > output 2> errors
+check_errors 'a table that ends at 10^13'
+
+# Above 10^16 it comes second, and both come before a table's header.
+{ memory_warning 3; guard_warning; } > expected
+start_and_stop 100 10000000000000001 --guard-bits 1001 --quiet
+check_errors 'both warnings'
+
+"$PROGRAM" 0 --to 10000000000000001 --guard-bits 1001 2>&1 | head -n 4 | cut -f 1 > output
+printf '%s\n' n 0 >> expected
 cmp expected output
