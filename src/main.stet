@@ -115,13 +115,12 @@ fn print_table(options: Options, last: Number) fails io.Error {
   claim Table.print.calls.size == 1 and succeeds == (Table.print never failed)
   claim before Table.print(printed) { options.asks_for(printed, last) }
 
-  // The table gets the warning of its largest number, first.
+  // The table gets the warnings of its largest number, first.
   spec largest = last - (last - options.number) % (options.step else 1)
-  claim before Table.print(_) {
-    io.print_error.calls.size == if largest > 10_000_000_000_000_000 { 1 } else { 0 }
+  claim before Table.print(_) { io.print_error.calls.size == options.warnings_due(largest) }
+  claim before io.print_error(line) {
+    Table.print never called and options.is_warning(line, io.print_error.calls.size, largest)
   }
-
-  claim before io.print_error(line) { Table.print never called and warning(largest) == line }
 
   range = Range { first: options.number, last, step: options.step else 1 }
   if warning(range.largest()) is some(line) { io.print_error(line) }
@@ -154,15 +153,12 @@ fn print_count(options: Options) {
     }
   }
 
-  // Work on a number above 10^16 only starts after one warning, and other numbers get none.
-  spec figure = gigabytes(options.number)
-  claim before partitions.count(n, _, _) {
-    io.print_error.calls.size == if n > 10_000_000_000_000_000 { 1 } else { 0 }
-  }
-
+  // The work only starts after each warning that's due has been given once, and there are no
+  // others.
+  claim before partitions.count(n, _, _) { io.print_error.calls.size == options.warnings_due(n) }
   claim before io.print_error(line) {
     partitions.count never called
-      and line == "partitions: this may take minutes or longer, and about {figure} GB of memory"
+      and options.is_warning(line, io.print_error.calls.size, options.number)
   }
 
   if warning(options.number) is some(line) { io.print_error(line) }
@@ -177,6 +173,24 @@ fn print_count(options: Options) {
   } else {
     Console.print(report.bare_remainders(count.value.magnitude, options.selected_divisors()))
   }
+}
+
+// One is due above 10^16, and one above 10^13 if there are over 1,000 guard bits.
+spec fn Options.warnings_due(self, n: Int) -> Int {
+  for_size = if n > 10_000_000_000_000_000 { 1 } else { 0 }
+  for_guard_bits = if n > 10_000_000_000_000 and (@guard_bits else 0) > 1000 { 1 } else { 0 }
+  for_size + for_guard_bits
+}
+
+// This line is due after `at` others. The one with the figure comes first.
+spec fn Options.is_warning(self, line: Str, at: Int, n: Number) -> Bool {
+  at < @warnings_due(n)
+    and if at == 0 and n > 10_000_000_000_000_000 {
+      line == "partitions: this may take minutes or longer, and about {gigabytes(n)} GB of memory"
+    } else {
+      line
+        == "partitions: with so many guard bits, this may take minutes or longer, and several times the usual memory"
+    }
 }
 
 const largest_unwarned = 10_000_000_000_000_000
