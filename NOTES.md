@@ -16,6 +16,7 @@
 9. The closing lines are true of the whole range, and are the same with `--summary` as without. The
    one on too few terms counts just the rows whose own reports say that the terms were too few.
 10. What the report says of the terms, the tail and the bits is true of the work that was done.
+11. Each warning comes exactly when its rule in README.md says, once, before any work or output.
 
 ## Other rules
 - The "selected remainders" are of two kinds, and the report has both: the count's remainders by
@@ -37,10 +38,8 @@
   and 96 or more guard bits still leave several integers. The command then starts again as it would
   without `--terms`. The precision spent includes the attempts that were given up.
 - `--guard-bits` can be from 0 to 65,535. A divisor can have up to 5,000 digits.
-- A number above 10^16 gets one warning on standard error, even with `--quiet`, once the command line
-  is accepted and before the work starts. The work goes on, even if the warning can't be written.
-  A table gets the warning of the largest number that has a row, which needn't be LAST, before its
-  header.
+- The work goes on even if a warning can't be written. A table gets the warnings of the largest number
+  that has a row, which needn't be LAST.
 - A table's rows come out as the work goes on, and its memory doesn't grow with their number. A table
   of huge numbers needs about what its largest needs alone.
 - A table is no slower than its numbers run one by one, and 0 to 10,000 is several times as fast.

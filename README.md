@@ -49,8 +49,17 @@ length. For a number N above 10^16, it warns on standard error before it starts,
 
     partitions: this may take minutes or longer, and about 25 GB of memory
 
-The figure is 2 √(N / 10^16), rounded up, which is 76 for the largest number. These times are on
-four cores with AVX-512. With only AVX2 they're about twice as long.
+The figure is 2 √(N / 10^16), rounded up, which is 76 for the largest number. It's for up to 1,000
+guard bits. If `--guard-bits` is above 1,000 and N is above 10^13, there's this warning:
+
+    partitions: with so many guard bits, this may take minutes or longer, and several times the usual memory
+
+Above 10^16 both are given, and this one comes second. Each comes once, even with `--quiet`, and
+never for a command line that's refused. With 65,535 guard bits, 10^14 takes a minute or two, and
+about 870 MB.
+
+These times are for the usual guard bits, on four cores with AVX-512. With only AVX2 they're about
+twice as long.
 
 | Number | Digits | Time | Memory |
 |-|-:|-:|-:|
@@ -132,8 +141,8 @@ A table can also be shorter:
     tmp/partitions 0 --to 100 --quiet --mod 5 --mod 7        # the number and its remainders
     tmp/partitions 4 --to 10000 --step 5 --mod 5 --summary   # only the closing lines
 
-`--step` and `--summary` need `--to`, and `--summary` can't be used with `--quiet`. If the largest
-number that has a row is above 10^16, the table gets that number's warning, once, before it starts.
+`--step` and `--summary` need `--to`, and `--summary` can't be used with `--quiet`. A table gets the
+warnings of the largest number that has a row, once, before it starts.
 
 Rows come out as the work goes on, and memory doesn't grow with their number. Numbers up to 10^6 are
 shared among the cores in batches of 32, so 0 to 10,000 takes about a second. Larger ones are worked
@@ -174,9 +183,9 @@ Four more gaps are shared by the rules below. These are only tested:
   count that the next section describes.
 - A report's remainders are exactly those of the accepted count, and of its printed digits.
 - `--quiet` with `--mod` prints exactly the accepted count's remainder by each divisor, in order.
-- Work on a number above 10^16 starts only after one warning, with the words and the figure above. No
-  other number gets one. A table goes by its largest number. The figure itself is only an estimate,
-  and slow/memory.sh compares it with three real runs.
+- Work starts only after each warning that's due has been given once, with the words, the figure and
+  the order above. No other warning is given. A table goes by its largest number. That the figure is
+  enough memory is only tested, on three numbers, by slow/memory.sh.
 
 **Tables**
 - A table has the range and the form that were asked for. Unless it's a summary, it has one row for

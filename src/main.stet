@@ -123,7 +123,7 @@ fn print_table(options: Options, last: Number) fails io.Error {
   }
 
   range = Range { first: options.number, last, step: options.step else 1 }
-  if warning(range.largest()) is some(line) { io.print_error(line) }
+  for line in warnings(range.largest(), options.guard_bits) { io.print_error(line) }
 
   Table {
     range,
@@ -161,7 +161,7 @@ fn print_count(options: Options) {
       and options.is_warning(line, io.print_error.calls.size, options.number)
   }
 
-  if warning(options.number) is some(line) { io.print_error(line) }
+  for line in warnings(options.number, options.guard_bits) { io.print_error(line) }
 
   count = partitions.count(options.number, options.first_guard_bits(), options.terms)
   if count.value.sign() <= 0 { panic("every number has a partition") }
@@ -194,15 +194,28 @@ spec fn Options.is_warning(self, line: Str, at: Int, n: Number) -> Bool {
 }
 
 const largest_unwarned = 10_000_000_000_000_000
+const most_usual_guard_bits = 1000
+const largest_unwarned_with_many_bits = 10_000_000_000_000
+
+fn warnings(n: Number, guard_bits: u16?) -> List<Text> {
+  var lines = List<Text>()
+  if n > largest_unwarned {
+    lines.push("partitions: this may take minutes or longer, and about {gigabytes(n)} GB of memory")
+  }
+
+  if guard_bits is some(bits)
+      and bits > most_usual_guard_bits
+      and n > largest_unwarned_with_many_bits {
+    lines.push(
+      "partitions: with so many guard bits, this may take minutes or longer, and several times the usual memory"
+    )
+  }
+
+  lines
+}
 
 // Memory grows as the square root of the number. With a margin, this number takes 1 GB.
 const one_gigabyte_number = 1_600_000_000_000_000
-
-fn warning(n: Number) -> Text? {
-  if n <= largest_unwarned { return none }
-
-  "partitions: this may take minutes or longer, and about {gigabytes(n)} GB of memory"
-}
 
 fn gigabytes(n: Number) -> Int {
   // It's 2.5 √(n / 10^16), rounded up. Here both sides are doubled and squared.
