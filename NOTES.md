@@ -28,9 +28,11 @@
   carried.
 - 0 and 1 each have one partition. The tail bound doesn't apply to them, so they skip the series,
   and the report says that no precision was spent.
-- The series takes the fewest terms that bring the tail bound below 1/4, unless `--terms` gives their
-  number. Unless `--guard-bits` is given, the first attempt has 8 more guard bits than that number
-  has binary digits.
+- The series takes the fewest terms that bring the command's tail bound below 1/4, unless `--terms`
+  gives their number. That bound is rounded up, so it may take slightly more terms than Rademacher's
+  exact formula gives.
+- Unless `--guard-bits` is given, the first attempt has 8 more guard bits than the number of terms has
+  binary digits.
 - After an attempt with g guard bits leaves several integers, the next has 2g + 4. If g was 96 or
   more and the tail bound is below 1/4, only a bug could have caused that, so the command panics
   rather than going on forever.

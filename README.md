@@ -71,7 +71,10 @@ twice as long.
 | 10^15 | 35,228,031 | 20 s | 620 MB |
 
 ## Choosing the number of terms
-The command takes the fewest terms that bring the tail below 1/4: 28 for 200, and 446 for a million.
+The command takes the fewest terms that bring its bound on the tail below 1/4: 28 for 200, and 446 for
+a million. That bound is Rademacher's, rounded up, so the command may take slightly more terms than
+his exact formula gives. For 445,997,218 it takes 7,128, where the formula gives 7,127.
+
 `--terms K` asks for the first K instead, from 1 to 1,000,000. A term that vanishes counts among them.
 
     tmp/partitions 200 --terms 10    # the tail is under 2^0, and 218 bits are spent

@@ -25,6 +25,10 @@ test "no more terms are taken than bring the tail below a quarter" (n: Number) {
   expect formula(n, terms) < 0.25 and formula(n, terms - 1) > 0.2499
 }
 
+test "rounding the bound up can cost a term" {
+  expect terms_needed(445_997_218) == 7128 and formula(445_997_218, 7127) < 0.25
+}
+
 test "there are enough terms at both ends of the range" {
   n = each(2, 3, 4, 100, Int.max_value())
   expect formula(n, terms_needed(n)) < 0.25
