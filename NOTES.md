@@ -42,8 +42,8 @@
 - `--guard-bits` can be from 0 to 65,535. A divisor can have up to 5,000 digits.
 - The work goes on even if a warning can't be written. A table gets the warnings of the largest number
   that has a row, which needn't be LAST.
-- A table's rows come out as the work goes on, and its memory doesn't grow with their number. A table
-  of huge numbers needs about what its largest needs alone.
+- A table's rows come out as the work goes on, and its memory doesn't keep growing with their number.
+  A table of huge numbers needs up to about 50 MB more than its largest needs alone.
 - A table is no slower than its numbers run one by one, and 0 to 10,000 is several times as fast.
 - No term that's evaluated gets fewer than 16 bits.
 - A row's "bits each" are those allotted to its first and last terms, even if those vanish.

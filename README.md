@@ -147,7 +147,8 @@ A table can also be shorter:
 `--step` and `--summary` need `--to`, and `--summary` can't be used with `--quiet`. A table gets the
 warnings of the largest number that has a row, once, before it starts.
 
-Rows come out as the work goes on, and memory doesn't grow with their number. Numbers up to 10^6 are
+Rows come out as the work goes on, and memory doesn't keep growing with their number. A table of huge
+numbers needs up to about 50 MB more than its largest number needs alone. Numbers up to 10^6 are
 shared among the cores in batches of 32, so 0 to 10,000 takes about a second. Larger ones are worked
 on one at a time, and so are all of them if `--terms` is above 10,000.
 
