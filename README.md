@@ -49,7 +49,7 @@ length. For a number N above 10^16, it warns on standard error before it starts,
 
     partitions: this may take minutes or longer, and about 25 GB of memory
 
-The figure is 2 √(N / 10^16), rounded up, which is 76 for the largest number. It's for up to 1,000
+The figure is 2.5 √(N / 10^16), rounded up, which is 76 for the largest number. It's for up to 1,000
 guard bits. If `--guard-bits` is above 1,000 and N is above 10^13, there's this warning:
 
     partitions: with so many guard bits, this may take minutes or longer, and several times the usual memory
@@ -98,9 +98,9 @@ attempts. `200 --terms 5` ends with
     With 13 guard bits, rounding is under 2^-8, which leaves one integer.
     Precision spent: 516 bits, in 2 attempts.
 
-A table says so in a closing line. With `--quiet`, there's no message. It takes up to about twice the
-usual time, or longer if the tail is just below 1, where the precision is raised first. A million
-terms take about 0.1 s for a small number, or a minute and 270 MB with 65,535 guard bits.
+A table says so in a closing line. With `--quiet`, there's no message. Such a run takes up to about
+twice the usual time, or longer if the tail is just below 1, where the precision is raised first. A
+million terms take about 0.1 s for a small number, or a minute and 270 MB with 65,535 guard bits.
 
 ## Tables
 `N --to LAST` makes a table of N, N + 1 and so on up to LAST. With `--step S`, it has N, N + S,
@@ -188,8 +188,8 @@ Four more gaps are shared by the rules below. These are only tested:
 - A report's remainders are exactly those of the accepted count, and of its printed digits.
 - `--quiet` with `--mod` prints exactly the accepted count's remainder by each divisor, in order.
 - Work starts only after each warning that's due has been given once, with the words, the figure and
-  the order above. No other warning is given. A table goes by its largest number. That the figure is
-  enough memory is only tested, on three numbers, by slow/memory.sh.
+  the order above. Neither is given unless it's due. A table goes by its largest number. That the
+  figure is enough memory is only tested, on three numbers, by slow/memory.sh.
 
 **Tables**
 - A table has the range and the form that were asked for. Unless it's a summary, it has one row for
