@@ -41,7 +41,9 @@ constant, root or cosine that several terms share has what the most precise of t
     tmp/partitions 200 --guard-bits 0            # start too low, and watch the precision rise
 
 With `--quiet` and at least one `--mod`, it prints only the remainders: one bare number on each line,
-for each `--mod` in the order given, repeats included.
+for each `--mod` in the order given, repeats included. A divisor can have up to 5,000 digits, and
+`--guard-bits` can be from 0 to 65,535. 0 and 1 each have one partition. The tail bound doesn't apply
+to them, so they skip the series, and the report says that no precision was spent.
 
 The number can be from 0 to 2^63 - 1, as far as time and memory allow. A bad command line exits with
 2, and a refused request for memory with 102. The time and memory grow about as fast as the count's
