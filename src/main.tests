@@ -145,38 +145,73 @@ test "it says when the series or the recurrence wasn't used" with scenarios {
   })
 }
 
-table Refusal | arguments: Str        | message: Str {
-  missing     | ""                    | "too few arguments for N: expected 1"
-  negative    | "-3"                  | "N: can't be negative"
-  fraction    | "1.5"                 | "N has to be an integer"
-  too_large   | "9223372036854775808" | "N is out of range"
-}
-
-test "a bad command line is refused" with scenarios {
+test "the help explains the options" with scenarios {
   with_tool(() => {
-    for refusal in Refusal.all {
-      expect run_command(refusal.arguments)
-        == CommandResult { exit_code: 2, stderr: "partitions: {refusal.message} (see --help)\n" }
+    help = run_command("--help").stdout
+    expect help.contains(
+      "print only the count, or with --mod only the remainders, one on each line in the order given"
+    )
+
+    unwrapped = help.words().list().join(" ")
+    for phrase in [
+      "--terms K sum the series' first K terms, from 1 to 1,000,000",
+      "if they're too few to settle a count, it goes on with its own",
+      "--to LAST print a table of the numbers from N up to LAST",
+      "--step S with --to, tabulate only N, N + S, N + 2S and so on",
+      "--summary with --to, print only the closing lines",
+    ] {
+      expect unwrapped.contains(phrase)
     }
   })
 }
 
-const divisor_refusal = CommandResult {
-  exit_code: 2,
-  stderr: "partitions: --mod must be a whole number, 1 or more, of up to 5,000 digits (see --help)\n",
+fn refused_with(message: Str) -> CommandResult {
+  CommandResult { exit_code: 2, stderr: "partitions: {message} (see --help)\n" }
 }
 
-test "a divisor that's 0 or too long is refused with the whole rule" with scenarios {
-  with_tool(() => {
-    expect run_command("5 --mod 0") == divisor_refusal
-    expect run_command("5 --mod {"9".repeat(5001)}") == divisor_refusal
-  })
-}
+const divisor_rule = "--mod must be a whole number, 1 or more, of up to 5,000 digits"
+const terms_rule = "--terms: must be from 1 to 1,000,000"
 
-test "a huge number's bad command line is refused with no warning" with scenarios {
+// Each has a command line and its message.
+const refusals: List<(Text, Text)> = [
+  ("", "too few arguments for N: expected 1"),
+  ("-3", "N: can't be negative"),
+  ("1.5", "N has to be an integer"),
+  ("9223372036854775808", "N is out of range"),
+
+  ("5 --mod 0", divisor_rule),
+  ("5 --mod {"9".repeat(5001)}", divisor_rule),
+
+  ("200 --terms", "--terms needs a value after it: K"),
+  ("200 --terms 0", terms_rule),
+  ("1 --terms -1", terms_rule),
+  ("200 --to 300 --terms 1000001", terms_rule),
+  ("200 --terms 9223372036854775808", "--terms is out of range"),
+  ("200 --terms 1.5", "--terms has to be an integer"),
+
+  ("10 --to 9", "--to can't be below N"),
+  ("0 --to -1", "--to: can't be negative"),
+  ("0 --to 1e3", "--to has to be an integer"),
+  ("0 --to 9223372036854775808", "--to is out of range"),
+  ("0 --to 5 --step 0", "--step: must be 1 or more"),
+  ("5 --to 5 --step -1", "--step: must be 1 or more"),
+  ("0 --to 5 --step 1.5", "--step has to be an integer"),
+  ("0 --to 5 --step 9223372036854775808", "--step is out of range"),
+  ("5 --step 1", "--step needs --to"),
+  ("5 --step 2", "--step needs --to"),
+  ("5 --summary", "--summary needs --to"),
+  ("0 --to 5 --summary --quiet", "--summary can't be used with --quiet"),
+
+  // These would get a warning, if they weren't refused.
+  ("1000000000000000000 --quiet --mod 0", divisor_rule),
+  ("100000000000000 --guard-bits 65535 --mod 0", divisor_rule),
+  ("1000000000000000000 --terms 0", terms_rule),
+  ("20000000000000001 --to 20000000000000000", "--to can't be below N"),
+]
+
+test "a bad command line is refused with the reason, and nothing else" with scenarios {
   with_tool(() => {
-    expect run_command("1000000000000000000 --quiet --mod 0") == divisor_refusal
-    expect run_command("100000000000000 --guard-bits 65535 --mod 0") == divisor_refusal
+    for (arguments, message) in refusals { expect run_command(arguments) == refused_with(message) }
   })
 }
 
@@ -193,7 +228,7 @@ test "a divisor is refused just when it breaks the rule that the refusal states"
       remainder = 190_569_292 % (divisor.to_u64() else u64.max_value())
       expect outcome.stdout.contains("\n\np(100) mod {divisor} = {remainder}\n\n")
     } else {
-      expect outcome == divisor_refusal
+      expect outcome == refused_with(divisor_rule)
     }
   })
 }
@@ -207,9 +242,6 @@ test "with --quiet, --mod prints only the remainders, one on each line" with sce
     expect run_command("200 --quiet") == CommandResult { stdout: "3972999029388\n" }
     expect run_command("1000000 --quiet --mod 1000000007 --guard-bits 0")
       == CommandResult { stdout: "419139981\n" }
-    expect run_command("--help").stdout.contains(
-      "print only the count, or with --mod only the remainders, one on each line in the order given"
-    )
   })
 }
 
@@ -353,35 +385,6 @@ test "--terms works with the other options, and 0 and 1 still skip the series" w
 
         """,
     }
-  })
-}
-
-const terms_rule = "--terms: must be from 1 to 1,000,000"
-
-table BadTerms | arguments: Str                    | message: Str {
-  missing      | "200 --terms"                     | "--terms needs a value after it: K"
-  zero         | "200 --terms 0"                   | terms_rule
-  negative     | "1 --terms -1"                    | terms_rule
-  too_many     | "200 --to 300 --terms 1000001"    | terms_rule
-  far_too_many | "200 --terms 9223372036854775808" | "--terms is out of range"
-  malformed    | "200 --terms 1.5"                 | "--terms has to be an integer"
-  huge_number  | "1000000000000000000 --terms 0"   | terms_rule
-}
-
-test "a bad number of terms is refused, with the option's name and no warning" with scenarios {
-  with_tool(() => {
-    for refusal in BadTerms.all {
-      expect run_command(refusal.arguments)
-        == CommandResult { exit_code: 2, stderr: "partitions: {refusal.message} (see --help)\n" }
-    }
-  })
-}
-
-test "the help explains --terms" with scenarios {
-  with_tool(() => {
-    help = run_command("--help").stdout.words().list().join(" ")
-    expect help.contains("--terms K sum the series' first K terms, from 1 to 1,000,000")
-    expect help.contains("if they're too few to settle a count, it goes on with its own")
   })
 }
 
@@ -622,40 +625,6 @@ test "a range of one number is still a table" with scenarios {
       1000 divides 0 of 1, and first fails at p(0).
       Precision spent: 0 bits.
       """)
-  })
-}
-
-table BadTable   | arguments: Str                             | message: Str {
-  backward       | "10 --to 9"                                | "--to can't be below N"
-  negative_last  | "0 --to -1"                                | "--to: can't be negative"
-  malformed_last | "0 --to 1e3"                               | "--to has to be an integer"
-  too_large_last | "0 --to 9223372036854775808"               | "--to is out of range"
-  zero_step      | "0 --to 5 --step 0"                        | "--step: must be 1 or more"
-  negative_step  | "5 --to 5 --step -1"                       | "--step: must be 1 or more"
-  malformed_step | "0 --to 5 --step 1.5"                      | "--step has to be an integer"
-  too_large_step | "0 --to 5 --step 9223372036854775808"      | "--step is out of range"
-  lone_step      | "5 --step 1"                               | "--step needs --to"
-  lone_step_of_2 | "5 --step 2"                               | "--step needs --to"
-  lone_summary   | "5 --summary"                              | "--summary needs --to"
-  quiet_summary  | "0 --to 5 --summary --quiet"               | "--summary can't be used with --quiet"
-  huge_backward  | "20000000000000001 --to 20000000000000000" | "--to can't be below N"
-}
-
-test "a bad table is refused, with its option's name and no warning" with scenarios {
-  with_tool(() => {
-    for refusal in BadTable.all {
-      expect run_command(refusal.arguments)
-        == CommandResult { exit_code: 2, stderr: "partitions: {refusal.message} (see --help)\n" }
-    }
-  })
-}
-
-test "the help explains the options for tables" with scenarios {
-  with_tool(() => {
-    help = run_command("--help").stdout.words().list().join(" ")
-    expect help.contains("--to LAST print a table of the numbers from N up to LAST")
-    expect help.contains("--step S with --to, tabulate only N, N + S, N + 2S and so on")
-    expect help.contains("--summary with --to, print only the closing lines")
   })
 }
 
