@@ -3,12 +3,12 @@ import cli
 import io
 import ./decimal
 import ./numeral { Divisor }
-import ./partitions { Terms }
+import ./partitions { Number, Terms }
 import ./range { Range }
 import ./report
 import ./tabulation { Form, Table }
+import ./warnings
 
-type Number = Int where it >= 0, "can't be negative"
 type Step = Int where it >= 1, "must be 1 or more"
 
 // A divisor on the command line. A Nat's own refusal would invite 0, and leave out the limit.
@@ -117,13 +117,17 @@ fn print_table(options: Options, last: Number) fails io.Error {
 
   // The table gets the warnings of its largest number, first.
   spec largest = last - (last - options.number) % (options.step else 1)
-  claim before Table.print(_) { io.print_error.calls.size == options.warnings_due(largest) }
+  claim before Table.print(_) {
+    io.print_error.calls.size == warnings.number_due(largest, options.guard_bits)
+  }
+
   claim before io.print_error(line) {
-    Table.print never called and options.is_warning(line, io.print_error.calls.size, largest)
+    Table.print never called
+      and warnings.is_due(line, io.print_error.calls.size, largest, options.guard_bits)
   }
 
   range = Range { first: options.number, last, step: options.step else 1 }
-  for line in warnings(range.largest(), options.guard_bits) { io.print_error(line) }
+  warnings.print(range.largest(), options.guard_bits)
 
   Table {
     range,
@@ -155,14 +159,16 @@ fn print_count(options: Options) {
 
   // The work only starts after each warning that's due has been given once, and there are no
   // others.
-  claim before partitions.count(n, _, _) { io.print_error.calls.size == options.warnings_due(n) }
-  claim before io.print_error(line) {
-    partitions.count never called
-      and options.is_warning(line, io.print_error.calls.size, options.number)
+  claim before partitions.count(n, _, _) {
+    io.print_error.calls.size == warnings.number_due(n, options.guard_bits)
   }
 
-  for line in warnings(options.number, options.guard_bits) { io.print_error(line) }
+  claim before io.print_error(line) {
+    partitions.count never called
+      and warnings.is_due(line, io.print_error.calls.size, options.number, options.guard_bits)
+  }
 
+  warnings.print(options.number, options.guard_bits)
   count = partitions.count(options.number, options.first_guard_bits(), options.terms)
   if count.value.sign() <= 0 { panic("every number has a partition") }
 
@@ -173,56 +179,4 @@ fn print_count(options: Options) {
   } else {
     Console.print(report.bare_remainders(count.value.magnitude, options.selected_divisors()))
   }
-}
-
-// One is due above 10^16, and one above 10^13 if there are over 1,000 guard bits.
-spec fn Options.warnings_due(self, n: Int) -> Int {
-  for_size = if n > 10_000_000_000_000_000 { 1 } else { 0 }
-  for_guard_bits = if n > 10_000_000_000_000 and (@guard_bits else 0) > 1000 { 1 } else { 0 }
-  for_size + for_guard_bits
-}
-
-// This line is due after `at` others. The one with the figure comes first.
-spec fn Options.is_warning(self, line: Str, at: Int, n: Number) -> Bool {
-  at < @warnings_due(n)
-    and if at == 0 and n > 10_000_000_000_000_000 {
-      line == "partitions: this may take minutes or longer, and about {gigabytes(n)} GB of memory"
-    } else {
-      line
-        == "partitions: with so many guard bits, this may take minutes or longer, and several times the usual memory"
-    }
-}
-
-const largest_unwarned = 10_000_000_000_000_000
-const most_usual_guard_bits = 1000
-const largest_unwarned_with_many_bits = 10_000_000_000_000
-
-fn warnings(n: Number, guard_bits: u16?) -> List<Text> {
-  var lines = List<Text>()
-  if n > largest_unwarned {
-    lines.push("partitions: this may take minutes or longer, and about {gigabytes(n)} GB of memory")
-  }
-
-  if guard_bits is some(bits)
-      and bits > most_usual_guard_bits
-      and n > largest_unwarned_with_many_bits {
-    lines.push(
-      "partitions: with so many guard bits, this may take minutes or longer, and several times the usual memory"
-    )
-  }
-
-  lines
-}
-
-// Memory grows as the square root of the number. With a margin, this number takes 1 GB.
-const one_gigabyte_number = 1_600_000_000_000_000
-
-fn gigabytes(n: Number) -> Int {
-  // It's 2.5 √(n / 10^16), rounded up. Here both sides are doubled and squared.
-  claim result >= 0 and 4 * result * result * 10_000_000_000_000_000 >= 25 * n
-  claim result == 0 or 4 * (result - 1) * (result - 1) * 10_000_000_000_000_000 < 25 * n
-
-  square = n.ceil_div(one_gigabyte_number)
-  root = square.isqrt()
-  if root * root == square { root } else { root + 1 }
 }

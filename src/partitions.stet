@@ -16,6 +16,9 @@ pub const largest_small_input = 1000
 // for the rounding to leave several integers. More bits wouldn't mend such a bug.
 const ample_guard_bits = 96
 
+// A number whose partitions can be counted.
+pub type Number = Int where it >= 0, "can't be negative"
+
 // How many of the series' terms can be asked for.
 pub type Terms = Int where 1 <= it <= 1_000_000, "must be from 1 to 1,000,000"
 
