@@ -3,7 +3,8 @@
 import random
 import sim
 import server/scenarios { run_command }
-import ./main { table_of, with_tool }
+import ./main { with_tool }
+import ./tabulation { table_of }
 
 // What a run on one number reports.
 data Report {
