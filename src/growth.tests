@@ -1,4 +1,5 @@
 import ./helpers { encloses, overlap, sure_bits }
+import ./plain { divisor_of }
 
 type Number = Int where it >= 1
 type Bits = Int where 100 <= it <= 6000
@@ -12,8 +13,6 @@ fn check_against_direct(found: Growth, divisor: Integer, bits: Size) {
     expect overlap(value.to_fixed(), expected.to_fixed()) and sure_bits(value.to_fixed()) >= bits
   }
 }
-
-fn divisor_of(n: Int) -> Integer { Integer.from_int(n).mul_int(24).sub_int(1) }
 
 test "the mean gives the constants that π and the exponential do" (n: Number, bits: Bits) {
   divisor = divisor_of(n)

@@ -9,6 +9,11 @@ pub fn ends(x: Fixed) -> (Fixed, Fixed) {
   (Fixed.exact(x.mid.sub(error), x.places), Fixed.exact(x.mid.add(error), x.places))
 }
 
+// Raises the midpoint to a power, with no rounding.
+pub fn exact_power(base: Fixed, exponent: Size) -> Fixed {
+  Fixed.exact(base.mid.pow(exponent), base.places * exponent)
+}
+
 // Compares midpoints.
 pub fn is_at_most(a: Fixed, b: Fixed) -> Bool { a.sub(b).mid.sign() <= 0 }
 

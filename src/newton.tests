@@ -1,7 +1,7 @@
 import big { Integer, Nat }
 import sim
 import ./fixed { Fixed }
-import ./helpers { encloses, ends, is_at_most, sample_limbs, sure_bits }
+import ./helpers { encloses, ends, exact_power, is_at_most, sample_limbs, sure_bits }
 
 type Bits = Int where 0 <= it <= 700
 type SmallDegree = Int where 1 <= it <= 40
@@ -9,10 +9,6 @@ type SmallDegree = Int where 1 <= it <= 40
 fn any_positive(limbs: Size) -> Fixed {
   mid = Nat.from_limbs(sample_limbs(limbs, Sim.below(8), Sim.below(1000))).shr(Sim.below(64))
   Fixed.exact(mid.to_integer().add_int(1), Sim.below(2000) - 1000)
-}
-
-fn exact_power(base: Fixed, exponent: Size) -> Fixed {
-  Fixed.exact(base.mid.pow(exponent), base.places * exponent)
 }
 
 // Checks with whole numbers that each result holds the true one, for all that x holds, and returns

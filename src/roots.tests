@@ -1,13 +1,9 @@
 import big { Nat }
-import ./helpers { encloses, ends, is_at_most, sure_bits }
+import ./helpers { encloses, ends, exact_power, is_at_most, sure_bits }
 
 type Bits = Int where 0 <= it <= 700
 type SmallDegree = Int where 1 <= it <= 40
 type Positive = Int where it > 0
-
-fn exact_power(base: Fixed, exponent: Size) -> Fixed {
-  Fixed.exact(base.mid.pow(exponent), base.places * exponent)
-}
 
 // Checks with whole numbers that `root` holds the inverse root of everything that x holds.
 fn holds_inverse_root(root: Fixed, x: Fixed, degree: Size) -> Bool {
