@@ -1,10 +1,7 @@
 #!/bin/sh
 # Runs the built program, $PROGRAM, on inputs that are too large for the other tests.
 set -eu
-
-expect_equal() {
-  [ "$2" = "$3" ] || { echo "$1: expected $3, but got $2"; exit 1; }
-}
+. "$(dirname "$0")/helpers.sh"
 
 # Checks a count's length and its first and last ten digits.
 expect_count() {

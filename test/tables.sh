@@ -1,10 +1,7 @@
 #!/bin/sh
 # Runs the built program, $PROGRAM, on long tables, and on some that have to stop partway.
 set -eu
-
-expect_equal() {
-  [ "$2" = "$3" ] || { echo "$1: expected $3, but got $2"; exit 1; }
-}
+. "$(dirname "$0")/helpers.sh"
 
 # Ramanujan's congruence holds for thousands of numbers.
 "$PROGRAM" 4 --to 10000 --step 5 --mod 5 --summary > summary
