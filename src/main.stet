@@ -3,7 +3,7 @@ import cli
 import io
 import ./decimal
 import ./numeral { Divisor }
-import ./partitions { Number, Terms }
+import ./partitions { FirstGuardBits, Number, Terms }
 import ./range { Range }
 import ./report
 import ./tabulation { Form, Table }
@@ -30,7 +30,7 @@ GivenDivisor is FromText {
 data Options {
   number: Number,
   divisors: List<GivenDivisor>,  // print the remainder by M, in place of those by 5, 7 and 11
-  guard_bits: u16?,              // round terms to this many binary places at the first attempt
+  guard_bits: FirstGuardBits?,   // round terms to this many binary places at the first attempt
 
   // sum the series' first K terms, from 1 to 1,000,000, in place of the command's own choice, for N
   // or for every row of a table; if they're too few to settle a count, it goes on with its own
@@ -69,8 +69,6 @@ fn Options.selected_divisors(self) -> List<Divisor> {
   if @divisors.is_empty() { ramanujan_divisors } else { @divisors.map(given => given.divisor) }
 }
 
-fn Options.first_guard_bits(self) -> Size? { @guard_bits.map(bits => Size(bits)) }
-
 fn Options.form(self) -> Form {
   if @summary { return :summary }
   if not @quiet { :full } else if @divisors.is_empty() { :counts } else { :remainders }
@@ -99,7 +97,7 @@ spec fn Options.asks_for(self, asked: Table, last: Int) -> Bool {
   asked.range.first == @number
     and asked.range.last == last
     and asked.range.step == (@step else 1)
-    and asked.guard_bits == @first_guard_bits()
+    and asked.guard_bits == @guard_bits
     and asked.terms == @terms
     and asked.divisors == @selected_divisors()
     and match asked.form {
@@ -131,7 +129,7 @@ fn print_table(options: Options, last: Number) fails io.Error {
 
   Table {
     range,
-    guard_bits: options.first_guard_bits(),
+    guard_bits: options.guard_bits,
     terms: options.terms,
     divisors: options.selected_divisors(),
     form: options.form(),
@@ -144,7 +142,7 @@ fn print_count(options: Options) {
   claim before Console.print(output) {
     any partitions.count(n, guard_bits, terms) returned count {
       n == options.number
-        and guard_bits == options.first_guard_bits()
+        and guard_bits == options.guard_bits
         and terms == options.terms
         and if not options.quiet {
           report.shows(output, n, count, options.selected_divisors())
@@ -169,7 +167,7 @@ fn print_count(options: Options) {
   }
 
   warnings.print(options.number, options.guard_bits)
-  count = partitions.count(options.number, options.first_guard_bits(), options.terms)
+  count = partitions.count(options.number, options.guard_bits, options.terms)
   if count.value.sign() <= 0 { panic("every number has a partition") }
 
   if not options.quiet {

@@ -22,6 +22,9 @@ pub type Number = Int where it >= 0, "can't be negative"
 // How many of the series' terms can be asked for.
 pub type Terms = Int where 1 <= it <= 1_000_000, "must be from 1 to 1,000,000"
 
+// The guard bits that can be asked for. Later attempts may have more.
+pub type FirstGuardBits = u16
+
 // One pass over the terms. The sum's error covers all of its rounding, but not the tail.
 pub data Attempt { guard_bits: Size, stretches: List<Stretch>, sum: Fixed }
 
@@ -67,7 +70,11 @@ pub fn Count.bits_spent(self) -> Int {
 
 // Returns p(n). Without `first_guard_bits` or `asked_terms`, it starts with a precision or a number
 // of terms that should be enough.
-pub fn count(n: Int, first_guard_bits: Size? = none, asked_terms: Terms? = none) -> Count {
+pub fn count(
+  n: Int,
+  first_guard_bits: FirstGuardBits? = none,
+  asked_terms: Terms? = none,
+) -> Count {
   require n >= 0
   claim if n >= 2 {
     result.evaluation is some(evaluation)
@@ -151,7 +158,11 @@ spec fn is_unsettled(tried: Attempt, n: Int, terms: Int, tail_bound: Fixed) -> B
     and every value: Integer { not tried.sum.widened(tail_bound).holds_only(value) }
 }
 
-fn evaluate(n: Int, first_guard_bits: Size?, asked_terms: Terms? = none) -> (Integer, Evaluation) {
+fn evaluate(
+  n: Int,
+  first_guard_bits: FirstGuardBits?,
+  asked_terms: Terms? = none,
+) -> (Integer, Evaluation) {
   require n >= first_series_input
   claim settles(result.1, n, result.0)
   claim heeds(result.1, n, asked_terms)
@@ -178,7 +189,7 @@ fn evaluate(n: Int, first_guard_bits: Size?, asked_terms: Terms? = none) -> (Int
 type Outcome = settled(Integer, Evaluation) | too_few(Shortfall)
 
 // Raises the precision until this many terms leave one integer, or their tail is to blame.
-fn try_terms(n: Int, terms: Int, first_guard_bits: Size?) -> Outcome {
+fn try_terms(n: Int, terms: Int, first_guard_bits: FirstGuardBits?) -> Outcome {
   require n >= first_series_input
   claim if result is :settled(value, evaluation) {
     settles(evaluation, n, value)
@@ -198,7 +209,8 @@ fn try_terms(n: Int, terms: Int, first_guard_bits: Size?) -> Outcome {
   tail_bound = tail.bound(n, terms)
 
   // Each term is off by a few units in its last place.
-  var guard_bits: Size = first_guard_bits else terms.bit_width() + 8, rejected = List<Attempt>()
+  var guard_bits: Size = first_guard_bits else u16(terms.bit_width() + 8)
+  var rejected = List<Attempt>()
   loop {
     invariant attempt.calls.size == rejected.size and rejected.size <= 5
     invariant guard_bits + 4 >= 4 << rejected.size

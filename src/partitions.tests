@@ -3,7 +3,7 @@ import sha256
 import ./helpers { encloses }
 
 type Medium = Int where 2 <= it <= 3000
-type FewBits = Size where it <= 12
+type FewBits = FirstGuardBits where it <= 12
 type Multiple = Int where 0 <= it <= 5000
 
 const direct_counts = recurrence.counts_up_to(3000)
@@ -66,7 +66,7 @@ test "the terms that are asked for are used just when they can settle the count"
   terms: FewTerms,
   guard_bits: u8?,
 ) {
-  first_guard_bits = guard_bits.map(bits => Size(bits))
+  first_guard_bits = guard_bits.map(bits => u16(bits))
   (value, evaluation) = evaluate(n, first_guard_bits, terms)
   expect value == direct_counts[n]
 
@@ -78,7 +78,7 @@ test "the terms that are asked for are used just when they can settle the count"
   }
 }
 
-fn guard_bits_given_up(n: Int, terms: Terms, first_guard_bits: Size?) -> List<Int> {
+fn guard_bits_given_up(n: Int, terms: Terms, first_guard_bits: FirstGuardBits?) -> List<Int> {
   shortfall = evaluate(n, first_guard_bits, terms).1.shortfall else return []
   shortfall.rejected.map(tried => Int(tried.guard_bits))
 }
@@ -101,8 +101,7 @@ test "any number of terms gives a tiny number's count" {
 }
 
 test "asking for the usual number of terms changes nothing" (n: Medium, guard_bits: FewBits?) {
-  first_guard_bits = guard_bits.map(bits => Size(bits))
-  expect count(n, first_guard_bits, tail.terms_needed(n)) == count(n, first_guard_bits)
+  expect count(n, guard_bits, tail.terms_needed(n)) == count(n, guard_bits)
 }
 
 test "Ramanujan's congruences hold" (multiple: Multiple) {

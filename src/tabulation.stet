@@ -4,7 +4,7 @@ import io
 import parallel
 import ./decimal
 import ./numeral { Divisor, number_of }
-import ./partitions { Count, Terms }
+import ./partitions { Count, FirstGuardBits, Terms }
 import ./range { Range }
 import ./summary { Entry, Summary, are_remainders, closing_lines }
 
@@ -14,7 +14,7 @@ pub type Form = full | counts | remainders | summary
 
 pub data Table {
   range: Range,
-  guard_bits: Size?,
+  guard_bits: FirstGuardBits?,
   terms: Terms?,
   divisors: List<Divisor>,
   form: Form,
