@@ -168,7 +168,6 @@ fn print_count(options: Options) {
 
   warnings.print(options.number, options.guard_bits)
   count = partitions.count(options.number, options.guard_bits, options.terms)
-  if count.value.sign() <= 0 { panic("every number has a partition") }
 
   if not options.quiet {
     Console.print(report.text(options.number, count, options.selected_divisors()))

@@ -76,6 +76,7 @@ pub fn count(
   asked_terms: Terms? = none,
 ) -> Count {
   require n >= 0
+  claim result.value.sign() > 0
   claim if n >= 2 {
     result.evaluation is some(evaluation)
       and settles(evaluation, n, result.value)
@@ -96,6 +97,8 @@ pub fn count(
   if is_recounted and value != recurrence.counts_up_to(n)[n] {
     panic("the series and the recurrence disagree")
   }
+
+  if value.sign() <= 0 { panic("every number has a partition") }
 
   Count { value, evaluation, is_recounted }
 }

@@ -213,8 +213,6 @@ fn Table.row(self, n: Int) -> Row {
   claim @suits(result, n)
 
   count = partitions.count(n, @guard_bits, @terms)
-  if count.value.sign() <= 0 { panic("every number has a partition") }
-
   value = count.value.magnitude
   remainders = @divisors.map(divisor => numeral.remainder(value, divisor))
   had_too_few = count.had_too_few()
