@@ -1,12 +1,12 @@
 import big { Nat }
 import cli
 import io
-import ./decimal
+import ./form { Form }
 import ./numeral { Divisor }
 import ./partitions { FirstGuardBits, Number, Terms }
 import ./range { Range }
 import ./report
-import ./tabulation { Form, Table }
+import ./tabulation { Table }
 import ./warnings
 
 type Step = Int where it >= 1, "must be 1 or more"
@@ -66,6 +66,8 @@ Options is cli.Cli {
 const ramanujan_divisors: List<Divisor> = [Nat.from_u64(5), Nat.from_u64(7), Nat.from_u64(11)]
 
 fn Options.selected_divisors(self) -> List<Divisor> {
+  claim if not @divisors.is_empty() { result == @divisors.map(given => given.divisor) }
+
   if @divisors.is_empty() { ramanujan_divisors } else { @divisors.map(given => given.divisor) }
 }
 
@@ -93,25 +95,29 @@ fn report_lost_output(error: io.Error) -> u8 {
   101
 }
 
-spec fn Options.asks_for(self, asked: Table, last: Int) -> Bool {
+spec fn Options.asks_for_form(self, form: Form) -> Bool {
+  match form {
+    :full => not @quiet and not @summary
+    :counts => @quiet and @divisors.is_empty()
+    :remainders => @quiet and not @divisors.is_empty()
+    :summary => @summary
+  }
+}
+
+spec fn Options.asks_for_table(self, asked: Table, last: Int) -> Bool {
   asked.range.first == @number
     and asked.range.last == last
     and asked.range.step == (@step else 1)
     and asked.guard_bits == @guard_bits
     and asked.terms == @terms
     and asked.divisors == @selected_divisors()
-    and match asked.form {
-      :full => not @quiet and not @summary
-      :counts => @quiet and @divisors.is_empty()
-      :remainders => @quiet and not @divisors.is_empty()
-      :summary => @summary
-    }
+    and @asks_for_form(asked.form)
 }
 
 fn print_table(options: Options, last: Number) fails io.Error {
   // It prints the table that was asked for.
   claim Table.print.calls.size == 1 and succeeds == (Table.print never failed)
-  claim before Table.print(printed) { options.asks_for(printed, last) }
+  claim before Table.print(printed) { options.asks_for_table(printed, last) }
 
   // The table gets the warnings of its largest number, first.
   spec largest = last - (last - options.number) % (options.step else 1)
@@ -144,14 +150,8 @@ fn print_count(options: Options) {
       n == options.number
         and guard_bits == options.guard_bits
         and terms == options.terms
-        and if not options.quiet {
-          report.shows(output, n, count, options.selected_divisors())
-        } else if options.divisors.is_empty() {
-          numeral.agrees(output, count.value.value(), [])
-        } else {
-          output
-            == report.bare_lines(count.value.value(), options.divisors.map(given => given.divisor))
-        }
+        and options.asks_for_form(options.form())
+        and report.shows(output, n, count, options.selected_divisors(), options.form())
     }
   }
 
@@ -168,12 +168,5 @@ fn print_count(options: Options) {
 
   warnings.print(options.number, options.guard_bits)
   count = partitions.count(options.number, options.guard_bits, options.terms)
-
-  if not options.quiet {
-    Console.print(report.text(options.number, count, options.selected_divisors()))
-  } else if options.divisors.is_empty() {
-    Console.print(decimal.text(count.value.magnitude))
-  } else {
-    Console.print(report.bare_remainders(count.value.magnitude, options.selected_divisors()))
-  }
+  Console.print(report.text(options.number, count, options.selected_divisors(), options.form()))
 }

@@ -1,17 +1,23 @@
-// What the command prints.
+// What the command prints for one number.
 import big { Integer, Nat }
 import parallel
 import unicode
 import ./decimal
 import ./fixed { Fixed }
+import ./form { Form }
 import ./numeral { Divisor, number_of }
 import ./partitions { Attempt, Count, Shortfall }
 
-// The report starts with digits that agree with the count, and then has their remainders.
-pub spec fn shows(report: [u8], n: Int, count: Count, divisors: [Divisor]) -> Bool {
-  any digits: Text { shows_digits(report, digits, n, count, divisors) }
+pub spec fn shows(output: [u8], n: Int, count: Count, divisors: [Divisor], form: Form) -> Bool {
+  match form {
+    :full => any digits: Text { shows_digits(output, digits, n, count, divisors) }
+    :counts => numeral.agrees(output, count.value.value(), [])
+    :remainders => output == bare_lines(count.value.value(), divisors)
+    :summary => false
+  }
 }
 
+// A full report starts with digits that agree with the count, and then has their remainders.
 spec fn shows_digits(
   report: [u8],
   digits: Text,
@@ -35,7 +41,7 @@ spec fn remainder_lines(n: Int, value: Int, divisors: [Divisor]) -> [u8] {
 }
 
 // Just the remainders, one on each line, with no line break after the last.
-pub spec fn bare_lines(value: Int, divisors: [Divisor]) -> [u8] {
+spec fn bare_lines(value: Int, divisors: [Divisor]) -> [u8] {
   divisor = divisors.last() else return []
   digits = signed_decimal(value % max(divisor.value(), 1))
   if divisors.size == 1 { return digits }
@@ -52,9 +58,21 @@ proof fn same_lines(n: Int, a: Int, b: Int, divisors: [Divisor]) {
   if divisors.size > 0 { same_lines(n, a, b, divisors[..divisors.size - 1]) }
 }
 
-pub fn text(n: Int, count: Count, divisors: [Divisor]) -> Text {
+pub fn text(n: Int, count: Count, divisors: [Divisor], form: Form) -> Text {
   require not count.value.negative
-  claim shows(result, n, count, divisors)
+  claim shows(result, n, count, divisors, form)
+
+  match form {
+    :full => full_text(n, count, divisors)
+    :counts => decimal.text(count.value.magnitude)
+    :remainders => bare_remainders(count.value.magnitude, divisors)
+    :summary => panic("only a table has a summary")
+  }
+}
+
+fn full_text(n: Int, count: Count, divisors: [Divisor]) -> Text {
+  require not count.value.negative
+  claim shows(result, n, count, divisors, :full)
 
   (digits, (remainders, precision)) = parallel.both_complete(
     () => decimal.text(count.value.magnitude, divisors),
@@ -87,7 +105,7 @@ fn remainders_text(n: Int, value: Nat, divisors: [Divisor]) -> Text {
   out
 }
 
-pub fn bare_remainders(value: Nat, divisors: [Divisor]) -> Text {
+fn bare_remainders(value: Nat, divisors: [Divisor]) -> Text {
   claim result == bare_lines(value.value(), divisors)
 
   var out = ""

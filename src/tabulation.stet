@@ -3,14 +3,11 @@ import big { Nat }
 import io
 import parallel
 import ./decimal
+import ./form { Form }
 import ./numeral { Divisor, number_of }
 import ./partitions { Count, FirstGuardBits, Terms }
 import ./range { Range }
 import ./summary { Entry, Summary, are_remainders, closing_lines }
-
-// A `full` table has a header, rows and closing lines. `counts` and `remainders` have only shorter
-// rows, and a `summary` has only the closing lines.
-pub type Form = full | counts | remainders | summary
 
 pub data Table {
   range: Range,
