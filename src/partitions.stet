@@ -28,45 +28,28 @@ pub type FirstGuardBits = u16
 // One pass over the terms. The sum's error covers all of its rounding, but not the tail.
 pub data Attempt { guard_bits: Size, stretches: List<Stretch>, sum: Fixed }
 
-// The attempts with a number of terms whose tail was too wide to leave one integer.
-pub data Shortfall { terms: Int, tail_bound: Fixed, rejected: List<Attempt> }
+// The attempts with one number of terms, as the precision was raised. Each left several integers,
+// except that the last left just one if `is_settled`.
+pub data Trial { terms: Int, tail_bound: Fixed, attempts: List<Attempt>, is_settled: Bool }
 
-// How a count was reached. The rejected attempts left more than one possible integer. A shortfall
-// came before them all.
-pub data Evaluation {
-  terms: Int,
-  tail_bound: Fixed,
-  rejected: List<Attempt>,
-  accepted: Attempt,
-  shortfall: Shortfall? = none,
-}
-
-// `evaluation` is none if the series wasn't needed.
-pub data Count { value: Integer, evaluation: Evaluation?, is_recounted: Bool }
+// The last trial settled the value, and one before it had too few terms. There are none if the
+// series wasn't needed.
+pub data Count { value: Integer, trials: List<Trial>, is_recounted: Bool = false }
 
 fn Attempt.bits_spent(self) -> Int { @stretches.sum(stretch => stretch.subtotal.bits_spent) }
 
-pub fn Evaluation.attempt_count(self) -> Int {
-  (@shortfall?.rejected.size else 0) + @rejected.size + 1
-}
-
-// How many terms the accepted sum has.
-pub fn Count.terms(self) -> Int { @evaluation?.terms else 0 }
-
-// Whether the terms that were asked for were given up.
-pub fn Count.had_too_few(self) -> Bool { @evaluation?.shortfall is not none }
-
 // The precision that was spent over all the attempts.
 pub fn Count.bits_spent(self) -> Int {
-  evaluation = @evaluation else return 0
-  given_up = if evaluation.shortfall is some(short) {
-    short.rejected.sum(Attempt.bits_spent)
-  } else {
-    0
-  }
-
-  given_up + evaluation.rejected.sum(Attempt.bits_spent) + evaluation.accepted.bits_spent()
+  @trials.sum(trial => trial.attempts.sum(Attempt.bits_spent))
 }
+
+pub fn Count.attempt_count(self) -> Int { @trials.sum(trial => trial.attempts.size) }
+
+// How many terms the accepted sum has.
+pub fn Count.terms(self) -> Int { @trials.last()?.terms else 0 }
+
+// Whether the terms that were asked for were given up.
+pub fn Count.had_too_few(self) -> Bool { @trials.size > 1 }
 
 // Returns p(n). Without `first_guard_bits` or `asked_terms`, it starts with a precision or a number
 // of terms that should be enough.
@@ -78,38 +61,46 @@ pub fn count(
   require n >= 0
   claim result.value.sign() > 0
   claim if n >= 2 {
-    result.evaluation is some(evaluation)
-      and settles(evaluation, n, result.value)
-      and heeds(evaluation, n, asked_terms)
+    settles(result.trials, n, result.value) and heeds(result.trials, n, asked_terms)
   }
 
-  claim if n < 2 { result.evaluation is none }
+  claim if n < 2 { result.trials.is_empty() }
   claim result.is_recounted == (n <= 1000)
   claim if n <= 1000 { result.value == recurrence.counts_up_to(n)[n] }
 
-  var value = Integer.from_int(1), evaluation: Evaluation? = none
-  if n >= first_series_input {
-    (settled, reached_by) = evaluate(n, first_guard_bits, asked_terms)
-    (value, evaluation) = (settled, reached_by)
+  var found = if n >= first_series_input {
+    evaluate(n, first_guard_bits, asked_terms)
+  } else {
+    Count { value: Integer.from_int(1), trials: [] }
   }
 
-  is_recounted = n <= largest_small_input
-  if is_recounted and value != recurrence.counts_up_to(n)[n] {
+  found.is_recounted = n <= largest_small_input
+  if found.is_recounted and found.value != recurrence.counts_up_to(n)[n] {
     panic("the series and the recurrence disagree")
   }
 
-  if value.sign() <= 0 { panic("every number has a partition") }
+  if found.value.sign() <= 0 { panic("every number has a partition") }
 
-  Count { value, evaluation, is_recounted }
+  found
+}
+
+spec fn settles(trials: [Trial], n: Int, value: Integer) -> Bool {
+  trials.last() is some(trial) and ends_with_only(trial, n, value)
+}
+
+// Its last attempt singled out the value, and no earlier one singled out any integer.
+spec fn ends_with_only(trial: Trial, n: Int, value: Integer) -> Bool {
+  opaque
+
+  latest = trial.attempts.last() else return false
+  trial.is_settled
+    and leaves_only(latest, n, trial.terms, trial.tail_bound, value)
+    and are_unsettled(trial.attempts[..trial.attempts.size - 1], n, trial.terms, trial.tail_bound)
 }
 
 // The series' sum, with its rounding error and the tail bound for as many terms, holds the value
 // and no other integer.
-spec fn settles(evaluation: Evaluation, n: Int, value: Integer) -> Bool {
-  is_settled(evaluation.accepted, n, evaluation.terms, evaluation.tail_bound, value)
-}
-
-spec fn is_settled(tried: Attempt, n: Int, terms: Int, tail_bound: Fixed, value: Integer) -> Bool {
+spec fn leaves_only(tried: Attempt, n: Int, terms: Int, tail_bound: Fixed, value: Integer) -> Bool {
   opaque
 
   tried == attempt(n, terms, tried.guard_bits)
@@ -119,24 +110,24 @@ spec fn is_settled(tried: Attempt, n: Int, terms: Int, tail_bound: Fixed, value:
 
 // The terms are those that were asked for. They only give way to the usual number once they've been
 // tried, and have left several integers for a reason that no precision should mend.
-spec fn heeds(evaluation: Evaluation, n: Int, asked_terms: Terms?) -> Bool {
-  opaque
-
-  are_unsettled(evaluation.rejected, n, evaluation.terms, evaluation.tail_bound)
-    and if evaluation.shortfall is some(shortfall) {
-      asked_terms is some(asked)
-        and falls_short(shortfall, n, asked)
-        and evaluation.terms == tail.terms_needed(n)
-    } else {
-      evaluation.terms == (asked_terms else tail.terms_needed(n))
-    }
+spec fn heeds(trials: [Trial], n: Int, asked_terms: Terms?) -> Bool {
+  match trials {
+    [only] => only.terms == (asked_terms else tail.terms_needed(n))
+    [asked, usual] => asked_terms is some(terms)
+      and asked.terms == terms
+      and falls_short(asked, n)
+      and usual.terms == tail.terms_needed(n)
+    else => false
+  }
 }
 
-spec fn falls_short(shortfall: Shortfall, n: Int, terms: Int) -> Bool {
-  latest = shortfall.rejected.last() else return false
-  shortfall.terms == terms
-    and are_unsettled(shortfall.rejected, n, terms, shortfall.tail_bound)
-    and is_too_wide(shortfall.tail_bound, latest.guard_bits)
+spec fn falls_short(trial: Trial, n: Int) -> Bool {
+  opaque
+
+  latest = trial.attempts.last() else return false
+  not trial.is_settled
+    and are_unsettled(trial.attempts, n, trial.terms, trial.tail_bound)
+    and is_too_wide(trial.tail_bound, latest.guard_bits)
 }
 
 // The bound is 1 or more, or it's 1/4 or more and there were at least 96 guard bits.
@@ -161,82 +152,68 @@ spec fn is_unsettled(tried: Attempt, n: Int, terms: Int, tail_bound: Fixed) -> B
     and every value: Integer { not tried.sum.widened(tail_bound).holds_only(value) }
 }
 
-fn evaluate(
-  n: Int,
-  first_guard_bits: FirstGuardBits?,
-  asked_terms: Terms? = none,
-) -> (Integer, Evaluation) {
+fn evaluate(n: Int, first_guard_bits: FirstGuardBits?, asked_terms: Terms?) -> Count {
   require n >= first_series_input
-  claim settles(result.1, n, result.0)
-  claim heeds(result.1, n, asked_terms)
+  claim settles(result.trials, n, result.value)
+  claim heeds(result.trials, n, asked_terms)
 
   // It keeps a record of as many attempts as it made.
-  claim attempt.calls.size == result.1.attempt_count()
+  claim attempt.calls.size == result.attempt_count()
 
   // The precision can't be raised forever, with the terms that were asked for or with its own.
   claim attempt.calls.size <= if asked_terms is none { 6 } else { 12 }
 
-  var shortfall: Shortfall? = none
+  var trials = List<Trial>()
   if asked_terms is some(terms) {
-    match try_terms(n, terms, first_guard_bits) {
-      :settled(value, evaluation) => return (value, evaluation)
-      :too_few(tried) => shortfall = tried
-    }
+    (asked, found) = try_terms(n, terms, first_guard_bits)
+    trials.push(asked)
+    if take found is some(value) { return Count { value, trials } }
   }
 
-  :settled(value, evaluation) = try_terms(n, tail.terms_needed(n), first_guard_bits)
-    else panic("a tail below 1/4 is narrow enough")
-  (value, Evaluation { ..evaluation, shortfall })
+  (usual, found) = try_terms(n, tail.terms_needed(n), first_guard_bits)
+  trials.push(usual)
+  Count { value: take found else panic("a tail below 1/4 is narrow enough"), trials }
 }
 
-type Outcome = settled(Integer, Evaluation) | too_few(Shortfall)
-
-// Raises the precision until this many terms leave one integer, or their tail is to blame.
-fn try_terms(n: Int, terms: Int, first_guard_bits: FirstGuardBits?) -> Outcome {
+// Raises the precision until this many terms leave one integer, which it returns, or until their
+// tail is to blame.
+fn try_terms(n: Int, terms: Int, first_guard_bits: FirstGuardBits?) -> (Trial, Integer?) {
   require n >= first_series_input
-  claim if result is :settled(value, evaluation) {
-    settles(evaluation, n, value)
-      and evaluation.terms == terms
-      and evaluation.shortfall is none
-      and are_unsettled(evaluation.rejected, n, terms, evaluation.tail_bound)
-  }
-
-  claim if result is :too_few(shortfall) { falls_short(shortfall, n, terms) }
-  claim attempt.calls.size == match result {
-    :settled(_, evaluation) => evaluation.rejected.size + 1
-    :too_few(shortfall) => shortfall.rejected.size
-  }
-
+  claim result.0.terms == terms
+  claim if result.1 is some(value) { ends_with_only(result.0, n, value) }
+  claim if result.1 is none { falls_short(result.0, n) }
+  claim attempt.calls.size == result.0.attempts.size
   claim attempt.calls.size <= 6
 
   tail_bound = tail.bound(n, terms)
 
   // Each term is off by a few units in its last place.
   var guard_bits: Size = first_guard_bits else u16(terms.bit_width() + 8)
-  var rejected = List<Attempt>()
+  var attempts = List<Attempt>()
   loop {
-    invariant attempt.calls.size == rejected.size and rejected.size <= 5
-    invariant guard_bits + 4 >= 4 << rejected.size
+    invariant attempt.calls.size == attempts.size and attempts.size <= 5
+    invariant guard_bits + 4 >= 4 << attempts.size
 
     // Whichever way it ends, these are reported as having left several integers.
-    invariant are_unsettled(rejected, n, terms, tail_bound)
+    invariant are_unsettled(attempts, n, terms, tail_bound)
 
     latest = attempt(n, terms, guard_bits)
     match candidates(latest.sum, tail_bound) {
       :only(value) => {
         // The count rests on this attempt alone, whatever came before.
-        prove is_settled(latest, n, terms, tail_bound, value)
-        return :settled(value, Evaluation { terms, tail_bound, rejected, accepted: latest })
+        prove leaves_only(latest, n, terms, tail_bound, value)
+        attempts.push(latest)
+        return (Trial { terms, tail_bound, attempts, is_settled: true }, value)
       }
       :no_integer => panic("the error bounds leave no integer")
       :several => {
         prove is_unsettled(latest, n, terms, tail_bound)
-        rejected.push(latest)
+        attempts.push(latest)
       }
     }
 
     if is_tail_to_blame(tail_bound, guard_bits) {
-      return :too_few(Shortfall { terms, tail_bound, rejected })
+      return (Trial { terms, tail_bound, attempts, is_settled: false }, none)
     }
 
     if guard_bits >= ample_guard_bits { panic("more precision didn't narrow the bounds") }

@@ -11,14 +11,13 @@ const direct_counts = recurrence.counts_up_to(3000)
 test "the series gives the recurrence's count, at the first attempt" {
   set_time_limit(120s)
   for n in 2..=1500 {
-    (value, evaluation) = evaluate(n, none)
-    expect value == direct_counts[n] and evaluation.rejected.is_empty()
+    found = evaluate(n, none, none)
+    expect found.value == direct_counts[n] and found.attempt_count() == 1
   }
 }
 
 test "0 and 1 have one partition each" {
-  expect count(each(0, 1))
-    == Count { value: Integer.from_int(1), evaluation: none, is_recounted: true }
+  expect count(each(0, 1)) == Count { value: Integer.from_int(1), trials: [], is_recounted: true }
 }
 
 test "the precision spent covers every attempt, and is 0 without the series" {
@@ -28,16 +27,17 @@ test "the precision spent covers every attempt, and is 0 without the series" {
 }
 
 test "too few bits are raised until one integer is left" (n: Medium, guard_bits: FewBits) {
-  (value, evaluation) = evaluate(n, guard_bits)
-  expect value == direct_counts[n]
-  if guard_bits <= 2 { expect not evaluation.rejected.is_empty() }
+  found = evaluate(n, guard_bits, none)
+  expect found.value == direct_counts[n] and found.trials.size == 1
 
-  attempts = evaluation.rejected + [evaluation.accepted]
+  Trial { tail_bound, attempts, .. } = found.trials[0]
+  if guard_bits <= 2 { expect attempts.size > 1 }
+
   expect attempts[0].guard_bits == guard_bits
   for index, tried in attempts {
-    bounds = tried.sum.widened(evaluation.tail_bound)
-    expect encloses(bounds, Fixed.exact(value))
-    expect (bounds.candidates() is :several) == (index < evaluation.rejected.size)
+    bounds = tried.sum.widened(tail_bound)
+    expect encloses(bounds, Fixed.exact(found.value))
+    expect (bounds.candidates() is :several) == (index < attempts.size - 1)
     if index > 0 { expect tried.guard_bits > attempts[index - 1].guard_bits }
   }
 }
@@ -67,20 +67,20 @@ test "the terms that are asked for are used just when they can settle the count"
   guard_bits: u8?,
 ) {
   first_guard_bits = guard_bits.map(bits => u16(bits))
-  (value, evaluation) = evaluate(n, first_guard_bits, terms)
-  expect value == direct_counts[n]
+  found = evaluate(n, first_guard_bits, terms)
+  expect found.value == direct_counts[n] and found.trials[0].terms == terms
 
   if attempt(n, terms, 300).sum.widened(tail.bound(n, terms)).candidates() is :only(_) {
-    expect evaluation.terms == terms and evaluation.shortfall is none
+    expect found.trials is [asked] and asked.is_settled
   } else {
-    expect evaluation.shortfall is some(shortfall) and shortfall.terms == terms
-    expect Evaluation { ..evaluation, shortfall: none } == evaluate(n, first_guard_bits).1
+    expect not found.trials[0].is_settled
+    expect found.trials[1..] == evaluate(n, first_guard_bits, none).trials
   }
 }
 
 fn guard_bits_given_up(n: Int, terms: Terms, first_guard_bits: FirstGuardBits?) -> List<Int> {
-  shortfall = evaluate(n, first_guard_bits, terms).1.shortfall else return []
-  shortfall.rejected.map(tried => Int(tried.guard_bits))
+  [given_up, _] = evaluate(n, first_guard_bits, terms).trials else return []
+  given_up.attempts.map(tried => Int(tried.guard_bits))
 }
 
 // The tail bounds after 5, 8 and 10 terms of p(200) are about 7, 0.94 and 0.6. After 8 terms of
@@ -96,7 +96,7 @@ test "the precision is only raised while it might make up for the tail" {
 test "any number of terms gives a tiny number's count" {
   set_time_limit(120s)
   for n in 2..=40 {
-    for terms in 1..=24 { expect evaluate(n, none, terms).0 == direct_counts[n] }
+    for terms in 1..=24 { expect evaluate(n, none, terms).value == direct_counts[n] }
   }
 }
 

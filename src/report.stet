@@ -6,7 +6,7 @@ import ./decimal
 import ./fixed { Fixed }
 import ./form { Form }
 import ./numeral { Divisor, number_of }
-import ./partitions { Attempt, Count, Shortfall }
+import ./partitions { Attempt, Count, Trial }
 
 pub spec fn shows(output: [u8], n: Int, count: Count, divisors: [Divisor], form: Form) -> Bool {
   match form {
@@ -118,30 +118,34 @@ fn bare_remainders(value: Nat, divisors: [Divisor]) -> Text {
 }
 
 fn precision_text(count: Count) -> Text {
-  evaluation = count.evaluation else return "The series wasn't needed, so no precision was spent."
-  var out = stretch_table(evaluation.accepted, count.value) + "\n"
-  if evaluation.shortfall is some(shortfall) { out.add(shortfall_text(shortfall)) }
+  settled = count.trials.last() else return "The series wasn't needed, so no precision was spent."
+  accepted = settled.attempts[settled.attempts.size - 1]
+  attempts = count.attempt_count().with_noun("attempt")
+  "{stretch_table(accepted, count.value)}\n"
+    + count.trials.map(trial_text).join("\n")
+    + "Precision spent: {count.bits_spent().with_noun("bit")}, in {attempts}."
+}
 
-  out.add(
-    "The tail after {evaluation.terms.with_noun("term")} is {below(evaluation.tail_bound)}.\n"
-  )
-  out.add(rejected_text(evaluation.rejected))
-  out.add("{rounding_text(evaluation.accepted)}, which leaves one integer.\n")
+fn trial_text(trial: Trial) -> Text {
+  (terms, tail) = (trial.terms.with_noun("term"), below(trial.tail_bound))
+  if trial.is_settled {
+    return "The tail after {terms} is {tail}.\n{attempts_text(trial)}"
+  }
 
-  attempts = evaluation.attempt_count().with_noun("attempt")
-  out.add("Precision spent: {count.bits_spent().with_noun("bit")}, in {attempts}.")
+  "With only {terms}, as you asked, the tail is {tail}.\n"
+    + attempts_text(trial)
+    + "That tail is too wide to settle the count, so more terms were summed.\n"
+}
+
+fn attempts_text(trial: Trial) -> Text {
+  var out = ""
+  for at, attempt in trial.attempts {
+    is_accepted = trial.is_settled and at == trial.attempts.size - 1
+    left = if is_accepted { "one integer" } else { "several integers" }
+    out.add("{rounding_text(attempt)}, which leaves {left}.\n")
+  }
+
   out
-}
-
-fn shortfall_text(shortfall: Shortfall) -> Text {
-  terms = shortfall.terms.with_noun("term")
-  "With only {terms}, as you asked, the tail is {below(shortfall.tail_bound)}.\n"
-    + rejected_text(shortfall.rejected)
-    + "That tail is too wide to settle the count, so more terms were summed.\n\n"
-}
-
-fn rejected_text(attempts: [Attempt]) -> Text {
-  attempts.map(attempt => "{rounding_text(attempt)}, which leaves several integers.\n").join("")
 }
 
 fn stretch_table(attempt: Attempt, value: Integer) -> Text {

@@ -57,8 +57,8 @@ spec fn Table.is_entry(self, entry: Entry, n: Int) -> Bool {
 
 // The terms are those of the sum that was accepted, and were too few if others were given up first.
 spec fn has_terms_of(entry: Entry, count: Count) -> Bool {
-  evaluation = count.evaluation else return entry.terms == 0 and not entry.had_too_few
-  entry.terms == evaluation.terms and entry.had_too_few == (evaluation.shortfall is not none)
+  settled = count.trials.last() else return entry.terms == 0 and not entry.had_too_few
+  entry.terms == settled.terms and entry.had_too_few == (count.trials.size > 1)
 }
 
 spec fn Table.is_row(self, text: [u8], n: Int) -> Bool {
