@@ -133,7 +133,7 @@ pub fn Table.print(self) fails io.Error {
   spec before_rows = io.write_stdout.calls.size
   while done <= @range.last_index() {
     invariant 0 <= done <= @range.size() and summary.entries.size == done
-    invariant @are_entries(summary.entries) and summary.divisors() == @divisors
+    invariant @are_entries(summary.entries) and summary.divisors == @divisors
     invariant io.write_stdout.calls.size == before_rows + if @form is :summary { 0 } else { done }
 
     spec start = done
