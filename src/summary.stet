@@ -2,8 +2,28 @@
 import big { Nat }
 import ./numeral { Divisor }
 
+// What a table finds for one number. The count itself isn't kept, but only its remainders.
+pub data Row {
+  number: Int,
+  count: ProofOnly<Nat>,
+  remainders: List<Nat>,
+  terms: Int,
+  had_too_few: Bool,
+  bits_spent: Int,
+}
+
 // A row, as the claims see it.
 pub spec data Entry { number: Int, count: Int, terms: Int, had_too_few: Bool, bits_spent: Int }
+
+pub spec fn Row.entry(self) -> Entry {
+  Entry {
+    number: @number,
+    count: @count.value(),
+    terms: @terms,
+    had_too_few: @had_too_few,
+    bits_spent: @bits_spent,
+  }
+}
 
 spec fn Entry.is_multiple_of(self, divisor: Divisor) -> Bool {
   @count % max(divisor.value(), 1) == 0
@@ -89,28 +109,17 @@ pub fn Summary.new(divisors: [Divisor]) -> Summary {
   Summary { divisors: copy divisors, failures: List.filled(divisors.size, Tally {}) }
 }
 
-// Adds the row for n, whose count has these remainders by the divisors.
-pub fn Summary.add(
-  edit self,
-  n: Int,
-  remainders: [Nat],
-  had_too_few: Bool,
-  bits_spent: Int,
-  entry: ProofOnly<Entry>,
-) {
-  proved require entry.number == n
-    and entry.had_too_few == had_too_few
-    and entry.bits_spent == bits_spent
-  proved require are_remainders(remainders, entry.count, @divisors)
-  claim @entries == old @entries + [entry] and @divisors == old @divisors
+pub fn Summary.add(edit self, row: Row) {
+  proved require are_remainders(row.remainders, row.count.value(), @divisors)
+  claim @entries == old @entries + [row.entry()] and @divisors == old @divisors
 
-  @entries = proof_only(@entries + [entry])
+  @entries = proof_only(@entries + [row.entry()])
   @rows += 1
-  @bits_spent += bits_spent
-  if had_too_few { @too_few_terms.add(n) }
+  @bits_spent += row.bits_spent
+  if row.had_too_few { @too_few_terms.add(row.number) }
 
   for at, edit tally in @failures {
-    if not remainders[at].is_zero() { tally.add(n) }
+    if not row.remainders[at].is_zero() { tally.add(row.number) }
   }
 }
 

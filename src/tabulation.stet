@@ -7,7 +7,7 @@ import ./form { Form }
 import ./numeral { Divisor, number_of }
 import ./partitions { Count, FirstGuardBits, Terms }
 import ./range { Range }
-import ./summary { Entry, Summary, are_remainders, closing_lines }
+import ./summary { Entry, Row, Summary, are_remainders, closing_lines }
 
 pub data Table {
   range: Range,
@@ -137,12 +137,12 @@ pub fn Table.print(self) fails io.Error {
     invariant io.write_stdout.calls.size == before_rows + if @form is :summary { 0 } else { done }
 
     spec start = done
-    for at, row in @batch(done) {
+    for at, (row, line) in @batch(done) {
       invariant done == start + at and summary.entries.size == done
       invariant io.write_stdout.calls.size == before_rows + if @form is :summary { 0 } else { done }
 
-      if row.line is some(line) { io.write_stdout(line) }
-      summary.add(row.number, row.remainders, row.had_too_few, row.bits_spent, row.entry)
+      if line is some(text) { io.write_stdout(text) }
+      summary.add(row)
       done += 1
     }
   }
@@ -179,63 +179,48 @@ fn batch_size(range: Range, start: Int, terms: Terms? = none) -> Int {
 }
 
 // Works out the row at this index, and perhaps some of the next.
-fn Table.batch(self, start: Int) -> List<Row> {
+fn Table.batch(self, start: Int) -> List<(Row, Text?)> {
   require 0 <= start <= @range.last_index()
   claim 1 <= result.size <= @range.size() - start
-  claim every at, row in result { @suits(row, @range.number(start + at)) }
+  claim every at, found in result { @suits(found.0, found.1, @range.number(start + at)) }
 
   parallel.filled_by(batch_size(@range, start, @terms), i => @row(@range.at(start + i)))
 }
 
-// What one number adds to the closing lines, and its own line if the form has one.
-data Row {
-  number: Int,
-  remainders: List<Nat>,
-  had_too_few: Bool,
-  bits_spent: Int,
-  line: Text?,
-  entry: ProofOnly<Entry>,
+spec fn Table.suits(self, row: Row, line: Text?, n: Int) -> Bool {
+  @is_entry(row.entry(), n)
+    and are_remainders(row.remainders, row.count.value(), @divisors)
+    and if line is some(text) { @shows(text, row.entry()) } else { @form is :summary }
 }
 
-spec fn Table.suits(self, row: Row, n: Int) -> Bool {
-  @is_entry(row.entry, n)
-    and row.number == n
-    and row.had_too_few == row.entry.had_too_few
-    and row.bits_spent == row.entry.bits_spent
-    and are_remainders(row.remainders, row.entry.count, @divisors)
-    and if row.line is some(line) { @shows(line, row.entry) } else { @form is :summary }
-}
-
-fn Table.row(self, n: Int) -> Row {
-  claim @suits(result, n)
+// Returns the row for n, and its line if the form has one.
+fn Table.row(self, n: Int) -> (Row, Text?) {
+  claim @suits(result.0, result.1, n)
 
   count = partitions.count(n, @guard_bits, @terms)
   value = count.value.magnitude
-  remainders = @divisors.map(divisor => numeral.remainder(value, divisor))
-  had_too_few = count.had_too_few()
-  bits_spent = count.bits_spent()
-  proof same_fields(remainders, value.value(), @divisors)
+  row = Row {
+    number: n,
+    count: proof_only(value),
+    remainders: @divisors.map(divisor => numeral.remainder(value, divisor)),
+    terms: count.terms(),
+    had_too_few: count.had_too_few(),
+    bits_spent: count.bits_spent(),
+  }
+
+  proof same_fields(row.remainders, value.value(), @divisors)
   line: Text? = match @form {
     :full => {
       digits = decimal.text(value, @divisors)
-      terms = if @terms is none { "" } else { "\t{count.terms()}" }
-      "{n}\t{digits.size}{terms}\t{bits_spent}{fields(remainders)}\t{digits}\n"
+      terms = if @terms is none { "" } else { "\t{row.terms}" }
+      "{n}\t{digits.size}{terms}\t{row.bits_spent}{fields(row.remainders)}\t{digits}\n"
     }
     :counts => "{n}\t{decimal.text(value)}\n"
-    :remainders => "{n}{fields(remainders)}\n"
+    :remainders => "{n}{fields(row.remainders)}\n"
     :summary => none
   }
 
-  Row {
-    number: n,
-    remainders,
-    had_too_few,
-    bits_spent,
-    line,
-    entry: proof_only(
-      Entry { number: n, count: value.value(), terms: count.terms(), had_too_few, bits_spent }
-    ),
-  }
+  (row, line)
 }
 
 spec fn fields_of(numbers: [Nat]) -> [u8] {
