@@ -31,8 +31,8 @@ prints
 A term that vanishes isn't evaluated, and spends no bits. A row's remainder is the size of the count
 minus all the terms so far. The guard bits are the binary places that each term is rounded to. The
 precision spent adds up the bits that every evaluated term is allotted, in every attempt. The work
-has some to spare, and terms of up to 1,500 bits are worked on in windows of neighbors, with the bits
-of the window's first. But no term is worked out to more than twice its allotted bits plus 200. A
+has some to spare, and terms of up to 1,500 bits are worked on in bands of neighbors, with the bits
+of the band's first. But no term is worked out to more than twice its allotted bits plus 200. A
 constant, root or cosine that several terms share has what the most precise of them needs.
 
     tmp/partitions 100000000 --quiet             # only the count, which has 11,132 digits

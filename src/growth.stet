@@ -31,19 +31,19 @@ const spare_places = 256
 
 pub data Growth { exp_half_c: Long, inverse_c: Long }
 
-// Returns both to at least `bits` bits. The divisor is 24n - 1.
-pub fn compute(divisor: Integer, bits: Size) -> Growth {
-  if bits <= direct_bits { return directly(divisor, bits) }
-  improved(compute(divisor, guess_bits(bits)), divisor, bits)
+// Returns both to at least `bits` bits. The radicand is 24n - 1.
+pub fn compute(radicand: Integer, bits: Size) -> Growth {
+  if bits <= direct_bits { return directly(radicand, bits) }
+  improved(compute(radicand, guess_bits(bits)), radicand, bits)
 }
 
 pub fn guess_bits(bits: Size) -> Size { bits / taylor_terms + 64 }
 
-fn directly(divisor: Integer, bits: Size) -> Growth {
+fn directly(radicand: Integer, bits: Size) -> Growth {
   // C has up to 33 bits before the point, which don't count toward the precision of e^(C/2).
   working = bits + 64
   c = pi.compute(working)
-    .mul(roots.square_root(Fixed.exact(divisor), working))
+    .mul(roots.square_root(Fixed.exact(radicand), working))
     .shortened(working)
     .div_int(6)
   Growth {
@@ -53,7 +53,7 @@ fn directly(divisor: Integer, bits: Size) -> Growth {
 }
 
 // Returns both to at least `bits` bits, from a guess that has `guess_bits` of them.
-pub fn improved(rough: Growth, divisor: Integer, bits: Size) -> Growth {
+pub fn improved(rough: Growth, radicand: Integer, bits: Size) -> Growth {
   // A smaller q takes more steps of the mean, and a larger one more terms of the θs.
   halvings = (rough.exp_half_c.size().exponent / (bits / 48)).bit_width()
   q = newton.inverse_root(rough.exp_half_c, 1 << halvings, guess_bits(bits))
@@ -62,28 +62,29 @@ pub fn improved(rough: Growth, divisor: Integer, bits: Size) -> Growth {
 
   working = bits + 64
   (inverse_c, gap) =
-    Mean.of(q, working - q.size().exponent + spare_places).compared(divisor, halvings, working)
+    Mean.of(q, working - q.size().exponent + spare_places).compared(radicand, halvings, working)
 
-  // The guess's power is e^(shortfall - C/2), where the shortfall is gap · C/2.
-  correction = scaled_exp(shortfall(gap, inverse_c), working)
+  // The guess's power is e^(d - C/2), where its exponent's error d is gap · C/2.
+  correction = scaled_exp(exponent_error(gap, inverse_c), working)
   var power = q
   for _ in 0..halvings { power = power.squared(working) }
   power = power.mul_int(last_factorial)
   Growth { exp_half_c: newton.quotient(correction, power, working), inverse_c }
 }
 
-fn shortfall(take gap: Long, inverse_c: Long) -> Long {
+fn exponent_error(take gap: Long, inverse_c: Long) -> Long {
   newton.quotient(gap, inverse_c, gap.sure_bits()).scaled(-1)
 }
 
 // 1/τ² and 2 / (πτ).
 type Mean { limit_squared: Long, legendre_sum: Long }
 
-// Returns 1/C, and the fraction by which the guess's τ is short of √divisor / 6 / 2^(halvings + 1).
-fn Mean.compared(take self, divisor: Integer, halvings: Int, bits: Int) -> (Long, Long) {
+// Returns 1/C, and the fraction by which the guess's τ is short of √radicand / 6 / 2^(halvings +
+// 1).
+fn Mean.compared(take self, radicand: Integer, halvings: Int, bits: Int) -> (Long, Long) {
   var ratio = take @limit_squared
   ratio =
-    ratio.mul(Long.from_fixed(Fixed.exact(divisor)), bits).div_int(9).scaled(-4 - 2 * halvings)
+    ratio.mul(Long.from_fixed(Fixed.exact(radicand)), bits).div_int(9).scaled(-4 - 2 * halvings)
   ratio = newton.inverse_root(ratio, 2, bits)
   inverse_c = @legendre_sum.mul(ratio, bits).scaled(-2 - halvings)
   (inverse_c, ratio.neg().add(Long.of(1)))

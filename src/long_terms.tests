@@ -1,14 +1,14 @@
 import ./helpers { encloses }
 import ./limbs
 import ./plan { stretches }
-import ./plain { check_sum, divisor_of }
+import ./plain { check_sum, radicand_of }
 
 type Last = Int where 1 <= it <= 130
 
 fn check_terms(n: Int, last: Int, guard_bits: Size) {
-  plan = Plan.new(n, divisor_of(n), guard_bits)
+  plan = Plan.new(n, radicand_of(n), guard_bits)
   all = families(last, Waves.up_to(n, last), plan)
-  found = sum(all, growth.compute(divisor_of(n), all[0].bits()), shared_cosines(all), plan)
+  found = sum(all, growth.compute(radicand_of(n), all[0].bits()), shared_cosines(all), plan)
   for stretch, (first, end) in stretches(last) {
     check_sum(found.get(stretch) else plan.nothing(), n, first, end, plan)
   }
@@ -42,7 +42,7 @@ type LongGuardBits = Int where 1550 <= it <= 2500
 // The constants and cosines are far longer than the term needs, as an earlier term's would be. Its
 // own work starts once they're ready.
 fn lone_term(n: Number, k: Last, guard_bits: LongGuardBits) -> Subtotal {
-  spec most_bits = 2 * Plan.new(n, divisor_of(n), guard_bits).term_bits(k) + 200
+  spec most_bits = 2 * Plan.new(n, radicand_of(n), guard_bits).term_bits(k) + 200
   tested claim before limbs.mul_from(a, b, _) {
     if shared_cosines returned _ { 64 * max(a.size, b.size) <= most_bits }
   }
@@ -51,11 +51,11 @@ fn lone_term(n: Number, k: Last, guard_bits: LongGuardBits) -> Subtotal {
     if shared_cosines returned _ { 64 * max(a.size, b.size) <= most_bits }
   }
 
-  plan = Plan.new(n, divisor_of(n), guard_bits)
+  plan = Plan.new(n, radicand_of(n), guard_bits)
   wave = Waves.up_to(n, k).get(k) else return plan.nothing()
   term = Term { k, parent: 1, wave, bits: plan.term_bits(k) }
   ample = Term { ..term, bits: 3 * term.bits }
-  constants = growth.compute(divisor_of(n), ample.bits)
+  constants = growth.compute(radicand_of(n), ample.bits)
   exp_c = constants.exp_half_c.squared(ample.bits)
   cosines = shared_cosines([Family { prime: 1, terms: [ample], has_own_cosines: false }])
   term.subtotal(term.root_of(exp_c), constants.inverse_c, Cosines(), cosines, plan)
@@ -71,7 +71,7 @@ test "a shared cosine has the places of the first term with its denominator, and
   last: Last,
   guard_bits: LongGuardBits,
 ) {
-  (plan, waves) = (Plan.new(n, divisor_of(n), guard_bits), Waves.up_to(n, last))
+  (plan, waves) = (Plan.new(n, radicand_of(n), guard_bits), Waves.up_to(n, last))
   var most_bits = Map<Int, Int>()
   for k in reverse 1..last + 1 {
     wave = waves.get(k) else continue

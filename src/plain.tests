@@ -9,13 +9,13 @@ import ./plan { Plan, Subtotal }
 import ./roots
 import ./wave { Wave, Waves }
 
-pub fn divisor_of(n: Int) -> Integer { Integer.from_int(n).mul_int(24).sub_int(1) }
+pub fn radicand_of(n: Int) -> Integer { Integer.from_int(n).mul_int(24).sub_int(1) }
 
 // Adds up the terms from `first` to `last`, each with 40 more places than the plan has.
 pub fn sum(n: Int, first: Int, last: Int, plan: Plan) -> Subtotal {
   working = plan.term_bits(first) + 128
   long_pi = pi.compute(cosine.places_of_pi(working))
-  c = long_pi.mul(roots.square_root(Fixed.exact(divisor_of(n)), working))
+  c = long_pi.mul(roots.square_root(Fixed.exact(radicand_of(n)), working))
     .shortened(working)
     .div_int(6)
   (exp_minus_c, inverse_c) = (exponential.exp(c.neg(), working), roots.reciprocal(c, working))

@@ -10,12 +10,12 @@ const min_term_bits = 16
 pub data Plan { growth_bits: Size, places: Int } where -128 <= places <= 1 << 57
 
 // Plans for terms that have about `guard_bits` places once they're divided by 24n - 1.
-pub fn Plan.new(n: Int, divisor: Integer, guard_bits: Size) -> Plan {
+pub fn Plan.new(n: Int, radicand: Integer, guard_bits: Size) -> Plan {
   require n >= 1
 
   Plan {
     growth_bits: ((n.isqrt() + 1) * 3_700_657).ceil_div(1_000_000),  // π √(2/3) / ln 2, rounded up
-    places: guard_bits + 2 - divisor.magnitude.bit_length(),
+    places: guard_bits + 2 - radicand.magnitude.bit_length(),
   }
 }
 

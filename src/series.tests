@@ -1,5 +1,5 @@
 import ./helpers { holds_decimal, overlap, sure_places }
-import ./plain { divisor_of }
+import ./plain { radicand_of }
 
 type Number = Int where 1 <= it <= 100_000
 type Terms = Int where 1 <= it <= 300
@@ -57,7 +57,7 @@ test "the k-th term takes about a k-th of the count's bits" {
 // The first number has long terms as well as short ones.
 test "the tally is the allotted bits of each term that doesn't vanish" {
   (n, terms, guard_bits) = (each(20_000_000, 5000), 1200, each(0, 25))
-  (plan, waves) = (Plan.new(n, divisor_of(n), guard_bits), Waves.up_to(n, terms))
+  (plan, waves) = (Plan.new(n, radicand_of(n), guard_bits), Waves.up_to(n, terms))
   for stretch in sum_stretches(n, terms, guard_bits) {
     var spent = 0
     for k in stretch.first..=stretch.last {

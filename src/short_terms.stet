@@ -36,18 +36,18 @@ pub type Constants {
   common_cosines: List<Constant>,  // The products of none, either or both of cos π/4 and cos π/6.
 }
 
-// Prepares for terms of up to `bits` bits. The divisor is 24n - 1.
-pub fn Constants.new(divisor: Integer, bits: Size) -> Constants {
+// Prepares for terms of up to `bits` bits. The radicand is 24n - 1.
+pub fn Constants.new(radicand: Integer, bits: Size) -> Constants {
   require bits <= max_bits
 
-  // The extra 10 + 16 bits cover a window's 6 for the largest weight, and its max_factor_bits for
+  // The extra 10 + 16 bits cover a band's 6 for the largest weight, and its max_factor_bits for
   // k/C. Multiples of these constants have up to 35 bits more.
   longest = Method.new(bits + 10, 16)
   size = longest.size + 2
   working = digit_bits * size + 64
 
   long_pi = pi.compute(working)
-  c = long_pi.mul(roots.square_root(Fixed.exact(divisor), working)).at(working).div_int(6)
+  c = long_pi.mul(roots.square_root(Fixed.exact(radicand), working)).at(working).div_int(6)
   ln_two = ln_two(working)
   quotient = c.at(80).mid.div_rem_floor(ln_two.at(80).mid) else panic("ln 2 isn't 0")
   doublings = quotient.quotient.to_int() else panic("C is below 2^34")
@@ -105,7 +105,7 @@ fn ln_two_terms(from: Int, to: Int) -> (Integer, Integer) {
   )
 }
 
-// How many digits a window's numbers have, and how often their arguments are halved.
+// How many digits a band's numbers have, and how often their arguments are halved.
 type Method { size: Size, exp_halvings: Int, cos_halvings: Int }
 
 spec fn Method.places(self) -> Int { digit_bits * (@size - 1) }
@@ -143,15 +143,15 @@ fn Method.series_terms(self, zeros: Int) -> Int {
   terms
 }
 
-// Adds up the terms from `first` to `last`, in windows whose terms need about the same bits.
+// Adds up the terms from `first` to `last`, in bands of neighbors that need about the same bits.
 pub fn sum(first: Int, last: Int, waves: Waves, plan: Plan, constants: Constants) -> Subtotal {
   require last <= max_term
 
-  windows = split(first, last, start => window_end(start, plan))
+  bands = split(first, last, start => band_end(start, plan))
   var total = plan.nothing()
   for part in reverse parallel.map(
-    windows,
-    ((start, end)) => constants.sum_window(start, end, waves, plan),
+    bands,
+    ((start, end)) => constants.sum_band(start, end, waves, plan),
   ) {
     total.add(part)
   }
@@ -159,15 +159,15 @@ pub fn sum(first: Int, last: Int, waves: Waves, plan: Plan, constants: Constants
   total
 }
 
-// All of a window's terms are worked out to the bits of its first. That may be twice a later one's
+// All of a band's terms are worked out to the bits of its first. That may be twice a later one's
 // early on, where lanes would otherwise be idle, but the bulk of the terms get little extra.
 spec fn can_share_bits(plan: Plan, first: Int, later: Int) -> Bool {
   plan.allotted(first) <= 2 * plan.allotted(later)
     and if first >= 768 { plan.allotted(first) <= plan.allotted(later) * 9 / 8 + 17 }
 }
 
-// A window has enough terms to fill a few batches, if they have at least half of its first's bits.
-fn window_end(start: Int, plan: Plan) -> Int {
+// A band has enough terms to fill a few batches, if they have at least half of its first's bits.
+fn band_end(start: Int, plan: Plan) -> Int {
   require 1 <= start <= max_term
   claim every k in start..=result { can_share_bits(plan, start, k) } by {
     precision_falls(plan, k, result)
@@ -194,9 +194,9 @@ fn Term.new(k: Int, take wave: Wave) -> Term {
   Term { k, wave, common }
 }
 
-fn Constants.sum_window(self, first: Int, last: Int, waves: Waves, plan: Plan) -> Subtotal {
+fn Constants.sum_band(self, first: Int, last: Int, waves: Waves, plan: Plan) -> Subtotal {
   proved require can_share_bits(plan, first, last)
-  claim before Window.values(window, batch) { window.suits(batch, plan) }
+  claim before Band.values(band, batch) { band.suits(batch, plan) }
 
   // Terms with as many cosines go side by side, so that few lanes are idle.
   var by_cosines = List.filled(11, List<Term>())
@@ -210,7 +210,7 @@ fn Constants.sum_window(self, first: Int, last: Int, waves: Waves, plan: Plan) -
   @sum_terms(terms, first, last, plan)
 }
 
-// A window's lanes have at most this many places more than its first term is allotted.
+// A band's lanes have at most this many places more than its first term is allotted.
 const most_spare_bits = 112
 
 fn Constants.sum_terms(self, terms: [Term], first: Int, last: Int, plan: Plan) -> Subtotal {
@@ -226,7 +226,7 @@ fn Constants.sum_terms(self, terms: [Term], first: Int, last: Int, plan: Plan) -
       and every term in terms { values.places() >= plan.allotted(term.k) }
   }
 
-  claim before Window.values(window, batch) { window.suits(batch, plan) }
+  claim before Band.values(band, batch) { band.suits(batch, plan) }
 
   // As many values are added as there are terms, and the sum's error is the one that the total
   // worked out.
@@ -251,13 +251,12 @@ fn Constants.sum_terms(self, terms: [Term], first: Int, last: Int, plan: Plan) -
     precision_falls(plan, term.k, last)
   }
 
-  window =
-    Window.new(self, Method.new(bits, factor_bits), 2 * (@doublings / last) > bits + factor_bits)
+  band = Band.new(self, Method.new(bits, factor_bits), 2 * (@doublings / last) > bits + factor_bits)
   var total = Total()
   for batch in terms.chunks(lanes.count) {
     invariant Total.add.calls.size + _rest.remaining().sum(later => later.size) == terms.size
 
-    values = window.values(batch)
+    values = band.values(batch)
     spec earlier = Total.add.calls.size
     for lane, term in batch {
       invariant Total.add.calls.size == earlier + lane
@@ -274,9 +273,9 @@ fn Constants.sum_terms(self, terms: [Term], first: Int, last: Int, plan: Plan) -
   }
 }
 
-// The constants, halved for one method. `only_grows` says that the terms' second parts are too
-// small to matter.
-type Window {
+// What a band's terms share: the constants, halved for one method. `only_grows` says that the
+// terms' second parts are too small to matter.
+type Band {
   constants: read Constants,
   method: Method,
   only_grows: Bool,
@@ -294,19 +293,19 @@ type Window {
 
 // No term is worked out to fewer bits than it's allotted, or to more than twice those plus 200.
 // Its k/C has the most.
-spec fn Window.suits(self, batch: [Term], plan: Plan) -> Bool {
+spec fn Band.suits(self, batch: [Term], plan: Plan) -> Bool {
   every term in batch {
     plan.allotted(term.k) <= @method.places() <= @inverse_c.places()
       and @inverse_c.places() <= 2 * plan.allotted(term.k) + 200
   }
 }
 
-fn Window.new(constants: Constants, method: Method, only_grows: Bool) -> Window {
+fn Band.new(constants: Constants, method: Method, only_grows: Bool) -> Band {
   claim result.method == method
 
   exp_terms = method.series_terms(method.exp_halvings)
   cos_terms = method.series_terms(method.cos_halvings - 1).ceil_div(2)
-  Window {
+  Band {
     constants,
     method,
     only_grows,
@@ -342,7 +341,7 @@ fn inverse_factorial(n: Size) -> Bound {
 }
 
 // Returns each term without its weight or 2^j. Any spare lanes repeat the last term.
-fn Window.values(self, batch: [Term]) -> Lanes {
+fn Band.values(self, batch: [Term]) -> Lanes {
   claim result.places() == @method.places()
 
   ks = row(lane => batch[min(lane, batch.size - 1)].k)
@@ -373,18 +372,18 @@ fn Window.values(self, batch: [Term]) -> Lanes {
 }
 
 // Bounds 4^-j e^-y (1 + k/C), for any k up to `last`. As |y| <= 1, e^-y is below 3.
-fn Window.shrinking_size(self, halved: Lanes, rising: Lanes, last: Int) -> Bound {
+fn Band.shrinking_size(self, halved: Lanes, rising: Lanes, last: Int) -> Bound {
   require halved.reach().exponent <= -@method.exp_halvings
 
   rising.reach().mul_int(3).scaled(-2 * (@constants.doublings / last))
 }
 
 // The constant has two more digits, which make up for multiplying its error.
-fn Window.one_plus_over_c(self, ks: lanes.Row) -> Lanes {
+fn Band.one_plus_over_c(self, ks: lanes.Row) -> Lanes {
   lanes.multiple(ks, @inverse_c, lanes.unity, @method.size)
 }
 
-fn Window.exp(self, halved: Lanes) -> Lanes {
+fn Band.exp(self, halved: Lanes) -> Lanes {
   claim result.places() == halved.places()
 
   coefficients = @constants.inverse_factorials[..@exp_terms]
@@ -395,7 +394,7 @@ fn Window.exp(self, halved: Lanes) -> Lanes {
 }
 
 // An angle is at most π/2 before it's halved.
-fn Window.cos(self, halved: Lanes) -> Lanes {
+fn Band.cos(self, halved: Lanes) -> Lanes {
   coefficients = @constants.cosine_coefficients[..@cos_terms]
   var value = halved.square().series(coefficients, @cos_later, 2 * (@method.cos_halvings - 1))
   for _ in 0..@method.cos_halvings { value = value.square(is_cosine: true) }

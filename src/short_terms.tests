@@ -2,13 +2,13 @@ import math
 import sim
 import ./cosine { Angle }
 import ./helpers { encloses, holds_decimal, sure_places }
-import ./plain { check_sum, divisor_of }
+import ./plain { check_sum, radicand_of }
 import ./series
 import ./tail
 
 fn check_terms(n: Int, first: Int, last: Int, guard_bits: Size) {
-  plan = Plan.new(n, divisor_of(n), guard_bits)
-  constants = Constants.new(divisor_of(n), plan.term_bits(first))
+  plan = Plan.new(n, radicand_of(n), guard_bits)
+  constants = Constants.new(radicand_of(n), plan.term_bits(first))
   check_sum(sum(first, last, Waves.up_to(n, last), plan, constants), n, first, last, plan)
 }
 
@@ -31,7 +31,7 @@ test "each term is the plain one, rounded down" (small: u16, scale: u8, guard_bi
   check_terms(n, k, k, guard_bits)
 }
 
-test "so are the terms of several batches and windows" {
+test "so are the terms of several batches and bands" {
   check_terms(each(1, 200, 100_000), 1, 400, each(0, 30))
   check_terms(10_000_000_000, 9000, 10_500, 25)
 }
@@ -55,17 +55,17 @@ test "and those near the millionth term of a tiny number" {
 // The sum's error mustn't rest on the method being good enough.
 test "a method that's too rough leaves bounds that are wide, but right" (small: u16, skip: u8) {
   n = 1 + Int(small)
-  plan = Plan.new(n, divisor_of(n), 120)
-  constants = Constants.new(divisor_of(n), plan.term_bits(1))
+  plan = Plan.new(n, radicand_of(n), 120)
+  constants = Constants.new(radicand_of(n), plan.term_bits(1))
   k = 1 + Int(skip)
   wave = Waves.up_to(n, k).get(k) else return
-  planned = Window.new(constants, Method.new(100, 8), false)
+  planned = Band.new(constants, Method.new(100, 8), false)
   (exp_terms, cos_terms) = (1 + Sim.below(planned.exp_terms), 1 + Sim.below(planned.cos_terms))
   rough = match Sim.below(4) {
-    0 => Window.new(constants, Method { ..planned.method, size: 2 + Sim.below(3) }, false)
-    1 => Window { ..planned, only_grows: true }
-    2 => Window { ..planned, exp_terms, exp_later: inverse_factorial(exp_terms) }
-    else => Window { ..planned, cos_terms, cos_later: inverse_factorial(2 * cos_terms) }
+    0 => Band.new(constants, Method { ..planned.method, size: 2 + Sim.below(3) }, false)
+    1 => Band { ..planned, only_grows: true }
+    2 => Band { ..planned, exp_terms, exp_later: inverse_factorial(exp_terms) }
+    else => Band { ..planned, cos_terms, cos_later: inverse_factorial(2 * cos_terms) }
   }
 
   // This makes a unit small enough that the lanes' error is most of the total's.
@@ -74,7 +74,7 @@ test "a method that's too rough leaves bounds that are wide, but right" (small: 
   var total = Total()
   total.add(values, 0, wave.weight < 0, exponent)
   found = total.value().scaled(constants.doublings / k + wave.weight.trailing_zeros() - exponent)
-  expect encloses(found, plain.sum(n, k, k, Plan.new(n, divisor_of(n), 200)).sum)
+  expect encloses(found, plain.sum(n, k, k, Plan.new(n, radicand_of(n), 200)).sum)
 }
 
 // Sieving that far would take too long, so the wave is made up, with the largest angle that fits.
@@ -83,10 +83,10 @@ test "the last term of the largest number keeps its precision" {
   expect tail.terms_needed(n) <= max_term
 
   angle = Angle { numerator: 3 * max_term - 1000, denominator: 6 * max_term - 1 }
-  constants = Constants.new(divisor_of(n), 60)
-  window = Window.new(constants, Method.new(60, 1), false)
+  constants = Constants.new(radicand_of(n), 60)
+  band = Band.new(constants, Method.new(60, 1), false)
   var total = Total()
-  total.add(window.values([Term.new(max_term, Wave { weight: 1, angles: [angle] })]), 0, false, 60)
+  total.add(band.values([Term.new(max_term, Wave { weight: 1, angles: [angle] })]), 0, false, 60)
 
   x = math.pi * (24.0 * F64(n)).sqrt() / 6.0 / F64(max_term)
   cosine = (math.pi * 999.5 / F64(angle.denominator)).sin()
@@ -96,7 +96,7 @@ test "the last term of the largest number keeps its precision" {
 
 // 1 + k/C is the longest part of a term's work, and shows which term each lane has.
 fn terms_11_to_100_of_a_million() -> Subtotal {
-  spec plan = Plan.new(1_000_000, divisor_of(1_000_000), 17)
+  spec plan = Plan.new(1_000_000, radicand_of(1_000_000), 17)
   tested claim before lanes.multiple(ks, inverse_c, _, _) {
     every k in ks { inverse_c.places() <= 2 * plan.term_bits(k.abs()) + 200 }
   }
