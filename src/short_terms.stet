@@ -10,6 +10,7 @@ import ./bound { Bound }
 import ./fixed { Fixed }
 import ./grain { one }
 import ./lanes { Constant, Lanes, Total, digit_bits, row }
+import ./ln_two
 import ./pi
 import ./plan { Plan, Subtotal, precision_falls, precision_falls_slowly, split }
 import ./roots
@@ -48,8 +49,8 @@ pub fn Constants.new(radicand: Integer, bits: Size) -> Constants {
 
   long_pi = pi.compute(working)
   c = long_pi.mul(roots.square_root(Fixed.exact(radicand), working)).at(working).div_int(6)
-  ln_two = ln_two(working)
-  quotient = c.at(80).mid.div_rem_floor(ln_two.at(80).mid) else panic("ln 2 isn't 0")
+  long_ln_two = ln_two.compute(working)
+  quotient = c.at(80).mid.div_rem_floor(long_ln_two.at(80).mid) else panic("ln 2 isn't 0")
   doublings = quotient.quotient.to_int() else panic("C is below 2^34")
 
   // No method has more digits, or an argument above 1/2.
@@ -62,8 +63,8 @@ pub fn Constants.new(radicand: Integer, bits: Size) -> Constants {
 
   Constants {
     doublings,
-    leftover: c.sub(ln_two.mul(Fixed.of(doublings))),
-    ln_two,
+    leftover: c.sub(long_ln_two.mul(Fixed.of(doublings))),
+    ln_two: long_ln_two,
     pi: long_pi,
     inverse_c: roots.reciprocal(c, working),
     inverse_factorials: inverse_factorials.map(x => Constant.of(x, size)),
@@ -77,32 +78,6 @@ pub fn Constants.new(radicand: Integer, bits: Size) -> Constants {
       n => Constant.of(roots.square_root(Fixed.of(n), working).scaled(-2), size)
     ),
   }
-}
-
-// ln 2 = 2 (1/3 + 1/(3 · 3³) + 1/(5 · 3⁵) + ...)
-fn ln_two(places: Size) -> Fixed { ln_two_from(places / 3 + 1, places) }
-
-// Each term is under an eighth of the one before.
-fn ln_two_from(terms: Int, places: Size) -> Fixed {
-  (sum, denominator) = ln_two_terms(0, terms)
-  Fixed.exact(sum.mul_int(6), 0)
-    .at(places)
-    .div(denominator.mul(Integer.from_int(9).pow(terms)))
-    .widened(Fixed.power_of_two(-3 * terms))
-}
-
-// Returns Σ 9^(to - 1 - j) / (2j + 1), as a fraction.
-fn ln_two_terms(from: Int, to: Int) -> (Integer, Integer) {
-  if to - from == 1 { return (Integer.from_int(1), Integer.from_int(2 * from + 1)) }
-
-  middle = (from + to) / 2
-  (left, left_denominator) = ln_two_terms(from, middle)
-  (right, right_denominator) = ln_two_terms(middle, to)
-  scaled = left.mul(Integer.from_int(9).pow(to - middle))
-  (
-    scaled.mul(right_denominator).add(right.mul(left_denominator)),
-    left_denominator.mul(right_denominator),
-  )
 }
 
 // How many digits a band's numbers have, and how often their arguments are halved.

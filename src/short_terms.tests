@@ -1,7 +1,7 @@
 import math
 import sim
 import ./cosine { Angle }
-import ./helpers { encloses, holds_decimal, sure_places }
+import ./helpers { encloses }
 import ./plain { check_sum, radicand_of }
 import ./series
 import ./tail
@@ -10,19 +10,6 @@ fn check_terms(n: Int, first: Int, last: Int, guard_bits: Size) {
   plan = Plan.new(n, radicand_of(n), guard_bits)
   constants = Constants.new(radicand_of(n), plan.term_bits(first))
   check_sum(sum(first, last, Waves.up_to(n, last), plan, constants), n, first, last, plan)
-}
-
-test "ln 2 holds the published digits" {
-  places = each(0..200)
-  expect holds_decimal(
-    ln_two(places),
-    "0.693147180559945309417232121458176568075500134360255254120680009493393621969",
-  )
-  expect sure_places(ln_two(places)) >= places - 3
-}
-
-test "its series allows for the rest, if it stops early" {
-  expect encloses(ln_two_from(each(1..40), 200), ln_two(300))
 }
 
 test "each term is the plain one, rounded down" (small: u16, scale: u8, guard_bits: u8) {
