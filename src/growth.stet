@@ -39,13 +39,15 @@ pub fn compute(radicand: Integer, bits: Size) -> Growth {
 
 pub fn guess_bits(bits: Size) -> Size { bits / taylor_terms + 64 }
 
+// Returns C to about `bits` bits, from a π that has as many.
+pub fn compute_c(radicand: Integer, long_pi: Fixed, bits: Size) -> Fixed {
+  long_pi.mul(roots.square_root(Fixed.exact(radicand), bits)).shortened(bits).div_int(6)
+}
+
 fn directly(radicand: Integer, bits: Size) -> Growth {
   // C has up to 33 bits before the point, which don't count toward the precision of e^(C/2).
   working = bits + 64
-  c = pi.compute(working)
-    .mul(roots.square_root(Fixed.exact(radicand), working))
-    .shortened(working)
-    .div_int(6)
+  c = compute_c(radicand, pi.compute(working), working)
   Growth {
     exp_half_c: Long.from_fixed(exponential.exp(c.scaled(-1), bits + 8)),
     inverse_c: Long.from_fixed(roots.reciprocal(c, bits + 8)),

@@ -9,6 +9,7 @@ import parallel
 import ./bound { Bound }
 import ./fixed { Fixed }
 import ./grain { one }
+import ./growth
 import ./lanes { Constant, Lanes, Total, digit_bits, row }
 import ./ln_two
 import ./pi
@@ -48,7 +49,7 @@ pub fn Constants.new(radicand: Integer, bits: Size) -> Constants {
   working = digit_bits * size + 64
 
   long_pi = pi.compute(working)
-  c = long_pi.mul(roots.square_root(Fixed.exact(radicand), working)).at(working).div_int(6)
+  c = growth.compute_c(radicand, long_pi, working)
   long_ln_two = ln_two.compute(working)
   quotient = c.at(80).mid.div_rem_floor(long_ln_two.at(80).mid) else panic("ln 2 isn't 0")
   doublings = quotient.quotient.to_int() else panic("C is below 2^34")
