@@ -380,7 +380,7 @@ pub inline fn powers(w: Turn) -> Points {
   for k in 0..8 {
     index = Int(((w *% u64(k)) +% (1 << 53)) >> 54)
     near.real[k] = cosines[index]
-    near.imaginary[k] = cosines[(index + 768) & 1023]
+    near.imaginary[k] = cosines[(index + sine_offset) & 1023]
   }
 
   angle = row(k => F64(rest[k]) * radians_per_unit)
@@ -396,6 +396,9 @@ pub inline fn powers(w: Turn) -> Points {
 const radians_per_unit = nearest_float(pi.compute(80)).ldexp(-73)
 
 const cosines: [F64; 1024] = table_of_cosines()
+
+// An angle's sine is the cosine three quarters of a turn later.
+const sine_offset = 3 * 1024 / 4
 
 fn table_of_cosines() -> [F64; 1024] {
   long_pi = pi.compute(cosine.places_of_pi(80))
@@ -419,7 +422,7 @@ const eighth_roots: [Points; 8] = table_of_roots((power, _) => 128 * power)
 fn table_of_roots(index: readonly fn(Int, Int) -> Int) -> [Points; 8] {
   var found = [zeros; 8]
   for i in 0..8 {
-    found[i] = points(k => cosines[index(i, k)], k => cosines[(index(i, k) + 768) % 1024])
+    found[i] = points(k => cosines[index(i, k)], k => cosines[(index(i, k) + sine_offset) % 1024])
   }
 
   found

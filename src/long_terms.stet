@@ -14,6 +14,10 @@ import ./wave { Wave, Waves }
 // A term's work is done with this many bits more than it's allotted, and those of its weight.
 const spare_bits = 10
 
+// A term's e^(C/k) has this many more again, since a child's is taken from it, and the child's
+// weight may have up to 8 more bits.
+const spare_root_bits = 8
+
 // The terms whose largest prime is the same, in order. Term 1 is a family of its own.
 pub data Family { prime: Int, terms: List<Term>, has_own_cosines: Bool }
 
@@ -46,8 +50,8 @@ pub fn families(last: Int, waves: Waves, plan: Plan) -> List<Family> {
   })
 }
 
-// How precise the constants have to be for this family.
-pub fn Family.bits(self) -> Size { @terms[0].working_bits() + 8 }
+// The constants have to be as precise as the root that the family's first term takes of them.
+pub fn Family.bits(self) -> Size { @terms[0].working_bits() + spare_root_bits }
 
 fn Family.owns(self, angle: Angle) -> Bool { @has_own_cosines and angle.denominator == @prime }
 
@@ -191,11 +195,11 @@ fn Term.product(self, a: Long, b: Long) -> Long {
   a.mul(b, @working_bits())
 }
 
-// Returns e^(C/k) from its parent's. It has spare bits, as a child's weight may be larger.
+// Returns e^(C/k) from its parent's.
 fn Term.root_of(self, parent: Long) -> Long {
   claim before newton.root(_, _, bits) { 0 <= bits - @bits <= 27 }
 
-  newton.root(parent, @k / @parent, @working_bits() + 8)
+  newton.root(parent, @k / @parent, @working_bits() + spare_root_bits)
 }
 
 // Returns 2 cosh x - 2 sinh x / x, which is e^x (1 - 1/x) + e^-x (1 + 1/x), where x = C/k.

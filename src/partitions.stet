@@ -236,7 +236,9 @@ fn candidates(sum: Fixed, tail_bound: Fixed) -> Candidates {
     every value: Integer { not sum.widened(tail_bound).holds_only(value) }
   }
 
-  // With a tail of at most 1/4, rounding of 1/8 is always good enough, once there are 4 guard bits.
+  // With a tail of at most 1/4, rounding of 1/8 is always good enough, once the sum has 6 places.
+  // It has 2 more than the guard bits. Adding in the tail can cost 3 units in the last of them, and
+  // with 6 places that's less than the 1/8 that's left.
   spec tail_size = tail_bound.in_units().reach()
   claim if sum.places >= 6
       and 8 * sum.error.value() <= power(2, sum.places)

@@ -383,6 +383,9 @@ simd fn join_column(
 // Adding this leaves the nearest integer in a float's low bits.
 const rounder = F64(3 << 51)
 
+// A float's exponent is stored with this added, above the 52 bits of its fraction.
+const exponent_bias = 1023
+
 simd fn carry_group(
   points: [Points],
   is_imaginary: Bool,
@@ -390,7 +393,8 @@ simd fn carry_group(
   carry: Int,
   edit out: [u64],
 ) -> Int {
-  scale = F64.from_bits(u64(1020 - shape.levels) << 52)
+  // `fourier.multiply` leaves the digits too large by 2^(levels + 3).
+  scale = F64.from_bits(u64(exponent_bias - 3 - shape.levels) << 52)
   match shape.digit_bits {
     15 => carry_digits(points, is_imaginary, scale, 15, carry, edit out)
     14 => carry_digits(points, is_imaginary, scale, 14, carry, edit out)

@@ -15,7 +15,7 @@ import ./ln_two
 import ./pi
 import ./plan { Plan, Subtotal, precision_falls, precision_falls_slowly, split }
 import ./roots
-import ./wave { Wave, Waves, WeightBits }
+import ./wave { Wave, Waves, WeightBits, max_angles }
 
 // Longer terms are quicker one at a time. This was found by timing.
 pub const max_bits = 1500
@@ -97,6 +97,8 @@ spec fn Method.places(self) -> Int { digit_bits * (@size - 1) }
 // term has at most ten cosines, and its other factor is at most 3F, so it's within 64 F E.
 fn Method.new(bits: Size, factor_bits: Int) -> Method {
   require bits <= max_bits + 10, 0 <= factor_bits <= max_factor_bits
+
+  // At the most bits, `spare` has 12 + 34 + 14 besides the factor's, and whole digits add up to 27.
   claim bits <= result.places() <= bits + factor_bits + 87
 
   cos_halvings = max((bits / 4).isqrt() - 2, 2)
@@ -136,11 +138,21 @@ pub fn sum(first: Int, last: Int, waves: Waves, plan: Plan, constants: Constants
 }
 
 // All of a band's terms are worked out to the bits of its first. That may be twice a later one's
-// early on, where lanes would otherwise be idle, but the bulk of the terms get little extra.
+// early on, where lanes would otherwise be idle, but the bulk of the terms get little extra. From
+// term 768 on, an eighth of the first's number is at least `least_band_reach`, so a band goes no
+// further than that eighth, and `precision_falls_slowly` gives the tighter limit.
 spec fn can_share_bits(plan: Plan, first: Int, later: Int) -> Bool {
   plan.allotted(first) <= 2 * plan.allotted(later)
     and if first >= 768 { plan.allotted(first) <= plan.allotted(later) * 9 / 8 + 17 }
 }
+
+// A band may always reach this far past its first term. Half or more of the terms usually vanish,
+// so it takes a few batches' worth to keep the lanes busy.
+const least_band_reach = 3 * lanes.count
+
+// This is a choice, which no bound rests on. It's far enough that preparing a band costs little,
+// and near enough that its list of terms stays small, and that the cores have many bands to share.
+const most_band_reach = 128 * lanes.count
 
 // A band has enough terms to fill a few batches, if they have at least half of its first's bits.
 fn band_end(start: Int, plan: Plan) -> Int {
@@ -152,7 +164,7 @@ fn band_end(start: Int, plan: Plan) -> Int {
 
   claim result >= start
 
-  most = (start / 8).clamp(96, 4096)
+  most = (start / 8).clamp(least_band_reach, most_band_reach)
   start + most.partition_point(i => 2 * plan.term_bits(start + i + 1) >= plan.term_bits(start))
 }
 
@@ -175,7 +187,7 @@ fn Constants.sum_band(self, first: Int, last: Int, waves: Waves, plan: Plan) -> 
   claim before Band.values(band, batch) { band.suits(batch, plan) }
 
   // Terms with as many cosines go side by side, so that few lanes are idle.
-  var by_cosines = List.filled(11, List<Term>())
+  var by_cosines = List.filled(max_angles + 1, List<Term>())
   for k in first..=last {
     term = Term.new(k, waves.get(k) else continue)
     by_cosines[term.wave.angles.size].push(term)
@@ -186,7 +198,8 @@ fn Constants.sum_band(self, first: Int, last: Int, waves: Waves, plan: Plan) -> 
   @sum_terms(terms, first, last, plan)
 }
 
-// A band's lanes have at most this many places more than its first term is allotted.
+// A band's lanes have at most this many places more than its first term is allotted. That's 6
+// for the largest weight, and then what `Method.new` adds: 19 for k/C, and 87 of its own.
 const most_spare_bits = 112
 
 fn Constants.sum_terms(self, terms: [Term], first: Int, last: Int, plan: Plan) -> Subtotal {

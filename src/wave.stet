@@ -11,7 +11,10 @@ import ./modular { PrimePower }
 // The angles are between 0 and π/2, and in lowest terms.
 pub data Wave { weight: Int, angles: List<Angle> }
 
-// A wave has at most eight factors besides those for 2 and 3.
+// A wave has at most eight factors besides those for 2 and 3. Each factor has one cosine at most.
+pub const max_angles = 8 + 2
+
+// Each of those eight doubles the weight, which starts at 2.
 pub type WeightBits = Int where 0 <= it <= 9
 
 pub fn Wave.weight_bits(self) -> WeightBits { @weight.trailing_zeros() }
