@@ -1,5 +1,5 @@
 // Upper bounds on the sizes of numbers, which may be far outside a float's range.
-import big { Nat, power }
+import big { Nat }
 import ./grain { one, two_to }
 
 pub const unit_bits = 31

@@ -7,7 +7,7 @@ import ./newton
 import ./pi
 
 // Enough for the longest guess that comes from Taylor's series.
-const short_pi = pi.compute(cosine.places_of_pi(400))
+const short_pi = pi.compute(cosine.working_places(400))
 
 // An angle between 0 and π/2 in lowest terms, and how many places of its cosine are needed.
 pub data Need { angle: Angle, places: Size }

@@ -5,12 +5,7 @@ import ./fixed { Fixed }
 // The angle π · numerator / denominator.
 pub data Angle { numerator: Int, denominator: Int } where denominator > 0
 
-// Returns π/2 minus the angle, whose cosine is this angle's sine.
-pub fn Angle.complement(self) -> Angle {
-  Angle { numerator: @denominator - 2 * @numerator, denominator: 2 * @denominator }
-}
-
-// Returns the cosine to within 2^-places, if `pi` has `places_of_pi(places)` places.
+// Returns the cosine to within 2^-places, if `pi` has `working_places(places)` places.
 pub fn cos(angle: Angle, pi: Fixed, places: Size) -> Fixed {
   (acute, is_negated) = fold(angle)
   value = match (acute.numerator, acute.denominator) {
@@ -21,8 +16,6 @@ pub fn cos(angle: Angle, pi: Fixed, places: Size) -> Fixed {
 
   if is_negated { value.neg() } else { value }
 }
-
-pub fn places_of_pi(places: Size) -> Int { working_places(places) }
 
 // Returns an angle from 0 to π/2, in lowest terms, that has the same cosine up to its sign, and
 // whether the sign differs.
@@ -48,7 +41,7 @@ pub inline fn reflect(angle: Angle) -> (Angle, Bool) {
 
 // Halving the angle saves terms, but each halving is undone by a squaring, which costs two bits.
 fn halvings(places: Size) -> Int { places.isqrt() / 3 + 1 }
-fn working_places(places: Size) -> Int { places + 2 * halvings(places) + 8 }
+pub fn working_places(places: Size) -> Int { places + 2 * halvings(places) + 8 }
 
 fn taylor_cos(acute: Angle, pi: Fixed, places: Size) -> Fixed {
   working = working_places(places)

@@ -15,8 +15,13 @@ const references: List<(Int, Int, Text)> = [
 type Places = Int where 0 <= it <= 600
 type Denominator = u32 where it > 0
 
+// Returns π/2 minus the angle, whose cosine is this angle's sine.
+pub fn complement(angle: Angle) -> Angle {
+  Angle { numerator: angle.denominator - 2 * angle.numerator, denominator: 2 * angle.denominator }
+}
+
 fn cos_of(numerator: Int, denominator: Int, places: Size) -> Fixed {
-  cos(Angle { numerator, denominator }, pi.compute(places_of_pi(places)), places)
+  cos(Angle { numerator, denominator }, pi.compute(working_places(places)), places)
 }
 
 test "the cosine holds the reference digits, at each precision" {
@@ -42,7 +47,7 @@ test "the squares of a cosine and a sine add up to 1" (
   denominator: Denominator,
   places: Places,
 ) {
-  other = Angle { numerator, denominator }.complement()
+  other = complement(Angle { numerator, denominator })
   cosine = cos_of(numerator, denominator, places)
   sine = cos_of(other.numerator, other.denominator, places)
   expect encloses(cosine.mul(cosine).add(sine.mul(sine)), Fixed.of(1))

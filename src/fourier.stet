@@ -401,7 +401,7 @@ const cosines: [F64; 1024] = table_of_cosines()
 const sine_offset = 3 * 1024 / 4
 
 fn table_of_cosines() -> [F64; 1024] {
-  long_pi = pi.compute(cosine.places_of_pi(80))
+  long_pi = pi.compute(cosine.working_places(80))
   var found = [0.0; 1024]
   for k in 0..=256 {
     value = nearest_float(cosine.cos(Angle { numerator: k, denominator: 512 }, long_pi, 80))

@@ -1,7 +1,7 @@
 import big { Integer }
 import random
 
-const long_pi = pi.compute(cosine.places_of_pi(90))
+const long_pi = pi.compute(cosine.working_places(90))
 
 // How far a float is from the cosine of an angle, in units of 2^-53.
 fn miss(value: F64, angle: Angle) -> F64 {
@@ -14,7 +14,8 @@ test "each power of a root is as close as the error bound takes it to be" (turn:
   found = powers(w)
   for k in 0..8 {
     angle = Angle { numerator: Int((w *% u64(k)) >> 8), denominator: 1 << 55 }
-    expect miss(found.real[k], angle).hypot(miss(found.imaginary[k], angle.complement())) < 1.5
+    expect miss(found.real[k], angle).hypot(miss(found.imaginary[k], cosine.complement(angle)))
+      < 1.5
   }
 }
 

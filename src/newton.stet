@@ -14,8 +14,9 @@ const float_bits = 48
 // Each step asks this many bits more than half of its own from the step before.
 const spare_bits = 5
 
-// A guess has to have a few more correct bits than the degree has bits, so floats set this limit.
-// No series needs 2^32 terms.
+// Here a guess needs a quarter of its step's bits, plus the degree's bits and 3 more. That only
+// gets down to `float_bits` if the degree has at most 33. No series needs 2^32 terms, so 32 are
+// enough.
 pub type Degree = Int where 1 <= it < 1 << 32
 
 // Returns a / x to about `bits` bits. x has to be positive, and known to within an eighth.

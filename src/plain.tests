@@ -14,7 +14,7 @@ pub fn radicand_of(n: Int) -> Integer { Integer.from_int(n).mul_int(24).sub_int(
 // Adds up the terms from `first` to `last`, each with 40 more places than the plan has.
 pub fn sum(n: Int, first: Int, last: Int, plan: Plan) -> Subtotal {
   working = plan.term_bits(first) + 128
-  long_pi = pi.compute(cosine.places_of_pi(working))
+  long_pi = pi.compute(cosine.working_places(working))
   c = long_pi.mul(roots.square_root(Fixed.exact(radicand_of(n)), working))
     .shortened(working)
     .div_int(6)

@@ -5,8 +5,8 @@ import ./fixed { Fixed }
 // How many bits of a guess that's made with floats can be relied on.
 const float_bits = 48
 
-// A guess has to have a few more correct bits than the degree has bits, so floats set this limit.
-// No series needs 2^32 terms.
+// Asking for ever rougher guesses only gets down to 8 more bits than the degree has. The roughest
+// has `float_bits`, which leaves 40.
 pub type Degree = Int where 1 <= it < 1 << 40
 
 // Returns x^(-1/degree) to about `bits` bits, or as many as x's own error allows. x has to be

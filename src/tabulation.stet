@@ -4,7 +4,7 @@ import io
 import parallel
 import ./decimal
 import ./form { Form }
-import ./numeral { Divisor, number_of }
+import ./numeral { Divisor }
 import ./partitions { Count, FirstGuardBits, Terms }
 import ./range { Range }
 import ./summary { Entry, Row, Summary, are_remainders, closing_lines }
@@ -171,7 +171,7 @@ const largest_batched = 1_000_000
 const most_batched_terms = 10_000
 const max_batch_size = 32
 
-fn batch_size(range: Range, start: Int, terms: Terms? = none) -> Int {
+fn batch_size(range: Range, start: Int, terms: Terms?) -> Int {
   if terms is some(asked) and asked > most_batched_terms { return 1 }
 
   size = min(range.last_index() - start, max_batch_size - 1) + 1
