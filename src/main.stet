@@ -71,7 +71,18 @@ fn Options.selected_divisors(self) -> List<Divisor> {
   if @divisors.is_empty() { ramanujan_divisors } else { @divisors.map(given => given.divisor) }
 }
 
+spec fn Options.asks_for_form(self, form: Form) -> Bool {
+  match form {
+    :full => not @quiet and not @summary
+    :counts => @quiet and @divisors.is_empty()
+    :remainders => @quiet and not @divisors.is_empty()
+    :summary => @summary
+  }
+}
+
 fn Options.form(self) -> Form {
+  claim @asks_for_form(result)
+
   if @summary { return :summary }
   if not @quiet { :full } else if @divisors.is_empty() { :counts } else { :remainders }
 }
@@ -93,15 +104,6 @@ fn report_lost_output(error: io.Error) -> u8 {
 
   io.print_error("partitions: {error.unquoted()}")
   101
-}
-
-spec fn Options.asks_for_form(self, form: Form) -> Bool {
-  match form {
-    :full => not @quiet and not @summary
-    :counts => @quiet and @divisors.is_empty()
-    :remainders => @quiet and not @divisors.is_empty()
-    :summary => @summary
-  }
 }
 
 spec fn Options.asks_for_table(self, asked: Table, last: Int) -> Bool {
@@ -150,7 +152,6 @@ fn print_count(options: Options) {
       n == options.number
         and guard_bits == options.guard_bits
         and terms == options.terms
-        and options.asks_for_form(options.form())
         and report.shows(output, n, count, options.selected_divisors(), options.form())
     }
   }

@@ -111,6 +111,8 @@ spec fn leaves_only(tried: Attempt, n: Int, terms: Int, tail_bound: Fixed, value
 // The terms are those that were asked for. They only give way to the usual number once they've been
 // tried, and have left several integers for a reason that no precision should mend.
 spec fn heeds(trials: [Trial], n: Int, asked_terms: Terms?) -> Bool {
+  opaque
+
   match trials {
     [only] => only.terms == (asked_terms else tail.terms_needed(n))
     [asked, usual] => asked_terms is some(terms)

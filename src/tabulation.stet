@@ -182,12 +182,13 @@ fn batch_size(range: Range, start: Int, terms: Terms?) -> Int {
 fn Table.batch(self, start: Int) -> List<(Row, Text?)> {
   require 0 <= start <= @range.last_index()
   claim 1 <= result.size <= @range.size() - start
-  claim every at, found in result { @suits(found.0, found.1, @range.number(start + at)) }
+  claim every at, found in result { @suits(found, @range.number(start + at)) }
 
   parallel.filled_by(batch_size(@range, start, @terms), i => @row(@range.at(start + i)))
 }
 
-spec fn Table.suits(self, row: Row, line: Text?, n: Int) -> Bool {
+spec fn Table.suits(self, found: (Row, Text?), n: Int) -> Bool {
+  (row, line) = found
   @is_entry(row.entry(), n)
     and are_remainders(row.remainders, row.count.value(), @divisors)
     and if line is some(text) { @shows(text, row.entry()) } else { @form is :summary }
@@ -195,7 +196,7 @@ spec fn Table.suits(self, row: Row, line: Text?, n: Int) -> Bool {
 
 // Returns the row for n, and its line if the form has one.
 fn Table.row(self, n: Int) -> (Row, Text?) {
-  claim @suits(result.0, result.1, n)
+  claim @suits(result, n)
 
   count = partitions.count(n, @guard_bits, @terms)
   value = count.value.magnitude
