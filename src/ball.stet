@@ -119,7 +119,6 @@ pub proof fn has_equal(a: Ball, x: Fraction, y: Fraction) {
   claim a.has(y)
 
   off = y.count * one() - a.mid * y.parts
-  scaling_keeps_order(off, a.radius * y.parts, x.parts)
   scaling_keeps_order(-off, a.radius * y.parts, x.parts)
 }
 

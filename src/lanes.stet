@@ -303,9 +303,6 @@ simd fn Lanes.mul_add(self, other: Lanes, plus: Constant, size: Digits) -> Lanes
 
   var columns = zeros(size + 1)
   for column in 0..size + 1 {
-    invariant columns.size == size + 1
-      and has_columns(columns, column, 1, @digits, other.digits, plus.digits)
-
     (sum, added) =
       (products(@digits, other.digits, column, @digits.size), plus.digits.get(column) else 0)
     columns[column] = row(k => sum[k] +% added)
@@ -342,10 +339,6 @@ inline fn products(a: [Row], b: [Row], column: Size, end: Size) -> Row {
 
     (left, right) = (a[i], b[column - i])
     sum = row(k => sum[k] +% times(left[k], right[k]))
-  }
-
-  prove every k in 0..count { column_sum(lane(a, k), lane(b, k), column, end) == sum[k] } by {
-    no_products(lane(a, k), lane(b, k), column, last, end)
   }
 
   sum

@@ -166,7 +166,6 @@ pub fn Long.relative_error(self) -> Bound {
   relative = @error.mul(inverse)
   proof {
     mul_monotonic(one() * one(), inverse.value() * least, @error.value())
-    mul_monotonic(@error.value() * inverse.value(), relative.value() * one(), least)
   }
 
   relative

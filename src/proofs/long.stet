@@ -45,7 +45,6 @@ proof fn limbs_left_out(digits: [u64], exponent: Int, higher: Int) {
 
   limbs.value_splits(digits, count)
   limbs_up(exponent, count)
-  mul_monotonic(limbs_value(digits[..count]), place(count), two_to(64 * exponent))
   grain.ordered(64 * (exponent + count), 64 * higher)
 }
 
@@ -223,7 +222,6 @@ proof fn extra_limb_shows_wrap(found: Window, a: [u64], b: [u64], size: Int, fro
     limbs.places_add(a.size, b.size)
     limbs.places_add(top, from)
     scaling_keeps_order(count, -2, place(from))
-    scaling_keeps_order(count, place(top) + 2, place(from))
     prove -2 <= count <= place(top) + 2
 
     limbs.next_place(0)
@@ -262,12 +260,6 @@ proof fn difference_is_small(x: Ball, target: Ball, whole: Ball, exact: Ball, wi
   require target.encloses(x), whole.by(one()).encloses(exact)
   require abs(x.mid * one() - exact.mid) <= (within + x.radius) * one() + exact.radius
   claim abs(target.mid - whole.mid) <= within + target.radius + whole.radius
-
-  ball.scale_cancels(
-    Ball { mid: target.mid, radius: within + target.radius + whole.radius },
-    whole.midpoint(),
-    one(),
-  )
 }
 
 proof fn count_is_small(count: Int, reach: Bound, exponent: Int, kept: Int) {
@@ -390,5 +382,4 @@ proof fn leading_limbs_agree(a: [u64], count: Int, leading: Int, from: Int, end:
   product_grows(place(a.size - 1), place(a.size - 1), limbs_value(a), limbs_value(a))
   limbs.places_add(a.size - 1, a.size - 1)
   limbs.places_grow(from + 1, 2 * a.size - 2)
-  limbs.next_place(from)
 }

@@ -164,7 +164,6 @@ proof fn step_is_held(
   (root, guess, parts) = (y.count * one(), rough.mid * y.parts, one() * y.parts)
   mul_monotonic(1, y.count, one())
   mul_monotonic(1, y.parts, one())
-  mul_monotonic(1, root, parts)
   half_gap = Fraction { count: root * root - guess * guess, parts: 2 * root * parts }
   grain.shifted(-1, 1)
   halves = Fraction { count: 1, parts: 2 }
@@ -287,8 +286,8 @@ proof fn root_misses_by_less(count: Int, parts: Int, most: Int) {
   require abs(parts * parts - count * count) * one() <= most * parts * parts
   claim abs(parts - count) * one() <= most * count
 
-  product_grows(2 * count, 2 * count, parts, parts)
   mul_monotonic(1, count, count)
-  prove 2 * count >= parts
+
+  // 1 - u² is (1 - u)(1 + u).
   prove abs(parts * parts - count * count) == abs(parts - count) * (parts + count)
 }
