@@ -146,8 +146,8 @@ spec fn can_share_bits(plan: Plan, first: Int, later: Int) -> Bool {
     and if first >= 768 { plan.allotted(first) <= plan.allotted(later) * 9 / 8 + 17 }
 }
 
-// A band may always reach this far past its first term. Half or more of the terms usually vanish,
-// so it takes a few batches' worth to keep the lanes busy.
+// Early on, a band can reach this far past its first term. Many terms vanish, so it takes a few
+// batches' worth to keep the lanes busy.
 const least_band_reach = 3 * lanes.count
 
 // This is a choice, which no bound rests on. It's far enough that preparing a band costs little,
