@@ -20,12 +20,15 @@
 ## Other rules
 - The report's rows end at the 1st term, the 10th, the 100th and so on, and at the last. A row's
   "bits each" are those allotted to its first and last terms, even if those vanish.
+- For 0 and 1, the report says that no precision was spent, even with `--terms`.
 - No term that's evaluated gets fewer than 16 bits.
 - Unless `--guard-bits` is given, the first attempt has 8 more guard bits than the number of terms has
   binary digits. After an attempt with g guard bits leaves several integers, the next has 2g + 4.
 - The terms that were asked for are too few if their tail bound is 1 or more, or if it's 1/4 or more
   and 96 or more guard bits still leave several integers. The command then starts again as it would
-  without `--terms`.
+  without `--terms`, and the report's rows are those of the attempt that was accepted.
 - The work goes on even if a warning can't be written.
 - A table is no slower than its numbers run one by one, and 0 to 10,000 is several times as fast.
+- A table's numbers up to 10^6 are worked on in batches of 32, so a panic stops it before that batch.
+  Larger ones go one at a time, and so do all of them if `--terms` is above 10,000.
 - The output is the same on any number of cores.
